@@ -1,0 +1,60 @@
+// The route that monitors post their reports to.
+import json { Json }
+import server/http { Request, Response }
+import server/verbs { Verbs }
+import ./access { Monitor }
+import ./names
+import ./reports { Observation, Report }
+import ./state { database, State }
+
+pub fn add_routes(edit router: http.Router<Text>) {
+  router.with(http.Options { max_body: 4 << 20, cpu: 1s }, group => {
+    group.write("POST /reports", post_reports)
+  })
+}
+
+// How far a monitor's clock may be ahead of the server's.
+const max_clock_skew = 60s
+
+type Seconds = Int where 1 <= it <= 604_800
+
+// `machine` is any text, so that one bad name doesn't cost the others their reports.
+data NewReport { machine: Text, state: Observation, ttl_seconds: Seconds, observed_at: Moment? }
+
+type NewReports = List<NewReport> where it.size <= 10_000, "can have at most 10,000 reports"
+data Batch is Json { reports: NewReports }
+
+type Reason = no_such_machine | superseded | from_the_future
+data Ignored { machine: Text, reason: Reason }
+data Receipt is Json { accepted: Int, ignored: List<Ignored> }
+
+fn post_reports(monitor: Monitor, request: Request, batch: Batch) -> Response {
+  database.write(request, monitor.caller, (state, tx) => {
+    var ignored = List<Ignored>()
+    for new in batch.reports {
+      if record(edit state, new, tx.now) is some(reason) {
+        ignored.push(Ignored { machine: new.machine, reason })
+      }
+    }
+
+    http.json_of(200, Receipt { accepted: batch.reports.size - ignored.size, ignored })
+  })
+}
+
+// Saves the report, or returns why it didn't.
+fn record(edit state: State, new: NewReport, now: Moment) -> Reason? {
+  if names.Name.of(new.machine) is none { return :no_such_machine }
+  stated = new.observed_at else now
+  if stated > now + max_clock_skew { return :from_the_future }
+
+  // Whatever the monitor's clock says, it can't have made the observation after it arrived.
+  observed_at = min(stated, now)
+  expires_at = observed_at + Duration.from_seconds(new.ttl_seconds)
+  report = Report { state: new.state, observed_at, expires_at }
+  if state.reports.get(new.machine) is some(saved) and not reports.may_replace(saved, report, now) {
+    return :superseded
+  }
+
+  state.reports.put(new.machine, report)
+  none
+}

@@ -1,0 +1,17 @@
+// The names that architects choose.
+
+// The name of a component or of a type. There's no upper case, so that one machine can't be entered
+// twice under two spellings of its host name.
+pub type Name = Text
+  where is_name(it), "must be 1 to 128 of a-z, 0-9, '-', '_' and '.', and not start with a mark"
+
+const name_bytes = ascii_set_where(c => c is 'a'..='z' | '0'..='9' | '-' | '_' | '.')
+
+fn is_name(text: Str) -> Bool {
+  1 <= text.size <= 128
+    and text[0] is 'a'..='z' | '0'..='9'
+    and text.bytes.all(byte => name_bytes.has(byte))
+}
+
+expect ["db-1.ldn", "7", "a".repeat(128)].all(text => is_name(text))
+expect not ["", "..", "DB-1", "a b", "a/b", "a".repeat(129)].any(text => is_name(text))
