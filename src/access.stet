@@ -60,3 +60,25 @@ pub Monitor is verbs.Caller<Text> {
     Monitor { caller: by }
   }
 }
+
+pub check Architect { pub caller: SignedIn<Text> }
+
+pub Architect is verbs.Caller<Text> {
+  checks = ["architect"]
+  fn admit(take by: SignedIn<Text>, _given: (), edit _tx: NoDatabase) -> Architect {
+    permit(by, [:architect])
+    Architect { caller: by }
+  }
+}
+
+// Someone who may see the model and its health.
+pub check Viewer {}
+
+pub Viewer is verbs.Caller<Text> {
+  checks = ["operator or architect"]
+  may_write = false
+  fn admit(take by: SignedIn<Text>, _given: (), edit _tx: NoDatabase) -> Viewer {
+    permit(by, [:operator, :architect])
+    Viewer {}
+  }
+}

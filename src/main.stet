@@ -7,10 +7,12 @@ import server/config
 import server/http
 import server/saved_state
 import ./access
+import ./architects
 import ./monitors
 import ./state { database }
 
 fn add_routes(edit router: http.Router<Text>) {
+  architects.add_routes(edit router)
   monitors.add_routes(edit router)
   router.health("/healthz", () => true)
 }

@@ -1,6 +1,7 @@
 // These tests run the real server on a simulated network, disk and clock.
 import json
-import server/scenarios { Reply, TestClient, anonymous, as_user, kill, start }
+import tasks
+import server/scenarios { Reply, TestClient, anonymous, as_user, kill, power_loss, start }
 
 with scenarios
 
@@ -21,15 +22,65 @@ fn monitor() -> TestClient { client("probe") }
 fn operator() -> TestClient { client("olga") }
 fn architect() -> TestClient { client("ada") }
 
+// Payments needs two of three databases and 1,000 tps. The databases share one switch. Statements
+// needs either of two databases, which are both on db-1.
+const bank: Str = """
+  \{"types": \{
+    "host": \{"kind": "machine"},
+    "server": \{"kind": "machine", "measures": ["tps"]},
+    "database": \{"kind": "group", "relations": \{"host": "host", "switch": "host"},
+      "health": "all of host and any of switch"},
+    "app": \{"kind": "service", "relations": \{"databases": "database", "servers": "server"},
+      "health": "2 of databases.host and 1000 tps of servers"},
+    "batch": \{"kind": "service", "relations": \{"databases": "database"},
+      "health": "any of databases"}},
+   "components": \{
+    "db-1": \{"type": "host"}, "db-2": \{"type": "host"}, "db-3": \{"type": "host"},
+    "switch": \{"type": "host"},
+    "web-1": \{"type": "server", "measures": \{"tps": 700}},
+    "web-2": \{"type": "server", "measures": \{"tps": 500}},
+    "web-3": \{"type": "server", "measures": \{"tps": 500}},
+    "ledger-a": \{"type": "database", "links": \{"host": ["db-1"], "switch": ["switch"]}},
+    "ledger-b": \{"type": "database", "links": \{"host": ["db-2"], "switch": ["switch"]}},
+    "ledger-c": \{"type": "database", "links": \{"host": ["db-3"], "switch": ["switch"]}},
+    "archive": \{"type": "database", "links": \{"host": ["db-1"], "switch": ["switch"]}},
+    "payments": \{"type": "app", "links": \{"databases": ["ledger-a", "ledger-b", "ledger-c"],
+      "servers": ["web-1", "web-2", "web-3"]}},
+    "statements": \{"type": "batch", "links": \{"databases": ["ledger-a", "archive"]}}}}
+  """
+
+fn with_bank(scene: fn()) {
+  with_server(() => {
+    expect architect().patch("/model", bank).status() == 204
+    scene()
+  })
+}
+
+fn edit_component(name: Str, definition: Str) -> Reply {
+  architect().patch("/model", "\{\"components\": \{\"{name}\": {definition}}}")
+}
+
+fn report(machines: [Str], state: Str, ttl_seconds: Int = 3600) -> Reply {
+  reports = machines.map(machine => {
+    json.object()
+      .put("machine", machine)
+      .put("state", state)
+      .put("ttl_seconds", ttl_seconds)
+      .finish()
+  })
+
+  monitor().post("/reports", `{"reports":[` + reports.join(",") + "]}")
+}
+
 // Scenes begin just after 09:00 on this day.
 fn report_as_of(time: Str, machine: Str, state: Str) -> Reply {
   fields = json.object().put("machine", machine).put("state", state).put("ttl_seconds", 3600)
-  report = fields.put("observed_at", "2027-03-01T{time}Z").finish()
-  monitor().post("/reports", `{"reports":[` + report + "]}")
+  stamped = fields.put("observed_at", "2027-03-01T{time}Z").finish()
+  monitor().post("/reports", `{"reports":[` + stamped + "]}")
 }
 
 test "a late report doesn't replace a newer one, even after a crash" {
-  with_server(() => {
+  with_bank(() => {
     expect report_as_of("08:59:00", "db-1", "down").int_at("accepted") == 1
     kill()
     start([])
@@ -39,14 +90,14 @@ test "a late report doesn't replace a newer one, even after a crash" {
 }
 
 test "a monitor's clock may be a little ahead, but not far" {
-  with_server(() => {
+  with_bank(() => {
     expect report_as_of("09:00:50", "db-1", "up").int_at("accepted") == 1
     expect report_as_of("09:02:00", "db-1", "up").text_at("ignored.0.reason") == "from_the_future"
   })
 }
 
 test "a report has to expire" {
-  with_server(() => {
+  with_bank(() => {
     for ttl in ["", `,"ttl_seconds":0`, `,"ttl_seconds":604801`] {
       body = `{"reports":[{"machine":"db-1","state":"up"` + ttl + "}]}"
       expect monitor().post("/reports", body).status() == 400
@@ -55,10 +106,63 @@ test "a report has to expire" {
 }
 
 test "only a monitor may report" {
-  with_server(() => {
+  with_bank(() => {
     statuses = [monitor(), operator(), architect(), client("eve"), anonymous()].map(
       caller => caller.post("/reports", `{"reports":[]}`).status()
     )
     expect statuses == [200, 403, 403, 401, 401]
+  })
+}
+
+test "a report on something that isn't a machine is ignored, and the others are kept" {
+  with_bank(() => {
+    receipt = report(["db-1", "payments", "No Such", "db-2"], "up")
+    expect receipt.int_at("accepted") == 2 and receipt.int_at("ignored.size") == 2
+    expect receipt.text_at("ignored.0.machine") == "payments"
+    expect receipt.text_at("ignored.1.reason") == "no_such_machine"
+  })
+}
+
+test "the model survives a power failure, and can be sent back as it was read" {
+  with_bank(() => {
+    before = operator().get("/model")
+    expect before.int_at("components.web-1.measures.tps") == 700
+    power_loss()
+    start([])
+    expect operator().get("/model").body == before.body
+    expect architect().patch("/model", before.body).status() == 204
+    expect operator().get("/model").body == before.body
+  })
+}
+
+test "an edit that's refused says why, and changes nothing" {
+  with_bank(() => {
+    before = operator().get("/model").body
+    refusal = architect().patch("/model", `{"components": {"new": {"type": "host"}, "db-2": null}}`)
+    expect refusal.status() == 422 and refusal.text_at("field") == "components.ledger-b"
+    expect refusal.text_at("message") == "it links to db-2, which isn't a component"
+    expect architect().patch("/model", `{"types": {"server": null}}`).status() == 422
+    expect edit_component("DB-4", `{"type": "host"}`).status() == 400
+    expect operator().get("/model").body == before
+  })
+}
+
+test "of two edits that conflict, only one is saved" {
+  with_bank(() => {
+    expect edit_component("spare", `{"type": "host"}`).status() == 204
+    edits = [("spare", "null"), ("extra", `{"type": "database", "links": {"host": ["spare"]}}`)]
+    statuses = simulate(only: [], () => {
+      tasks.map_index(2, i => edit_component(edits[i].0, edits[i].1).status())
+    })
+
+    expect statuses.sorted() == [204, 422]
+  })
+}
+
+test "operators and architects may read the model, and only architects may edit it" {
+  with_bank(() => {
+    callers = [monitor(), operator(), architect(), anonymous()]
+    expect callers.map(caller => caller.get("/model").status()) == [403, 200, 200, 401]
+    expect callers.map(caller => caller.patch("/model", "\{}").status()) == [403, 403, 204, 401]
   })
 }

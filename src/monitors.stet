@@ -3,7 +3,6 @@ import json { Json }
 import server/http { Request, Response }
 import server/verbs { Verbs }
 import ./access { Monitor }
-import ./names
 import ./reports { Observation, Report }
 import ./state { database, State }
 
@@ -43,7 +42,7 @@ fn post_reports(monitor: Monitor, request: Request, batch: Batch) -> Response {
 
 // Saves the report, or returns why it didn't.
 fn record(edit state: State, new: NewReport, now: Moment) -> Reason? {
-  if names.Name.of(new.machine) is none { return :no_such_machine }
+  if not state.is_machine(new.machine) { return :no_such_machine }
   stated = new.observed_at else now
   if stated > now + max_clock_skew { return :from_the_future }
 

@@ -1,25 +1,80 @@
 // The stored data, and the rules that it follows. Rows are kept in memory, and each change is
 // synced to a log on disk before its response is sent.
+import json { Json }
 import server/saved_state { Tx }
 import server/store
 import ./access { Role }
+import ./model { Component, ComponentType, Model }
+import ./names { Name }
 import ./reports { Report }
 
-// `reports` has each machine's latest report, which stays after it has expired.
-pub type State { pub reports: store.Table<Text, Report> = store.Table() }
+// The model's tables are private, so that `edit_model` is the only way to change them. `reports`
+// has each machine's latest report, which stays after it has expired.
+pub type State {
+  types: store.Table<Name, ComponentType> = store.Table(),
+  components: store.Table<Name, Component> = store.Table(),
+  pub reports: store.Table<Text, Report> = store.Table(),
+}
+
 pub State is store.Tables
 
 pub const database = saved_state.Database<State>.new()
 
+pub fn State.model(self) -> Model {
+  Model {
+    types: Map.of_pairs(@types.all().to_list()),
+    components: Map.of_pairs(@components.all().to_list()),
+  }
+}
+
+pub fn State.is_machine(self, name: Str) -> Bool {
+  component = @components.get(Name.of(name) else return false) else return false
+  @types.get(component.type_name)?.kind == :machine
+}
+
+// Each entry replaces the whole definition of that name, or removes it if it's none.
+pub data ModelEdit is Json {
+  types: Map<Name, ComponentType?> = Map(),
+  components: Map<Name, Component?> = Map(),
+}
+
+// Fails with a model.Problem if the result isn't a model that can be evaluated. The State is then
+// half edited, so the change has to be given up.
+pub fn State.edit_model(edit self, changes: ModelEdit) {
+  for name, definition in changes.types {
+    if definition is some(new) { @types.put(name, new) } else { @types.remove(name) }
+  }
+
+  for name, component in changes.components {
+    if component is some(new) { @components.put(name, new) } else { @components.remove(name) }
+  }
+
+  _ = model.validate(@model())
+
+  // A new machine mustn't inherit the report of an old one that had its name.
+  for name in @reports.all().keys() {
+    if not @is_machine(name) { @reports.remove(name) }
+  }
+}
+
 pub State is saved_state.Stored {
   // This runs after every change, whichever route made it. If a rule is broken, nothing is saved.
   fn rules(before: State, after: State, edit tx: Tx) {
-    State { reports } = after  // A new table won't compile until it's listed here.
+    State { types, components, reports } = after  // A new table won't compile until it's listed.
 
-    by_monitor = reports.all_changes(before.reports, (_, _, new) => {
-      new is none or tx.role == Role.monitor.number
+    is_architect = tx.role == Role.architect.number
+    by_architect = types.all_changes(before.types, (_, _, _) => is_architect)
+      and components.all_changes(before.components, (_, _, _) => is_architect)
+    tx.guard_rule("only an architect changes the model", by_architect)
+
+    by_monitor = reports.all_changes(before.reports, (name, _, new) => {
+      if new is none { not after.is_machine(name) } else { tx.role == Role.monitor.number }
     })
 
-    tx.guard_rule("only a monitor reports", by_monitor)
+    tx.guard_rule("only a monitor changes a machine's report", by_monitor)
+
+    of_machines =
+      reports.all_changes(before.reports, (name, _, new) => new is none or after.is_machine(name))
+    tx.guard_rule("only a machine is reported on", of_machines)
   }
 }

@@ -1,17 +1,51 @@
 // These tests break each rule in `State.rules` on purpose. The routes never do, so nothing else
 // would notice if a rule were weakened or removed.
 
+const report = Report { state: :up, observed_at: Moment.epoch(), expires_at: Moment.epoch() }
+
+fn one_machine() -> State {
+  var state = State {}
+  state.types.put("host", ComponentType { kind: :machine })
+  state.components.put("db-1", Component { type_name: "host" })
+  state.reports.put("db-1", report)
+  state
+}
+
 fn is_allowed(role: Role, make_edit: fn(edit State)) -> Bool {
-  before = State {}
+  before = one_machine()
   var after = copy before, tx = saved_state.fake_tx("someone", Moment.epoch(), role.number)
   make_edit(edit after)
   saved_state.run_rules(before, after, edit tx)
   tx.broken_rule is none
 }
 
-const report = Report { state: :up, observed_at: Moment.epoch(), expires_at: Moment.epoch() }
-
-test "only a monitor reports" {
+test "only an architect changes the model" {
   role = each(Role.all)
-  expect is_allowed(role, state => state.reports.put("db-1", report)) == (role is :monitor)
+  expect is_allowed(role, state => state.types.put("disk", ComponentType { kind: :machine }))
+    == (role is :architect)
+  expect is_allowed(role, state => state.components.remove("db-1")) == (role is :architect)
+}
+
+test "only a monitor changes a machine's report" {
+  role = each(Role.all)
+  expect is_allowed(role, state => state.reports.put("db-1", Report { ..report, state: :down }))
+    == (role is :monitor)
+  expect not is_allowed(role, state => state.reports.remove("db-1"))
+}
+
+test "only a machine is reported on" {
+  expect not is_allowed(:monitor, state => state.reports.put("db-2", report))
+}
+
+test "a report is removed when its machine is, or stops being a machine" {
+  var state = one_machine()
+  state.edit_model(
+    json.decode<ModelEdit>(
+      each(
+        `{"components": {"db-1": null}}`,
+        `{"types": {"host": {"kind": "group", "relations": {"a": "host"}, "health": "any of a"}}}`,
+      )
+    )
+  )
+  expect state.reports.size() == 0
 }

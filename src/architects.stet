@@ -1,0 +1,36 @@
+// The routes that read and edit the model.
+import json { Json }
+import server/http { Request, Response }
+import server/verbs { Verbs }
+import ./access { Architect, Viewer }
+import ./model { Model, Problem }
+import ./state { database, ModelEdit }
+
+pub fn add_routes(edit router: http.Router<Text>) {
+  router.with(http.Options { max_body: 32 << 20, cpu: 10s }, group => {
+    group.read("GET /model", show_model)
+
+    // allow(mass-assignment): every field of a definition is the architect's to set.
+    group.write("PATCH /model", edit_model)
+  })
+}
+
+fn show_model(_: Viewer, request: Request) -> Model {
+  database.read(request, state => state.model())
+}
+
+// This has the form of the library's own errors.
+data Refusal is Json { error: Text, message: Text, field: Text }
+
+// The edit is checked in the change that saves it, so two that are each valid can't add up to one
+// that isn't. A response of 422 saves nothing.
+fn edit_model(architect: Architect, request: Request, changes: ModelEdit) -> Response {
+  database.write(request, architect.caller, (state, _) => {
+    state.edit_model(changes) catch Problem(problem) {
+      refusal = Refusal { error: "invalid_model", message: problem.message, field: problem.field }
+      return http.json(422, json.encode(refusal))
+    }
+
+    http.empty(204)
+  })
+}
