@@ -1,0 +1,84 @@
+// The form that every health formula is compiled to. A gate works if it isn't switched off, and its
+// working inputs weigh at least what it needs. A machine is a gate that needs nothing, and is
+// switched off when it fails. It's one gate however many others use it.
+import ./formula { Amount }
+
+pub data Input { gate: Size, weight: Amount }
+pub data Gate { needed: Amount, inputs: List<Input> }
+
+pub type Circuit { pub readonly gates: List<Gate> = [] }
+  claim is_ordered(@gates)
+
+pub spec fn is_ordered(gates: [Gate]) -> Bool {
+  every at in 0..gates.size {
+    every input in gates[at].inputs { input.gate < at }
+  }
+}
+
+// What it means for a gate to work. The claims about health are all in these terms.
+pub spec fn works(gates: [Gate], off: [Bool], at: Int) -> Bool {
+  outcome(gates, off, gates.size).get(at) == true
+}
+
+// Whether each of the first `count` gates works.
+pub spec fn outcome(gates: [Gate], off: [Bool], count: Int) -> [Bool] {
+  claim if 0 <= count <= gates.size { result.size == count }
+
+  last = gates.get(count - 1) else return []
+  earlier = outcome(gates, off, count - 1)
+  earlier + [off.get(count - 1) != true and weight_of(last.inputs, earlier) >= last.needed]
+}
+
+pub spec fn weight_of(inputs: [Input], working: [Bool]) -> Int {
+  inputs.sum(input => if working.get(input.gate) == true { input.weight } else { 0 })
+}
+
+pub fn Circuit.new() -> Circuit { Circuit {} }
+
+// Adds a gate, and returns its position.
+pub fn Circuit.add(edit self, take gate: Gate) -> Size {
+  require gate.inputs.all(input => input.gate < @gates.size)
+
+  @gates.push(gate)
+  @gates.size - 1
+}
+
+pub fn Gate.support(self, working: [Bool]) -> Int {
+  claim result == weight_of(@inputs, working)
+
+  @inputs.sum(input => if working[input.gate] { input.weight } else { 0 })
+}
+
+// Returns whether each gate works.
+pub fn Circuit.evaluate(self, off: [Bool]) -> List<Bool> {
+  require off.size == @gates.size
+  claim result == outcome(@gates, off, @gates.size)
+
+  var working = List<Bool>()
+  for at, gate in @gates {
+    invariant working == outcome(@gates, off, at)
+
+    working.push(not off[at] and gate.support(working) >= gate.needed)
+  }
+
+  working
+}
+
+// Switching more gates off never makes one work.
+pub proof fn failures_never_help(gates: [Gate], fewer: [Bool], more: [Bool], count: Int) {
+  require fewer.size == more.size,
+    every i in 0..fewer.size {
+      if fewer[i] { more[i] }
+    }
+
+  require 0 <= count <= gates.size
+  claim every at in 0..count {
+    if outcome(gates, more, count)[at] { outcome(gates, fewer, count)[at] }
+  }
+
+  if count > 0 {
+    failures_never_help(gates, fewer, more, count - 1)
+    prove weight_of(gates[count - 1].inputs, outcome(gates, more, count - 1))
+      <= weight_of(gates[count - 1].inputs, outcome(gates, fewer, count - 1))
+  }
+}
