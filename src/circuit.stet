@@ -64,6 +64,20 @@ pub fn Circuit.evaluate(self, off: [Bool]) -> List<Bool> {
   working
 }
 
+// Returns `top` and the gates that it rests on, each once. It only goes through those that pass
+// `should_visit`.
+pub fn Circuit.beneath(self, top: Size, should_visit: fn(Size) -> Bool) -> List<Size> {
+  var found: List<Size> = [top], seen = Set<Size>(), next = 0
+  while found.get(next) is some(at) {
+    next += 1
+    for input in @gates[at].inputs {
+      if should_visit(input.gate) and seen.add(input.gate) { found.push(input.gate) }
+    }
+  }
+
+  found
+}
+
 // Switching more gates off never makes one work.
 pub proof fn failures_never_help(gates: [Gate], fewer: [Bool], more: [Bool], count: Int) {
   require fewer.size == more.size,

@@ -4,6 +4,7 @@ import json { Json }
 import server/saved_state { Tx }
 import server/store
 import ./access { Role }
+import ./estate
 import ./model { Component, ComponentType, Model }
 import ./names { Name }
 import ./reports { Report }
@@ -49,7 +50,7 @@ pub fn State.edit_model(edit self, changes: ModelEdit) {
     if component is some(new) { @components.put(name, new) } else { @components.remove(name) }
   }
 
-  _ = model.validate(@model())
+  _ = estate.compile(@model())
 
   // A new machine mustn't inherit the report of an old one that had its name.
   for name in @reports.all().keys() {
