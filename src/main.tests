@@ -166,3 +166,16 @@ test "operators and architects may read the model, and only architects may edit 
     expect callers.map(caller => caller.patch("/model", "\{}").status()) == [403, 403, 204, 401]
   })
 }
+
+test "an edit to a database is refused if a service would then count a machine twice" {
+  with_bank(() => {
+    two_databases = """
+      \{"types": \{"batch": \{"kind": "service", "relations": \{"databases": "database"},
+        "health": "2 of databases"}},
+       "components": \{"archive": \{"type": "database", "links": \{"host": ["db-2"]}}}}
+      """
+    expect architect().patch("/model", two_databases).status() == 204
+    refusal = edit_component("archive", `{"type": "database", "links": {"host": ["db-1"]}}`)
+    expect refusal.status() == 422 and refusal.contains("would count db-1 twice")
+  })
+}

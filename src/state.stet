@@ -7,6 +7,7 @@ import ./access { Role }
 import ./estate
 import ./model { Component, ComponentType, Model }
 import ./names { Name }
+import ./redundancy
 import ./reports { Report }
 
 // The model's tables are private, so that `edit_model` is the only way to change them. `reports`
@@ -50,7 +51,7 @@ pub fn State.edit_model(edit self, changes: ModelEdit) {
     if component is some(new) { @components.put(name, new) } else { @components.remove(name) }
   }
 
-  _ = estate.compile(@model())
+  redundancy.check_counts(estate.compile(@model()))
 
   // A new machine mustn't inherit the report of an old one that had its name.
   for name in @reports.all().keys() {
