@@ -9,11 +9,13 @@ import server/saved_state
 import ./access
 import ./architects
 import ./monitors
+import ./operators
 import ./state { database }
 
 fn add_routes(edit router: http.Router<Text>) {
   architects.add_routes(edit router)
   monitors.add_routes(edit router)
+  operators.add_routes(edit router)
   router.health("/healthz", () => true)
 }
 

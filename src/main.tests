@@ -1,7 +1,9 @@
 // These tests run the real server on a simulated network, disk and clock.
 import json
 import tasks
-import server/scenarios { Reply, TestClient, anonymous, as_user, kill, power_loss, start }
+import server/scenarios {
+  Reply, TestClient, anonymous, as_user, kill, move_clock, power_loss, start, stored_rows, wait,
+}
 
 with scenarios
 
@@ -177,5 +179,89 @@ test "an edit to a database is refused if a service would then count a machine t
     expect architect().patch("/model", two_databases).status() == 204
     refusal = edit_component("archive", `{"type": "database", "links": {"host": ["db-1"]}}`)
     expect refusal.status() == 422 and refusal.contains("would count db-1 twice")
+  })
+}
+
+const every_machine: List<Str> = ["db-1", "db-2", "db-3", "switch", "web-1", "web-2", "web-3"]
+
+// Each service and its health, in the order that they're listed.
+fn overview() -> Text {
+  reply = operator().get("/services")
+  List
+    .filled_by(reply.int_at("services.size"), i => {
+      "{reply.text_at("services.{i}.name")} {reply.text_at("services.{i}.health")}"
+    })
+    .join(", ")
+}
+
+test "services' health follows the reports, with the worst first" {
+  with_bank(() => {
+    expect overview() == "payments unknown, statements unknown"
+    _ = report(every_machine, "up")
+    expect overview() == "payments healthy, statements healthy"
+    _ = report(["db-1"], "down")
+    expect overview() == "statements down, payments healthy"
+    _ = report(["web-2", "web-3"], "down")
+    expect overview() == "payments down, statements down"
+  })
+}
+
+test "a report counts as unknown once it has expired, unless it's renewed" {
+  with_bank(() => {
+    _ = report(every_machine, "up")
+    _ = report(["db-1"], each("up", "down"), ttl_seconds: 30)
+    _ = report(["db-2"], "up", ttl_seconds: 30)
+    wait(20s)
+    _ = report(["db-2"], "up", ttl_seconds: 30)
+    wait(11s)
+    expect overview() == "statements unknown, payments healthy"
+
+    // It goes on expiring while the server is stopped.
+    kill()
+    wait(20s)
+    start([])
+    expect overview() == "payments unknown, statements unknown"
+  })
+}
+
+test "a report's time to live starts when it was observed" {
+  with_bank(() => {
+    _ = report(["switch"], "up")
+    expect report_as_of("07:59:00", "db-1", "up").int_at("accepted") == 1
+    expect overview() == "payments unknown, statements unknown"
+    _ = report_as_of("08:30:00", "db-1", "up")
+    expect overview() == "payments unknown, statements healthy"
+  })
+}
+
+test "after the clock is set back, old reports aren't believed and new ones are" {
+  with_bank(() => {
+    _ = report(every_machine, "up")
+    move_clock(-2h)
+    expect overview() == "payments unknown, statements unknown"
+    _ = report(["switch"], "down")
+    expect overview() == "payments down, statements down"
+  })
+}
+
+test "when monitors report at the same time, the latest observation stands" {
+  with_bank(() => {
+    _ = report(every_machine, "up")
+    move_clock(10m)
+    sent = [("09:05:00", "up"), ("09:07:00", "down"), ("09:06:00", "up")]
+    _ = simulate(
+      only: [],
+      () => tasks.map_index(3, i => report_as_of(sent[i].0, "switch", sent[i].1)),
+    )
+    expect overview() == "payments down, statements down"
+  })
+}
+
+test "whatever fails, a batch of reports is saved whole or not at all, and kept once acknowledged" {
+  with_bank(() => {
+    reply = simulate(() => report(every_machine, "up"))
+    saved = stored_rows("reports").size
+    expect saved == 0 or saved == every_machine.size
+    if reply.end is :status(200) { expect saved == every_machine.size }
   })
 }

@@ -1,0 +1,33 @@
+// The routes that show health. Nothing that they show is stored or cached, so none of it can
+// outlast the reports that it came from.
+import error
+import server/http { Request }
+import server/verbs { Verbs }
+import ./access { Viewer }
+import ./estate
+import ./reports
+import ./situation { Situation }
+import ./state { database, State }
+import ./views
+
+pub fn add_routes(edit router: http.Router<Text>) {
+  router.with(http.Options { cpu: 10s }, group => { group.read("GET /services", list_services) })
+}
+
+fn list_services(_: Viewer, request: Request) -> views.Overview {
+  look(request, (now, _) => views.overview(now))
+}
+
+fn look<R: Copy + Owned>(
+  request: Request,
+  view: pure fn(Situation, State) -> R fails error.Error,
+) -> R {
+  // In the other order, a report that's saved in between would seem to be from the future.
+  saved = database.state()
+  time = Clock.now()
+  request.compute(() => {
+    whole = estate.compile(saved.model()) catch _ { panic("only a model that compiles is saved") }
+    now = situation.observe(whole, name => reports.status_at(saved.reports.get(name), time))
+    view(now, saved.value)
+  })
+}
