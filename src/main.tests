@@ -265,3 +265,22 @@ test "whatever fails, a batch of reports is saved whole or not at all, and kept 
     if reply.end is :status(200) { expect saved == every_machine.size }
   })
 }
+
+test "an outage is shown with its causes, and with what each condition has and needs" {
+  with_bank(() => {
+    _ = report(["db-1", "db-2", "switch", "web-1"], "up")
+    _ = report(["web-2", "web-3"], "down")
+    causes = `[{"machine":"web-2","state":"down"},{"machine":"web-3","state":"down"}]`
+    expect operator().get("/services").json_at("services.0.causes") == causes
+
+    payments = operator().get("/components/payments")
+    expect payments.text_at("health") == "down" and payments.json_at("causes") == causes
+    expect payments.json_at("other_failures") == `[{"machine":"db-3","state":"unknown"}]`
+    expect payments.json_at("conditions.0")
+      == `{"condition":"2 of databases.host","needed":2,"working":2,"unknown":1}`
+    expect payments.json_at("conditions.1")
+      == `{"condition":"1000 tps of servers","needed":1000,"working":700,"unknown":0}`
+    expect operator().get("/components/ledger-c").text_at("health") == "unknown"
+    expect operator().get("/components/loans").status() == 404
+  })
+}

@@ -5,17 +5,25 @@ import server/http { Request }
 import server/verbs { Verbs }
 import ./access { Viewer }
 import ./estate
+import ./names { Name }
 import ./reports
 import ./situation { Situation }
 import ./state { database, State }
 import ./views
 
 pub fn add_routes(edit router: http.Router<Text>) {
-  router.with(http.Options { cpu: 10s }, group => { group.read("GET /services", list_services) })
+  router.with(http.Options { cpu: 10s }, group => {
+    group.read("GET /services", list_services)
+    group.read("GET /components/:name", show_component)
+  })
 }
 
 fn list_services(_: Viewer, request: Request) -> views.Overview {
   look(request, (now, _) => views.overview(now))
+}
+
+fn show_component(_: Viewer, request: Request, name: Name) -> views.ComponentView {
+  look(request, (now, _) => views.component(now, name))
 }
 
 fn look<R: Copy + Owned>(

@@ -1,15 +1,26 @@
 // The health of every component at one moment.
+import ./causes
+import ./circuit { Circuit }
 import ./estate { Estate }
 import ./health { Health }
 import ./model { Kind }
 import ./names { Name }
 import ./reports { Status }
 
-// Both lists have an item for each gate.
+// One way for the unknowns to turn out.
+data Case { off: List<Bool>, working: List<Bool> }
+
+fn Case.new(wiring: Circuit, take off: List<Bool>) -> Case {
+  Case { working: wiring.evaluate(off), off }
+}
+
+// The lists have an item for each gate.
 pub type Situation {
   pub readonly estate: Estate,
   pub readonly statuses: List<Status>,
   pub readonly health: List<Health>,
+  best: Case,
+  worst: Case,
 }
 
 pub fn observe(take whole: Estate, status_of: fn(Str) -> Status) -> Situation {
@@ -17,7 +28,9 @@ pub fn observe(take whole: Estate, status_of: fn(Str) -> Status) -> Situation {
   for gate, name in whole.machines { statuses[gate] = status_of(name) }
 
   assessed = health.assess(whole.circuit, statuses)
-  Situation { estate: whole, statuses, health: assessed }
+  best = Case(whole.circuit, health.best_case(statuses))
+  worst = Case(whole.circuit, health.worst_case(statuses))
+  Situation { estate: whole, statuses, health: assessed, best, worst }
 }
 
 pub fn Situation.health_of(self, name: Str) -> Health { @health[@estate.part(name).gate] }
@@ -27,4 +40,29 @@ pub fn Situation.names_of(self, kind: Kind) -> List<Name> {
   @estate.parts
     .filter_map((name, part) => if part.kind == kind { copy name } else { none })
     .sorted()
+}
+
+pub fn Situation.status_of(self, machine: Str) -> Status { @statuses[@estate.part(machine).gate] }
+
+// The machines that keep a component from being healthy. An outage is explained by those that are
+// known to be down, and doubt by those and the unknown ones together.
+pub fn Situation.causes(self, name: Str) -> List<Name> {
+  top = @estate.part(name).gate
+  case = if @health[top] is :down { @best } else { @worst }
+  @machines_among(causes.of_failure(@estate.circuit, case.off, case.working, top))
+}
+
+// The machines that a component's formula depends on, directly or not.
+pub fn Situation.machines_beneath(self, name: Str) -> List<Name> {
+  @machines_among(@estate.circuit.beneath(@estate.part(name).gate, _ => true))
+}
+
+fn Situation.machines_among(self, gates: [Size]) -> List<Name> {
+  gates.filter_map(gate => copy @estate.machines.get(gate)).sorted()
+}
+
+// The weight of a gate's inputs that surely work, and of those that may.
+pub fn Situation.support(self, at: Size) -> (Int, Int) {
+  gate = @estate.circuit.gates[at]
+  (gate.support(@worst.working), gate.support(@best.working))
 }

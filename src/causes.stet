@@ -1,0 +1,60 @@
+// Which failures are responsible for a gate that doesn't work.
+//
+// A failure is responsible if it can tip the balance: the gate would survive some set of the other
+// failures, but not that set and this one together. Deciding that is NP-hard, so it's only done
+// exactly for a small incident. A large one blames every failure that has a chain of failed gates
+// up to the top, which includes all that are responsible.
+import ./circuit { Circuit, Gate, Input }
+
+// The most gates and inputs to evaluate, over all the sets of failures that are tried.
+const max_work = 1 << 18
+
+// Returns gates that are switched off. `working` is the circuit's evaluation with `off`.
+pub fn of_failure(wiring: Circuit, off: [Bool], working: [Bool], top: Size) -> List<Size> {
+  if working[top] { return [] }
+  failed = wiring.beneath(top, gate => not working[gate])
+  suspects = failed.filter(gate => off[gate])
+  size = failed.sum(gate => 1 + wiring.gates[gate].inputs.count(input => not working[input.gate]))
+  if suspects.size > 18 or size << suspects.size > max_work { return suspects }
+
+  (incident, positions) = extract(wiring, working, failed.sorted())
+  switches = suspects.map(gate => positions[gate])
+  survives = List.filled_by(1 << suspects.size, set => survives_set(incident, switches, set))
+  var responsible = List<Size>()
+  for bit, suspect in suspects {
+    if can_tip(survives, 1 << bit) { responsible.push(suspect) }
+  }
+
+  responsible
+}
+
+// Returns a circuit of just the failed gates, and where each is in it. The others work with any set
+// of the failures, so what they give is taken off what's needed.
+fn extract(wiring: Circuit, working: [Bool], failed: [Size]) -> (Circuit, Map<Size, Size>) {
+  var incident = Circuit(), positions = Map<Size, Size>()
+  for at in failed {
+    gate = wiring.gates[at]
+    inputs = gate.inputs
+      .filter(input => not working[input.gate])
+      .map(input => Input { gate: positions[input.gate], weight: input.weight })
+    positions[at] = incident.add(Gate { needed: gate.needed - gate.support(working), inputs })
+  }
+
+  (incident, positions)
+}
+
+// `set` has a bit for each of the switches.
+fn survives_set(incident: Circuit, switches: [Size], set: Int) -> Bool {
+  var off = List.filled(incident.gates.size, false)
+  for bit, gate in switches { off[gate] = (set >> bit) & 1 == 1 }
+
+  incident.evaluate(off)[off.size - 1]
+}
+
+fn can_tip(survives: [Bool], failure: Int) -> Bool {
+  for set, is_survived in survives {
+    if is_survived and not survives[set | failure] { return true }
+  }
+
+  false
+}

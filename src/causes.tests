@@ -1,0 +1,39 @@
+import ./model { Model }
+import ./sketches { sketch, status_of }
+import ./situation
+import ./estate
+
+fn blamed(definitions: Model, down: Str, unknown: Str = "") -> Text {
+  now = situation.observe(estate.compile(definitions), name => status_of(name, down, unknown))
+  now.causes("app").join("")
+}
+
+test "a failure that redundancy has absorbed isn't blamed" {
+  definitions = sketch("all of hosts and all of pools", "a", ["bc", "de"])
+  expect blamed(definitions, "b") == ""
+  expect blamed(definitions, "ab") == "a"
+  expect blamed(definitions, "abde") == "ade"
+}
+
+test "failures that are equally at fault are all blamed" {
+  expect blamed(sketch("2 of hosts", "abc"), "abc") == "abc"
+}
+
+test "a failure that another only hides isn't blamed" {
+  // Both pools need s, and losing a would only cost one of them.
+  expect blamed(sketch("any of pools", "", ["as", "bs"], pool_health: "all of hosts"), "as") == "s"
+}
+
+test "an unknown machine is blamed for doubt, but not for an outage" {
+  expect blamed(sketch("2 of hosts", "abc"), "a", unknown: "b") == "ab"
+  expect blamed(sketch("2 of hosts", "abc"), "ac", unknown: "b") == "ac"
+}
+
+test "no failure is blamed if the service would be down without any" {
+  expect blamed(sketch("3 of hosts", "ab"), "a") == ""
+}
+
+test "a large incident still leaves out failures that were absorbed" {
+  many = "abcdefghijklmnopqrstuvw"
+  expect blamed(sketch("any of hosts and all of pools", many, ["xy"]), many + "x") == many
+}
