@@ -14,6 +14,7 @@ pub type Estate {
   pub readonly circuit: Circuit = Circuit(),
   pub readonly parts: Map<Name, Part> = Map(),
   pub readonly machines: Map<Size, Name> = Map(),  // by gate
+  pub readonly services: Map<Size, Name> = Map(),  // by gate
   steps: Int = 0,
 }
 
@@ -46,6 +47,7 @@ fn Estate.add_component(edit self, valid: ValidModel, name: Name) {
 
   kind = valid.kind_of(name)
   if kind is :machine { @machines[gate] = name }
+  if kind is :service { @services[gate] = name }
   @parts[name] = Part { kind, gate, conditions }
 }
 

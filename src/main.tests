@@ -284,3 +284,40 @@ test "an outage is shown with its causes, and with what each condition has and n
     expect operator().get("/components/loans").status() == 404
   })
 }
+
+fn payments_single_points() -> Text {
+  operator().get("/components/payments").json_at("single_points_of_failure")
+}
+
+test "single points of failure include what's shared, and grow as redundancy is used up" {
+  with_bank(() => {
+    _ = report(every_machine, "up")
+    expect payments_single_points() == `["switch"]`
+    _ = report(["db-3", "web-3"], "down")
+    expect payments_single_points() == `["db-1","db-2","switch","web-1","web-2"]`
+    _ = report(["db-2"], "down")
+    expect payments_single_points() == "[]"
+  })
+}
+
+test "a machine whose spare is unknown is only a possible single point" {
+  with_bank(() => {
+    _ = report(every_machine.filter(machine => machine != "db-3"), "up")
+    payments = operator().get("/components/payments")
+    expect payments.json_at("single_points_of_failure") == `["switch"]`
+    expect payments.json_at("possible_single_points") == `["db-1","db-2"]`
+    expect operator().get("/single-points").json_at("single_points.0")
+      == `{"machine":"db-1","state":"up","takes_down":["statements"],"may_take_down":["payments"]}`
+  })
+}
+
+test "single points are listed in pages" {
+  with_bank(() => {
+    _ = report(every_machine, "up")
+    first = operator().get("/single-points?limit=1")
+    expect first.text_at("single_points.0.machine") == "db-1" and first.text_at("next") == "db-1"
+    rest = operator().get("/single-points?after=db-1")
+    expect rest.int_at("single_points.size") == 1 and rest.json_at("next") == "null"
+    expect rest.json_at("single_points.0.takes_down") == `["payments","statements"]`
+  })
+}

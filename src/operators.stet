@@ -15,6 +15,7 @@ pub fn add_routes(edit router: http.Router<Text>) {
   router.with(http.Options { cpu: 10s }, group => {
     group.read("GET /services", list_services)
     group.read("GET /components/:name", show_component)
+    group.read("GET /single-points", list_single_points)
   })
 }
 
@@ -24,6 +25,13 @@ fn list_services(_: Viewer, request: Request) -> views.Overview {
 
 fn show_component(_: Viewer, request: Request, name: Name) -> views.ComponentView {
   look(request, (now, _) => views.component(now, name))
+}
+
+type PageSize = Int where 1 <= it <= 200
+data Wanted is http.Query { after: Text = "", limit: PageSize = 100 }
+
+fn list_single_points(_: Viewer, request: Request, wanted: Wanted) -> views.SinglePoints {
+  look(request, (now, _) => views.single_points(now, wanted.after, wanted.limit))
 }
 
 fn look<R: Copy + Owned>(

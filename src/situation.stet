@@ -6,6 +6,7 @@ import ./health { Health }
 import ./model { Kind }
 import ./names { Name }
 import ./reports { Status }
+import ./risks { Risks }
 
 // One way for the unknowns to turn out.
 data Case { off: List<Bool>, working: List<Bool> }
@@ -65,4 +66,16 @@ fn Situation.machines_among(self, gates: [Size]) -> List<Name> {
 pub fn Situation.support(self, at: Size) -> (Int, Int) {
   gate = @estate.circuit.gates[at]
   (gate.support(@worst.working), gate.support(@best.working))
+}
+
+pub fn Situation.risks(self) -> Risks { Risks(@estate.circuit, @statuses) }
+
+// What one more machine's failure would do, to the gates in `outages` for certain, and to those in
+// `doubts` depending on the unknowns.
+pub data Impact { outages: Set<Size>, doubts: Set<Size> }
+
+pub fn Situation.impact(self, chances: Risks, machine: Str) -> Impact {
+  gate = @estate.part(machine).gate
+  outages = chances.outages(gate)
+  Impact { doubts: chances.no_longer_healthy(gate).difference(outages), outages }
 }

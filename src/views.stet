@@ -46,14 +46,25 @@ pub data ComponentView is Json {
   conditions: List<ConditionView>,
   causes: List<Failure>,
   other_failures: List<Failure>,
+  single_points_of_failure: List<Name>,
+  possible_single_points: List<Name>,
 }
 
 pub fn component(now: Situation, name: Name) -> ComponentView {
   part = find(now, name)
   causes = now.causes(name)
   blamed = Set.of(causes)
-  others =
-    now.machines_beneath(name).filter(it => now.status_of(it) is not :up and not blamed.has(it))
+  machines = now.machines_beneath(name)
+  others = machines.filter(it => now.status_of(it) is not :up and not blamed.has(it))
+
+  risks = now.risks()
+  var certain = List<Name>(), possible = List<Name>()
+  for machine in machines {
+    impact = now.impact(risks, machine)
+    if impact.outages.has(part.gate) { certain.push(machine) }
+    if impact.doubts.has(part.gate) { possible.push(machine) }
+  }
+
   ComponentView {
     name,
     kind: part.kind,
@@ -61,6 +72,8 @@ pub fn component(now: Situation, name: Name) -> ComponentView {
     conditions: part.conditions.map(wired => condition(now, wired)),
     causes: failures(now, causes),
     other_failures: failures(now, others),
+    single_points_of_failure: certain,
+    possible_single_points: possible,
   }
 }
 
@@ -76,4 +89,37 @@ fn condition(now: Situation, wired: WiredCondition) -> ConditionView {
     working: surely,
     unknown: possibly - surely,
   }
+}
+
+pub data SinglePoint {
+  machine: Name,
+  state: Status,
+  takes_down: List<Name>,
+  may_take_down: List<Name>,
+}
+
+// `next` is what to pass as `after` for the next page, if there may be one.
+pub data SinglePoints { single_points: List<SinglePoint>, next: Name? }
+pub SinglePoints is Json { writes_null = true }
+
+// The machines whose failure would take a service down, or may, in order of name.
+pub fn single_points(now: Situation, after: Str, limit: Int) -> SinglePoints {
+  risks = now.risks()
+  var found = List<SinglePoint>()
+  for machine in now.names_of(:machine) {
+    if machine <= after { continue }
+    impact = now.impact(risks, machine)
+    takes_down = services_among(now, impact.outages)
+    may_take_down = services_among(now, impact.doubts)
+    if takes_down.is_empty() and may_take_down.is_empty() { continue }
+
+    found.push(SinglePoint { machine, state: now.status_of(machine), takes_down, may_take_down })
+    if found.size == limit { return SinglePoints { single_points: found, next: machine } }
+  }
+
+  SinglePoints { single_points: found, next: none }
+}
+
+fn services_among(now: Situation, gates: Set<Size>) -> List<Name> {
+  gates.keys().filter_map(gate => copy now.estate.services.get(gate)).sorted()
 }
