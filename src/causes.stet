@@ -37,7 +37,10 @@ fn extract(wiring: Circuit, working: [Bool], failed: [Size]) -> (Circuit, Map<Si
     inputs = gate.inputs
       .filter(input => not working[input.gate])
       .map(input => Input { gate: positions[input.gate], weight: input.weight })
-    positions[at] = incident.add(Gate { needed: gate.needed - gate.support(working), inputs })
+
+    // A group that's down for maintenance may have more than it needs.
+    needed = max(gate.needed - gate.support(working), 0)
+    positions[at] = incident.add(Gate { needed, inputs })
   }
 
   (incident, positions)

@@ -37,3 +37,9 @@ test "a large incident still leaves out failures that were absorbed" {
   many = "abcdefghijklmnopqrstuvw"
   expect blamed(sketch("any of hosts and all of pools", many, ["xy"]), many + "x") == many
 }
+
+test "a group that's down for maintenance isn't blamed on its machines" {
+  whole = estate.compile(sketch("any of pools", "", ["ab", "c"]))
+  now = situation.observe(whole, name => status_of(name, "c"))
+  expect now.without("p0").causes("app") == ["c"]
+}

@@ -78,6 +78,16 @@ pub fn Circuit.beneath(self, top: Size, should_visit: fn(Size) -> Bool) -> List<
   found
 }
 
+// Returns whether each gate is `bottom` or rests on it.
+pub fn Circuit.above(self, bottom: Size) -> List<Bool> {
+  var is_above = List<Bool>()
+  for at, gate in @gates {
+    is_above.push(at == bottom or gate.inputs.any(input => is_above[input.gate]))
+  }
+
+  is_above
+}
+
 // Switching more gates off never makes one work.
 pub proof fn failures_never_help(gates: [Gate], fewer: [Bool], more: [Bool], count: Int) {
   require fewer.size == more.size,

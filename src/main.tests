@@ -321,3 +321,44 @@ test "single points are listed in pages" {
     expect rest.json_at("single_points.0.takes_down") == `["payments","statements"]`
   })
 }
+
+fn maintenance(name: Str) -> Reply { operator().get("/components/{name}/maintenance") }
+
+test "maintenance shows its effect on each service that depends on it, and changes nothing" {
+  with_bank(() => {
+    _ = report(every_machine, "up")
+    effect = maintenance("db-1")
+    expect effect.json_at("is_safe") == "false" and effect.int_at("services.size") == 2
+    expect effect.json_at("services.0")
+      == `{"name":"statements","health_now":"healthy","health_during":"down"}`
+    expect effect.text_at("services.1.health_during") == "healthy"
+
+    expect maintenance("db-2").json_at("is_safe") == "true"
+    expect maintenance("db-2").int_at("services.size") == 1
+    expect maintenance("ledger-a").json_at("is_safe") == "true"
+    expect maintenance("payments").json_at("is_safe") == "false"
+    expect maintenance("loans").status() == 404
+    expect overview() == "payments healthy, statements healthy"
+  })
+}
+
+test "maintenance isn't safe if it relies on a machine whose report has expired" {
+  with_bank(() => {
+    _ = report(every_machine, "up")
+    _ = report(["db-3"], "up", ttl_seconds: 5)
+    expect maintenance("db-2").json_at("is_safe") == "true"
+    wait(5s)
+    expect maintenance("db-2").json_at("is_safe") == "false"
+    expect maintenance("db-2").text_at("services.0.health_during") == "unknown"
+  })
+}
+
+test "the single points during maintenance can be seen beforehand" {
+  with_bank(() => {
+    _ = report(every_machine, "up")
+    during = operator().get("/single-points?without=ledger-c")
+    expect during.int_at("single_points.size") == 3
+    expect during.text_at("single_points.1.machine") == "db-2"
+    expect operator().get("/single-points?without=loans").status() == 404
+  })
+}

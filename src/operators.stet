@@ -15,6 +15,7 @@ pub fn add_routes(edit router: http.Router<Text>) {
   router.with(http.Options { cpu: 10s }, group => {
     group.read("GET /services", list_services)
     group.read("GET /components/:name", show_component)
+    group.read("GET /components/:name/maintenance", show_maintenance)
     group.read("GET /single-points", list_single_points)
   })
 }
@@ -27,11 +28,20 @@ fn show_component(_: Viewer, request: Request, name: Name) -> views.ComponentVie
   look(request, (now, _) => views.component(now, name))
 }
 
+fn show_maintenance(_: Viewer, request: Request, name: Name) -> views.Maintenance {
+  look(request, (now, _) => views.maintenance(now, name))
+}
+
 type PageSize = Int where 1 <= it <= 200
-data Wanted is http.Query { after: Text = "", limit: PageSize = 100 }
+
+// `without` asks what the single points would be while that component is down for maintenance.
+data Wanted is http.Query { after: Text = "", limit: PageSize = 100, without: Name? = none }
 
 fn list_single_points(_: Viewer, request: Request, wanted: Wanted) -> views.SinglePoints {
-  look(request, (now, _) => views.single_points(now, wanted.after, wanted.limit))
+  look(request, (now, _) => {
+    name = wanted.without else return views.single_points(now, wanted.after, wanted.limit)
+    views.single_points(views.without(now, name), wanted.after, wanted.limit)
+  })
 }
 
 fn look<R: Copy + Owned>(

@@ -28,10 +28,22 @@ pub fn observe(take whole: Estate, status_of: fn(Str) -> Status) -> Situation {
   var statuses = List.filled(whole.circuit.gates.size, Status.up)
   for gate, name in whole.machines { statuses[gate] = status_of(name) }
 
+  Situation(whole, statuses)
+}
+
+fn Situation.new(take whole: Estate, take statuses: List<Status>) -> Situation {
   assessed = health.assess(whole.circuit, statuses)
   best = Case(whole.circuit, health.best_case(statuses))
   worst = Case(whole.circuit, health.worst_case(statuses))
   Situation { estate: whole, statuses, health: assessed, best, worst }
+}
+
+// How things would be with a component down for maintenance. A group's members stay as they are,
+// and still count by any route that doesn't go through it.
+pub fn Situation.without(self, name: Str) -> Situation {
+  var statuses = copy @statuses
+  statuses[@estate.part(name).gate] = :down
+  Situation(@estate, statuses)
 }
 
 pub fn Situation.health_of(self, name: Str) -> Health { @health[@estate.part(name).gate] }
@@ -56,6 +68,12 @@ pub fn Situation.causes(self, name: Str) -> List<Name> {
 // The machines that a component's formula depends on, directly or not.
 pub fn Situation.machines_beneath(self, name: Str) -> List<Name> {
   @machines_among(@estate.circuit.beneath(@estate.part(name).gate, _ => true))
+}
+
+// The services whose formulas depend on a component, including itself if it's one.
+pub fn Situation.services_above(self, name: Str) -> List<Name> {
+  is_above = @estate.circuit.above(@estate.part(name).gate)
+  @names_of(:service).filter(service => is_above[@estate.part(service).gate])
 }
 
 fn Situation.machines_among(self, gates: [Size]) -> List<Name> {

@@ -123,3 +123,31 @@ pub fn single_points(now: Situation, after: Str, limit: Int) -> SinglePoints {
 fn services_among(now: Situation, gates: Set<Size>) -> List<Name> {
   gates.keys().filter_map(gate => copy now.estate.services.get(gate)).sorted()
 }
+
+pub data Effect { name: Name, health_now: Health, health_during: Health }
+
+// It's safe if every service that depends on the component would be healthy without it.
+pub data Maintenance is Json { component: Name, is_safe: Bool, services: List<Effect> }
+
+pub fn maintenance(now: Situation, name: Name) -> Maintenance {
+  during = without(now, name)
+  services = now.services_above(name).map(service => {
+    Effect {
+      name: service,
+      health_now: now.health_of(service),
+      health_during: during.health_of(service),
+    }
+  })
+
+  Maintenance {
+    component: name,
+    is_safe: services.all(service => service.health_during is :healthy),
+    services: services.sorted_by(service => Int(service.health_during)),
+  }
+}
+
+// Fails with 404 if there's no such component.
+pub fn without(now: Situation, name: Name) -> Situation {
+  _ = find(now, name)
+  now.without(name)
+}
