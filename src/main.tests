@@ -362,3 +362,32 @@ test "the single points during maintenance can be seen beforehand" {
     expect operator().get("/single-points?without=loans").status() == 404
   })
 }
+
+test "an operator can see whether a failed machine matters" {
+  with_bank(() => {
+    expect operator().get("/machines/db-1").json_at("last_report") == "null"
+    _ = report(every_machine, "up")
+    _ = report(["db-1", "web-3"], "down", ttl_seconds: 90)
+    expect operator().get("/machines/web-3").json_at("matters") == "false"
+
+    failed = operator().get("/machines/db-1")
+    expect failed.text_at("state") == "down" and failed.json_at("matters") == "true"
+    expect failed.is_time_near("last_report.expires_at", 90s)
+    expect failed.json_at("services.0") == `{"name":"statements","health":"down","is_cause":true}`
+    expect failed.json_at("services.1") == `{"name":"payments","health":"healthy","is_cause":false}`
+    expect operator().get("/machines/payments").status() == 404
+  })
+}
+
+test "only operators and architects see health" {
+  with_bank(() => {
+    callers = [monitor(), operator(), architect(), anonymous()]
+    paths = [
+      "/services", "/single-points", "/machines/db-1", "/components/db-1",
+      "/components/db-1/maintenance",
+    ]
+    for path in paths {
+      expect callers.map(caller => caller.get(path).status()) == [403, 200, 200, 401]
+    }
+  })
+}

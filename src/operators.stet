@@ -16,6 +16,7 @@ pub fn add_routes(edit router: http.Router<Text>) {
     group.read("GET /services", list_services)
     group.read("GET /components/:name", show_component)
     group.read("GET /components/:name/maintenance", show_maintenance)
+    group.read("GET /machines/:name", show_machine)
     group.read("GET /single-points", list_single_points)
   })
 }
@@ -30,6 +31,10 @@ fn show_component(_: Viewer, request: Request, name: Name) -> views.ComponentVie
 
 fn show_maintenance(_: Viewer, request: Request, name: Name) -> views.Maintenance {
   look(request, (now, _) => views.maintenance(now, name))
+}
+
+fn show_machine(_: Viewer, request: Request, name: Name) -> views.MachineView {
+  look(request, (now, saved) => views.machine(now, name, saved.reports.get(name)))
 }
 
 type PageSize = Int where 1 <= it <= 200

@@ -9,6 +9,7 @@ pub type Status = up | down | unknown
 pub Status is Json
 
 pub data Report { state: Observation, observed_at: Moment, expires_at: Moment }
+pub Report is Json
 
 // A report from the future isn't believed either. There can be one after the clock has been set
 // back, and it would otherwise outlast its time to live.

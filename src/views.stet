@@ -5,7 +5,7 @@ import ./estate { Part, WiredCondition }
 import ./health { Health }
 import ./model { Kind }
 import ./names { Name }
-import ./reports { Status }
+import ./reports { Report, Status }
 import ./situation { Situation }
 
 pub data Failure { machine: Name, state: Status }
@@ -150,4 +150,34 @@ pub fn maintenance(now: Situation, name: Name) -> Maintenance {
 pub fn without(now: Situation, name: Name) -> Situation {
   _ = find(now, name)
   now.without(name)
+}
+
+pub data Dependent { name: Name, health: Health, is_cause: Bool }
+
+// `matters` says that the machine is why some service isn't healthy.
+pub data MachineView {
+  name: Name,
+  state: Status,
+  last_report: Report?,
+  matters: Bool,
+  services: List<Dependent>,
+}
+
+pub MachineView is Json { writes_null = true }
+
+pub fn machine(now: Situation, name: Name, last_report: Report?) -> MachineView {
+  if find(now, name).kind is not :machine { fail error.not_found() }
+  state = now.status_of(name)
+  services = now.services_above(name).map(service => {
+    is_cause = state is not :up and now.causes(service).has(name)
+    Dependent { name: service, health: now.health_of(service), is_cause }
+  })
+
+  MachineView {
+    name,
+    state,
+    last_report,
+    matters: services.any(service => service.is_cause),
+    services: services.sorted_by(service => Int(service.health)),
+  }
 }
