@@ -1,6 +1,8 @@
 // These tests run the real server on a simulated network, disk and clock.
 import json
 import tasks
+import server/access_test { Customer }
+import server/request_search
 import server/scenarios {
   Reply, TestClient, anonymous, as_user, kill, move_clock, power_loss, start, stored_rows, wait,
 }
@@ -390,4 +392,32 @@ test "only operators and architects see health" {
       expect callers.map(caller => caller.get(path).status()) == [403, 200, 200, 401]
     }
   })
+}
+
+fn set_up_staff(name: Str) -> Customer {
+  expect architect().patch("/model", bank).status() == 204
+  expect edit_component("{name}-1", `{"type": "host"}`).status() == 204
+  _ = report(["db-1", "db-2", "switch"], "up")
+  for path in ["/machines/db-1", "/components/payments", "/components/db-1/maintenance"] {
+    expect operator().get(path).status() == 200
+  }
+
+  Customer {
+    people: [architect(), operator(), monitor()],
+    refused: [
+      (architect(), "/reports"),
+      (operator(), "POST PUT PATCH DELETE /*"),
+      (monitor(), "/* except /reports /healthz"),
+    ],
+  }
+}
+
+// This finds each route by itself, including any that's added later. All staff share one model.
+test "each role is kept to its own routes" {
+  set_time_limit(5m)
+  access_test.run(with_server, set_up_staff, [:shared("/*")])
+}
+
+test "no sequence of requests breaks a rule or causes a panic" (seed: request_search.Seed) {
+  request_search.run(with_server, seed, set_up_staff)
 }
