@@ -34,6 +34,18 @@ pub Component is Json { type_name as "type" }
 pub data Model { types: Map<Name, ComponentType>, components: Map<Name, Component> }
 pub Model is Json
 
+// The part of the model that one component's health depends on. It has no components if there's
+// none of that name.
+pub fn Model.beneath(take self, top: Name) -> Model {
+  needed = graph.reachable([top], name => {
+    component = @components.get(name) else return []
+    component.links.values().flat_map(targets => targets)
+  })
+
+  @components.retain((name, _) => needed.has(name))
+  self
+}
+
 // Why a model is refused. `field` is the definition at fault, such as "components.db-1".
 pub data Problem { field: Text, message: Text }
 

@@ -165,9 +165,14 @@ fn World.may_take_down(self, host: Name, name: Name) -> Bool {
   @health(name) is :healthy and @health(name, [host]) is :unknown
 }
 
+fn World.observe(self, definitions: Model) -> Situation {
+  situation.observe(estate.compile(definitions), name => @statuses[name])
+}
+
 fn expect_components(world: World, now: Situation) {
   for name in pools + services {
     shown = component(now, name)
+    expect shown == component(world.observe(world.as_model().beneath(name)), name)
     expect shown.health == world.health(name)
     expect shown.single_points_of_failure == hosts.filter(host => world.takes_down(host, name))
     expect shown.possible_single_points == hosts.filter(host => world.may_take_down(host, name))
@@ -214,7 +219,7 @@ fn expect_maintenance(world: World, now: Situation) {
 // Returns the first service's health.
 fn compare(seed: u64) -> Health {
   world = draw_world(seed)
-  now = situation.observe(estate.compile(world.as_model()), name => world.statuses[name])
+  now = world.observe(world.as_model())
   expect_components(world, now)
   expect_services(world, now)
   expect_maintenance(world, now)
