@@ -1,0 +1,132 @@
+#!/usr/bin/env python3
+# Runs the built server on a model near every size limit, over a real socket and a real disk. The
+# program's path is in PROGRAM, and a free port in PORT.
+import http.client
+import json
+import os
+import socket
+import subprocess
+import time
+
+PORT = int(os.environ["PORT"])
+TOKENS = {role: f"token-of-the-{role}-for-tests" for role in ["architect", "monitor", "operator"]}
+ENV = {**os.environ, **{f"{role.upper()}_TOKENS": f"{role}:{token}" for role, token in TOKENS.items()}}
+
+
+def start():
+    """Starts the server, and waits until it's listening."""
+    server = subprocess.Popen([os.environ["PROGRAM"]], env=ENV)
+    while server.poll() is None:
+        try:
+            socket.create_connection(("127.0.0.1", PORT)).close()
+            return server
+        except ConnectionRefusedError:
+            time.sleep(0.05)
+    raise AssertionError("the server didn't start")
+
+
+def call(role, method, path, body=None, status=200):
+    headers = {"Content-Type": "application/json", "Authorization": f"Bearer {TOKENS[role]}"}
+    sent = None if body is None else json.dumps(body)
+    began = time.monotonic()
+    connection = http.client.HTTPConnection("127.0.0.1", PORT, timeout=60)
+    connection.request(method, path, sent, headers)
+    response = connection.getresponse()
+    text = response.read()
+    connection.close()
+    print(f"{time.monotonic() - began:5.2f} s  {response.status} {method} {path[:50]}", flush=True)
+    assert response.status == status, text[:500]
+    return json.loads(text) if text else None
+
+
+def get(path):
+    return call("operator", "GET", path)
+
+
+def report(machines, state):
+    for at in range(0, len(machines), 10_000):
+        batch = [{"machine": name, "state": state, "ttl_seconds": 600} for name in machines[at:at + 10_000]]
+        assert call("monitor", "POST", "/reports", {"reports": batch})["accepted"] == len(batch)
+
+
+def longest(name):
+    return (name + ".").ljust(128, "x")
+
+
+def bank():
+    """20,000 components and 199,000 links. 2,000 services share 1,000 pools and one network."""
+    servers = [longest(f"server-{i:05}") for i in range(16_000)]
+    switches = [longest(f"switch-{i:03}") for i in range(999)]
+    components = {name: {"type": "server", "measures": {"tps": 10}} for name in servers}
+    components |= {name: {"type": "switch"} for name in switches}
+    components["network"] = {"type": "network", "links": {"switches": switches}}
+    for i in range(1000):
+        links = {"servers": servers[16 * i:16 * i + 16], "network": ["network"], "switch": [switches[i % 999]]}
+        components[f"pool-{i}"] = {"type": "pool", "links": links}
+    for i in range(2000):
+        links = {"pools": [f"pool-{i % 1000}", f"pool-{(i + 1) % 1000}"], "spares": servers[7 * i:7 * i + 88]}
+        components[f"service-{i}"] = {"type": "app", "links": links}
+    types = {
+        "server": {"kind": "machine", "measures": ["tps"]},
+        "switch": {"kind": "machine"},
+        "network": {"kind": "group", "relations": {"switches": "switch"}, "health": "900 of switches"},
+        "pool": {
+            "kind": "group",
+            "relations": {"servers": "server", "network": "network", "switch": "switch"},
+            "health": "any of servers and all of network and all of switch",
+        },
+        "app": {
+            "kind": "service",
+            "relations": {"pools": "pool", "spares": "server"},
+            "health": "160 tps of pools.servers and 2 of spares",
+        },
+    }
+    return {"types": types, "components": components}, servers, switches
+
+
+def healths():
+    return {service["health"] for service in get("/services")["services"]}
+
+
+def main():
+    # A token that two roles share would let a monitor edit the model.
+    shared = {**ENV, "MONITOR_TOKENS": f"monitor:{TOKENS['architect']}"}
+    assert subprocess.run([os.environ["PROGRAM"]], env=shared, timeout=30).returncode == 2
+
+    model, servers, switches = bank()
+    server = start()
+    try:
+        call("architect", "PATCH", "/model", model, status=204)
+        call("architect", "PATCH", "/model", {"components": {"extra": {"type": "switch"}}}, status=422)
+        assert healths() == {"unknown"}
+        report(servers + switches, "up")
+
+        server.kill()
+        server.wait()
+        server = start()
+        assert len(get("/model")["components"]) == 20_000
+        assert healths() == {"healthy"}
+
+        # Only the first pool and the last share a switch.
+        [point] = get("/single-points")["single_points"]
+        assert (point["machine"], point["takes_down"]) == (switches[0], ["service-1999", "service-999"])
+        assert get(f"/components/{switches[0]}/maintenance")["services"][0]["name"] == "service-1999"
+
+        # With no switch to spare, each of the other 900 would take everything down.
+        report(switches[:99], "down")
+        assert len(get("/components/service-500")["single_points_of_failure"]) == 900
+        assert len(get("/single-points?limit=200&after=switch")["single_points"]) == 200
+
+        report(switches[99:100], "down")
+        assert healths() == {"down"}
+        assert len(get("/components/service-500")["causes"]) == 100
+        assert get(f"/machines/{switches[0]}")["matters"]
+
+        server.terminate()
+        assert server.wait(30) == 0
+    finally:
+        server.kill()
+
+
+if __name__ == "__main__":
+    main()
