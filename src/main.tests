@@ -100,6 +100,14 @@ test "a monitor's clock may be a little ahead, but not far" {
   })
 }
 
+test "a late report doesn't replace a newer one from a monitor whose clock is ahead" {
+  with_bank(() => {
+    expect report_as_of("09:00:50", "db-1", "down").int_at("accepted") == 1
+    wait(10s)
+    expect report_as_of("09:00:40", "db-1", "up").text_at("ignored.0.reason") == "superseded"
+  })
+}
+
 test "a report has to expire" {
   with_bank(() => {
     for ttl in ["", `,"ttl_seconds":0`, `,"ttl_seconds":604801`] {

@@ -3,7 +3,7 @@ import json { Json }
 import server/http { Request, Response }
 import server/verbs { Verbs }
 import ./access { Monitor }
-import ./reports { Observation, Report }
+import ./reports { Observation }
 import ./state { database, State }
 
 pub fn add_routes(edit router: http.Router<Text>) {
@@ -43,17 +43,12 @@ fn post_reports(monitor: Monitor, request: Request, batch: Batch) -> Response {
 // Saves the report, or returns why it didn't.
 fn record(edit state: State, new: NewReport, now: Moment) -> Reason? {
   if not state.is_machine(new.machine) { return :no_such_machine }
-  stated = new.observed_at else now
-  if stated > now + max_clock_skew { return :from_the_future }
-
-  // Whatever the monitor's clock says, it can't have made the observation after it arrived.
-  observed_at = min(stated, now)
-  expires_at = observed_at + Duration.from_seconds(new.ttl_seconds)
-  report = Report { state: new.state, observed_at, expires_at }
-  if state.reports.get(new.machine) is some(saved) and not reports.may_replace(saved, report, now) {
-    return :superseded
+  if new.observed_at is some(time) and time > now + max_clock_skew { return :from_the_future }
+  if state.reports.get(new.machine) is some(saved) {
+    if not reports.may_replace(saved, new.observed_at, now) { return :superseded }
   }
 
-  state.reports.put(new.machine, report)
+  time_to_live = Duration.from_seconds(new.ttl_seconds)
+  state.reports.put(new.machine, reports.receive(new.state, new.observed_at, time_to_live, now))
   none
 }

@@ -8,18 +8,39 @@ pub Observation is Json
 pub type Status = up | down | unknown
 pub Status is Json
 
-pub data Report { state: Observation, observed_at: Moment, expires_at: Moment }
+// `observed_at` is by the monitor's clock, and only puts reports in order. The others are by ours.
+pub data Report { state: Observation, observed_at: Moment, received_at: Moment, expires_at: Moment }
 pub Report is Json
+
+// A report that doesn't say when it was observed is taken as observed when it arrives.
+pub fn receive(
+  state: Observation,
+  observed_at: Moment?,
+  time_to_live: Duration,
+  now: Moment,
+) -> Report {
+  // Neither a delay nor a clock that's ahead makes a report last longer.
+  claim result.expires_at <= now + time_to_live
+  claim result.expires_at <= result.observed_at + time_to_live
+
+  stated = observed_at else now
+  Report {
+    state,
+    observed_at: stated,
+    received_at: now,
+    expires_at: min(stated, now) + time_to_live,
+  }
+}
 
 // A report from the future isn't believed either. There can be one after the clock has been set
 // back, and it would otherwise outlast its time to live.
 pub fn status_at(report: Report?, now: Moment) -> Status {
-  claim (result is :unknown) == not (report is some(it) and it.observed_at <= now < it.expires_at)
+  claim (result is :unknown) == not (report is some(it) and it.received_at <= now < it.expires_at)
   claim if result is :up { report?.state == :up }
   claim if result is :down { report?.state == :down }
 
   latest = report else return :unknown
-  if now < latest.observed_at or now >= latest.expires_at { return :unknown }
+  if now < latest.received_at or now >= latest.expires_at { return :unknown }
   match latest.state {
     :up => :up
     :down => :down
@@ -28,9 +49,10 @@ pub fn status_at(report: Report?, now: Moment) -> Status {
 
 // A report that was delayed on its way mustn't hide a newer one. One from the future gives way to
 // any other, or it would block every report until the clock caught up.
-pub fn may_replace(saved: Report, new: Report, now: Moment) -> Bool {
-  claim if new.observed_at >= saved.observed_at { result }
-  claim if new.observed_at < saved.observed_at <= now { not result }
+pub fn may_replace(saved: Report, observed_at: Moment?, now: Moment) -> Bool {
+  claim result
+    != (observed_at is some(time) and time < saved.observed_at and saved.received_at <= now)
 
-  new.observed_at >= saved.observed_at or saved.observed_at > now
+  stated = observed_at else return true
+  stated >= saved.observed_at or saved.received_at > now
 }
