@@ -18,8 +18,8 @@ pub type Estate {
   steps: Int = 0,
 }
 
-// Routes multiply, so a model with few links can still have a huge circuit. A step is a route of a
-// component's formula, or a link that one follows.
+// Routes multiply, so a model with few links can still have a huge circuit. A step is a relation
+// that a component's formula names, or a link that it follows.
 const max_steps = 500_000
 
 // The first gate, which always works. Every route starts from it.
@@ -103,7 +103,7 @@ type Ways = Map<Name, List<Size>>
 fn Estate.reach(edit self, valid: ValidModel, origin: Name, routes: [Route]) -> Map<Name, Size> {
   var ends = Ways()
   for route in routes {
-    @spend(1)
+    @spend(route.size)
     var here = Map.of_pairs([(origin, start)])
     for relation in route[..route.size - 1] {
       var ways = Ways()
@@ -155,7 +155,7 @@ fn Estate.add_count(edit self, needed: Amount, gates: [Size]) -> Size {
 fn Estate.spend(edit self, steps: Int) {
   @steps += steps
   if @steps > max_steps {
-    message = "a model's formulas can follow at most {max_steps.with_commas()} links in all"
+    message = "a model's formulas can take at most {max_steps.with_commas()} steps along routes"
     fail Problem { field: "", message }
   }
 }

@@ -43,3 +43,11 @@ test "routes that multiply past the limit are refused" {
   health = List.filled(100, "pools.hosts").join(" + ")
   expect compile(sketch("any of {health}", "", ["a".repeat(5_000)])) fails Problem { field: "", .. }
 }
+
+test "a long route counts toward the limit even if it leads nowhere" {
+  route = List.filled(300, "pools").join(".")
+  var definitions =
+    sketch("any of hosts", "a", List.filled(2_000, ""), pool_health: "any of {route}")
+  definitions.types["pool"].relations["pools"] = "pool"
+  expect compile(definitions) fails Problem { field: "", .. }
+}
