@@ -12,7 +12,8 @@ import ./state { database, State }
 import ./views
 
 pub fn add_routes(edit router: http.Router<Text>) {
-  router.with(http.Options { cpu: 10s }, group => {
+  // The largest circuit, with a copy for maintenance, takes more than the default 256 MiB.
+  router.with(http.Options { cpu: 10s, memory: 768 << 20 }, group => {
     group.read("GET /services", list_services)
     group.read("GET /components/:name", show_component)
     group.read("GET /components/:name/maintenance", show_maintenance)
