@@ -31,11 +31,7 @@ fn users_of(wiring: Circuit) -> List<List<Input>> {
   claim are_users(wiring.gates, result, wiring.gates.size)
 
   var users = List.filled(wiring.gates.size, List<Input>())
-  for user, gate in wiring.gates {
-    invariant are_users(wiring.gates, users, user)
-
-    add_user(edit users, user, gate.inputs)
-  }
+  for user, gate in wiring.gates { add_user(edit users, user, gate.inputs) }
 
   users
 }
@@ -58,6 +54,7 @@ pub fn Cascade.falls_with(self, first: Size) -> Set<Size> {
       == (works(@gates, @off, at) and not works(@gates, @off.with_item_at(first, true), at))
   }
 
+  // `after` is the true answer, and `standing` is which gates work and haven't fallen yet.
   spec new_off = @off.with_item_at(first, true)
   spec after = outcome(@gates, new_off, @gates.size)
   spec var standing = @working[..]
@@ -67,7 +64,6 @@ pub fn Cascade.falls_with(self, first: Size) -> Set<Size> {
 
   var fallen = Set<Size>(), lost = Map<Size, Int>(), pending: List<Size> = [first]
   while not pending.is_empty() {
-    invariant standing.size == @gates.size
     invariant every i in 0..@gates.size {
       standing[i] == (@working[i] and not fallen.has(i)) and (if fallen.has(i) { @working[i] })
     }

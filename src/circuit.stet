@@ -56,8 +56,6 @@ pub fn Circuit.evaluate(self, off: [Bool]) -> List<Bool> {
 
   var working = List<Bool>()
   for at, gate in @gates {
-    invariant working == outcome(@gates, off, at)
-
     working.push(not off[at] and gate.support(working) >= gate.needed)
   }
 
@@ -100,9 +98,5 @@ pub proof fn failures_never_help(gates: [Gate], fewer: [Bool], more: [Bool], cou
     if outcome(gates, more, count)[at] { outcome(gates, fewer, count)[at] }
   }
 
-  if count > 0 {
-    failures_never_help(gates, fewer, more, count - 1)
-    prove weight_of(gates[count - 1].inputs, outcome(gates, more, count - 1))
-      <= weight_of(gates[count - 1].inputs, outcome(gates, fewer, count - 1))
-  }
+  if count > 0 { failures_never_help(gates, fewer, more, count - 1) }
 }

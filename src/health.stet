@@ -72,6 +72,7 @@ pub proof fn extremes_decide(
   claim surely_fails(gates, statuses, at) != works(gates, best, at)
   claim if works(gates, worst, at) { works(gates, best, at) }
 
+  // Both extremes can really happen, and every other outcome lies between them.
   prove is_possible(statuses, best) and is_possible(statuses, worst)
   prove every off: List<Bool> {
     if is_possible(statuses, off) {

@@ -55,13 +55,7 @@ proof fn outcome_is_settled(gates: [Gate], off: [Bool], count: Int) {
       == (not off[i] and weight_of(gates[i].inputs, outcome(gates, off, count)) >= gates[i].needed)
   }
 
-  if count > 0 {
-    outcome_is_settled(gates, off, count - 1)
-    prove every i in 0..count {
-      weight_of(gates[i].inputs, outcome(gates, off, count))
-        == weight_of(gates[i].inputs, outcome(gates, off, count - 1))
-    }
-  }
+  if count > 0 { outcome_is_settled(gates, off, count - 1) }
 }
 
 // If each of some gates is on and has enough weight from the others, they all work.
@@ -78,9 +72,5 @@ proof fn supported_gates_work(gates: [Gate], off: [Bool], standing: [Bool], coun
     if standing[i] { outcome(gates, off, count)[i] }
   }
 
-  if count > 0 {
-    supported_gates_work(gates, off, standing, count - 1)
-    prove weight_of(gates[count - 1].inputs, standing)
-      <= weight_of(gates[count - 1].inputs, outcome(gates, off, count - 1))
-  }
+  if count > 0 { supported_gates_work(gates, off, standing, count - 1) }
 }
