@@ -11,7 +11,7 @@
 - **Whether two monitors may watch one machine.** They may, and the latest observation stands.
 
 ## Rules that must always hold
-1. A report that has expired counts as unknown, and a late report never hides a newer one.
+1. A report that has expired counts as unknown, and one that was observed earlier never hides a newer one.
 2. A service is called healthy only if it would be so however the unknowns turned out, and down only
    if it would be down however they turned out.
 3. A machine that's reached by two routes counts once toward redundancy or capacity.
@@ -19,3 +19,29 @@
 5. The failures that are blamed for an outage are real, and are enough to explain it.
 6. If maintenance is said to leave a service healthy, it does. Asking changes nothing.
 7. Only architects change the model, only monitors report, and the saved model can always be evaluated.
+
+## Other rules that a user would notice
+- **Causes.** A failure is a cause if it can tip the balance: the component would survive some set of
+  the other failures, but not with this one added. An outage is blamed only on machines that are
+  reported down, and doubt on unknown ones too. In a large incident (about a dozen failures under one
+  component, or fewer if thousands of groups have failed), every failure with a chain of failed
+  conditions up to the component is listed, which can include some that another failure hides.
+- A component whose formula can't be met even with every machine up is accepted, and is down. Its
+  conditions show the shortfall.
+- A component that's already down has no single points of failure.
+- Maintenance is safe only if every service that depends on the component would be healthy without
+  it, so it isn't while one of them is already down or unknown. Taking a group down leaves its members
+  up. Nothing records that maintenance has begun.
+- A report lasts from 1 second to 7 days, counted from `observed_at`, or from its arrival if that's
+  earlier or there's none. One without `observed_at` always replaces the saved one, and so does one with
+  the same time. One that's dated over a minute ahead is ignored. A batch has at most 10,000.
+- Expiry follows the server's clock. If that's set back to before a report arrived, the machine is
+  unknown until its next report. If it's set back into an expired report's life, that counts again.
+- Removing a machine, or making it a group, removes its report. Other edits keep it.
+- Names are 1 to 128 of a-z, 0-9, `-`, `_` and `.`, and begin with a letter or a digit. Relations and
+  measures are 1 to 64 of a-z, 0-9 and `_`, and begin with a letter. Links can't form a cycle.
+- A type has at most 32 relations, 16 measures and a formula of 2,000 bytes, and an amount is at most
+  10^12. A model is also refused if its formulas take over 500,000 steps along routes, or if checking
+  that its counted groups share nothing takes over 5,000,000.
+- If two architects replace the same definition, the later one stands.
+- A name or a token can have only one role. Tokens are read at the start.

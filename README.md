@@ -1,3 +1,103 @@
 # Service health models
 
-An HTTP service that works out the health of business services from reports on their machines. See SPEC.md.
+An HTTP service that tells overnight staff whether a failed machine matters. Architects define types
+of component and formulas for their health, and monitors report on machines. Operators see each
+business service's health, the failures responsible, what's one failure from an outage, and what
+maintenance would do.
+
+## Running it
+
+Build it with `stet build`. Each role has a list of `name:token` pairs, separated by commas.
+
+```sh
+export ARCHITECT_TOKENS=ada:[REDACTED]
+export MONITOR_TOKENS=probe:[REDACTED]
+export OPERATOR_TOKENS=olga:[REDACTED]
+tmp/main
+```
+
+It listens on `HOST` and `PORT` (127.0.0.1:8080), and keeps its data in the folder `DATA` (data).
+
+```sh
+curl -X PATCH 127.0.0.1:8080/model -H 'Authorization: Bearer [REDACTED]' --json '{
+  "types": {
+    "host": {"kind": "machine"},
+    "database": {"kind": "group", "relations": {"host": "host", "switch": "host"},
+                 "health": "all of host and any of switch"},
+    "app": {"kind": "service", "relations": {"databases": "database"},
+            "health": "2 of databases.host"}},
+  "components": {
+    "db-1": {"type": "host"}, "db-2": {"type": "host"}, "db-3": {"type": "host"},
+    "switch": {"type": "host"},
+    "ledger-a": {"type": "database", "links": {"host": ["db-1"], "switch": ["switch"]}},
+    "ledger-b": {"type": "database", "links": {"host": ["db-2"], "switch": ["switch"]}},
+    "ledger-c": {"type": "database", "links": {"host": ["db-3"], "switch": ["switch"]}},
+    "payments": {"type": "app", "links": {"databases": ["ledger-a", "ledger-b", "ledger-c"]}}}}'
+
+curl 127.0.0.1:8080/reports -H 'Authorization: Bearer [REDACTED]' --json '{"reports": [
+  {"machine": "switch", "state": "up", "ttl_seconds": 300},
+  {"machine": "db-1", "state": "up", "ttl_seconds": 300},
+  {"machine": "db-2", "state": "up", "ttl_seconds": 300}]}'
+
+curl 127.0.0.1:8080/components/payments -H 'Authorization: Bearer [REDACTED]'
+```
+
+Payments is `healthy`, though db-3 is unknown. The switch is its single point of failure. db-1 and
+db-2 are possible ones, since losing either would leave it depending on db-3.
+
+## Routes
+
+| Route | Who | What it does |
+|-|-|-|
+| `PATCH /model` | architect | Adds or replaces the `types` and `components` that it names, and removes those that are `null`. If the result isn't valid, nothing is saved, and a 422 says why |
+| `GET /model` | architect, operator | Every definition, in the same form |
+| `POST /reports` | monitor | Takes `up` or `down` for each machine, with `ttl_seconds` and optionally `observed_at` (RFC 3339). The reply lists any that were `ignored`, and why |
+| `GET /services` | architect, operator | Every service as `down`, `unknown` or `healthy`, in that order, with its first 20 `causes` |
+| `GET /components/NAME` | architect, operator | Any component's health, what each of its conditions needs and has, its `causes`, its `other_failures` and its single points of failure |
+| `GET /machines/NAME` | architect, operator | A machine's last report, whether its failure `matters`, and the services that depend on it |
+| `GET /single-points` | architect, operator | Each machine that would take a service down, or may. It's paged by `limit` and `after`, which takes the last page's `next`. `without=NAME` answers for when that component is in maintenance |
+| `GET /components/NAME/maintenance` | architect, operator | The health of each service that depends on it, now and without it, and whether that `is_safe` |
+| `GET /healthz` | anyone | Whether the server is ready |
+
+## Formulas
+
+A type's `kind` is `machine`, whose health is reported, or `group` or `service`, which have
+`relations` to other types and a `health` formula. A type may list `measures`, such as `["tps"]`, and
+each of its components then gives whole numbers for them, as in `"measures": {"tps": 500}`.
+
+| Condition | It's met if |
+|-|-|
+| `all of disks` | there's at least one, and all work |
+| `any of gateways` | at least one works |
+| `2 of databases.host` | two different hosts work, each reached through a working database |
+| `1000 tps of pools.servers + spares` | the different working servers on either route add up to 1,000 tps |
+
+Join conditions with `and`, `or` and parentheses. Groups can be counted or added up, as in
+`2 of sites`, only if they share no machine.
+
+## What's proved, and what isn't
+
+A model is compiled to a circuit of weighted thresholds. These are proved of every such circuit:
+- A component is called healthy exactly when it would work however the unknowns turned out, and down
+  exactly when it would fail however they turned out. Health during maintenance uses the same code.
+- A machine is found to be a single point of failure exactly when the component isn't known to be
+  down, and would be down with that one more failure, however the unknowns turned out.
+
+It's also proved that a report is unknown once it has expired, that it lasts no longer than its time
+to live, and that it's superseded exactly when it says that it was observed before the saved one
+(unless the server's clock has since been set back).
+
+These are only tested, against a plain version that tries every outcome on small random models: that
+the circuit means what the formulas say, and so that a machine counts once; which failures are blamed;
+and that the views show the circuit's answers under the right names. Examples test the parser, the
+refusal of invalid models and of counted groups that share a machine, and that the routes apply the
+rules about reports. Simulations test crashes, races and roles. Who may change the model or a report
+is also checked on every write.
+
+## Size
+
+A model can have 1,000 types, 20,000 components, 2,000 services and 200,000 links. Health is worked
+out afresh for each request. test/largest.py runs a model of that size, where a request typically
+takes under a second, and a page of 200 machines that would each take down every service takes 5 s.
+Single points take time for each machine and each link that its failure spreads along. So on a model
+with thousands of machines under a chain of thousands of groups, those two routes can time out with 504.
