@@ -100,4 +100,5 @@ A model can have 1,000 types, 20,000 components, 2,000 services and 200,000 link
 out afresh for each request. test/largest.py runs a model of that size, where a request typically
 takes under a second, and a page of 200 machines that would each take down every service takes 5 s.
 Single points take time for each machine and each link that its failure spreads along. So on a model
-with thousands of machines under a chain of thousands of groups, those two routes can time out with 504.
+with thousands of machines under a chain of thousands of groups, `/components/NAME` and
+`/single-points` can time out with 504.
