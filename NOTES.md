@@ -1,14 +1,7 @@
 # Notes
 
 ## Open questions about the spec
-- **What "counts once" means for things that aren't machines.** Two databases on one host would
-  count that host twice. So a formula may count groups, as in `2 of databases`, only if they share
-  no machine, and any other such model is refused. The architect then says which machines to count,
-  as in `2 of databases.host`. The other reading, that counts the databases anyway, is less safe.
-- **What "alone" means when something has already failed.** A single point of failure is judged from
-  the state of things now: one more failure, of that machine and no other, and the service is down
-  however the unknowns turn out. A machine whose failure would only leave it in doubt is listed apart.
-- **Whether two monitors may watch one machine.** They may, and the latest observation stands.
+There are none.
 
 ## Rules that must always hold
 1. A report that has expired counts as unknown, and one that was observed earlier never hides a newer one.
@@ -26,6 +19,13 @@
   reported down, and doubt on unknown ones too. In a large incident (about a dozen failures under one
   component, or fewer if thousands of groups have failed), every failure with a chain of failed
   conditions up to the component is listed, which can include some that another failure hides.
+- **Counting groups.** Two databases on one host would count that host twice. So a formula may count
+  groups, as in `2 of databases`, only if they share no machine, and any other such model is refused.
+  The architect then says which machines to count, as in `2 of databases.host`.
+- **Single points** are judged from the state of things now: one more failure, of that machine and no
+  other, and the service is down however the unknowns turn out. A machine whose failure would only
+  leave it in doubt is listed apart.
+- Two monitors may watch one machine, and the latest observation stands.
 - A component whose formula can't be met even with every machine up is accepted, and is down. Its
   conditions show the shortfall.
 - A component that's already down has no single points of failure.
