@@ -6,6 +6,8 @@ import server/request_search
 import server/scenarios {
   Reply, TestClient, anonymous, as_user, kill, move_clock, power_loss, start, stored_rows, wait,
 }
+import ./names { Name }
+import ./sketches { hosts_up_to, switched_nodes }
 
 with scenarios
 
@@ -292,6 +294,73 @@ test "an outage is shown with its causes, and with what each condition has and n
       == `{"condition":"1000 tps of servers","needed":1000,"working":700,"unknown":0}`
     expect operator().get("/components/ledger-c").text_at("health") == "unknown"
     expect operator().get("/components/loans").status() == 404
+  })
+}
+
+// Payments needs any of 25 nodes, and each of those needs its own host and sw. All of them are up.
+fn with_switched_nodes(scene: fn()) {
+  with_server(() => {
+    expect architect().patch("/model", json.encode(switched_nodes(25, ["sw"]))).status() == 204
+    _ = report(["sw"], "up")
+    report_hosts(25, "up")
+    scene()
+  })
+}
+
+fn report_hosts(count: Size, state: Str) {
+  hosts = hosts_up_to(count)
+  expect report(hosts.map(host => host[..]), state).int_at("accepted") == count
+}
+
+fn machines_at(reply: Reply, path: Str) -> List<Name> {
+  List.filled_by(reply.int_at("{path}.size"), i => Name(reply.text_at("{path}.{i}.machine")))
+}
+
+test "a dead switch is blamed for its outage, and the dead hosts behind it don't matter" {
+  with_switched_nodes(() => {
+    _ = report(["sw"], "down")
+    report_hosts(20, "down")
+    services = operator().get("/services")
+    expect services.text_at("services.0.health") == "down"
+    expect machines_at(services, "services.0.causes") == ["sw"]
+    expect services.int_at("services.0.cause_count") == 1
+    expect machines_at(operator().get("/components/payments"), "other_failures") == hosts_up_to(20)
+
+    for (machine, matters) in [("h01", "false"), ("sw", "true")] {
+      shown = operator().get("/machines/{machine}")
+      expect shown.json_at("matters") == matters and shown.json_at("services.0.is_cause") == matters
+    }
+  })
+}
+
+test "a dead switch comes before hosts that are enough together" {
+  with_switched_nodes(() => {
+    _ = report(["sw"], "down")
+    report_hosts(25, "down")
+    services = operator().get("/services")
+    expect services.int_at("services.0.cause_count") == 26
+    expect machines_at(services, "services.0.causes") == [Name("sw")] + hosts_up_to(19)
+    payments = operator().get("/components/payments")
+    expect machines_at(payments, "causes") == [Name("sw")] + hosts_up_to(25)
+  })
+}
+
+test "a switch whose report has expired is the only cause of the doubt" {
+  with_switched_nodes(() => {
+    _ = report(["sw"], "up", ttl_seconds: 5)
+    report_hosts(20, "down")
+    wait(5s)
+    services = operator().get("/services")
+    expect services.text_at("services.0.health") == "unknown"
+    expect services.json_at("services.0.causes") == `[{"machine":"sw","state":"unknown"}]`
+  })
+}
+
+test "when the switch is up, the hosts are blamed, and the overview shows the first 20" {
+  with_switched_nodes(() => {
+    report_hosts(25, "down")
+    expect machines_at(operator().get("/services"), "services.0.causes") == hosts_up_to(20)
+    expect machines_at(operator().get("/components/payments"), "causes") == hosts_up_to(25)
   })
 }
 

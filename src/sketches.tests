@@ -45,6 +45,43 @@ pub fn sketch(
   Model { types, components }
 }
 
+// h01, h02 and so on.
+pub fn hosts_up_to(count: Size) -> List<Name> {
+  List.filled_by(count, i => Name("h{(i + 1).zero_pad(2)}"))
+}
+
+// A service named "payments" that needs any one of its nodes. Each node needs its own host, and any
+// of the switches.
+pub fn switched_nodes(count: Size, switches: [Name]) -> Model {
+  var components = Map<Name, Component>(), nodes = List<Name>()
+  for switch in switches { components[switch] = Component { type_name: "host" } }
+  for host in hosts_up_to(count) {
+    node = Name("n{host.trim_prefix("h")}")
+    links: Map<Word, List<Name>> = Map.of_pairs([("host", [host]), ("switch", copy switches)])
+    components[host] = Component { type_name: "host" }
+    components[node] = Component { type_name: "node", links }
+    nodes.push(node)
+  }
+
+  components["payments"] = Component { type_name: "app", links: Map.of_pairs([("nodes", nodes)]) }
+
+  var types = Map<Name, ComponentType>()
+  types["host"] = ComponentType { kind: :machine }
+  types["node"] = ComponentType {
+    kind: :group,
+    relations: Map.of_pairs([("host", "host"), ("switch", "host")]),
+    health: "all of host and any of switch",
+  }
+
+  types["app"] = ComponentType {
+    kind: :service,
+    relations: Map.of_pairs([("nodes", "node")]),
+    health: "any of nodes",
+  }
+
+  Model { types, components }
+}
+
 pub fn letters(text: Str) -> List<Name> { text.char_list().map(letter => Name("{letter}")) }
 
 pub fn status_of(machine: Str, down: Str, unknown: Str = "") -> Status {
