@@ -1,3 +1,5 @@
+import random { Rng }
+import ./blame { expect_right_causes }
 import ./model { Model }
 import ./names { Name }
 import ./sketches { hosts_up_to, sketch, status_of, switched_nodes }
@@ -69,4 +71,56 @@ test "a group that's down for maintenance isn't blamed on its machines" {
   whole = estate.compile(sketch("any of pools", "", ["ab", "c"]))
   now = situation.observe(whole, name => status_of(name, "c"))
   expect now.without("p0").causes("app") == ["c"]
+}
+
+// The machines come first. The other gates share their inputs, and most need all of them or any.
+fn draw_circuit(edit rng: Rng, machines: Size) -> Circuit {
+  var wiring = Circuit()
+  for _ in 0..machines { _ = wiring.add(Gate { needed: 0, inputs: [] }) }
+  for at in machines..machines + rng.between(1, 25) {
+    inputs = List.filled_by(rng.between(1, 7), _ => {
+      lowest = if rng.chance(0.5) { 0 } else { max(at - 6, 0) }
+      Input { gate: rng.between(lowest, at - 1), weight: rng.between(1, 3) }
+    })
+
+    total = inputs.sum(input => input.weight)
+    needed = [1, total, rng.between(1, total), rng.between(1, total + 1)][rng.below(4)]
+    _ = wiring.add(Gate { needed, inputs })
+  }
+
+  wiring
+}
+
+fn only_off(wiring: Circuit, failures: [Size]) -> List<Bool> {
+  var off = List.filled(wiring.gates.size, false)
+  for failure in failures { off[failure] = true }
+  off
+}
+
+// Returns the last gate's causes.
+fn check_random_incident(seed: u64) -> List<Size> {
+  var rng = random.new(seed)
+  machines = rng.between(1, 40)
+  wiring = draw_circuit(edit rng, machines)
+  share_down = [0.4, 0.8, 1.0][rng.below(3)]
+  failures = List.filled_by(machines, at => Size(at)).filter(_ => rng.chance(share_down))
+
+  off = only_off(wiring, failures)
+  top = wiring.gates.size - 1
+  causes = of_failure(wiring, off, wiring.evaluate(off), top)
+  expect_right_causes(
+    causes,
+    failures,
+    set => not wiring.evaluate(only_off(wiring, set))[top],
+    edit rng,
+  )
+  causes
+}
+
+test "the causes are right in any circuit" (seed: u64) { _ = check_random_incident(seed) }
+
+test "the random circuits have large incidents as well as small ones" {
+  set_time_limit(120s)
+  sizes = List.filled_by(1_000, seed => check_random_incident(u64(seed)).size)
+  expect sizes.count(size => size > 18) >= 30 and sizes.count(size => 1 < size < 6) >= 30
 }

@@ -1,9 +1,12 @@
 // Compares what operators are shown with a plain version, on small random estates. The plain
 // version follows the spec's words: it walks the links, and tries every way that the unknowns could
-// turn out. It uses no circuit, and none of the code that it checks.
+// turn out. It uses no circuit, and none of the code that it checks. Causes are also checked on
+// estates that are too large for that.
 import random { Rng }
+import ./blame { expect_right_causes }
 import ./estate
 import ./model { Component, ComponentType, Model }
+import ./sketches { hosts_up_to }
 
 const hosts: List<Name> = ["a", "b", "c", "d", "e"]
 const pools: List<Name> = ["p", "q", "r"]
@@ -16,6 +19,7 @@ data Term { wanted: Wanted, routes: List<Text> }
 type Rule = List<List<Term>>
 
 data World {
+  machines: List<Name>,
   pool_rule: Rule,
   service_rule: Rule,
   links: Map<(Text, Text), List<Name>>,  // by component and relation
@@ -51,22 +55,28 @@ fn draw_rule(edit rng: Rng) -> Rule {
   List.filled_by(1 + rng.below(2), _ => List.filled_by(1 + rng.below(2), _ => draw_term(edit rng)))
 }
 
-fn draw_world(seed: u64) -> World {
-  var rng = random.new(seed)
+fn draw_world(edit rng: Rng, machines: [Name], statuses_to_draw: [Status]) -> World {
   var links = Map<(Text, Text), List<Name>>()
   var tps = Map<Text, Int>()
   var statuses = Map<Text, Status>()
   for i, name in pools + services {
-    links[(name, "hosts")] = draw_some(edit rng, hosts)
+    links[(name, "hosts")] = draw_some(edit rng, machines)
     links[(name, "pools")] = draw_some(edit rng, pools.first_items(i))
   }
 
-  for name in hosts + pools { tps[name] = rng.below(4) }
-  for name in hosts {
-    statuses[name] = [Status.up, :up, :down, :unknown][rng.below(4)]
+  for name in machines + pools { tps[name] = rng.below(4) }
+  for name in machines {
+    statuses[name] = statuses_to_draw[rng.below(statuses_to_draw.size)]
   }
 
-  World { pool_rule: draw_rule(edit rng), service_rule: draw_rule(edit rng), links, tps, statuses }
+  World {
+    machines,
+    pool_rule: draw_rule(edit rng),
+    service_rule: draw_rule(edit rng),
+    links,
+    tps,
+    statuses,
+  }
 }
 
 fn Term.written(self) -> Text {
@@ -95,7 +105,7 @@ fn World.as_model(self) -> Model {
   types["app"] = computed_type(:service, @service_rule)
   for name in services { components[name] = Component { type_name: "app" } }
   for name in pools { components[name] = Component { type_name: "pool" } }
-  for name in hosts { components[name] = Component { type_name: "host" } }
+  for name in @machines { components[name] = Component { type_name: "host" } }
   for (name, relation), targets in @links { components[name].links[relation] = targets }
   for name, amount in @tps { components[name].measures["tps"] = amount }
 
@@ -114,7 +124,7 @@ fn World.ends(self, origin: Name, route: Str, is_usable: fn(Name) -> Bool) -> Li
 
 fn World.is_up(self, name: Name, failed: [Name]) -> Bool {
   if failed.has(name) { return false }
-  if hosts.has(name) { return true }
+  if @machines.has(name) { return true }
   rule = if pools.has(name) { @pool_rule } else { @service_rule }
   rule.any(terms => terms.all(term => @is_met(name, term, failed)))
 }
@@ -135,7 +145,7 @@ fn subsets(names: [Name]) -> List<List<Name>> {
 }
 
 fn World.hosts_that_are(self, status: Status) -> List<Name> {
-  hosts.filter(name => @statuses[name] == status)
+  @machines.filter(name => @statuses[name] == status)
 }
 
 fn World.health(self, name: Name, also_down: [Name] = []) -> Health {
@@ -144,13 +154,14 @@ fn World.health(self, name: Name, also_down: [Name] = []) -> Health {
   if not outcomes.has(false) { :healthy } else if outcomes.has(true) { :unknown } else { :down }
 }
 
-fn World.causes(self, name: Name) -> List<Name> {
-  suspects = if @health(name) is :down {
-    @hosts_that_are(:down)
-  } else {
-    hosts.filter(host => @statuses[host] is not :up)
-  }
+fn World.suspects(self, name: Name) -> List<Name> {
+  down = @hosts_that_are(:down)
+  if @is_up(name, down) { @machines.filter(host => @statuses[host] is not :up) } else { down }
+}
 
+// The failures that are responsible, in order of name.
+fn World.causes(self, name: Name) -> List<Name> {
+  suspects = @suspects(name)
   if @is_up(name, suspects) { return [] }
   suspects.filter(suspect => {
     subsets(suspects).any(others => @is_up(name, others) and not @is_up(name, others + [suspect]))
@@ -179,7 +190,7 @@ fn expect_components(world: World, now: Situation) {
 
     // The causes bring the outage about by themselves, and mending them ends it.
     blamed = shown.causes.map(cause => cause.machine)
-    expect blamed == world.causes(name)
+    expect blamed.sorted() == world.causes(name)
     if shown.health is :down and world.is_up(name, []) {
       expect not world.is_up(name, blamed)
       expect world.is_up(name, world.hosts_that_are(:down).filter(host => not blamed.has(host)))
@@ -190,7 +201,7 @@ fn expect_components(world: World, now: Situation) {
 fn expect_services(world: World, now: Situation) {
   for shown in overview(now).services {
     expect shown.health == world.health(shown.name)
-    expect shown.causes.map(cause => cause.machine) == world.causes(shown.name)
+    expect shown.causes.map(cause => cause.machine).sorted() == world.causes(shown.name)
   }
 
   listed = single_points(now, "", 100).single_points
@@ -216,13 +227,41 @@ fn expect_maintenance(world: World, now: Situation) {
   }
 }
 
+// Every view has to give the same causes, in the right order, whatever order the model is in.
+fn expect_causes(world: World, now: Situation, edit rng: Rng) {
+  var definitions = world.as_model(), entries = definitions.components.entry_list()
+  rng.shuffle(edit entries)
+  definitions.components = Map.of(entries, entry => (entry.key, entry.value))
+
+  for summary in overview(now).services {
+    name = summary.name
+    shown = component(world.observe(definitions.beneath(name)), name)
+    blamed = shown.causes.map(cause => cause.machine)
+    expect_right_causes(
+      blamed,
+      world.suspects(name),
+      failed => not world.is_up(name, failed),
+      edit rng,
+    )
+
+    expect summary.causes == shown.causes.first_items(20) and summary.cause_count == blamed.size
+    expect shown.other_failures.all(other => not blamed.has(other.machine))
+    for host in world.machines {
+      dependent = machine(now, host, none).services.first_where(it => it.name == name)
+      expect (dependent?.is_cause else false) == blamed.has(host)
+    }
+  }
+}
+
 // Returns the first service's health.
 fn compare(seed: u64) -> Health {
-  world = draw_world(seed)
+  var rng = random.new(seed)
+  world = draw_world(edit rng, hosts, [:up, :up, :down, :unknown])
   now = world.observe(world.as_model())
   expect_components(world, now)
   expect_services(world, now)
   expect_maintenance(world, now)
+  expect_causes(world, now, edit rng)
   now.health_of("x")
 }
 
@@ -235,4 +274,11 @@ test "the random estates have every kind of health" {
   set_time_limit(120s)
   seen = List.filled_by(300, seed => compare(u64(seed)))
   expect Health.all.all(health => seen.count(it => it == health) >= 30)
+}
+
+test "every view gives the right causes of a large incident" (seed: u64) {
+  set_time_limit(120s)
+  var rng = random.new(seed)
+  world = draw_world(edit rng, hosts_up_to(30), List.filled(12, Status.down) + [:unknown, :up])
+  expect_causes(world, world.observe(world.as_model()), edit rng)
 }
