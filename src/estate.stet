@@ -25,11 +25,17 @@ const max_steps = 500_000
 // The first gate, which always works. Every route starts from it.
 const start: Size = 0
 
+// Machines' gates are in order of name. So what's chosen or listed by gate is the same for any
+// order of the definitions, and for any part of the model.
 pub fn compile(take definitions: Model) -> Estate fails Problem {
   valid = model.validate(definitions)
   var estate = Estate {}
   _ = estate.add_leaf()
-  for name in valid.order { estate.add_component(valid, name) }
+  machines = valid.order.filter(name => valid.kind_of(name) is :machine)
+  for name in machines.sorted() { estate.add_component(valid, name) }
+  for name in valid.order {
+    if valid.kind_of(name) is not :machine { estate.add_component(valid, name) }
+  }
 
   estate
 }

@@ -32,6 +32,11 @@ test "a machine only counts if there's a working route to it" {
   expect not works_without(definitions, "bc")
 }
 
+test "machines' gates are in order of name" {
+  whole = compile(sketch("any of hosts + pools.hosts", "db", ["ca"]))
+  expect whole.machines.keys().sorted().map(gate => whole.machines[gate]).join("") == "abcd"
+}
+
 test "a condition that reaches nothing isn't met" {
   expect not works_without(
     sketch(each("all of hosts", "any of hosts", "all of pools.hosts"), ""),

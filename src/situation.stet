@@ -62,12 +62,12 @@ pub fn Situation.status_of(self, machine: Str) -> Status { @statuses[@estate.par
 pub fn Situation.causes(self, name: Str) -> List<Name> {
   top = @estate.part(name).gate
   case = if @health[top] is :down { @best } else { @worst }
-  @machines_among(causes.of_failure(@estate.circuit, case.off, case.working, top))
+  @machines_among(causes.of_failure(@estate.circuit, case.off, case.working, top).sorted())
 }
 
 // The machines that a component's formula depends on, directly or not.
 pub fn Situation.machines_beneath(self, name: Str) -> List<Name> {
-  @machines_among(@estate.circuit.beneath(@estate.part(name).gate, _ => true))
+  @machines_among(@estate.circuit.beneath(@estate.part(name).gate, _ => true).sorted())
 }
 
 // The services whose formulas depend on a component, including itself if it's one.
@@ -77,7 +77,7 @@ pub fn Situation.services_above(self, name: Str) -> List<Name> {
 }
 
 fn Situation.machines_among(self, gates: [Size]) -> List<Name> {
-  gates.filter_map(gate => copy @estate.machines.get(gate)).sorted()
+  gates.filter_map(gate => copy @estate.machines.get(gate))
 }
 
 // The weight of a gate's inputs that surely work, and of those that may.
