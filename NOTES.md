@@ -9,16 +9,18 @@ There are none.
    if it would be down however they turned out.
 3. A machine that's reached by two routes counts once toward redundancy or capacity.
 4. Every listed single point of failure really causes an outage alone, and none is left out.
-5. The failures that are blamed for an outage are real, and are enough to explain it.
+5. The failures that are blamed are real. They begin with failures that are responsible and that explain
+   the outage or doubt, and no responsible failure is left out of the whole list.
 6. If maintenance is said to leave a service healthy, it does. Asking changes nothing.
 7. Only architects change the model, only monitors report, and the saved model can always be evaluated.
+8. A failure that would take a component down alone is never listed behind one that wouldn't.
 
 ## Other rules that a user would notice
-- **Causes.** A failure is a cause if it can tip the balance: the component would survive some set of
-  the other failures, but not with this one added. An outage is blamed only on machines that are
-  reported down, and doubt on unknown ones too. In a large incident (about a dozen failures under one
-  component, or fewer if thousands of groups have failed), every failure with a chain of failed
-  conditions up to the component is listed, which can include some that another failure hides.
+- **Causes.** A failure is responsible if it can tip the balance: the component would survive some set
+  of the other failures, but not with this one added. An outage is blamed only on machines that are
+  reported down, and doubt on unknown ones too. README.md gives the order of the causes.
+- If no failure is enough alone, the set that begins the causes is found by going through the failures
+  from the last name to the first, and leaving out each one that the rest are enough without.
 - **Counting groups.** Two databases on one host would count that host twice. So a formula may count
   groups, as in `2 of databases`, only if they share no machine, and any other such model is refused.
   The architect then says which machines to count, as in `2 of databases.host`.
@@ -26,8 +28,8 @@ There are none.
   other, and the service is down however the unknowns turn out. A machine whose failure would only
   leave it in doubt is listed apart.
 - Two monitors may watch one machine, and the latest observation stands.
-- A component whose formula can't be met even with every machine up is accepted, and is down. Its
-  conditions show the shortfall.
+- A component whose formula can't be met even with every machine up is accepted, and is down. It
+  has no causes, however many machines have failed, and its conditions show the shortfall.
 - A component that's already down has no single points of failure.
 - Maintenance is safe only if every service that depends on the component would be healthy without
   it, so it isn't while one of them is already down or unknown. Taking a group down leaves its members

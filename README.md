@@ -75,6 +75,24 @@ each of its components then gives whole numbers for them, as in `"measures": {"t
 Join conditions with `and`, `or` and parentheses. Groups can be counted or added up, as in
 `2 of sites`, only if they share no machine.
 
+## Causes
+
+An outage is blamed on machines that are down, and doubt on those that are down or unknown. Some of
+those failures are *enough* if the component would be down with just them down, and every other
+machine up. In an incident of any size, `causes` lists:
+
+1. Every failure that's enough alone, in order of name. If all the remaining failures together aren't
+   enough, there are no other causes. If none is enough alone, it begins instead with failures that
+   are enough together, and none of which could be left out, in order of name. The same model and
+   states always give the same ones.
+2. Any other failures that are responsible, in order of name.
+
+**The second part is only exact in a small incident,** of up to about ten failures under one
+component, or fewer if many groups have failed. In a large one it leaves out none that's responsible,
+but may include a failure that another hides. For example, if both of a pair of switches are down, they
+come first, but 20 dead hosts behind them are listed too. `cause_count`, `other_failures`, `is_cause`
+and `matters` go by the whole list, so those hosts are then said to matter.
+
 ## What's proved, and what isn't
 
 A model is compiled to a circuit of weighted thresholds. These are proved of every such circuit:
@@ -88,11 +106,12 @@ to live, and that it's superseded exactly when it says that it was observed befo
 (unless the server's clock has since been set back).
 
 These are only tested, against a plain version that tries every outcome on small random models: that
-the circuit means what the formulas say, and so that a machine counts once; which failures are blamed;
-and that the views show the circuit's answers under the right names. Examples test the parser, the
-refusal of invalid models and of counted groups that share a machine, and that the routes apply the
-rules about reports. Simulations test crashes, races and roles. Who may change the model or a report
-is also checked on every write.
+the circuit means what the formulas say, and so that a machine counts once; which failures are
+blamed; and that the views show the circuit's answers under the right names. The rules for causes
+are also tested on random incidents of up to 40 machines, where only a sample of the responsible
+failures is looked for. Examples test the parser, the refusal of invalid models and of counted
+groups that share a machine, and that the routes apply the rules about reports. Simulations test
+crashes, races and roles. Who may change the model or a report is also checked on every write.
 
 ## Size
 

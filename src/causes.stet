@@ -2,22 +2,41 @@
 //
 // A failure is responsible if it can tip the balance: the gate would survive some set of the other
 // failures, but not that set and this one together. Deciding that is NP-hard, so it's only done
-// exactly for a small incident. A large one blames every failure that has a chain of failed gates
-// up to the top, which includes all that are responsible.
+// exactly for a small incident. In any incident, the causes begin with responsible failures that
+// explain it, but in a large one the rest may include too many.
 import ./circuit { Circuit, Gate, Input }
+import ./incident { explain }
 
 // The most gates and inputs to evaluate, over all the sets of failures that are tried.
 const max_work = 1 << 18
 
-// Returns gates that are switched off. `working` is the circuit's evaluation with `off`.
+// Returns gates that are switched off: first those that explain the failure, and then the others.
+// `working` is the circuit's evaluation with `off`.
 pub fn of_failure(wiring: Circuit, off: [Bool], working: [Bool], top: Size) -> List<Size> {
   if working[top] { return [] }
-  failed = wiring.beneath(top, gate => not working[gate])
-  suspects = failed.filter(gate => off[gate])
-  size = failed.sum(gate => 1 + wiring.gates[gate].inputs.count(input => not working[input.gate]))
-  if suspects.size > 18 or size << suspects.size > max_work { return suspects }
+  failed = wiring.beneath(top, gate => not working[gate]).sorted()
+  found = explain(wiring, off, working, failed) else return []
+  if found.others.is_empty() { return found.first }
 
-  (incident, positions) = extract(wiring, working, failed.sorted())
+  match exactly_responsible(wiring, off, working, failed) {
+    some(responsible) => found.first + found.others.filter(gate => responsible.has(gate))
+    none => found.first + found.others
+  }
+}
+
+// Returns none if the incident is too large.
+fn exactly_responsible(
+  wiring: Circuit,
+  off: [Bool],
+  working: [Bool],
+  failed: [Size],
+) -> List<Size>? {
+  suspects = failed.filter(gate => off[gate])
+  if suspects.size > 18 { return none }
+  size = failed.sum(gate => 1 + wiring.gates[gate].inputs.count(input => not working[input.gate]))
+  if size << suspects.size > max_work { return none }
+
+  (incident, positions) = extract(wiring, working, failed)
   switches = suspects.map(gate => positions[gate])
   survives = List.filled_by(1 << suspects.size, set => survives_set(incident, switches, set))
   var responsible = List<Size>()

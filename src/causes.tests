@@ -2,7 +2,7 @@ import random { Rng }
 import ./blame { expect_right_causes }
 import ./model { Model }
 import ./names { Name }
-import ./sketches { hosts_up_to, sketch, status_of, switched_nodes }
+import ./sketches { hosts_up_to, letters, sketch, status_of, switched_nodes }
 import ./situation
 import ./estate
 
@@ -62,6 +62,18 @@ test "two switches that are only enough together come before the hosts behind th
   expect causes.first_items(2) == switches
 }
 
+test "a dead switch hides the hosts behind it, even if other failures are enough too" {
+  hosts = "abcdefghijklmnopqrt"
+  pools = letters(hosts + "u").map(host => "{host}s")
+  definitions = sketch(
+    "any of pools and any of hosts",
+    "yz",
+    pools.map(pool => pool[..]),
+    pool_health: "all of hosts",
+  )
+  expect blamed(definitions, hosts + "syz") == "syz"
+}
+
 test "a large incident still leaves out failures that were absorbed" {
   many = "abcdefghijklmnopqrstuvw"
   expect blamed(sketch("any of hosts and all of pools", many, ["xy"]), many + "x") == many
@@ -78,7 +90,7 @@ fn draw_circuit(edit rng: Rng, machines: Size) -> Circuit {
   var wiring = Circuit()
   for _ in 0..machines { _ = wiring.add(Gate { needed: 0, inputs: [] }) }
   for at in machines..machines + rng.between(1, 25) {
-    inputs = List.filled_by(rng.between(1, 7), _ => {
+    inputs = List.filled_by(rng.between(1, [3, 7, 20][rng.below(3)]), _ => {
       lowest = if rng.chance(0.5) { 0 } else { max(at - 6, 0) }
       Input { gate: rng.between(lowest, at - 1), weight: rng.between(1, 3) }
     })

@@ -58,14 +58,15 @@ pub fn Situation.names_of(self, kind: Kind) -> List<Name> {
 pub fn Situation.status_of(self, machine: Str) -> Status { @statuses[@estate.part(machine).gate] }
 
 // The machines that keep a component from being healthy. An outage is explained by those that are
-// known to be down, and doubt by those and the unknown ones together.
+// known to be down, and doubt by those and the unknown ones together. Those that explain it are
+// first.
 pub fn Situation.causes(self, name: Str) -> List<Name> {
   top = @estate.part(name).gate
   case = if @health[top] is :down { @best } else { @worst }
-  @machines_among(causes.of_failure(@estate.circuit, case.off, case.working, top).sorted())
+  @machines_among(causes.of_failure(@estate.circuit, case.off, case.working, top))
 }
 
-// The machines that a component's formula depends on, directly or not.
+// The machines that a component's formula depends on, directly or not, in order of name.
 pub fn Situation.machines_beneath(self, name: Str) -> List<Name> {
   @machines_among(@estate.circuit.beneath(@estate.part(name).gate, _ => true).sorted())
 }
