@@ -13,9 +13,9 @@ TOKENS = {role: f"token-of-the-{role}-for-tests" for role in ["architect", "moni
 ENV = {**os.environ, **{f"{role.upper()}_TOKENS": f"{role}:{token}" for role, token in TOKENS.items()}}
 
 
-def start():
-    """Starts the server, and waits until it's listening."""
-    server = subprocess.Popen([os.environ["PROGRAM"]], env=ENV)
+def start(data="bank"):
+    """Starts the server on a folder of data, and waits until it's listening."""
+    server = subprocess.Popen([os.environ["PROGRAM"]], env={**ENV, "DATA": data})
     while server.poll() is None:
         try:
             socket.create_connection(("127.0.0.1", PORT)).close()
@@ -84,6 +84,61 @@ def bank():
     return {"types": types, "components": components}, servers, switches
 
 
+def cluster(network_health):
+    """500 services on one cluster of 5,000 nodes. Each node needs its host, its own switch and the
+    network, so every switch's failure or repair reaches every node, and by more than one route."""
+    hosts = [f"host-{i:04}" for i in range(5000)]
+    switches = [f"switch-{i:04}" for i in range(5000)]
+    components = {name: {"type": "machine"} for name in hosts + switches}
+    for i in range(5000):
+        links = {"machines": [hosts[i], switches[i]], "network": ["network"]}
+        components[f"node-{i}"] = {"type": "node", "links": links}
+    components["network"] = {"type": "network", "links": {"switches": switches}}
+    components["cluster"] = {"type": "cluster", "links": {"nodes": [f"node-{i}" for i in range(5000)]}}
+    components |= {f"service-{i}": {"type": "app", "links": {"cluster": ["cluster"]}} for i in range(500)}
+    types = {
+        "machine": {"kind": "machine"},
+        "network": {"kind": "group", "relations": {"switches": "machine"}, "health": network_health},
+        "node": {
+            "kind": "group",
+            "relations": {"machines": "machine", "network": "network"},
+            "health": "all of machines and all of network",
+        },
+        "cluster": {"kind": "group", "relations": {"nodes": "node"}, "health": "any of nodes"},
+        "app": {"kind": "service", "relations": {"cluster": "cluster"}, "health": "all of cluster"},
+    }
+    return {"types": types, "components": components}, hosts, switches
+
+
+def expect_causes(causes):
+    """Expects that every service has these causes."""
+    for service in get("/services")["services"]:
+        assert [cause["machine"] for cause in service["causes"]] == causes[:20]
+        assert service["cause_count"] == len(causes)
+    assert [cause["machine"] for cause in get("/components/service-0")["causes"]] == causes
+
+
+def check_large_incidents():
+    """Following each switch through every node, for each service, would time out."""
+    server = start("cluster")
+    try:
+        model, hosts, switches = cluster("all of switches")
+        call("architect", "PATCH", "/model", model, status=204)
+        expect_causes(switches + hosts)
+
+        report(hosts + switches, "up")
+        report(hosts[:4000] + switches[-1:], "down")
+        expect_causes(switches[-1:])
+        assert not get(f"/machines/{hosts[0]}")["matters"]
+
+        call("architect", "PATCH", "/model", cluster("any of switches")[0], status=204)
+        report(hosts, "up")
+        report(switches, "down")
+        expect_causes(switches)
+    finally:
+        server.kill()
+
+
 def healths():
     return {service["health"] for service in get("/services")["services"]}
 
@@ -130,3 +185,4 @@ def main():
 
 if __name__ == "__main__":
     main()
+    check_large_incidents()
