@@ -9,7 +9,7 @@ import ./circuit { Circuit }
 // failures, so they're left out. Here, a gate goes by its position among these.
 type Incident {
   failures: List<Size>,   // the gates that are switched off
-  shortfalls: List<Int>,  // how much more weight each gate needs
+  shortfalls: List<Int>,  // how much more weight each gate needs, which is 0 only for those
   links: List<Link>,      // by input, in one list, since a list for each gate is much slower
   starts: List<Size>,     // where each gate's links start, and then where the last one's end
 }
@@ -66,6 +66,8 @@ fn Incident.new(wiring: Circuit, off: [Bool], working: [Bool], failed: [Size]) -
 
 fn Incident.top(self) -> Size { @shortfalls.size - 1 }
 
+fn Incident.is_failure(self, at: Size) -> Bool { @shortfalls[at] == 0 }
+
 fn Incident.links_from(self, at: Size) -> [Link] { @links[@starts[at]..@starts[at + 1]] }
 
 // Returns how much weight each gate could lose if the `mended` failures were up. It's negative for
@@ -98,7 +100,7 @@ fn Incident.enough_alone(self) -> List<Size>? {
   if spare[@top()] < 0 { return none }
 
   var failing = Trial(self, spare.map(weight => weight + 1), spare.map(weight => weight < 0))
-  failing.find_decisive()
+  failing.find_decisive(at => @is_failure(at))
   @failures.filter(failure => failing.is_decisive[failure])
 }
 
@@ -114,7 +116,7 @@ fn Incident.enough_together(self) -> List<Size> {
 
     // This only saves time. Once enough work has been thrown away, it's cheaper to try every gate.
     if mending.links_undone > patience {
-      mending.find_decisive()
+      mending.find_decisive(_ => true)
       patience = 2 * mending.links_undone
     }
   }
@@ -171,16 +173,17 @@ fn Trial.undo_to(edit self, count: Size) {
   @changes.truncate(count)
 }
 
-// Tries each gate's change by itself, to find all that are decisive. A gate that's sure to change
-// one of its users is tried on top of that user's change. So if a thousand switches would each take
-// the network down, what the network takes with it is only worked out once.
-fn Trial.find_decisive(edit self) {
+// Finds which of the wanted gates are decisive, by trying each. A gate that's sure to change one of
+// its users is tried on top of that user's change. So if a thousand switches would each take the
+// network down, what the network takes with it is only worked out once.
+fn Trial.find_decisive(edit self, is_wanted: fn(Size) -> Bool) {
   start = @changes.size
   var to_try = List<(Size, Size)>()  // a gate, and how many changes to keep for it
 
   // A forest, in which each gate is under the user that it's tried on top of.
   var first_child = List<Size?>.filled(@margins.size, none), next_sibling = copy first_child
   for at, parent in @widest_effects() {
+    if first_child[at] is none and not is_wanted(at) { continue }
     if parent is some(user) {
       next_sibling[at] = replace(edit first_child[user], at)
     } else if not @has_changed[at] {
