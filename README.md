@@ -118,6 +118,10 @@ crashes, races and roles. Who may change the model or a report is also checked o
 A model can have 1,000 types, 20,000 components, 2,000 services and 200,000 links. Health is worked
 out afresh for each request. test/largest.py runs a model of that size, where a request typically
 takes under a second, and a page of 200 machines that would each take down every service takes 5 s.
+Causes take time for each unhealthy service and each failed group or machine beneath it, so
+`/services` and `/machines/NAME` take about 5 s if 2,000 services all rest on the same 17,000 failures.
+They can time out on larger circuits, or if thousands of failures each spread by several separate
+routes through thousands of groups.
 Single points take time for each machine and each link that its failure spreads along. So on a model
 with thousands of machines under a chain of thousands of groups, `/components/NAME` and
 `/single-points` can time out with 504.
