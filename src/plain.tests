@@ -4,118 +4,161 @@
 import random { Rng }
 import ./health { Health }
 import ./model { Component, ComponentType, Kind, Model }
-import ./names { Name }
+import ./names { Name, Word }
 import ./reports { Status }
 
 pub const hosts: List<Name> = ["a", "b", "c", "d", "e"]
 pub const pools: List<Name> = ["p", "q", "r"]
+
+// x may need y, so the order of their names isn't the order in which they can be worked out.
 pub const services: List<Name> = ["x", "y"]
 
-pub type Wanted = all_of_them | at_least(Int) | tps(Int)
-pub data Term { wanted: Wanted, routes: List<Text> }
+const measures: List<Word> = ["tps", "gb"]
 
-// A formula is met if every term of one of its lists is.
-pub type Rule = List<List<Term>>
+const pool_routes: List<Text> = ["hosts", "pools.hosts", "pools.pools.hosts", "pools"]
+const portal_routes: List<Text> = pool_routes + ["apps", "apps", "apps.hosts", "apps.pools.hosts"]
+
+pub type Wanted = all_of_them | any_of_them | at_least(Int) | capacity(Int, Word)
+pub data Term { wanted: Wanted, routes: List<Text> }
+pub type Rule = term(Term) | both(Rule, Rule) | either(Rule, Rule)
 
 pub data World {
   machines: List<Name>,
-  pool_rule: Rule,
-  service_rule: Rule,
+  rules: Map<Name, Rule>,                // by type
   links: Map<(Text, Text), List<Name>>,  // by component and relation
-  tps: Map<Text, Int>,
+  amounts: Map<(Text, Word), Int>,       // by component and measure
   statuses: Map<Text, Status>,
 }
 
+// Now and then a name is there twice.
 fn draw_some(edit rng: Rng, names: [Name]) -> List<Name> {
   var some_names = List<Name>()
   for name in names {
     if rng.below(3) > 0 { some_names.push(name) }
   }
 
+  if rng.below(4) == 0 and rng.choice(some_names) is some(again) { some_names.push(again) }
   some_names
 }
 
-fn draw_term(edit rng: Rng) -> Term {
-  all_routes: List<Text> = ["hosts", "pools.hosts", "pools.pools.hosts", "pools"]
+fn draw_term(edit rng: Rng, all_routes: [Text]) -> Term {
   var routes = List<Text>()
-  for _ in 0..=rng.below(2) { routes.push(all_routes[rng.below(4)]) }
+  for _ in 0..=rng.below(2) { routes.push(all_routes[rng.below(all_routes.size)]) }
 
   wanted: Wanted = match rng.below(4) {
     0 => :all_of_them
-    1 => :at_least(1)
+    1 => if rng.chance(0.5) { :any_of_them } else { :at_least(1) }
     2 => :at_least(2 + rng.below(2))
-    else => :tps(1 + rng.below(6))
+    else => :capacity(1 + rng.below(6), measures[rng.below(2)])
   }
 
   Term { wanted, routes }
 }
 
-fn draw_rule(edit rng: Rng) -> Rule {
-  List.filled_by(1 + rng.below(2), _ => List.filled_by(1 + rng.below(2), _ => draw_term(edit rng)))
+fn draw_rule(edit rng: Rng, routes: [Text], depth: Int = 3) -> Rule {
+  if depth == 0 or rng.below(5) >= depth + 1 { return :term(draw_term(edit rng, routes)) }
+  left = draw_rule(edit rng, routes, depth - 1)
+  right = draw_rule(edit rng, routes, depth - 1)
+  if rng.chance(0.5) { :both(left, right) } else { :either(left, right) }
 }
 
 pub fn draw_world(edit rng: Rng, machines: [Name], statuses_to_draw: [Status]) -> World {
   var links = Map<(Text, Text), List<Name>>()
-  var tps = Map<Text, Int>()
+  var amounts = Map<(Text, Word), Int>()
   var statuses = Map<Text, Status>()
   for i, name in pools + services {
     links[(name, "hosts")] = draw_some(edit rng, machines)
     links[(name, "pools")] = draw_some(edit rng, pools.first_items(i))
   }
 
-  for name in machines + pools { tps[name] = rng.below(4) }
+  links[("x", "apps")] = draw_some(edit rng, ["y"])
+  for name in machines + pools + services {
+    for measure in measures { amounts[(name, measure)] = rng.below(4) }
+  }
+
   for name in machines {
     statuses[name] = statuses_to_draw[rng.below(statuses_to_draw.size)]
   }
 
-  World {
-    machines,
-    pool_rule: draw_rule(edit rng),
-    service_rule: draw_rule(edit rng),
-    links,
-    tps,
-    statuses,
-  }
+  var rules = Map<Name, Rule>()
+  rules["pool"] = draw_rule(edit rng, pool_routes)
+  rules["app"] = draw_rule(edit rng, pool_routes)
+  rules["portal"] = draw_rule(edit rng, portal_routes)
+  World { machines, rules, links, amounts, statuses }
 }
 
 fn Term.written(self) -> Text {
   amount = match @wanted {
     :all_of_them => "all"
+    :any_of_them => "any"
     :at_least(n) => "{n}"
-    :tps(n) => "{n} tps"
+    :capacity(n, measure) => "{n} {measure}"
   }
 
   "{amount} of {@routes.join(" + ")}"
 }
 
+// On the left there are only the parentheses that are needed, and on the right there are more.
+pub fn Rule.written(self) -> Text {
+  match self {
+    :term(term) => term.written()
+    :both(left, right) => {
+      "{left.enclosed_if(left is :either(_, _))} and {right.enclosed_if(right is not :term(_))}"
+    }
+    :either(left, right) => "{left.written()} or {right.enclosed_if(right is :either(_, _))}"
+  }
+}
+
+fn Rule.enclosed_if(self, is_enclosed: Bool) -> Text {
+  if is_enclosed { "({@written()})" } else { @written() }
+}
+
 fn computed_type(kind: Kind, rule: Rule) -> ComponentType {
   ComponentType {
     kind,
-    relations: Map.of_pairs([("hosts", "host"), ("pools", "pool")]),
-    measures: if kind is :group { ["tps"] } else { [] },
-    health: rule.map(terms => terms.map(term => term.written()).join(" and ")).join(" or "),
+    relations: Map.of_pairs([("hosts", "host"), ("pools", "pool"), ("apps", "app")]),
+    measures: copy measures,
+    health: rule.written(),
+  }
+}
+
+fn type_of(name: Str) -> Name {
+  match name {
+    "x" => "portal"
+    "y" => "app"
+    "p" | "q" | "r" => "pool"
+    else => "host"
   }
 }
 
 pub fn World.as_model(self) -> Model {
   var types = Map<Name, ComponentType>(), components = Map<Name, Component>()
-  types["host"] = ComponentType { kind: :machine, measures: ["tps"] }
-  types["pool"] = computed_type(:group, @pool_rule)
-  types["app"] = computed_type(:service, @service_rule)
-  for name in services { components[name] = Component { type_name: "app" } }
-  for name in pools { components[name] = Component { type_name: "pool" } }
-  for name in @machines { components[name] = Component { type_name: "host" } }
+  types["host"] = ComponentType { kind: :machine, measures: copy measures }
+  for name, rule in @rules {
+    types[name] = computed_type(if name == "pool" { :group } else { :service }, rule)
+  }
+
+  for name in services + pools + @machines {
+    components[name] = Component { type_name: type_of(name) }
+  }
+
   for (name, relation), targets in @links { components[name].links[relation] = targets }
-  for name, amount in @tps { components[name].measures["tps"] = amount }
+  for (name, measure), amount in @amounts { components[name].measures[measure] = amount }
 
   Model { types, components }
+}
+
+fn World.rule_of(self, name: Name) -> read Rule { @rules[type_of(name)] }
+
+fn World.linked(self, name: Name, relation: Str) -> List<Name> {
+  copy @links.get((name, relation)) else []
 }
 
 // What a route leads to, without passing through anything that `is_usable` refuses.
 fn World.ends(self, origin: Name, route: Str, is_usable: fn(Name) -> Bool) -> List<Name> {
   var here: List<Name> = [origin]
   for relation in route.split('.') {
-    here = here.flat_map(name => copy @links[(name, relation)]).filter(name => is_usable(name))
+    here = here.flat_map(name => @linked(name, relation)).filter(name => is_usable(name))
   }
 
   here
@@ -124,17 +167,36 @@ fn World.ends(self, origin: Name, route: Str, is_usable: fn(Name) -> Bool) -> Li
 pub fn World.is_up(self, name: Name, failed: [Name]) -> Bool {
   if failed.has(name) { return false }
   if @machines.has(name) { return true }
-  rule = if pools.has(name) { @pool_rule } else { @service_rule }
-  rule.any(terms => terms.all(term => @is_met(name, term, failed)))
+  @holds(name, @rule_of(name), failed)
 }
 
-fn World.is_met(self, name: Name, term: Term, failed: [Name]) -> Bool {
-  reached = Set.of(term.routes.flat_map(route => @ends(name, route, _ => true)))
+fn World.holds(self, name: Name, rule: Rule, failed: [Name]) -> Bool {
+  match rule {
+    :term(term) => @amount(name, term, failed) >= @needed(name, term)
+    :both(left, right) => @holds(name, left, failed) and @holds(name, right, failed)
+    :either(left, right) => @holds(name, left, failed) or @holds(name, right, failed)
+  }
+}
+
+// Everything that a term's routes lead to, each once.
+fn World.members(self, name: Name, term: Term) -> List<Name> {
+  Set.of(term.routes.flat_map(route => @ends(name, route, _ => true))).keys()
+}
+
+fn World.weight(self, member: Name, term: Term) -> Int {
+  if term.wanted is :capacity(_, measure) { @amounts[(member, measure)] } else { 1 }
+}
+
+fn World.amount(self, name: Name, term: Term, failed: [Name]) -> Int {
   working = Set.of(term.routes.flat_map(route => @ends(name, route, it => @is_up(it, failed))))
+  working.keys().sum(member => @weight(member, term))
+}
+
+fn World.needed(self, name: Name, term: Term) -> Int {
   match term.wanted {
-    :all_of_them => working == reached and reached.size > 0
-    :at_least(n) => working.size >= n
-    :tps(n) => working.keys().sum(member => @tps[member]) >= n
+    :all_of_them => max(@members(name, term).size, 1)
+    :any_of_them => 1
+    :at_least(n) | :capacity(n, _) => n
   }
 }
 

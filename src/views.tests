@@ -107,6 +107,16 @@ test "the random estates have every kind of health" {
   expect Health.all.all(health => seen.count(it => it == health) >= 30)
 }
 
+test "the random estates have parentheses that matter, and services that need another" {
+  worlds = List.filled_by(300, seed => {
+    var rng = random.new(u64(seed))
+    draw_world(edit rng, hosts, [:up])
+  })
+
+  expect worlds.count(world => world.rules["portal"].written().contains(") and")) >= 30
+  expect worlds.count(world => world.takes_down("y", "x")) >= 10
+}
+
 test "every view gives the right causes of a large incident" (seed: u64) {
   set_time_limit(120s)
   var rng = random.new(seed)
