@@ -28,6 +28,7 @@ pub data World {
   links: Map<(Text, Text), List<Name>>,  // by component and relation
   amounts: Map<(Text, Word), Int>,       // by component and measure
   statuses: Map<Text, Status>,
+  in_maintenance: Name? = none,
 }
 
 // Now and then a name is there twice.
@@ -87,7 +88,7 @@ pub fn draw_world(edit rng: Rng, machines: [Name], statuses_to_draw: [Status]) -
   World { machines, rules, links, amounts, statuses }
 }
 
-fn Term.written(self) -> Text {
+pub fn Term.written(self) -> Text {
   amount = match @wanted {
     :all_of_them => "all"
     :any_of_them => "any"
@@ -150,6 +151,24 @@ pub fn World.as_model(self) -> Model {
 
 fn World.rule_of(self, name: Name) -> read Rule { @rules[type_of(name)] }
 
+// A component's conditions, from left to right.
+pub fn World.terms(self, name: Name) -> List<Term> {
+  if @machines.has(name) { [] } else { @rule_of(name).terms() }
+}
+
+fn Rule.terms(self) -> List<Term> {
+  match self {
+    :term(term) => [term]
+    :both(left, right) | :either(left, right) => left.terms() + right.terms()
+  }
+}
+
+pub fn World.without(self, name: Name) -> World {
+  var during = World { ..self, in_maintenance: name }
+  if @machines.has(name) { during.statuses[name] = :down }
+  during
+}
+
 fn World.linked(self, name: Name, relation: Str) -> List<Name> {
   copy @links.get((name, relation)) else []
 }
@@ -165,7 +184,7 @@ fn World.ends(self, origin: Name, route: Str, is_usable: fn(Name) -> Bool) -> Li
 }
 
 pub fn World.is_up(self, name: Name, failed: [Name]) -> Bool {
-  if failed.has(name) { return false }
+  if failed.has(name) or @in_maintenance == name { return false }
   if @machines.has(name) { return true }
   @holds(name, @rule_of(name), failed)
 }
@@ -192,7 +211,7 @@ fn World.amount(self, name: Name, term: Term, failed: [Name]) -> Int {
   working.keys().sum(member => @weight(member, term))
 }
 
-fn World.needed(self, name: Name, term: Term) -> Int {
+pub fn World.needed(self, name: Name, term: Term) -> Int {
   match term.wanted {
     :all_of_them => max(@members(name, term).size, 1)
     :any_of_them => 1
@@ -209,10 +228,47 @@ pub fn World.hosts_that_are(self, status: Status) -> List<Name> {
   @machines.filter(name => @statuses[name] == status)
 }
 
+// The machines that have failed, for each way that the unknowns could turn out.
+fn World.outcomes(self) -> List<List<Name>> {
+  down = @hosts_that_are(:down)
+  subsets(@hosts_that_are(:unknown)).map(unlucky => down + unlucky)
+}
+
 pub fn World.health(self, name: Name, also_down: [Name] = []) -> Health {
-  down = @hosts_that_are(:down) + copy also_down
-  outcomes = subsets(@hosts_that_are(:unknown)).map(unlucky => @is_up(name, down + unlucky))
+  outcomes = @outcomes().map(failed => @is_up(name, failed + copy also_down))
   if not outcomes.has(false) { :healthy } else if outcomes.has(true) { :unknown } else { :down }
+}
+
+// The least that a condition could turn out to have, and the most.
+pub fn World.amount_range(self, name: Name, term: Term) -> (Int, Int) {
+  amounts = @outcomes().map(failed => @amount(name, term, failed)).sorted()
+  (amounts[0], amounts[amounts.size - 1])
+}
+
+// Every way along a route, as the components that it comes to.
+fn World.ways(self, origin: Name, route: Str) -> List<List<Name>> {
+  (relation, rest) = route.cut('.')
+  @linked(origin, relation).flat_map(next => {
+    further = rest else return [[next]]
+    @ways(next, further).map(way => [next] + way)
+  })
+}
+
+// A component and all that it depends on. A member with no capacity adds nothing, and nor does a
+// longer way to one that's linked directly.
+pub fn World.beneath(self, name: Name) -> Set<Name> {
+  var used = Set<Name>()
+  for term in @terms(name) {
+    ways = term.routes.flat_map(route => @ways(name, route))
+    for way in ways {
+      member = way[way.size - 1]
+      if @weight(member, term) > 0 and (way.size == 1 or not ways.has([member])) {
+        used.extend(way)
+      }
+    }
+  }
+
+  Set.of([name] + used.keys().flat_map(it => @beneath(it).keys()))
 }
 
 pub fn World.suspects(self, name: Name) -> List<Name> {

@@ -11,49 +11,109 @@ fn World.observe(self, definitions: Model) -> Situation {
   situation.observe(estate.compile(definitions), name => @statuses[name])
 }
 
+fn World.failures(self, machines: [Name]) -> List<Failure> {
+  machines.map(machine => Failure { machine, state: @statuses[machine] })
+}
+
+fn World.conditions(self, name: Name) -> List<ConditionView> {
+  @terms(name).map(term => {
+    (least, most) = @amount_range(name, term)
+    ConditionView {
+      condition: term.written(),
+      needed: @needed(name, term),
+      working: least,
+      unknown: most - least,
+    }
+  })
+}
+
+// The services that depend on a component, with the worst `health` first.
+fn World.dependents(self, name: Name, health: fn(Name) -> Health) -> List<Name> {
+  above = services.filter(service => @beneath(service).has(name))
+  [Health.down, :unknown, :healthy].flat_map(wanted => above.filter(it => health(it) == wanted))
+}
+
 fn expect_components(world: World, now: Situation) {
-  for name in pools + services {
+  for name in hosts + pools + services {
     shown = component(now, name)
     expect shown == component(world.observe(world.as_model().beneath(name)), name)
     expect shown.health == world.health(name)
+    expect shown.conditions == world.conditions(name)
     expect shown.single_points_of_failure == hosts.filter(host => world.takes_down(host, name))
     expect shown.possible_single_points == hosts.filter(host => world.may_take_down(host, name))
 
     // The causes bring the outage about by themselves, and mending them ends it.
     blamed = shown.causes.map(cause => cause.machine)
-    expect blamed.sorted() == world.causes(name)
+    expect blamed.sorted() == world.causes(name) and shown.causes == world.failures(blamed)
     if shown.health is :down and world.is_up(name, []) {
       expect not world.is_up(name, blamed)
       expect world.is_up(name, world.hosts_that_are(:down).filter(host => not blamed.has(host)))
     }
+
+    beneath = world.beneath(name)
+    failed = hosts.filter(host => beneath.has(host) and world.statuses[host] is not :up)
+    expect shown.other_failures == world.failures(failed.filter(host => not blamed.has(host)))
   }
 }
 
 fn expect_services(world: World, now: Situation) {
-  for shown in overview(now).services {
+  listed = overview(now).services
+  expect listed.map(it => it.name) == services.sorted_by(name => Int(world.health(name)))
+  for shown in listed {
     expect shown.health == world.health(shown.name)
     expect shown.causes.map(cause => cause.machine).sorted() == world.causes(shown.name)
   }
+}
 
-  listed = single_points(now, "", 100).single_points
+fn expect_machines(world: World, now: Situation) {
+  healths = Map.of(services, name => (name, world.health(name)))
+  causes = Map.of(services, name => (name, world.causes(name)))
   for host in hosts {
-    row = listed.first_where(point => point.machine == host)
-    expect (row?.takes_down else []) == services.filter(name => world.takes_down(host, name))
-    expect (row?.may_take_down else []) == services.filter(name => world.may_take_down(host, name))
-    expect machine(now, host, none).matters == services.any(name => world.causes(name).has(host))
+    shown = machine(now, host, none)
+    expect shown.state == world.statuses[host]
+    expect shown.matters == services.any(name => causes[name].has(host))
+    expect shown.services == world.dependents(host, name => healths[name]).map(name => {
+      Dependent { name, health: healths[name], is_cause: causes[name].has(host) }
+    })
   }
 }
 
+// The pages have to add up to the whole list.
+fn expect_single_points(world: World, now: Situation, limit: Int) {
+  var listed = List<SinglePoint>(), after: Text? = ""
+  while after is some(last) {
+    page = single_points(now, last, limit)
+    expect page.single_points.size <= limit
+    listed += page.single_points
+    after = copy page.next
+  }
+
+  points = hosts.map(host => SinglePoint {
+    machine: host,
+    state: world.statuses[host],
+    takes_down: services.filter(name => world.takes_down(host, name)),
+    may_take_down: services.filter(name => world.may_take_down(host, name)),
+  })
+
+  expect listed == points.filter(it => it.takes_down.size + it.may_take_down.size > 0)
+}
+
 fn expect_maintenance(world: World, now: Situation) {
+  healths = Map.of(services, name => (name, world.health(name)))
   for name in hosts + pools + services {
     shown = maintenance(now, name)
+    during = Map.of(services, service => (service, world.health(service, [name])))
+    effects = world.dependents(name, service => during[service]).map(service => {
+      Effect { name: service, health_now: healths[service], health_during: during[service] }
+    })
+
+    expect shown.services == effects
+    expect shown.is_safe == effects.all(effect => effect.health_during is :healthy)
     for service in services {
       // A service that isn't listed mustn't be affected.
       effect = shown.services.first_where(it => it.name == service)
-      expect (effect?.health_during else world.health(service)) == world.health(service, [name])
-      if shown.is_safe and world.health(service) is :healthy {
-        expect world.health(service, [name]) is :healthy
-      }
+      expect (effect?.health_during else healths[service]) == during[service]
+      if shown.is_safe and healths[service] is :healthy { expect during[service] is :healthy }
     }
   }
 }
@@ -91,6 +151,8 @@ fn compare(seed: u64) -> Health {
   now = world.observe(world.as_model())
   expect_components(world, now)
   expect_services(world, now)
+  expect_machines(world, now)
+  expect_single_points(world, now, limit: rng.between(1, 6))
   expect_maintenance(world, now)
   expect_causes(world, now, edit rng)
   now.health_of("x")
@@ -99,6 +161,16 @@ fn compare(seed: u64) -> Health {
 test "every view agrees with the plain version" (seed: u64) {
   set_time_limit(120s)
   _ = compare(seed)
+}
+
+test "the single points during maintenance agree with the plain version" (seed: u64) {
+  set_time_limit(120s)
+  var rng = random.new(seed)
+  world = draw_world(edit rng, hosts, [:up, :up, :up, :up, :down, :unknown])
+  now = world.observe(world.as_model())
+  for name in hosts + pools + services {
+    expect_single_points(world.without(name), without(now, name), limit: 100)
+  }
 }
 
 test "the random estates have every kind of health" {
