@@ -32,10 +32,10 @@ pub data World {
 }
 
 // Now and then a name is there twice.
-fn draw_some(edit rng: Rng, names: [Name]) -> List<Name> {
+fn draw_some(edit rng: Rng, names: [Name], share: F64 = 0.67) -> List<Name> {
   var some_names = List<Name>()
   for name in names {
-    if rng.below(3) > 0 { some_names.push(name) }
+    if rng.chance(share) { some_names.push(name) }
   }
 
   if rng.below(4) == 0 and rng.choice(some_names) is some(again) { some_names.push(again) }
@@ -63,12 +63,18 @@ fn draw_rule(edit rng: Rng, routes: [Text], depth: Int = 3) -> Rule {
   if rng.chance(0.5) { :both(left, right) } else { :either(left, right) }
 }
 
-pub fn draw_world(edit rng: Rng, machines: [Name], statuses_to_draw: [Status]) -> World {
+// `share_linked` is about how many of the machines each group and service links to.
+pub fn draw_world(
+  edit rng: Rng,
+  machines: [Name],
+  statuses_to_draw: [Status],
+  share_linked: F64 = 0.67,
+) -> World {
   var links = Map<(Text, Text), List<Name>>()
   var amounts = Map<(Text, Word), Int>()
   var statuses = Map<Text, Status>()
   for i, name in pools + services {
-    links[(name, "hosts")] = draw_some(edit rng, machines)
+    links[(name, "hosts")] = draw_some(edit rng, machines, share_linked)
     links[(name, "pools")] = draw_some(edit rng, pools.first_items(i))
   }
 
@@ -198,7 +204,7 @@ fn World.holds(self, name: Name, rule: Rule, failed: [Name]) -> Bool {
 }
 
 // Everything that a term's routes lead to, each once.
-fn World.members(self, name: Name, term: Term) -> List<Name> {
+pub fn World.members(self, name: Name, term: Term) -> List<Name> {
   Set.of(term.routes.flat_map(route => @ends(name, route, _ => true))).keys()
 }
 
@@ -219,7 +225,7 @@ pub fn World.needed(self, name: Name, term: Term) -> Int {
   }
 }
 
-fn subsets(names: [Name]) -> List<List<Name>> {
+pub fn subsets(names: [Name]) -> List<List<Name>> {
   [first, ..] = names else return [[]]
   subsets(names[1..]).flat_map(rest => [rest, [first] + rest])
 }
