@@ -1,5 +1,6 @@
 // These tests run the real server on a simulated network, disk and clock.
 import json
+import random
 import tasks
 import server/access_test { Customer }
 import server/request_search
@@ -7,7 +8,12 @@ import server/scenarios {
   Reply, TestClient, anonymous, as_user, kill, move_clock, power_loss, start, stored_rows, wait,
 }
 import ./names { Name }
+import ./plain { draw_world, hosts, pools, World }
+import ./reports { Observation }
 import ./sketches { hosts_up_to, switched_nodes }
+import ./situation
+import ./estate
+import ./views
 
 with scenarios
 
@@ -308,8 +314,8 @@ fn with_switched_nodes(scene: fn()) {
 }
 
 fn report_hosts(count: Size, state: Str) {
-  hosts = hosts_up_to(count)
-  expect report(hosts.map(host => host[..]), state).int_at("accepted") == count
+  names = hosts_up_to(count)
+  expect report(names.map(host => host[..]), state).int_at("accepted") == count
 }
 
 fn machines_at(reply: Reply, path: Str) -> List<Name> {
@@ -467,6 +473,117 @@ test "only operators and architects see health" {
     ]
     for path in paths {
       expect callers.map(caller => caller.get(path).status()) == [403, 200, 200, 401]
+    }
+  })
+}
+
+test "every route counts an expired report as unknown" {
+  with_bank(() => {
+    _ = report(every_machine, "up")
+    _ = report(["switch"], each("up", "down"), ttl_seconds: 5)
+    wait(5s)
+    expect overview() == "payments unknown, statements unknown"
+    expect operator().get("/components/payments").text_at("health") == "unknown"
+    expect operator().get("/machines/switch").text_at("state") == "unknown"
+    expect maintenance("db-2").text_at("services.0.health_now") == "unknown"
+    expect operator().get("/single-points?after=db-3").text_at("single_points.0.state") == "unknown"
+  })
+}
+
+// What a machine's report should be. Times are seconds since the scene began.
+data PlainReport { state: Observation, observed: Int, expires: Int }
+
+// The scene moves by whole minutes and reports expire half way through one, so the time that
+// requests take doesn't matter.
+fn send_random_report(
+  edit rng: random.Rng,
+  edit kept: Map<Name, PlainReport>,
+  began: Moment,
+  now: Int,
+) {
+  host = hosts[rng.below(hosts.size)]
+  state: Observation = if rng.chance(0.7) { :up } else { :down }
+  ttl_seconds = 30 + 60 * rng.below(5)
+  var fields =
+    json.object().put("machine", host).put("state", state.name).put("ttl_seconds", ttl_seconds)
+  is_stamped = rng.chance(0.5)
+  observed = if is_stamped { now - 60 * rng.below(3) } else { now + 1 }
+  if is_stamped {
+    fields = fields.put("observed_at", "{began + Duration.from_seconds(observed)}")
+  }
+
+  is_late = kept.get(host) is some(saved) and observed < saved.observed
+  receipt = monitor().post("/reports", `{"reports":[` + fields.finish() + "]}")
+  expect receipt.int_at("accepted") == if is_late { 0 } else { 1 }
+  if not is_late {
+    kept[host] = PlainReport { state, observed, expires: observed + ttl_seconds }
+  }
+}
+
+// views.tests compares the views with the plain version. This checks that each route gives its view
+// the whole model and the right states.
+fn expect_every_route(world: World, asked: Name) {
+  now = situation.observe(estate.compile(world.as_model()), name => world.statuses[name])
+  expect operator().get("/services").body == json.encode(views.overview(now))
+  expect operator().get("/single-points").body == json.encode(views.single_points(now, "", 100))
+  expect operator().get("/single-points?without={asked}").body
+    == json.encode(views.single_points(now.without(asked), "", 100))
+  expect maintenance(asked).body == json.encode(views.maintenance(now, asked))
+  for name in plain.services + [asked] {
+    shown = operator().get("/components/{name}")
+    expect shown.text_at("health") == world.health(name).name
+    expect shown.body == json.encode(views.component(now, name))
+  }
+
+  for host in hosts {
+    shown = json.decode<views.MachineView>(operator().get("/machines/{host}").body)
+    expect shown.state == world.statuses[host]
+    expect shown == views.machine(now, host, shown.last_report)
+  }
+}
+
+// Draws models until the server accepts one.
+fn save_random_model(edit rng: random.Rng) -> World {
+  loop {
+    world = draw_world(edit rng, hosts, [:unknown])
+    reply = architect().patch("/model", json.encode(world.as_model()))
+    if reply.status() == 204 { return world }
+    expect reply.status() == 422 and reply.contains("twice")
+  }
+}
+
+test "every route follows the reports, through edits, restarts and the passing of time" (
+  seed: u64,
+) {
+  set_time_limit(120s)
+  with_server(() => {
+    var rng = random.new(seed), kept = Map<Name, PlainReport>(), now = 0
+    began = Clock.now()
+    wait(1s)
+    var world = save_random_model(edit rng)
+    for _ in 0..6 {
+      for _ in 0..rng.below(8) { send_random_report(edit rng, edit kept, began, now) }
+      match rng.below(5) {
+        0 => world = save_random_model(edit rng)
+        1 => {
+          kill()
+          start([])
+        }
+        else => {
+          minutes = rng.between(1, 2)
+          wait(1m * minutes)
+          now += 60 * minutes
+        }
+      }
+
+      for host in hosts {
+        world.statuses[host] = match kept.get(host) {
+          some(it) if now < it.expires => if it.state is :up { :up } else { :down }
+          else => :unknown
+        }
+      }
+
+      expect_every_route(world, asked: (hosts + pools + plain.services)[rng.below(10)])
     }
   })
 }
