@@ -1,0 +1,215 @@
+part of estate
+
+// Whether each gate works, and which components don't.
+spec data Scene { working: List<Bool>, down: List<Name> }
+
+spec fn Scene.is_on(self, gate: Int) -> Bool { @working.get(gate) == true }
+
+spec fn passes(gate: Gate, working: [Bool]) -> Bool {
+  weight_of(gate.inputs, working) >= gate.needed
+}
+
+spec fn is_owned(parts: Map<Name, Part>, gate: Int) -> Bool {
+  any _, part in parts { part.gate == gate }
+}
+
+// Among the first `count` gates, a component's works if the component does, and any other works if
+// its inputs weigh enough.
+spec fn fits(gates: [Gate], parts: Map<Name, Part>, scene: Scene, count: Int) -> Bool {
+  opaque
+  scene.is_on(start)
+    and (every at, gate in gates {
+      if at < count and not is_owned(parts, at) { scene.is_on(at) == passes(gate, scene.working) }
+    })
+    and every name, part in parts {
+      if part.gate < count { scene.is_on(part.gate) != scene.down.has(name) }
+    }
+}
+
+spec fn Builder.fits(self, scene: Scene) -> Bool {
+  fits(@circuit.gates, @parts, scene, @circuit.gates.size)
+}
+
+// Nothing has changed, except that there may be more gates.
+spec fn Builder.extends(self, before: Builder) -> Bool {
+  before.circuit.gates.is_prefix_of(@circuit.gates) and identical(@parts, before.parts)
+}
+
+proof fn fits_fewer(fewer: [Gate], more: [Gate], parts: Map<Name, Part>, scene: Scene, count: Int) {
+  about fewer.is_prefix_of(more), fits(more, parts, scene, count)
+  claim if fewer.is_prefix_of(more) and fewer.size <= count and fits(more, parts, scene, count) {
+    fits(fewer, parts, scene, fewer.size)
+  }
+}
+
+spec fn has_way(ways: Ways, end: Name, gate: Size) -> Bool {
+  ways.get(end) is some(gates) and gates.has(gate)
+}
+
+spec fn Scene.can_arrive(self, ways: Ways, end: Name) -> Bool {
+  not @down.has(end) and ways.get(end) is some(gates) and any gate in gates { @is_on(gate) }
+}
+
+spec fn Scene.has_reached(self, reached: Map<Name, Size>, end: Name) -> Bool {
+  reached.get(end) is some(gate) and @is_on(gate)
+}
+
+spec fn are_ends(valid: ValidModel, origin: Name, route: [Word], here: Map<Name, Size>) -> Bool {
+  every end: Name { here.has(end) == leads(valid, origin, route, end, []) }
+}
+
+spec fn Scene.tracks(
+  self,
+  valid: ValidModel,
+  origin: Name,
+  route: [Word],
+  here: Map<Name, Size>,
+) -> Bool {
+  every end: Name {
+    @has_reached(here, end) == leads(valid, origin, route, end, @down)
+  }
+}
+
+// Whether `after` is `before`, and a way for each link from what's `here`.
+spec fn has_followed(
+  valid: ValidModel,
+  here: Map<Name, Size>,
+  relation: Word,
+  before: Ways,
+  after: Ways,
+) -> Bool {
+  every end: Name {
+    after.has(end)
+        == (before.has(end) or any name, _ in here { is_linked(valid, name, relation, end) })
+      and every gate: Size {
+        has_way(after, end, gate)
+          == (has_way(before, end, gate)
+            or any name, at in here { at == gate and is_linked(valid, name, relation, end) })
+      }
+  }
+}
+
+// Following a route's last relation, from the ends of the rest of it, adds the ways to its ends.
+proof fn one_step(
+  valid: ValidModel,
+  origin: Name,
+  route: [Word],
+  here: Map<Name, Size>,
+  before: Ways,
+  after: Ways,
+) {
+  require route.size > 0, has_followed(valid, here, route[route.size - 1], before, after)
+  require are_ends(valid, origin, route[..route.size - 1], here)
+  claim every end: Name {
+    after.has(end) == (before.has(end) or leads(valid, origin, route, end, []))
+  }
+
+  claim every scene: Scene {
+    if scene.tracks(valid, origin, route[..route.size - 1], here) {
+      every end: Name {
+        scene.can_arrive(after, end)
+          == (scene.can_arrive(before, end) or leads(valid, origin, route, end, scene.down))
+      }
+    }
+  }
+
+  prove every scene: Scene {
+    if scene.tracks(valid, origin, route[..route.size - 1], here) {
+      every end: Name {
+        if leads(valid, origin, route, end, scene.down) { scene.can_arrive(after, end) }
+      }
+    }
+  } by {
+    prove every end: Name {
+      every source: Name {
+        if leads(valid, origin, route[..route.size - 1], source, scene.down)
+            and is_linked(valid, source, route[route.size - 1], end) {
+          here.get(source) is some(gate) and scene.is_on(gate) and has_way(after, end, gate)
+        }
+      }
+    }
+  }
+}
+
+spec fn are_components(valid: ValidModel, parts: Map<Name, Part>) -> Bool {
+  every name, _ in parts { valid.components.has(name) }
+}
+
+spec fn Scene.total(self, valid: ValidModel, need: Need, members: Map<Name, Size>) -> Int {
+  members.entry_list().sum(it => if @is_on(it.value) { worth(valid, need, it.key) } else { 0 })
+}
+
+proof fn last_gate_fits(builder: Builder, last: Size) {
+  require builder.circuit.gates.size == last + 1, not is_owned(builder.parts, last)
+  claim every scene: Scene {
+    if builder.fits(scene) {
+      fits(builder.circuit.gates, builder.parts, scene, last)
+        and scene.is_on(last) == passes(builder.circuit.gates[last], scene.working)
+    }
+  }
+}
+
+proof fn counts_decide(valid: ValidModel, name: Name, parts: List<Formula>, gates: [Size]) {
+  require gates.size == parts.size
+  claim every scene: Scene {
+    if every i in 0..gates.size {
+      scene.is_on(gates[i]) == is_met(valid, name, parts[i], scene.down)
+    } {
+      (gates.count(gate => scene.is_on(gate)) >= gates.size)
+          == is_met(valid, name, :all_of(parts), scene.down)
+        and (gates.count(gate => scene.is_on(gate)) >= 1)
+          == is_met(valid, name, :any_of(parts), scene.down)
+    }
+  }
+}
+
+// Adding up the members is the same as adding up the components that are members.
+proof fn members_add_up(
+  valid: ValidModel,
+  origin: Name,
+  condition: Condition,
+  members: Map<Name, Size>,
+) {
+  require every name, _ in members { valid.components.has(name) }
+  require every end: Name {
+    members.has(end) == is_reached(valid, origin, condition.routes, end, [])
+  }
+
+  claim if condition.need is :everything {
+    members.size == amount(valid, origin, condition, [])
+  } by {
+    sum_of_subset(valid.components.keys(), members.keys(), _ => 1)
+  }
+
+  claim every scene: Scene {
+    if every end: Name {
+      scene.has_reached(members, end)
+        == is_reached(valid, origin, condition.routes, end, scene.down)
+    } {
+      scene.total(valid, condition.need, members) == amount(valid, origin, condition, scene.down)
+    }
+  } by {
+    sum_of_subset(
+      valid.components.keys(),
+      members.keys(),
+      name => if scene.has_reached(members, name) { worth(valid, condition.need, name) } else { 0 },
+    )
+  }
+}
+
+proof fn sum_of_subset(names: [Name], subset: [Name], value: fn(Name) -> Int) {
+  require names.all_distinct(name => name), subset.all_distinct(name => name)
+  require every name in subset { names.has(name) }
+  claim subset.sum(value) == names.sum(name => if subset.has(name) { value(name) } else { 0 })
+
+  if subset.last() is some(last) and names.find(last) is some(at) {
+    rest = subset[..subset.size - 1]
+    sum_of_subset(names, rest, value)
+    sum_differs_at(
+      names,
+      at,
+      name => if subset.has(name) { value(name) } else { 0 },
+      name => if rest.has(name) { value(name) } else { 0 },
+    )
+  }
+}
