@@ -59,8 +59,8 @@ pub fn Cascade.falls_with(self, first: Size) -> Set<Size> {
   spec after = outcome(@gates, new_off, @gates.size)
   spec var standing = @working[..]
   proof circuit.failures_never_help(@gates, @off, new_off, @gates.size)
-  proof outcome_is_settled(@gates, @off, @gates.size)
-  proof outcome_is_settled(@gates, new_off, @gates.size)
+  proof circuit.outcome_is_settled(@gates, @off, @gates.size)
+  proof circuit.outcome_is_settled(@gates, new_off, @gates.size)
 
   var fallen = Set<Size>(), lost = Map<Size, Int>(), pending: List<Size> = [first]
   while not pending.is_empty() {

@@ -100,3 +100,14 @@ pub proof fn failures_never_help(gates: [Gate], fewer: [Bool], more: [Bool], cou
 
   if count > 0 { failures_never_help(gates, fewer, more, count - 1) }
 }
+
+// A gate's inputs come before it, so the gates after it don't change its weight.
+pub proof fn outcome_is_settled(gates: [Gate], off: [Bool], count: Int) {
+  require is_ordered(gates), off.size == gates.size, 0 <= count <= gates.size
+  claim every i in 0..count {
+    outcome(gates, off, count)[i]
+      == (not off[i] and weight_of(gates[i].inputs, outcome(gates, off, count)) >= gates[i].needed)
+  }
+
+  if count > 0 { outcome_is_settled(gates, off, count - 1) }
+}

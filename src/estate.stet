@@ -1,11 +1,13 @@
 // A model, compiled to a circuit.
-import ./circuit { weight_of, Circuit, Gate, Input }
+import ./circuit { outcome, weight_of, works, Circuit, Gate, Input }
 import ./formula { Amount, Condition, Formula, Need, Route }
+import ./health { is_possible }
 import ./meaning { amount, is_linked, is_met, is_reached, is_supported, leads, worth }
 import ./model { Kind, Model, Problem, ValidModel }
 import ./names { Name, Word }
+import ./reports { Status }
 
-part proofs/estate
+part proofs/estate, proofs/outcomes
 
 // Where a component is in the circuit. No other component has that gate.
 pub data Part { kind: Kind, gate: Size, conditions: List<WiredCondition> }
@@ -14,10 +16,93 @@ pub data Part { kind: Kind, gate: Size, conditions: List<WiredCondition> }
 pub data WiredCondition { condition: Condition, gate: Size, members: List<Name> }
 
 pub type Estate {
+  pub readonly model: ProofOnly<ValidModel>,
   pub readonly circuit: Circuit,
   pub readonly parts: Map<Name, Part>,
   pub readonly machines: Map<Size, Name>,  // by gate
   pub readonly services: Map<Size, Name>,  // by gate
+}
+  claim every name, part in @parts { @model.has_kind(name, part.kind) }
+  claim are_apart(@circuit.gates, @parts), is_faithful(@model, @circuit.gates, @parts)
+  claim are_by_gate(@parts, :machine, @machines), are_by_gate(@parts, :service, @services)
+
+// Each component has a gate of its own.
+pub spec fn are_apart(gates: [Gate], parts: Map<Name, Part>) -> Bool {
+  every name, part in parts {
+    start < part.gate < gates.size
+      and every other, its in parts { other == name or its.gate != part.gate }
+  }
+}
+
+pub spec fn are_by_gate(parts: Map<Name, Part>, kind: Kind, names: Map<Size, Name>) -> Bool {
+  (every name, part in parts {
+    if part.kind == kind { names.get(part.gate) == name }
+  })
+    and every gate, name in names {
+      parts.get(name) is some(part) and part.gate == gate and part.kind == kind
+    }
+}
+
+// Whether there's a status for each gate, and those that aren't a component's are up.
+pub spec fn Estate.has_statuses(self, statuses: [Status]) -> Bool {
+  statuses.size == @circuit.gates.size and every at, status in statuses {
+    status is :up or any _, part in @parts { part.gate == at }
+  }
+}
+
+// Whether the unknowns could turn out so that just the components in `down` don't work. A group
+// that isn't in maintenance has the status `up`, so it works exactly if its formula is met.
+pub spec fn Estate.could_be(self, statuses: [Status], down: [Name]) -> Bool {
+  every name, part in @parts {
+    match statuses.get(part.gate) else :unknown {
+      :up => down.has(name) != is_supported(@model, name, down)
+      :down => down.has(name)
+      :unknown => down.has(name) or is_supported(@model, name, down)
+    }
+  }
+}
+
+pub spec fn Estate.surely_works(self, statuses: [Status], name: Name) -> Bool {
+  opaque
+  every down: List<Name> {
+    if @could_be(statuses, down) { not down.has(name) }
+  }
+}
+
+pub spec fn Estate.surely_fails(self, statuses: [Status], name: Name) -> Bool {
+  opaque
+  every down: List<Name> {
+    if @could_be(statuses, down) { down.has(name) }
+  }
+}
+
+// What's certain of a component's gate is just what's certain of it by the model's formulas.
+pub proof fn circuit_decides(whole: Estate, statuses: [Status], name: Name) {
+  require whole.has_statuses(statuses), whole.parts.has(name)
+  claim whole.surely_works(statuses, name)
+    == health.surely_works(whole.circuit.gates, statuses, whole.parts[name].gate)
+  claim whole.surely_fails(statuses, name)
+    == health.surely_fails(whole.circuit.gates, statuses, whole.parts[name].gate)
+
+  spec gates = whole.circuit.gates
+  spec gate = whole.parts[name].gate
+  prove every off: List<Bool> {
+    if is_possible(statuses, off) {
+      (if whole.surely_works(statuses, name) { works(gates, off, gate) })
+        and (if whole.surely_fails(statuses, name) { not works(gates, off, gate) })
+    }
+  } by {
+    circuit_outcome_could_be(whole, statuses, off)
+  }
+
+  prove every down: List<Name> {
+    if whole.could_be(statuses, down) {
+      (if health.surely_works(gates, statuses, gate) { not down.has(name) })
+        and (if health.surely_fails(gates, statuses, gate) { down.has(name) })
+    }
+  } by {
+    circuit_has_outcome(whole, statuses, down)
+  }
 }
 
 pub fn Estate.part(self, name: Str) -> read Part {
@@ -37,16 +122,31 @@ const start: Size = 0
 // Machines' gates are in order of name. So what's chosen or listed by gate is the same for any
 // order of the definitions, and for any part of the model.
 pub fn compile(take definitions: Model) -> Estate fails Problem {
-  valid = model.validate(definitions)
+  claim if succeeds { result.model.is_from(old definitions) }
+
+  wire(model.validate(definitions))
+}
+
+fn wire(valid: ValidModel) -> Estate fails Problem {
+  claim if succeeds { identical(result.model, valid) }
+
   var builder = Builder {}
   _ = builder.add_leaf()
   machines = valid.order.filter(name => valid.kind_of(name) is :machine)
-  for name in machines.sorted() { builder.add_component(valid, name) }
+  for name in machines.sorted() {
+    invariant builder.is_sound(valid)
+
+    builder.add_component(valid, name)
+  }
+
   for name in valid.order {
+    invariant builder.is_sound(valid)
+
     if valid.kind_of(name) is not :machine { builder.add_component(valid, name) }
   }
 
   Estate {
+    model: proof_only(valid),
     machines: by_gate(builder.parts, :machine),
     services: by_gate(builder.parts, :service),
     circuit: take builder.circuit,
@@ -55,6 +155,12 @@ pub fn compile(take definitions: Model) -> Estate fails Problem {
 }
 
 fn by_gate(parts: Map<Name, Part>, kind: Kind) -> Map<Size, Name> {
+  proved require every name, part in parts {
+    every other, its in parts { other == name or its.gate != part.gate }
+  }
+
+  claim are_by_gate(parts, kind, result)
+
   var names = Map<Size, Name>()
   for name, part in parts {
     if part.kind == kind { names[part.gate] = name }
@@ -64,8 +170,9 @@ fn by_gate(parts: Map<Name, Part>, kind: Kind) -> Map<Size, Name> {
 }
 
 fn Builder.add_component(edit self, valid: ValidModel, name: Name) {
-  proved require are_components(valid, @parts)
-  claim are_components(valid, @parts)
+  require not @parts.has(name)
+  proved require @is_sound(valid)
+  claim if succeeds { @is_sound(valid) }
 
   var conditions = List<WiredCondition>()
   gate = match valid.formulas.get(valid.component(name).type_name) {
@@ -73,7 +180,9 @@ fn Builder.add_component(edit self, valid: ValidModel, name: Name) {
     none => @add_leaf()
   }
 
+  spec before = @parts
   @parts[name] = Part { kind: valid.kind_of(name), gate, conditions }
+  proof one_more_part(valid, old @circuit.gates, @circuit.gates, before, @parts, name)
 }
 
 // Returns the last gate that it adds, whose inputs weigh enough exactly when the formula is met.

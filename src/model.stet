@@ -61,6 +61,24 @@ pub type ValidModel {
   pub readonly formulas: Map<Name, Formula>,  // by type, for all but the machines
   pub readonly order: List<Name>,             // Each component comes after those that it links to.
 }
+  claim every name, definition in @types { is_formula_of(definition, @formulas.get(name)) }
+
+// A machine has no formula, and anything else has the one that its architect wrote.
+pub spec fn is_formula_of(definition: ComponentType, health: Formula?) -> Bool {
+  opaque
+  if definition.kind is :machine { return health is none }
+  definition.health is some(text)
+    and formula.parse(text) returns parsed
+    and identical(health, some(parsed))
+}
+
+pub spec fn ValidModel.is_from(self, model: Model) -> Bool {
+  identical(@types, model.types) and identical(@components, model.components)
+}
+
+pub spec fn ValidModel.has_kind(self, name: Name, kind: Kind) -> Bool {
+  @components.get(name) is some(component) and @types.get(component.type_name)?.kind == kind
+}
 
 pub fn ValidModel.component(self, name: Str) -> read Component {
   @components.get(name) else panic("a valid model's links lead to its components")
@@ -71,14 +89,12 @@ pub fn ValidModel.kind_of(self, name: Str) -> Kind {
 }
 
 pub fn validate(take model: Model) -> ValidModel fails Problem {
+  claim if succeeds { result.is_from(old model) }
+
   check_size(model)
   for name, definition in model.types { check_relations(model, name, definition) }
 
-  var formulas = Map<Name, Formula>()
-  for name, definition in model.types {
-    if formula_of(model, name, definition) is some(health) { formulas[name] = health }
-  }
-
+  formulas = formulas_of(model)
   for name, component in model.components { check_component(model, name, component) }
 
   order = dependency_order(model)
@@ -122,7 +138,30 @@ fn check_relations(model: Model, name: Str, definition: ComponentType) {
   }
 }
 
+fn formulas_of(model: Model) -> Map<Name, Formula> {
+  claim if succeeds {
+    every name, definition in model.types { is_formula_of(definition, result.get(name)) }
+  }
+
+  var formulas = Map<Name, Formula>()
+  for name, definition in model.types {
+    invariant every other, its in model.types {
+      if _rest.has(other) {
+        not formulas.has(other)
+      } else {
+        is_formula_of(its, formulas.get(other))
+      }
+    }
+
+    if formula_of(model, name, definition) is some(health) { formulas[name] = health }
+  }
+
+  formulas
+}
+
 fn formula_of(model: Model, name: Str, definition: ComponentType) -> Formula? {
+  claim if succeeds { is_formula_of(definition, result) }
+
   if definition.kind is :machine {
     if definition.health is none { return none }
     fail type_problem(name, "a machine's health is reported, so it has no formula")

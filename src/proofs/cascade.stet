@@ -47,17 +47,6 @@ proof fn losing_one(gates: [Gate], working: [Bool], at: Int) {
   }
 }
 
-// A gate's inputs come before it, so the gates after it don't change its weight.
-proof fn outcome_is_settled(gates: [Gate], off: [Bool], count: Int) {
-  require is_ordered(gates), off.size == gates.size, 0 <= count <= gates.size
-  claim every i in 0..count {
-    outcome(gates, off, count)[i]
-      == (not off[i] and weight_of(gates[i].inputs, outcome(gates, off, count)) >= gates[i].needed)
-  }
-
-  if count > 0 { outcome_is_settled(gates, off, count - 1) }
-}
-
 // If each of some gates is on and has enough weight from the others, they all work.
 proof fn supported_gates_work(gates: [Gate], off: [Bool], standing: [Bool], count: Int) {
   require is_ordered(gates), off.size == gates.size, standing.size == gates.size

@@ -47,7 +47,7 @@ spec fn has_way(ways: Ways, end: Name, gate: Size) -> Bool {
 }
 
 spec fn Scene.can_arrive(self, ways: Ways, end: Name) -> Bool {
-  not @down.has(end) and ways.get(end) is some(gates) and any gate in gates { @is_on(gate) }
+  not @down.has(end) and any gate: Size { has_way(ways, end, gate) and @is_on(gate) }
 }
 
 spec fn Scene.has_reached(self, reached: Map<Name, Size>, end: Name) -> Bool {
@@ -111,28 +111,37 @@ proof fn one_step(
           == (scene.can_arrive(before, end) or leads(valid, origin, route, end, scene.down))
       }
     }
-  }
-
-  prove every scene: Scene {
-    if scene.tracks(valid, origin, route[..route.size - 1], here) {
-      every end: Name {
-        if leads(valid, origin, route, end, scene.down) { scene.can_arrive(after, end) }
-      }
-    }
   } by {
     prove every end: Name {
-      every source: Name {
-        if leads(valid, origin, route[..route.size - 1], source, scene.down)
-            and is_linked(valid, source, route[route.size - 1], end) {
-          here.get(source) is some(gate) and scene.is_on(gate) and has_way(after, end, gate)
-        }
+      if scene.tracks(valid, origin, route[..route.size - 1], here) {
+        scene.can_arrive(after, end)
+          == (scene.can_arrive(before, end) or leads(valid, origin, route, end, scene.down))
       }
+    } by {
+      opens_way(valid, here, route[route.size - 1], before, after, scene, end)
     }
   }
 }
 
+proof fn opens_way(
+  valid: ValidModel,
+  here: Map<Name, Size>,
+  relation: Word,
+  before: Ways,
+  after: Ways,
+  scene: Scene,
+  end: Name,
+) {
+  require has_followed(valid, here, relation, before, after)
+  claim scene.can_arrive(after, end)
+    == (scene.can_arrive(before, end)
+      or (not scene.down.has(end) and any source: Name {
+        scene.has_reached(here, source) and is_linked(valid, source, relation, end)
+      }))
+}
+
 spec fn are_components(valid: ValidModel, parts: Map<Name, Part>) -> Bool {
-  every name, _ in parts { valid.components.has(name) }
+  every name, part in parts { valid.has_kind(name, part.kind) }
 }
 
 spec fn Scene.total(self, valid: ValidModel, need: Need, members: Map<Name, Size>) -> Int {
@@ -211,5 +220,60 @@ proof fn sum_of_subset(names: [Name], subset: [Name], value: fn(Name) -> Int) {
       name => if subset.has(name) { value(name) } else { 0 },
       name => if rest.has(name) { value(name) } else { 0 },
     )
+  }
+}
+
+// Whether a component's gate has enough weight exactly when its formula is met.
+spec fn stands_for(
+  valid: ValidModel,
+  gates: [Gate],
+  parts: Map<Name, Part>,
+  name: Name,
+  at: Int,
+) -> Bool {
+  0 <= at < gates.size and every scene: Scene {
+    if fits(gates, parts, scene, at) {
+      passes(gates[at], scene.working) == is_supported(valid, name, scene.down)
+    }
+  }
+}
+
+spec fn is_faithful(valid: ValidModel, gates: [Gate], parts: Map<Name, Part>) -> Bool {
+  opaque
+  gates.get(start)?.needed == 0
+    and every name, part in parts { stands_for(valid, gates, parts, name, part.gate) }
+}
+
+spec fn Builder.is_sound(self, valid: ValidModel) -> Bool {
+  are_components(valid, @parts)
+    and are_apart(@circuit.gates, @parts)
+    and is_faithful(valid, @circuit.gates, @parts)
+}
+
+// A new component's gate comes last, so the others still stand for theirs.
+proof fn one_more_part(
+  valid: ValidModel,
+  fewer: [Gate],
+  gates: [Gate],
+  before: Map<Name, Part>,
+  parts: Map<Name, Part>,
+  name: Name,
+) {
+  require fewer.is_prefix_of(gates), fewer.size < gates.size
+  require are_apart(fewer, before), is_faithful(valid, fewer, before)
+  require not before.has(name), parts.get(name)?.gate == gates.size - 1
+  require every other: Name {
+    other == name or parts.get(other)?.gate == before.get(other)?.gate
+  }
+
+  require stands_for(valid, gates, before, name, gates.size - 1)
+  claim are_apart(gates, parts), is_faithful(valid, gates, parts)
+
+  prove every scene: Scene {
+    every count in 0..gates.size {
+      if fits(gates, parts, scene, count) {
+        fits(gates, before, scene, count) and fits(fewer, before, scene, count)
+      }
+    }
   }
 }
