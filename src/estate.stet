@@ -1,7 +1,7 @@
 // A model, compiled to a circuit.
 import ./circuit { outcome, weight_of, works, Circuit, Gate, Input }
 import ./formula { Amount, Condition, Formula, Need, Route }
-import ./health { is_possible }
+import ./health { is_possible, Health }
 import ./meaning { amount, is_linked, is_met, is_reached, is_supported, leads, worth }
 import ./model { Kind, Model, Problem, ValidModel }
 import ./names { Name, Word }
@@ -74,6 +74,11 @@ pub spec fn Estate.surely_fails(self, statuses: [Status], name: Name) -> Bool {
   every down: List<Name> {
     if @could_be(statuses, down) { down.has(name) }
   }
+}
+
+pub spec fn Estate.has_health(self, statuses: [Status], name: Name, shown: Health) -> Bool {
+  (shown is :healthy) == @surely_works(statuses, name)
+    and (shown is :down) == @surely_fails(statuses, name)
 }
 
 // What's certain of a component's gate is just what's certain of it by the model's formulas.

@@ -2,7 +2,7 @@
 import ./causes
 import ./circuit { Circuit }
 import ./estate { Estate }
-import ./health { Health }
+import ./health { surely_fails, surely_works, Health }
 import ./model { Kind }
 import ./names { Name }
 import ./reports { Status }
@@ -23,33 +23,90 @@ pub type Situation {
   best: Case,
   worst: Case,
 }
+  claim @estate.has_statuses(@statuses), @health.size == @statuses.size
+  claim every name, part in @estate.parts {
+    @estate.has_health(@statuses, name, @health[part.gate])
+  }
+
+pub spec fn Situation.is_service(self, name: Name) -> Bool {
+  @estate.parts.get(name)?.kind == :service
+}
+
+pub spec fn Situation.has_status(self, name: Name, status: Status) -> Bool {
+  @estate.parts.get(name) is some(part) and @statuses.get(part.gate) == status
+}
+
+// Whether a component has this health, by the model's formulas.
+pub spec fn Situation.has_health(self, name: Name, shown: Health) -> Bool {
+  @estate.parts.has(name) and @estate.has_health(@statuses, name, shown)
+}
 
 pub fn observe(take whole: Estate, status_of: fn(Str) -> Status) -> Situation {
+  claim identical(result.estate, old whole)
+  claim every name, part in result.estate.parts {
+    result.statuses[part.gate] == if part.kind is :machine { status_of(name) } else { :up }
+  }
+
   var statuses = List.filled(whole.circuit.gates.size, Status.up)
-  for gate, name in whole.machines { statuses[gate] = status_of(name) }
+  for gate, name in whole.machines {
+    invariant statuses.size == whole.circuit.gates.size
+    invariant every at in 0..statuses.size {
+      statuses[at]
+        == if whole.machines.get(at) is some(machine) and not _rest.has(at) {
+          status_of(machine)
+        } else {
+          :up
+        }
+    }
+
+    statuses[gate] = status_of(name)
+  }
 
   Situation(whole, statuses)
 }
 
 fn Situation.new(take whole: Estate, take statuses: List<Status>) -> Situation {
+  proved require whole.has_statuses(statuses)
+  claim identical(result.estate, old whole), result.statuses == old statuses
+
   assessed = health.assess(whole.circuit, statuses)
+  prove every name, part in whole.parts {
+    whole.has_health(statuses, name, assessed[part.gate])
+  } by {
+    estate.circuit_decides(whole, statuses, name)
+  }
+
   best = Case(whole.circuit, health.best_case(statuses))
   worst = Case(whole.circuit, health.worst_case(statuses))
   Situation { estate: whole, statuses, health: assessed, best, worst }
 }
 
+pub spec fn Situation.statuses_without(self, name: Name) -> [Status] {
+  part = @estate.parts.get(name) else return @statuses
+  @statuses.with_item_at(part.gate, :down)
+}
+
 // How things would be with a component down for maintenance. A group's members stay as they are,
 // and still count by any route that doesn't go through it.
-pub fn Situation.without(self, name: Str) -> Situation {
+pub fn Situation.without(self, name: Name) -> Situation {
+  claim identical(result.estate, @estate), result.statuses == @statuses_without(name)
+
   var statuses = copy @statuses
   statuses[@estate.part(name).gate] = :down
   Situation(@estate, statuses)
 }
 
-pub fn Situation.health_of(self, name: Str) -> Health { @health[@estate.part(name).gate] }
+pub fn Situation.health_of(self, name: Name) -> Health {
+  claim @has_health(name, result)
+
+  @health[@estate.part(name).gate]
+}
 
 // The components of one kind, in order of name.
 pub fn Situation.names_of(self, kind: Kind) -> List<Name> {
+  claim every name: Name { result.has(name) == (@estate.parts.get(name)?.kind == kind) }
+  claim result.is_sorted()
+
   @estate.parts
     .filter_map((name, part) => if part.kind == kind { copy name } else { none })
     .sorted()

@@ -20,8 +20,22 @@ const max_causes_in_overview = 20
 pub data ServiceSummary { name: Name, health: Health, causes: List<Failure>, cause_count: Int }
 pub data Overview is Json { services: List<ServiceSummary> }
 
+// Whether it lists every service and nothing else, each with its health.
+pub spec fn Overview.is_true_of(self, now: Situation) -> Bool {
+  (every shown in @services {
+    now.is_service(shown.name) and now.has_health(shown.name, shown.health)
+  })
+    and every name, _ in now.estate.parts {
+      if now.is_service(name) {
+        any shown in @services { shown.name == name }
+      }
+    }
+}
+
 // Every service, with those that are down first, and then those in doubt.
 pub fn overview(now: Situation) -> Overview {
+  claim result.is_true_of(now)
+
   services = now.names_of(:service).map(name => {
     causes = now.causes(name)
     ServiceSummary {
@@ -51,6 +65,8 @@ pub data ComponentView is Json {
 }
 
 pub fn component(now: Situation, name: Name) -> ComponentView {
+  claim if succeeds { result.name == name and now.has_health(name, result.health) }
+
   part = find(now, name)
   causes = now.causes(name)
   blamed = Set.of(causes)
@@ -165,7 +181,14 @@ pub data MachineView {
 
 pub MachineView is Json { writes_null = true }
 
+pub spec fn MachineView.is_true_of(self, now: Situation) -> Bool {
+  now.has_status(@name, @state)
+    and every shown in @services { now.has_health(shown.name, shown.health) }
+}
+
 pub fn machine(now: Situation, name: Name, last_report: Report?) -> MachineView {
+  claim if succeeds { result.name == name and result.is_true_of(now) }
+
   if find(now, name).kind is not :machine { fail error.not_found() }
   state = now.status_of(name)
   services = now.services_above(name).map(service => {
