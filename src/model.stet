@@ -34,9 +34,19 @@ pub Component is Json { type_name as "type" }
 pub data Model { types: Map<Name, ComponentType>, components: Map<Name, Component> }
 pub Model is Json
 
+// Whether this has all of `whole`'s types and some of its components, unchanged. If it's valid too,
+// it has all that those components link to.
+pub spec fn Model.is_part_of(self, whole: Model) -> Bool {
+  identical(@types, whole.types) and every name, component in @components {
+    identical(whole.components.get(name), some(component))
+  }
+}
+
 // The part of the model that one component's health depends on. It has no components if there's
 // none of that name.
 pub fn Model.beneath(take self, top: Name) -> Model {
+  claim result.is_part_of(old self), result.components.has(top) == (old @components).has(top)
+
   needed = graph.reachable([top], name => {
     component = @components.get(name) else return []
     component.links.values().flat_map(targets => targets)
@@ -62,6 +72,14 @@ pub type ValidModel {
   pub readonly order: List<Name>,             // Each component comes after those that it links to.
 }
   claim every name, definition in @types { is_formula_of(definition, @formulas.get(name)) }
+  claim every _, component in @components { links_within(component, @components) }
+
+pub spec fn links_within(component: Component, components: Map<Name, Component>) -> Bool {
+  opaque
+  every _, targets in component.links {
+    every target in targets { components.has(target) }
+  }
+}
 
 // A machine has no formula, and anything else has the one that its architect wrote.
 pub spec fn is_formula_of(definition: ComponentType, health: Formula?) -> Bool {
@@ -193,6 +211,8 @@ fn checked_type(model: Model, name: Str) -> read ComponentType {
 }
 
 fn check_component(model: Model, name: Str, component: Component) {
+  claim if succeeds { links_within(component, model.components) }
+
   definition = model.types.get(component.type_name)
     else fail component_problem(name, "{component.type_name} isn't a type")
 

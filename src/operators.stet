@@ -2,11 +2,13 @@
 // outlast the reports that it came from.
 import error
 import server/http { Request }
+import server/saved_state
 import server/verbs { Verbs }
 import ./access { Viewer }
 import ./estate
+import ./model { Model }
 import ./names { Name }
-import ./reports
+import ./reports { Report, Status }
 import ./situation { Situation }
 import ./state { database, State }
 import ./views
@@ -23,12 +25,22 @@ pub fn add_routes(edit router: http.Router<Text>) {
 }
 
 fn list_services(_: Viewer, request: Request) -> views.Overview {
+  claim if succeeds {
+    any situation_at(_, scope, _) returned now { scope is :everything and result.is_true_of(now) }
+  }
+
   look(request, :everything, (now, _) => views.overview(now))
 }
 
 // This tries the failure of each of the component's machines. On the whole model, it would follow
 // each of them into every other service too.
 fn show_component(_: Viewer, request: Request, name: Name) -> views.ComponentView {
+  claim if succeeds {
+    any situation_at(_, scope, _) returned now {
+      scope == :beneath(name) and result.name == name and result.is_true_of(now)
+    }
+  }
+
   look(request, :beneath(name), (now, _) => views.component(now, name))
 }
 
@@ -37,6 +49,12 @@ fn show_maintenance(_: Viewer, request: Request, name: Name) -> views.Maintenanc
 }
 
 fn show_machine(_: Viewer, request: Request, name: Name) -> views.MachineView {
+  claim if succeeds {
+    any situation_at(_, scope, _) returned now {
+      scope is :everything and result.name == name and result.is_true_of(now)
+    }
+  }
+
   look(request, :everything, (now, saved) => views.machine(now, name, saved.reports.get(name)))
 }
 
@@ -59,17 +77,52 @@ fn look<R: Copy + Owned>(
   scope: Scope,
   view: pure fn(Situation, State) -> R fails error.Error,
 ) -> R {
+  // Every report is judged by the clock's reading during this request.
+  claim before situation_at(state, _, time) {
+    last Clock.now returned time
+      and last saved_state.Database<State>.state returned saved
+      and identical(saved.value, state)
+  }
+
   // In the other order, a report that's saved in between would seem to be from the future.
   saved = database.state()
   time = Clock.now()
-  request.compute(() => {
-    definitions = match scope {
-      :everything => saved.model()
-      :beneath(name) => saved.model().beneath(name)
-    }
+  request.compute(() => view(situation_at(saved.value, scope, time), saved.value))
+}
 
-    whole = estate.compile(definitions) catch _ { panic("only a model that compiles is saved") }
-    now = situation.observe(whole, name => reports.status_at(saved.reports.get(name), time))
-    view(now, saved.value)
-  })
+fn situation_at(saved: State, scope: Scope, time: Moment) -> Situation {
+  claim is_as_of(result, saved, scope, time)
+
+  definitions = match scope {
+    :everything => saved.model()
+    :beneath(name) => saved.model().beneath(name)
+  }
+
+  whole = estate.compile(definitions) catch _ { panic("only a model that compiles is saved") }
+  situation.observe(whole, name => reports.status_at(saved.reports.get(name), time))
+}
+
+// Whether `now` has the saved model, nothing in maintenance, and the reports that are good at
+// `time`.
+spec fn is_as_of(now: Situation, saved: State, scope: Scope, time: Moment) -> Bool {
+  opaque
+  has_saved_model(now, saved, scope) and every name, part in now.estate.parts {
+    now.has_status(
+      name,
+      if part.kind is :machine { believed(saved.reports.row(name), time) } else { :up },
+    )
+  }
+}
+
+spec fn has_saved_model(now: Situation, saved: State, scope: Scope) -> Bool {
+  used = Model { types: now.estate.model.types, components: now.estate.model.components }
+  :beneath(_) = scope else return saved.has_model(used)
+  any whole: Model { saved.has_model(whole) and used.is_part_of(whole) }
+}
+
+spec fn believed(report: Report?, time: Moment) -> Status {
+  match report {
+    some(it) if it.received_at <= time < it.expires_at => if it.state is :up { :up } else { :down }
+    else => :unknown
+  }
 }

@@ -22,7 +22,16 @@ pub State is store.Tables
 
 pub const database = saved_state.Database<State>.new()
 
+pub spec fn State.has_model(self, definitions: Model) -> Bool {
+  every name: Name {
+    identical(definitions.types.get(name), @types.row(name))
+      and identical(definitions.components.get(name), @components.row(name))
+  }
+}
+
 pub fn State.model(self) -> Model {
+  claim @has_model(result)
+
   Model {
     types: Map.of_pairs(@types.all().to_list()),
     components: Map.of_pairs(@components.all().to_list()),

@@ -64,8 +64,12 @@ pub data ComponentView is Json {
   possible_single_points: List<Name>,
 }
 
+pub spec fn ComponentView.is_true_of(self, now: Situation) -> Bool {
+  now.has_health(@name, @health)
+}
+
 pub fn component(now: Situation, name: Name) -> ComponentView {
-  claim if succeeds { result.name == name and now.has_health(name, result.health) }
+  claim if succeeds { result.name == name and result.is_true_of(now) }
 
   part = find(now, name)
   causes = now.causes(name)
