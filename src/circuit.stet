@@ -65,10 +65,26 @@ pub fn Circuit.evaluate(self, off: [Bool]) -> List<Bool> {
 // Returns `top` and the gates that it rests on, each once. It only goes through those that pass
 // `should_visit`.
 pub fn Circuit.beneath(self, top: Size, should_visit: fn(Size) -> Bool) -> List<Size> {
+  claim result.has(top)
+  claim every at in result {
+    at < @gates.size and has_inputs(@gates[at], result, should_visit)
+  }
+
   var found: List<Size> = [top], seen = Set<Size>(), next = 0
   while found.get(next) is some(at) {
+    invariant 0 <= next <= found.size, found.has(top), every gate in seen { found.has(gate) }
+    invariant every i in 0..next {
+      found[i] < @gates.size and has_inputs(@gates[found[i]], found, should_visit)
+    }
+
     next += 1
-    for input in @gates[at].inputs {
+    spec before = found
+    for done, input in @gates[at].inputs {
+      invariant before.is_prefix_of(found), every gate in seen { found.has(gate) }
+      invariant every earlier in @gates[at].inputs[..done] {
+        if should_visit(earlier.gate) { found.has(earlier.gate) }
+      }
+
       if should_visit(input.gate) and seen.add(input.gate) { found.push(input.gate) }
     }
   }
@@ -76,8 +92,19 @@ pub fn Circuit.beneath(self, top: Size, should_visit: fn(Size) -> Bool) -> List<
   found
 }
 
+pub spec fn has_inputs(gate: Gate, found: [Size], should_visit: fn(Size) -> Bool) -> Bool {
+  every input in gate.inputs {
+    if should_visit(input.gate) { found.has(input.gate) }
+  }
+}
+
 // Returns whether each gate is `bottom` or rests on it.
 pub fn Circuit.above(self, bottom: Size) -> List<Bool> {
+  claim result.size == @gates.size
+  claim every at, gate in @gates {
+    result[at] == (at == bottom or any input in gate.inputs { result[input.gate] })
+  }
+
   var is_above = List<Bool>()
   for at, gate in @gates {
     is_above.push(at == bottom or gate.inputs.any(input => is_above[input.gate]))
@@ -110,4 +137,35 @@ pub proof fn outcome_is_settled(gates: [Gate], off: [Bool], count: Int) {
   }
 
   if count > 0 { outcome_is_settled(gates, off, count - 1) }
+}
+
+// Whether the gates that are `apart` have no inputs but each other.
+pub spec fn is_closed(gates: [Gate], apart: [Bool]) -> Bool {
+  apart.size == gates.size and every at, gate in gates {
+    if apart[at] {
+      every input in gate.inputs { apart.get(input.gate) == true }
+    }
+  }
+}
+
+// Such gates don't depend on which of the others are off.
+pub proof fn others_never_matter(
+  gates: [Gate],
+  apart: [Bool],
+  one: [Bool],
+  other: [Bool],
+  count: Int,
+) {
+  require is_closed(gates, apart), 0 <= count <= gates.size
+  require every at in 0..gates.size {
+    if apart[at] { one.get(at) == other.get(at) }
+  }
+
+  claim every at in 0..count {
+    if apart[at] {
+      outcome(gates, one, count)[at] == outcome(gates, other, count)[at]
+    }
+  }
+
+  if count > 0 { others_never_matter(gates, apart, one, other, count - 1) }
 }

@@ -86,3 +86,18 @@ pub proof fn extremes_decide(
     }
   }
 }
+
+// Taking a gate down doesn't change the health of those that don't rest on it.
+pub proof fn stays_apart(gates: [Gate], statuses: [Status], apart: [Bool], stopped: Int, at: Int) {
+  require statuses.size == gates.size, circuit.is_closed(gates, apart)
+  require apart.get(stopped) == false, apart.get(at) == true
+
+  spec after = statuses.with_item_at(stopped, :down)
+  claim surely_works(gates, after, at) == surely_works(gates, statuses, at)
+  claim surely_fails(gates, after, at) == surely_fails(gates, statuses, at)
+
+  extremes_decide(gates, statuses, best_case(statuses), worst_case(statuses), at)
+  extremes_decide(gates, after, best_case(after), worst_case(after), at)
+  circuit.others_never_matter(gates, apart, best_case(statuses), best_case(after), gates.size)
+  circuit.others_never_matter(gates, apart, worst_case(statuses), worst_case(after), gates.size)
+}

@@ -45,6 +45,12 @@ fn show_component(_: Viewer, request: Request, name: Name) -> views.ComponentVie
 }
 
 fn show_maintenance(_: Viewer, request: Request, name: Name) -> views.Maintenance {
+  claim if succeeds {
+    any situation_at(_, scope, _) returned now {
+      scope is :everything and result.component == name and result.is_true_of(now)
+    }
+  }
+
   look(request, :everything, (now, _) => views.maintenance(now, name))
 }
 

@@ -86,6 +86,28 @@ pub spec fn Situation.statuses_without(self, name: Name) -> [Status] {
   @statuses.with_item_at(part.gate, :down)
 }
 
+// Whether a component's health would be the same with another one down.
+pub spec fn Situation.is_unaffected(self, name: Name, stopped: Name) -> Bool {
+  after = @statuses_without(stopped)
+  @estate.surely_works(after, name) == @estate.surely_works(@statuses, name)
+    and @estate.surely_fails(after, name) == @estate.surely_fails(@statuses, name)
+}
+
+proof fn unaffected_if_apart(now: Situation, apart: [Bool], name: Name, stopped: Name) {
+  require now.estate.parts.has(name), now.estate.parts.has(stopped)
+  require circuit.is_closed(now.estate.circuit.gates, apart)
+
+  spec gate = now.estate.parts[name].gate
+  spec stopped_gate = now.estate.parts[stopped].gate
+  claim if apart[gate] and not apart[stopped_gate] { now.is_unaffected(name, stopped) }
+
+  if apart[gate] and not apart[stopped_gate] {
+    health.stays_apart(now.estate.circuit.gates, now.statuses, apart, stopped_gate, gate)
+    estate.circuit_decides(now.estate, now.statuses, name)
+    estate.circuit_decides(now.estate, now.statuses_without(stopped), name)
+  }
+}
+
 // How things would be with a component down for maintenance. A group's members stay as they are,
 // and still count by any route that doesn't go through it.
 pub fn Situation.without(self, name: Name) -> Situation {
@@ -129,8 +151,18 @@ pub fn Situation.machines_beneath(self, name: Str) -> List<Name> {
 }
 
 // The services whose formulas depend on a component, including itself if it's one.
-pub fn Situation.services_above(self, name: Str) -> List<Name> {
+pub fn Situation.services_above(self, name: Name) -> List<Name> {
+  claim every service, part in @estate.parts {
+    if part.kind is :service { result.has(service) or @is_unaffected(service, name) }
+  }
+
   is_above = @estate.circuit.above(@estate.part(name).gate)
+  prove every service, part in @estate.parts {
+    is_above[part.gate] or @is_unaffected(service, name)
+  } by {
+    unaffected_if_apart(self, is_above.map(it => not it), service, name)
+  }
+
   @names_of(:service).filter(service => is_above[@estate.part(service).gate])
 }
 

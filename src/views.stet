@@ -149,7 +149,32 @@ pub data Effect { name: Name, health_now: Health, health_during: Health }
 // It's safe if every service that depends on the component would be healthy without it.
 pub data Maintenance is Json { component: Name, is_safe: Bool, services: List<Effect> }
 
+pub spec fn Maintenance.is_true_of(self, now: Situation) -> Bool {
+  during = now.statuses_without(@component)
+  (every shown in @services {
+    now.has_health(shown.name, shown.health_now)
+      and now.estate.has_health(during, shown.name, shown.health_during)
+  })
+    and @is_safe == (every shown in @services { shown.health_during is :healthy })
+    and every name, part in now.estate.parts {
+      if part.kind is :service {
+        now.is_unaffected(name, @component) or any shown in @services { shown.name == name }
+      }
+    }
+}
+
 pub fn maintenance(now: Situation, name: Name) -> Maintenance {
+  claim if succeeds { result.component == name and result.is_true_of(now) }
+
+  // What's called safe never costs a service its health, even one that isn't listed.
+  claim if succeeds and result.is_safe {
+    every service, part in now.estate.parts {
+      if part.kind is :service and now.estate.surely_works(now.statuses, service) {
+        now.estate.surely_works(now.statuses_without(name), service)
+      }
+    }
+  }
+
   during = without(now, name)
   services = now.services_above(name).map(service => {
     Effect {
