@@ -70,6 +70,19 @@ type PageSize = Int where 1 <= it <= 200
 data Wanted is http.Query { after: Text = "", limit: PageSize = 100, without: Name? = none }
 
 fn list_single_points(_: Viewer, request: Request, wanted: Wanted) -> views.SinglePoints {
+  claim if succeeds {
+    any situation_at(_, scope, _) returned now {
+      scope is :everything and match wanted.without {
+        none => result.is_true_of(now, wanted.after)
+        some(name) => any views.without(_, _) returned during {
+          identical(during.estate, now.estate)
+            and during.statuses == now.statuses_without(name)
+            and result.is_true_of(during, wanted.after)
+        }
+      }
+    }
+  }
+
   look(request, :everything, (now, _) => {
     name = wanted.without else return views.single_points(now, wanted.after, wanted.limit)
     views.single_points(views.without(now, name), wanted.after, wanted.limit)

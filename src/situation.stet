@@ -32,6 +32,10 @@ pub spec fn Situation.is_service(self, name: Name) -> Bool {
   @estate.parts.get(name)?.kind == :service
 }
 
+pub spec fn Situation.is_machine(self, name: Name) -> Bool {
+  @estate.parts.get(name)?.kind == :machine
+}
+
 pub spec fn Situation.has_status(self, name: Name, status: Status) -> Bool {
   @estate.parts.get(name) is some(part) and @statuses.get(part.gate) == status
 }
@@ -146,8 +150,22 @@ pub fn Situation.causes(self, name: Str) -> List<Name> {
 }
 
 // The machines that a component's formula depends on, directly or not, in order of name.
-pub fn Situation.machines_beneath(self, name: Str) -> List<Name> {
-  @machines_among(@estate.circuit.beneath(@estate.part(name).gate, _ => true).sorted())
+pub fn Situation.machines_beneath(self, name: Name) -> List<Name> {
+  claim every machine in result { @is_machine(machine) }
+  claim every machine, part in @estate.parts {
+    if part.kind is :machine { result.has(machine) or @is_unaffected(name, machine) }
+  }
+
+  gates = @estate.circuit.beneath(@estate.part(name).gate, _ => true)
+  spec is_beneath = range_list(0, @statuses.size).map(at => any gate in gates { gate == at })
+  prove circuit.is_closed(@estate.circuit.gates, is_beneath)
+  prove every machine, part in @estate.parts {
+    gates.has(part.gate) or @is_unaffected(name, machine)
+  } by {
+    unaffected_if_apart(self, is_beneath, name, machine)
+  }
+
+  @machines_among(gates.sorted())
 }
 
 // The services whose formulas depend on a component, including itself if it's one.
@@ -167,6 +185,10 @@ pub fn Situation.services_above(self, name: Name) -> List<Name> {
 }
 
 fn Situation.machines_among(self, gates: [Size]) -> List<Name> {
+  claim every name: Name {
+    result.has(name) == (@is_machine(name) and gates.has(@estate.parts[name].gate))
+  }
+
   gates.filter_map(gate => copy @estate.machines.get(gate))
 }
 
@@ -176,13 +198,42 @@ pub fn Situation.support(self, at: Size) -> (Int, Int) {
   (gate.support(@worst.working), gate.support(@best.working))
 }
 
-pub fn Situation.risks(self) -> Risks { Risks(@estate.circuit, @statuses) }
+// Whether a component isn't known to be down, and would be if this machine alone failed.
+pub spec fn Situation.takes_down(self, machine: Name, name: Name) -> Bool {
+  not @estate.surely_fails(@statuses, name)
+    and @estate.surely_fails(@statuses_without(machine), name)
+}
+
+// Whether a component is healthy, and would depend on the unknowns if this machine alone failed.
+pub spec fn Situation.may_take_down(self, machine: Name, name: Name) -> Bool {
+  @estate.surely_works(@statuses, name)
+    and @estate.has_health(@statuses_without(machine), name, :unknown)
+}
+
+pub spec fn Situation.has_risks(self, chances: Risks) -> Bool {
+  chances.best.gates == @estate.circuit.gates and chances.statuses == @statuses
+}
+
+pub fn Situation.risks(self) -> Risks {
+  claim @has_risks(result)
+
+  Risks(@estate.circuit, @statuses)
+}
 
 // What one more machine's failure would do, to the gates in `outages` for certain, and to those in
 // `doubts` depending on the unknowns.
 pub data Impact { outages: Set<Size>, doubts: Set<Size> }
 
-pub fn Situation.impact(self, chances: Risks, machine: Str) -> Impact {
+pub fn Situation.impact(self, chances: Risks, machine: Name) -> Impact {
+  proved require @has_risks(chances)
+  claim every name, part in @estate.parts {
+    result.outages.has(part.gate) == @takes_down(machine, name)
+      and result.doubts.has(part.gate) == @may_take_down(machine, name)
+  } by {
+    estate.circuit_decides(@estate, @statuses, name)
+    estate.circuit_decides(@estate, @statuses_without(machine), name)
+  }
+
   gate = @estate.part(machine).gate
   outages = chances.outages(gate)
   Impact { doubts: chances.no_longer_healthy(gate).difference(outages), outages }

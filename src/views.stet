@@ -6,6 +6,7 @@ import ./health { Health }
 import ./model { Kind }
 import ./names { Name }
 import ./reports { Report, Status }
+import ./risks { Risks }
 import ./situation { Situation }
 
 pub data Failure { machine: Name, state: Status }
@@ -64,8 +65,14 @@ pub data ComponentView is Json {
   possible_single_points: List<Name>,
 }
 
+// Whether it has the component's health and exactly its single points.
 pub spec fn ComponentView.is_true_of(self, now: Situation) -> Bool {
-  now.has_health(@name, @health)
+  now.has_health(@name, @health) and every machine: Name {
+    @single_points_of_failure.has(machine)
+        == (now.is_machine(machine) and now.takes_down(machine, @name))
+      and @possible_single_points.has(machine)
+        == (now.is_machine(machine) and now.may_take_down(machine, @name))
+  }
 }
 
 pub fn component(now: Situation, name: Name) -> ComponentView {
@@ -77,10 +84,15 @@ pub fn component(now: Situation, name: Name) -> ComponentView {
   machines = now.machines_beneath(name)
   others = machines.filter(it => now.status_of(it) is not :up and not blamed.has(it))
 
-  risks = now.risks()
+  chances = now.risks()
   var certain = List<Name>(), possible = List<Name>()
-  for machine in machines {
-    impact = now.impact(risks, machine)
+  for done, machine in machines {
+    invariant every it: Name {
+      certain.has(it) == (machines[..done].has(it) and now.takes_down(it, name))
+        and possible.has(it) == (machines[..done].has(it) and now.may_take_down(it, name))
+    }
+
+    impact = now.impact(chances, machine)
     if impact.outages.has(part.gate) { certain.push(machine) }
     if impact.doubts.has(part.gate) { possible.push(machine) }
   }
@@ -118,29 +130,76 @@ pub data SinglePoint {
   may_take_down: List<Name>,
 }
 
+spec fn SinglePoint.is_true_of(self, now: Situation) -> Bool {
+  opaque
+  now.is_machine(@machine) and now.has_status(@machine, @state) and every name: Name {
+    @takes_down.has(name) == (now.is_service(name) and now.takes_down(@machine, name))
+      and @may_take_down.has(name) == (now.is_service(name) and now.may_take_down(@machine, name))
+  }
+}
+
+spec fn is_single_point(now: Situation, machine: Name) -> Bool {
+  opaque
+  now.is_machine(machine) and any name: Name {
+    now.is_service(name) and (now.takes_down(machine, name) or now.may_take_down(machine, name))
+  }
+}
+
 // `next` is what to pass as `after` for the next page, if there may be one.
 pub data SinglePoints { single_points: List<SinglePoint>, next: Name? }
 pub SinglePoints is Json { writes_null = true }
 
+// Whether each row is right, and no single point is left out between `after` and the next page.
+pub spec fn SinglePoints.is_true_of(self, now: Situation, after: Str) -> Bool {
+  (every row in @single_points { row.is_true_of(now) and is_single_point(now, row.machine) })
+    and every machine: Name {
+      is_on_later_page = @next is some(last) and last < machine
+      if is_single_point(now, machine) and machine > after and not is_on_later_page {
+        any row in @single_points { row.machine == machine }
+      }
+    }
+}
+
 // The machines whose failure would take a service down, or may, in order of name.
 pub fn single_points(now: Situation, after: Str, limit: Int) -> SinglePoints {
-  risks = now.risks()
-  var found = List<SinglePoint>()
-  for machine in now.names_of(:machine) {
-    if machine <= after { continue }
-    impact = now.impact(risks, machine)
-    takes_down = services_among(now, impact.outages)
-    may_take_down = services_among(now, impact.doubts)
-    if takes_down.is_empty() and may_take_down.is_empty() { continue }
+  claim result.is_true_of(now, after)
 
-    found.push(SinglePoint { machine, state: now.status_of(machine), takes_down, may_take_down })
+  chances = now.risks()
+  machines = now.names_of(:machine)
+  var found = List<SinglePoint>()
+  for done, machine in machines {
+    invariant every row in found { row.is_true_of(now) and is_single_point(now, row.machine) }
+    invariant every earlier in machines[..done] {
+      if is_single_point(now, earlier) and earlier > after {
+        any row in found { row.machine == earlier }
+      }
+    }
+
+    if machine <= after { continue }
+    found.push(single_point(now, chances, machine) else continue)
     if found.size == limit { return SinglePoints { single_points: found, next: machine } }
   }
 
   SinglePoints { single_points: found, next: none }
 }
 
+fn single_point(now: Situation, chances: Risks, machine: Name) -> SinglePoint? {
+  proved require now.has_risks(chances), now.is_machine(machine)
+  claim (result is not none) == is_single_point(now, machine)
+  claim if result is some(row) { row.machine == machine and row.is_true_of(now) }
+
+  impact = now.impact(chances, machine)
+  takes_down = services_among(now, impact.outages)
+  may_take_down = services_among(now, impact.doubts)
+  if takes_down.is_empty() and may_take_down.is_empty() { return none }
+  SinglePoint { machine, state: now.status_of(machine), takes_down, may_take_down }
+}
+
 fn services_among(now: Situation, gates: Set<Size>) -> List<Name> {
+  claim every name: Name {
+    result.has(name) == (now.is_service(name) and gates.has(now.estate.parts[name].gate))
+  }
+
   gates.keys().filter_map(gate => copy now.estate.services.get(gate)).sorted()
 }
 
