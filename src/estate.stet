@@ -23,8 +23,30 @@ pub type Estate {
   pub readonly services: Map<Size, Name>,  // by gate
 }
   claim every name, part in @parts { @model.has_kind(name, part.kind) }
+  claim every name, part in @parts { has_conditions(@model, name, part.conditions) }
   claim are_apart(@circuit.gates, @parts), is_faithful(@model, @circuit.gates, @parts)
   claim are_by_gate(@parts, :machine, @machines), are_by_gate(@parts, :service, @services)
+
+pub spec fn WiredCondition.is_for(
+  self,
+  valid: ValidModel,
+  name: Name,
+  condition: Condition,
+) -> Bool {
+  @condition == condition and every end: Name {
+    @members.has(end) == is_reached(valid, name, condition.routes, end, [])
+  }
+}
+
+// Whether every condition of a component's formula is among `conditions`.
+pub spec fn has_conditions(valid: ValidModel, name: Name, conditions: [WiredCondition]) -> Bool {
+  opaque
+  every condition: Condition {
+    if meaning.has_condition(valid, name, condition) {
+      any wired in conditions { wired.is_for(valid, name, condition) }
+    }
+  }
+}
 
 // Each component has a gate of its own.
 pub spec fn are_apart(gates: [Gate], parts: Map<Name, Part>) -> Bool {
@@ -108,6 +130,55 @@ pub proof fn circuit_decides(whole: Estate, statuses: [Status], name: Name) {
   } by {
     circuit_has_outcome(whole, statuses, down)
   }
+}
+
+// Whether taking `stopped` down would leave a component's health as it is.
+pub spec fn Estate.is_unaffected(self, statuses: [Status], name: Name, stopped: Name) -> Bool {
+  part = @parts.get(stopped) else return true
+  after = statuses.with_item_at(part.gate, :down)
+  @surely_works(after, name) == @surely_works(statuses, name)
+    and @surely_fails(after, name) == @surely_fails(statuses, name)
+}
+
+// The same, whatever else has failed.
+pub spec fn Estate.is_independent(self, name: Name, stopped: Name) -> Bool {
+  opaque
+  every statuses: List<Status> {
+    if @has_statuses(statuses) { @is_unaffected(statuses, name, stopped) }
+  }
+}
+
+pub proof fn independent_if_apart(whole: Estate, apart: [Bool], name: Name, stopped: Name) {
+  require whole.parts.has(name), whole.parts.has(stopped)
+  require circuit.is_closed(whole.circuit.gates, apart)
+
+  spec gate = whole.parts[name].gate
+  spec stopped_gate = whole.parts[stopped].gate
+  claim if apart[gate] and not apart[stopped_gate] { whole.is_independent(name, stopped) }
+
+  prove every statuses: List<Status> {
+    if apart[gate] and not apart[stopped_gate] and whole.has_statuses(statuses) {
+      whole.is_unaffected(statuses, name, stopped)
+    }
+  } by {
+    health.stays_apart(whole.circuit.gates, statuses, apart, stopped_gate, gate)
+    circuit_decides(whole, statuses, name)
+    circuit_decides(whole, statuses.with_item_at(stopped_gate, :down), name)
+  }
+}
+
+// A component's gate, and those that it rests on.
+pub fn Estate.gates_beneath(self, name: Name) -> List<Size> {
+  claim every other, part in @parts { result.has(part.gate) or @is_independent(name, other) }
+
+  gates = @circuit.beneath(@part(name).gate, _ => true)
+  spec is_beneath = range_list(0, @circuit.gates.size).map(at => any gate in gates { gate == at })
+  prove circuit.is_closed(@circuit.gates, is_beneath)
+  prove every other, part in @parts { gates.has(part.gate) or @is_independent(name, other) } by {
+    independent_if_apart(self, is_beneath, name, other)
+  }
+
+  gates
 }
 
 pub fn Estate.part(self, name: Str) -> read Part {
@@ -212,11 +283,16 @@ fn Builder.add_formula(
     }
   }
 
+  claim (old conditions).is_prefix_of(conditions)
+  claim if succeeds { are_wired(valid, name, health, conditions) }
+
   match health {
     :all_of(parts) | :any_of(parts) => {
       var gates = List<Size>()
       for done, part in parts {
         invariant @extends(old self), gates.size == done
+        invariant (old conditions).is_prefix_of(conditions)
+        invariant every i in 0..done { are_wired(valid, name, parts[i], conditions) }
         invariant every scene: Scene {
           if @fits(scene) {
             every i in 0..done {
@@ -261,6 +337,11 @@ fn Builder.add_condition(
           == amount(valid, name, condition, scene.down)
       }
     }
+  }
+
+  claim (old conditions).is_prefix_of(conditions)
+  claim if succeeds {
+    any wired in conditions { wired.is_for(valid, name, condition) }
   }
 
   members = @reach(valid, name, condition.routes)

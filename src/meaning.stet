@@ -68,3 +68,16 @@ pub spec fn is_supported(valid: ValidModel, name: Name, down: [Name]) -> Bool {
   health = valid.formulas.get(component.type_name) else return true
   is_met(valid, name, health, down)
 }
+
+pub spec fn mentions(health: Formula, condition: Condition) -> Bool {
+  match health {
+    :all_of(parts) | :any_of(parts) => any part in parts { mentions(part, condition) }
+    :condition(it) => it == condition
+  }
+}
+
+pub spec fn has_condition(valid: ValidModel, name: Name, condition: Condition) -> Bool {
+  valid.components.get(name) is some(component)
+    and valid.formulas.get(component.type_name) is some(health)
+    and mentions(health, condition)
+}

@@ -90,28 +90,6 @@ pub spec fn Situation.statuses_without(self, name: Name) -> [Status] {
   @statuses.with_item_at(part.gate, :down)
 }
 
-// Whether a component's health would be the same with another one down.
-pub spec fn Situation.is_unaffected(self, name: Name, stopped: Name) -> Bool {
-  after = @statuses_without(stopped)
-  @estate.surely_works(after, name) == @estate.surely_works(@statuses, name)
-    and @estate.surely_fails(after, name) == @estate.surely_fails(@statuses, name)
-}
-
-proof fn unaffected_if_apart(now: Situation, apart: [Bool], name: Name, stopped: Name) {
-  require now.estate.parts.has(name), now.estate.parts.has(stopped)
-  require circuit.is_closed(now.estate.circuit.gates, apart)
-
-  spec gate = now.estate.parts[name].gate
-  spec stopped_gate = now.estate.parts[stopped].gate
-  claim if apart[gate] and not apart[stopped_gate] { now.is_unaffected(name, stopped) }
-
-  if apart[gate] and not apart[stopped_gate] {
-    health.stays_apart(now.estate.circuit.gates, now.statuses, apart, stopped_gate, gate)
-    estate.circuit_decides(now.estate, now.statuses, name)
-    estate.circuit_decides(now.estate, now.statuses_without(stopped), name)
-  }
-}
-
 // How things would be with a component down for maintenance. A group's members stay as they are,
 // and still count by any route that doesn't go through it.
 pub fn Situation.without(self, name: Name) -> Situation {
@@ -153,32 +131,27 @@ pub fn Situation.causes(self, name: Str) -> List<Name> {
 pub fn Situation.machines_beneath(self, name: Name) -> List<Name> {
   claim every machine in result { @is_machine(machine) }
   claim every machine, part in @estate.parts {
-    if part.kind is :machine { result.has(machine) or @is_unaffected(name, machine) }
+    if part.kind is :machine {
+      result.has(machine) or @estate.is_unaffected(@statuses, name, machine)
+    }
   }
 
-  gates = @estate.circuit.beneath(@estate.part(name).gate, _ => true)
-  spec is_beneath = range_list(0, @statuses.size).map(at => any gate in gates { gate == at })
-  prove circuit.is_closed(@estate.circuit.gates, is_beneath)
-  prove every machine, part in @estate.parts {
-    gates.has(part.gate) or @is_unaffected(name, machine)
-  } by {
-    unaffected_if_apart(self, is_beneath, name, machine)
-  }
-
-  @machines_among(gates.sorted())
+  @machines_among(@estate.gates_beneath(name).sorted())
 }
 
 // The services whose formulas depend on a component, including itself if it's one.
 pub fn Situation.services_above(self, name: Name) -> List<Name> {
   claim every service, part in @estate.parts {
-    if part.kind is :service { result.has(service) or @is_unaffected(service, name) }
+    if part.kind is :service {
+      result.has(service) or @estate.is_unaffected(@statuses, service, name)
+    }
   }
 
   is_above = @estate.circuit.above(@estate.part(name).gate)
   prove every service, part in @estate.parts {
-    is_above[part.gate] or @is_unaffected(service, name)
+    is_above[part.gate] or @estate.is_independent(service, name)
   } by {
-    unaffected_if_apart(self, is_above.map(it => not it), service, name)
+    estate.independent_if_apart(@estate, is_above.map(it => not it), service, name)
   }
 
   @names_of(:service).filter(service => is_above[@estate.part(service).gate])

@@ -52,6 +52,12 @@ pub data ModelEdit is Json {
 // Fails with a model.Problem if the result isn't a model that can be evaluated. The State is then
 // half edited, so the change has to be given up.
 pub fn State.edit_model(edit self, changes: ModelEdit) {
+  claim if succeeds {
+    any estate.compile(definitions) returned whole {
+      @has_model(definitions) and redundancy.counts_once(whole)
+    }
+  }
+
   for name, definition in changes.types {
     if definition is some(new) { @types.put(name, new) } else { @types.remove(name) }
   }

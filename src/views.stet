@@ -217,7 +217,8 @@ pub spec fn Maintenance.is_true_of(self, now: Situation) -> Bool {
     and @is_safe == (every shown in @services { shown.health_during is :healthy })
     and every name, part in now.estate.parts {
       if part.kind is :service {
-        now.is_unaffected(name, @component) or any shown in @services { shown.name == name }
+        now.estate.is_unaffected(now.statuses, name, @component)
+          or any shown in @services { shown.name == name }
       }
     }
 }

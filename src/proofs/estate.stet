@@ -141,7 +141,22 @@ proof fn opens_way(
 }
 
 spec fn are_components(valid: ValidModel, parts: Map<Name, Part>) -> Bool {
-  every name, part in parts { valid.has_kind(name, part.kind) }
+  every name, part in parts {
+    valid.has_kind(name, part.kind) and has_conditions(valid, name, part.conditions)
+  }
+}
+
+spec fn are_wired(
+  valid: ValidModel,
+  name: Name,
+  health: Formula,
+  conditions: [WiredCondition],
+) -> Bool {
+  every condition: Condition {
+    if meaning.mentions(health, condition) {
+      any wired in conditions { wired.is_for(valid, name, condition) }
+    }
+  }
 }
 
 spec fn Scene.total(self, valid: ValidModel, need: Need, members: Map<Name, Size>) -> Int {
