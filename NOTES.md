@@ -38,7 +38,8 @@ There are none.
   earlier or there's none. One without `observed_at` always replaces the saved one, and so does one with
   the same time. One that's dated over a minute ahead is ignored. A batch has at most 10,000.
 - Expiry follows the server's clock. If that's set back to before a report arrived, the machine is
-  unknown until its next report. If it's set back into an expired report's life, that counts again.
+  unknown until its next report. If it's set back by up to a minute, new reports are unknown too, until
+  it has caught up. If it's set back into an expired report's life, that counts again.
 - Removing a machine, or making it a group, removes its report. Other edits keep it.
 - Names are 1 to 128 of a-z, 0-9, `-`, `_` and `.`, and begin with a letter or a digit. Relations and
   measures are 1 to 64 of a-z, 0-9 and `_`, and begin with a letter. Links can't form a cycle.

@@ -262,6 +262,17 @@ test "after the clock is set back, old reports aren't believed and new ones are"
   })
 }
 
+test "after the clock is set back a little, new reports are unknown until it has caught up" {
+  with_bank(() => {
+    _ = report(every_machine, "up")
+    move_clock(-30s)
+    _ = report(every_machine, "up")
+    expect overview() == "payments unknown, statements unknown"
+    wait(30s)
+    expect overview() == "payments healthy, statements healthy"
+  })
+}
+
 test "when monitors report at the same time, the latest observation stands" {
   with_bank(() => {
     _ = report(every_machine, "up")

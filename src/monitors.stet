@@ -3,7 +3,7 @@ import json { Json }
 import server/http { Request, Response }
 import server/verbs { Verbs }
 import ./access { Monitor }
-import ./reports { Observation }
+import ./reports { Observation, Report }
 import ./state { database, State }
 
 pub fn add_routes(edit router: http.Router<Text>) {
@@ -40,8 +40,33 @@ fn post_reports(monitor: Monitor, request: Request, batch: Batch) -> Response {
   })
 }
 
+// A report is taken if it's about a machine, isn't dated too far ahead, and doesn't say that it was
+// observed before the saved one, unless the clock has since been set back.
+spec fn is_acceptable(state: State, new: NewReport, now: Moment) -> Bool {
+  time = new.observed_at else return state.is_machine(new.machine)
+  is_late = state.reports.row(new.machine) is some(saved)
+    and time < saved.observed_at
+    and saved.received_at <= now
+  state.is_machine(new.machine) and time <= now + 60s and not is_late
+}
+
+// It lasts for its time to live, from when it was observed or arrived, whichever is earlier.
+spec fn is_saved_as(new: NewReport, now: Moment, saved: Report) -> Bool {
+  saved.state == new.state
+    and saved.received_at == now
+    and saved.observed_at == (new.observed_at else now)
+    and saved.expires_at == min(saved.observed_at, now) + Duration.from_seconds(new.ttl_seconds)
+}
+
 // Saves the report, or returns why it didn't.
 fn record(edit state: State, new: NewReport, now: Moment) -> Reason? {
+  claim state.reports.differs_only_at(old state.reports, new.machine)
+  claim (result is none) == is_acceptable(old state, new, now)
+  claim if result is not none { identical(state, old state) }
+  claim if result is none {
+    state.reports.row(new.machine) is some(saved) and is_saved_as(new, now, saved)
+  }
+
   if not state.is_machine(new.machine) { return :no_such_machine }
   if new.observed_at is some(time) and time > now + max_clock_skew { return :from_the_future }
   if state.reports.get(new.machine) is some(saved) {

@@ -92,6 +92,24 @@ pub State is saved_state.Stored {
 
     of_machines =
       reports.all_changes(before.reports, (name, _, new) => new is none or after.is_machine(name))
-    tx.guard_rule("only a machine is reported on", of_machines)
+    kept_of_machines = tx.keeps_rule("only a machine is reported on", of_machines)
+    proved require kept_of_machines
+
+    expire = reports.all_changes(before.reports, (_, _, new) => {
+      report = new else return true
+      report.received_at == tx.now and report.expires_at <= tx.now + 7 * 24h
+    })
+
+    kept_expire = tx.keeps_rule("a report expires within a week of its arrival", expire)
+    proved require kept_expire
+
+    // A monitor's clock may be ahead, and ours may have been set back.
+    in_order = reports.all_changes(before.reports, (_, saved, new) => {
+      (some(earlier), some(later)) = (saved, new) else return true
+      later.observed_at >= min(earlier.observed_at, tx.now) or earlier.received_at > tx.now
+    })
+
+    kept_in_order = tx.keeps_rule("an older observation never replaces a newer one", in_order)
+    proved require kept_in_order
   }
 }

@@ -37,6 +37,21 @@ test "only a machine is reported on" {
   expect not is_allowed(:monitor, state => state.reports.put("db-2", report))
 }
 
+fn may_save(new: Report) -> Bool {
+  is_allowed(:monitor, state => state.reports.put("db-1", new))
+}
+
+test "a report expires within a week of its arrival" {
+  expect may_save(Report { ..report, expires_at: Moment.epoch() + 168h })
+  expect not may_save(Report { ..report, expires_at: Moment.epoch() + 168h + 1s })
+  expect not may_save(Report { ..report, received_at: Moment.epoch() + 1s })
+}
+
+test "an older observation never replaces a newer one" {
+  expect may_save(Report { ..report, observed_at: Moment.epoch() + 1s })
+  expect not may_save(Report { ..report, observed_at: Moment.epoch() - 1s })
+}
+
 test "a report is removed when its machine is, or stops being a machine" {
   var state = one_machine()
   state.edit_model(
