@@ -602,6 +602,16 @@ test "every route follows the reports, through edits, restarts and the passing o
 fn set_up_staff(name: Str) -> Customer {
   expect architect().patch("/model", bank).status() == 204
   expect edit_component("{name}-1", `{"type": "host"}`).status() == 204
+  for kind in ["group", "service"] {
+    definition = """
+      \{"types": \{"rack": \{"kind": "{kind}", "relations": \{"hosts": "host"},
+        "measures": ["tps"], "health": "any of hosts"}},
+       "components": \{"rack-1": \{"type": "rack", "links": \{"hosts": ["db-1"]},
+        "measures": \{"tps": 5}}}}
+      """
+    expect architect().patch("/model", definition).status() == 204
+  }
+
   _ = report(["db-1", "db-2", "switch"], "up")
   for path in ["/machines/db-1", "/components/payments", "/components/db-1/maintenance"] {
     expect operator().get(path).status() == 200
