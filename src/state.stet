@@ -39,6 +39,11 @@ pub fn State.model(self) -> Model {
 }
 
 pub fn State.is_machine(self, name: Str) -> Bool {
+  claim result
+    == (Name.of(name) is some(key)
+      and @components.row(key) is some(it)
+      and @types.row(it.type_name)?.kind == :machine)
+
   component = @components.get(Name.of(name) else return false) else return false
   @types.get(component.type_name)?.kind == :machine
 }
