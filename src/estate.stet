@@ -2,7 +2,7 @@
 import ./circuit { outcome, weight_of, works, Circuit, Gate, Input }
 import ./formula { Amount, Condition, Formula, Need, Route }
 import ./health { is_possible, Health }
-import ./meaning { amount, is_linked, is_met, is_reached, is_supported, leads, worth }
+import ./meaning { amount, is_linked, is_met, is_reached, is_supported, leads, share, worth }
 import ./model { Kind, Model, Problem, ValidModel }
 import ./names { Name, Word }
 import ./reports { Status }
@@ -216,8 +216,6 @@ fn wire(valid: ValidModel) -> Estate fails Problem {
   }
 
   for name in valid.order {
-    invariant builder.is_sound(valid)
-
     if valid.kind_of(name) is not :machine { builder.add_component(valid, name) }
   }
 
@@ -291,7 +289,6 @@ fn Builder.add_formula(
       var gates = List<Size>()
       for done, part in parts {
         invariant @extends(old self), gates.size == done
-        invariant (old conditions).is_prefix_of(conditions)
         invariant every i in 0..done { are_wired(valid, name, parts[i], conditions) }
         invariant every scene: Scene {
           if @fits(scene) {
@@ -302,7 +299,6 @@ fn Builder.add_formula(
         }
 
         gate = @add_formula(valid, name, part, edit conditions)
-        proof last_gate_fits(self, gate)
         gates.push(gate)
       }
 
@@ -411,7 +407,6 @@ fn Builder.reach(edit self, valid: ValidModel, origin: Name, routes: [Route]) ->
 
   var ends = Ways()
   for done, route in routes {
-    invariant @extends(old self)
     invariant every end: Name {
       ends.has(end) == is_reached(valid, origin, routes[..done], end, [])
     }
@@ -446,8 +441,6 @@ fn Builder.walk(edit self, valid: ValidModel, origin: Name, route: [Word]) -> Ma
 
   var here = Map.of_pairs([(origin, start)])
   for done, relation in route {
-    invariant @extends(old self)
-    invariant are_ends(valid, origin, route[..done], here)
     invariant every scene: Scene {
       if @fits(scene) { scene.tracks(valid, origin, route[..done], here) }
     }
@@ -521,7 +514,6 @@ fn Builder.arrive(edit self, ways: Ways) -> Map<Name, Size> {
 
   var reached = Map<Name, Size>()
   for name, gates in ways {
-    invariant @extends(old self)
     invariant every end: Name { reached.has(end) == (ways.has(end) and not _rest.has(end)) }
     invariant every scene: Scene {
       if @fits(scene) {

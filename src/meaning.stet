@@ -38,13 +38,21 @@ pub spec fn worth(valid: ValidModel, need: Need, member: Name) -> Int {
 // How much a condition has. This goes through the model's components and not along the routes, so
 // each counts once however many routes reach it.
 pub spec fn amount(valid: ValidModel, origin: Name, condition: Condition, down: [Name]) -> Int {
-  valid.components.keys().sum(name => {
-    if is_reached(valid, origin, condition.routes, name, down) {
-      worth(valid, condition.need, name)
-    } else {
-      0
-    }
-  })
+  valid.components.keys().sum(name => share(valid, origin, condition, name, down))
+}
+
+pub spec fn share(
+  valid: ValidModel,
+  origin: Name,
+  condition: Condition,
+  name: Name,
+  down: [Name],
+) -> Int {
+  if is_reached(valid, origin, condition.routes, name, down) {
+    worth(valid, condition.need, name)
+  } else {
+    0
+  }
 }
 
 pub spec fn needed(valid: ValidModel, origin: Name, condition: Condition) -> Int {

@@ -163,16 +163,6 @@ spec fn Scene.total(self, valid: ValidModel, need: Need, members: Map<Name, Size
   members.entry_list().sum(it => if @is_on(it.value) { worth(valid, need, it.key) } else { 0 })
 }
 
-proof fn last_gate_fits(builder: Builder, last: Size) {
-  require builder.circuit.gates.size == last + 1, not is_owned(builder.parts, last)
-  claim every scene: Scene {
-    if builder.fits(scene) {
-      fits(builder.circuit.gates, builder.parts, scene, last)
-        and scene.is_on(last) == passes(builder.circuit.gates[last], scene.working)
-    }
-  }
-}
-
 proof fn counts_decide(valid: ValidModel, name: Name, parts: List<Formula>, gates: [Size]) {
   require gates.size == parts.size
   claim every scene: Scene {
@@ -202,7 +192,7 @@ proof fn members_add_up(
   claim if condition.need is :everything {
     members.size == amount(valid, origin, condition, [])
   } by {
-    sum_of_subset(valid.components.keys(), members.keys(), _ => 1)
+    sum_of_members(valid, members, _ => 1, name => share(valid, origin, condition, name, []))
   }
 
   claim every scene: Scene {
@@ -213,12 +203,34 @@ proof fn members_add_up(
       scene.total(valid, condition.need, members) == amount(valid, origin, condition, scene.down)
     }
   } by {
-    sum_of_subset(
-      valid.components.keys(),
-      members.keys(),
-      name => if scene.has_reached(members, name) { worth(valid, condition.need, name) } else { 0 },
+    sum_of_members(
+      valid,
+      members,
+      it => if scene.is_on(it.value) { worth(valid, condition.need, it.key) } else { 0 },
+      name => share(valid, origin, condition, name, scene.down),
     )
   }
+}
+
+proof fn sum_of_members(
+  valid: ValidModel,
+  members: Map<Name, Size>,
+  of_entry: fn(MapEntry<Name, Size>) -> Int,
+  of_name: fn(Name) -> Int,
+) {
+  require every name, _ in members { valid.components.has(name) }
+  require every entry in members.entry_list() { of_entry(entry) == of_name(entry.key) }
+  require every name, _ in valid.components { members.has(name) or of_name(name) == 0 }
+  claim members.entry_list().sum(of_entry) == valid.components.keys().sum(of_name)
+
+  prove members.entry_list().sum(of_entry) == members.keys().sum(of_name)
+
+  sum_of_subset(valid.components.keys(), members.keys(), of_name)
+  sum_same(
+    valid.components.keys(),
+    name => if members.keys().has(name) { of_name(name) } else { 0 },
+    of_name,
+  )
 }
 
 proof fn sum_of_subset(names: [Name], subset: [Name], value: fn(Name) -> Int) {

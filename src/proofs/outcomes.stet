@@ -23,8 +23,6 @@ proof fn circuit_outcome_could_be(whole: Estate, statuses: [Status], off: [Bool]
   prove every name, part in whole.parts {
     passes(gates[part.gate], scene.working) == is_supported(whole.model, name, down)
   }
-
-  prove whole.could_be(statuses, down)
 }
 
 // Whether `off` has the gates of the components that are in `down` and aren't known to be up.
@@ -46,7 +44,6 @@ proof fn circuit_has_outcome(whole: Estate, statuses: [Status], down: [Name]) {
     statuses.get(at) != :up and any name, part in whole.parts { part.gate == at and down.has(name) }
   })
 
-  prove switches_off(whole, statuses, down, off)
   gate_by_gate(whole, statuses, down, off, statuses.size)
 }
 
@@ -63,10 +60,5 @@ proof fn gate_by_gate(whole: Estate, statuses: [Status], down: [Name], off: [Boo
     spec scene = Scene { working: outcome(gates, off, gates.size), down }
     circuit.outcome_is_settled(gates, off, gates.size)
     prove fits(gates, whole.parts, scene, count - 1)
-    prove every name, part in whole.parts {
-      if part.gate == count - 1 {
-        passes(gates[part.gate], scene.working) == is_supported(whole.model, name, down)
-      }
-    }
   }
 }
