@@ -1,6 +1,54 @@
 // The outcomes of the circuit are the same as those of the model.
 part of estate
 
+// What's certain of a component's gate is just what's certain of it by the model's formulas.
+pub proof fn circuit_decides(whole: Estate, statuses: [Status], name: Name) {
+  require whole.has_statuses(statuses), whole.parts.has(name)
+  claim whole.surely_works(statuses, name)
+    == health.surely_works(whole.circuit.gates, statuses, whole.parts[name].gate)
+  claim whole.surely_fails(statuses, name)
+    == health.surely_fails(whole.circuit.gates, statuses, whole.parts[name].gate)
+
+  spec gates = whole.circuit.gates
+  spec gate = whole.parts[name].gate
+  prove every off: List<Bool> {
+    if is_possible(statuses, off) {
+      (if whole.surely_works(statuses, name) { works(gates, off, gate) })
+        and (if whole.surely_fails(statuses, name) { not works(gates, off, gate) })
+    }
+  } by {
+    circuit_outcome_could_be(whole, statuses, off)
+  }
+
+  prove every down: List<Name> {
+    if whole.could_be(statuses, down) {
+      (if health.surely_works(gates, statuses, gate) { not down.has(name) })
+        and (if health.surely_fails(gates, statuses, gate) { down.has(name) })
+    }
+  } by {
+    circuit_has_outcome(whole, statuses, down)
+  }
+}
+
+pub proof fn independent_if_apart(whole: Estate, apart: [Bool], name: Name, stopped: Name) {
+  require whole.parts.has(name), whole.parts.has(stopped)
+  require circuit.is_closed(whole.circuit.gates, apart)
+
+  spec gate = whole.parts[name].gate
+  spec stopped_gate = whole.parts[stopped].gate
+  claim if apart[gate] and not apart[stopped_gate] { whole.is_independent(name, stopped) }
+
+  prove every statuses: List<Status> {
+    if apart[gate] and not apart[stopped_gate] and whole.has_statuses(statuses) {
+      whole.is_unaffected(statuses, name, stopped)
+    }
+  } by {
+    health.stays_apart(whole.circuit.gates, statuses, apart, stopped_gate, gate)
+    circuit_decides(whole, statuses, name)
+    circuit_decides(whole, statuses.with_item_at(stopped_gate, :down), name)
+  }
+}
+
 spec fn not_working(whole: Estate, off: [Bool]) -> [Name] {
   whole.parts.keys()
     .filter(name => not works(whole.circuit.gates, off, whole.parts.get(name)?.gate else 0))
