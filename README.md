@@ -95,23 +95,47 @@ and `matters` go by the whole list, so those hosts are then said to matter.
 
 ## What's proved, and what isn't
 
-A model is compiled to a circuit of weighted thresholds. These are proved of every such circuit:
+**Proved,** of each answer that the five health routes give, for any model and reports. The claims are
+in terms of the model's own links and formulas (src/meaning.stet, and `could_be` in src/estate.stet).
+- The answer comes from the saved model and reports, and from the clock's reading during that request.
+  A machine is unknown unless it has a report that has arrived and hasn't expired by then.
 - A component is called healthy exactly when it would work however the unknowns turned out, and down
-  exactly when it would fail however they turned out. Health during maintenance uses the same code.
-- A machine is found to be a single point of failure exactly when the component isn't known to be
-  down, and would be down with that one more failure, however the unknowns turned out.
+  exactly when it would fail however they turned out.
+- In that, a machine counts once toward a count or a capacity, however many routes reach it, and only
+  if everything on one of those routes works.
+- A machine is listed as a single point of failure exactly when the component isn't known to be down,
+  and would be down with that one more failure, however the unknowns turned out. Possible single points
+  are exact too. A page of `/single-points` leaves none out, with `without` or not.
+- Maintenance shows the health that each listed service would have. It changes the health of no other
+  service, so if it's called safe, every healthy service stays healthy.
 
-It's also proved that a report is unknown once it has expired, that it lasts no longer than its time
-to live, and that it's superseded exactly when it says that it was observed before the saved one
-(unless the server's clock has since been set back).
+**Proved** of changes:
+- An edit of the model is checked, and passes only if the model compiles and no count or capacity has
+  two members whose health depends on one machine. `all of` and `any of` may.
+- A report is taken exactly when it's about a machine, isn't dated over a minute ahead, and doesn't say
+  that it was observed before the saved one (unless the server's clock has since been set back). It
+  keeps its state, and expires its time to live after it was observed or arrived, whichever is earlier.
+- No route can save a report about anything but a machine, or one that lasts over a week. Nor can one
+  replace a report with an older observation, unless the saved one is dated ahead of the server's clock,
+  or that has been set back. These are also checked on every write.
 
-These are only tested, against a plain version that tries every outcome on small random models: that
-the circuit means what the formulas say, and so that a machine counts once; which failures are
-blamed; and that the views show the circuit's answers under the right names. The rules for causes
-are also tested on random incidents of up to 40 machines, where only a sample of the responsible
-failures is looked for. Examples test the parser, the refusal of invalid models and of counted
-groups that share a machine, and that the routes apply the rules about reports. Simulations test
-crashes, races and roles. Who may change the model or a report is also checked on every write.
+**Where the proofs stop.** They start from the parsed formulas and the decoded request, and end at the
+value that a handler returns, before it's written as JSON. They don't say that a request is answered
+and not refused, or that compiling leaves out no component. They take the word of the store and of
+Stet's other libraries.
+
+**Only tested:**
+- Against a plain version that tries every outcome on small random models, which have nested formulas
+  and a service that needs another (src/plain.tests): the parser, `conditions`, `causes`,
+  `other_failures`, `matters`, the order of each list, that only the services which depend on a
+  component are listed for it, and that a model isn't refused for sharing a machine when it doesn't.
+- The rules for causes, also on random incidents of up to 40 machines, where only a sample of the
+  responsible failures is looked for.
+- Every health route's reply on the simulated server, through random reports, edits, restarts and expiry.
+- By examples: the refusal of invalid models and formulas, that a refused edit saves nothing, and that
+  every report of a batch is dealt with. Simulations test crashes, races and roles.
+
+**Checked on every write,** and not proved: who may change the model or a report.
 
 ## Size
 
