@@ -122,7 +122,8 @@ in terms of the model's own links and formulas (src/meaning.stet, and `could_be`
 **Where the proofs stop.** They start from the parsed formulas and the decoded request, and end at the
 value that a handler returns, before it's written as JSON. They don't say that a request is answered
 and not refused, or that compiling leaves out no component. They take the word of the store and of
-Stet's other libraries.
+Stet's other libraries. `/components/NAME` uses only a part of the model. That's proved to have the
+saved definitions and all that they link to, and tested to give the whole model's answer.
 
 **Only tested:**
 - Against a plain version that tries every outcome on small random models, which have nested formulas
