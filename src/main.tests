@@ -116,6 +116,26 @@ test "a late report doesn't replace a newer one from a monitor whose clock is ah
   })
 }
 
+test "a late report doesn't hide a newer one, even if one without a time came between" {
+  with_bank(() => {
+    _ = report(every_machine.filter(machine => machine != "switch"), "up")
+    _ = report_as_of("09:00:50", "switch", "down")
+    _ = report(["switch"], "down")
+    _ = report_as_of("09:00:40", "switch", "up")
+    expect overview() == "payments down, statements down"
+  })
+}
+
+test "a late report doesn't hide a newer one that arrived while the server's clock was fast" {
+  with_bank(() => {
+    move_clock(10m)
+    _ = report_as_of("08:59:00", "switch", "down")
+    move_clock(-10m)
+    expect report_as_of("08:58:00", "switch", "up").int_at("accepted") == 0
+    expect report_as_of("08:59:30", "switch", "up").int_at("accepted") == 1
+  })
+}
+
 test "a report has to expire" {
   with_bank(() => {
     for ttl in ["", `,"ttl_seconds":0`, `,"ttl_seconds":604801`] {
