@@ -108,10 +108,12 @@ pub State is saved_state.Stored {
     kept_expire = tx.keeps_rule("a report expires within a week of its arrival", expire)
     proved require kept_expire
 
-    // A monitor's clock may be ahead, and ours may have been set back.
+    // The saved time never goes back, so no run of reports can make room for a late one. It's only
+    // given up if our clock has been set back to before the report was observed and arrived.
     in_order = reports.all_changes(before.reports, (_, saved, new) => {
       (some(earlier), some(later)) = (saved, new) else return true
-      later.observed_at >= min(earlier.observed_at, tx.now) or earlier.received_at > tx.now
+      later.observed_at >= earlier.observed_at
+        or (earlier.observed_at > tx.now and earlier.received_at > tx.now)
     })
 
     kept_in_order = tx.keeps_rule("an older observation never replaces a newer one", in_order)

@@ -11,8 +11,7 @@ fn one_machine() -> State {
   state
 }
 
-fn is_allowed(role: Role, make_edit: fn(edit State)) -> Bool {
-  before = one_machine()
+fn is_allowed(role: Role, make_edit: fn(edit State), before: State = one_machine()) -> Bool {
   var after = copy before, tx = saved_state.fake_tx("someone", Moment.epoch(), role.number)
   make_edit(edit after)
   saved_state.run_rules(before, after, edit tx)
@@ -50,6 +49,20 @@ test "a report expires within a week of its arrival" {
 test "an older observation never replaces a newer one" {
   expect may_save(Report { ..report, observed_at: Moment.epoch() + 1s })
   expect not may_save(Report { ..report, observed_at: Moment.epoch() - 1s })
+}
+
+test "a saved time is only given up if the clock is back before the report and its arrival" {
+  (observed, received) = (each(-5s, 0s, 5s), each(-5s, 0s, 5s))
+  var before = one_machine()
+  before.reports.put("db-1", Report {
+    ..report,
+    observed_at: Moment.epoch() + observed,
+    received_at: Moment.epoch() + received,
+  })
+
+  older = Report { ..report, observed_at: Moment.epoch() + observed - 1s }
+  expect is_allowed(:monitor, state => state.reports.put("db-1", older), before)
+    == (observed > 0s and received > 0s)
 }
 
 test "a report is removed when its machine is, or stops being a machine" {
