@@ -37,6 +37,7 @@ There are none.
 - A report lasts from 1 second to 7 days, counted from `observed_at`, or from its arrival if that's
   earlier or there's none. One without `observed_at` always replaces the saved one, and so does one with
   the same time. One that's dated over a minute ahead is ignored. A batch has at most 10,000.
+- A report without `observed_at` is given the time of its arrival, or the saved one's if that's later.
 - Expiry follows the server's clock. If that's set back to before a report arrived, the machine is
   unknown until its next report. If it's set back by up to a minute, new reports are unknown too, until
   it has caught up. If it's set back into an expired report's life, that counts again.

@@ -113,11 +113,11 @@ in terms of the model's own links and formulas (src/meaning.stet, and `could_be`
 - An edit of the model is checked, and passes only if the model compiles and no count or capacity has
   two members whose health depends on one machine. `all of` and `any of` may.
 - A report is taken exactly when it's about a machine, isn't dated over a minute ahead, and doesn't say
-  that it was observed before the saved one (unless the server's clock has since been set back). It
-  keeps its state, and expires its time to live after it was observed or arrived, whichever is earlier.
+  that it was observed before the saved one (unless the server's clock is back before that one was
+  observed and arrived). It keeps its state, and expires its time to live after it was observed or
+  arrived, whichever is earlier.
 - No route can save a report about anything but a machine, or one that lasts over a week. Nor can one
-  replace a report with an older observation, unless the saved one is dated ahead of the server's clock,
-  or that has been set back. These are also checked on every write.
+  move a machine's time of observation back, with the same exception. These are also checked on every write.
 
 **Where the proofs stop.** They start from the parsed formulas and the decoded request, and end at the
 value that a handler returns, before it's written as JSON. They don't say that a request is answered

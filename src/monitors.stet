@@ -41,21 +41,23 @@ fn post_reports(monitor: Monitor, request: Request, batch: Batch) -> Response {
 }
 
 // A report is taken if it's about a machine, isn't dated too far ahead, and doesn't say that it was
-// observed before the saved one, unless the clock has since been set back.
+// observed before the saved one, unless the clock has since been set back to before that.
 spec fn is_acceptable(state: State, new: NewReport, now: Moment) -> Bool {
   time = new.observed_at else return state.is_machine(new.machine)
   is_late = state.reports.row(new.machine) is some(saved)
     and time < saved.observed_at
-    and saved.received_at <= now
+    and (saved.observed_at <= now or saved.received_at <= now)
   state.is_machine(new.machine) and time <= now + 60s and not is_late
 }
 
 // It lasts for its time to live, from when it was observed or arrived, whichever is earlier.
-spec fn is_saved_as(new: NewReport, now: Moment, saved: Report) -> Bool {
+spec fn is_saved_as(new: NewReport, now: Moment, before: Report?, saved: Report) -> Bool {
+  newest = if before is some(it) and it.received_at <= now { max(it.observed_at, now) } else { now }
   saved.state == new.state
     and saved.received_at == now
-    and saved.observed_at == (new.observed_at else now)
-    and saved.expires_at == min(saved.observed_at, now) + Duration.from_seconds(new.ttl_seconds)
+    and saved.observed_at == (new.observed_at else newest)
+    and saved.expires_at
+      == min(new.observed_at else now, now) + Duration.from_seconds(new.ttl_seconds)
 }
 
 // Saves the report, or returns why it didn't.
@@ -64,16 +66,17 @@ fn record(edit state: State, new: NewReport, now: Moment) -> Reason? {
   claim (result is none) == is_acceptable(old state, new, now)
   claim if result is not none { identical(state, old state) }
   claim if result is none {
-    state.reports.row(new.machine) is some(saved) and is_saved_as(new, now, saved)
+    state.reports.row(new.machine) is some(saved)
+      and is_saved_as(new, now, (old state).reports.row(new.machine), saved)
   }
 
   if not state.is_machine(new.machine) { return :no_such_machine }
   if new.observed_at is some(time) and time > now + max_clock_skew { return :from_the_future }
-  if state.reports.get(new.machine) is some(saved) {
-    if not reports.may_replace(saved, new.observed_at, now) { return :superseded }
-  }
+  saved = state.reports.get(new.machine)
+  observed_at = new.observed_at else reports.presumed_time(saved, now)
+  if saved is some(it) and not reports.may_replace(it, observed_at, now) { return :superseded }
 
   time_to_live = Duration.from_seconds(new.ttl_seconds)
-  state.reports.put(new.machine, reports.receive(new.state, new.observed_at, time_to_live, now))
+  state.reports.put(new.machine, reports.receive(new.state, observed_at, time_to_live, now))
   none
 }

@@ -8,14 +8,13 @@ pub Observation is Json
 pub type Status = up | down | unknown
 pub Status is Json
 
-// `observed_at` is by the monitor's clock, and only puts reports in order. The others are by ours.
+// `observed_at` is by the monitor's clock, if it gave a time. The others are by ours.
 pub data Report { state: Observation, observed_at: Moment, received_at: Moment, expires_at: Moment }
 pub Report is Json
 
-// A report that doesn't say when it was observed is taken as observed when it arrives.
 pub fn receive(
   state: Observation,
-  observed_at: Moment?,
+  observed_at: Moment,
   time_to_live: Duration,
   now: Moment,
 ) -> Report {
@@ -23,13 +22,7 @@ pub fn receive(
   claim result.expires_at <= now + time_to_live
   claim result.expires_at <= result.observed_at + time_to_live
 
-  stated = observed_at else now
-  Report {
-    state,
-    observed_at: stated,
-    received_at: now,
-    expires_at: min(stated, now) + time_to_live,
-  }
+  Report { state, observed_at, received_at: now, expires_at: min(observed_at, now) + time_to_live }
 }
 
 // A report from the future isn't believed either. There can be one after the clock has been set
@@ -47,12 +40,14 @@ pub fn status_at(report: Report?, now: Moment) -> Status {
   }
 }
 
-// A report that was delayed on its way mustn't hide a newer one. One from the future gives way to
-// any other, or it would block every report until the clock caught up.
-pub fn may_replace(saved: Report, observed_at: Moment?, now: Moment) -> Bool {
-  claim result
-    != (observed_at is some(time) and time < saved.observed_at and saved.received_at <= now)
+// A report that was delayed on its way mustn't hide a newer one. One that was both observed and
+// received in the future gives way to any other, or it would block them until the clock caught up.
+pub fn may_replace(saved: Report, observed_at: Moment, now: Moment) -> Bool {
+  observed_at >= saved.observed_at or min(saved.observed_at, saved.received_at) > now
+}
 
-  stated = observed_at else return true
-  stated >= saved.observed_at or saved.received_at > now
+// The time of a report that doesn't say when it was observed. It's the newest when it arrives, even
+// if the saved one is from a monitor whose clock is ahead.
+pub fn presumed_time(saved: Report?, now: Moment) -> Moment {
+  if saved is some(it) and not may_replace(it, now, now) { it.observed_at } else { now }
 }

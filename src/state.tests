@@ -1,7 +1,7 @@
 // These tests break each rule in `State.rules` on purpose. The routes never do, so nothing else
 // would notice if a rule were weakened or removed.
 
-const report = reports.receive(:up, none, 60s, Moment.epoch())
+const report = reports.receive(:up, Moment.epoch(), 60s, Moment.epoch())
 
 fn one_machine() -> State {
   var state = State {}
