@@ -282,14 +282,38 @@ test "after the clock is set back, old reports aren't believed and new ones are"
   })
 }
 
-test "after the clock is set back a little, new reports are unknown until it has caught up" {
+test "after the clock is set back a little, a new report counts at once and expires on time" {
   with_bank(() => {
     _ = report(every_machine, "up")
     move_clock(-30s)
-    _ = report(every_machine, "up")
+    _ = report(["switch"], "down", ttl_seconds: 20)
+    expect overview() == "payments down, statements down"
+    wait(35s)
     expect overview() == "payments unknown, statements unknown"
-    wait(30s)
-    expect overview() == "payments healthy, statements healthy"
+  })
+}
+
+test "an expired report stays expired when the clock is set back" {
+  with_bank(() => {
+    _ = report(every_machine, "up", ttl_seconds: 300)
+    wait(10m)
+    move_clock(-8m)
+    expect overview() == "payments unknown, statements unknown"
+  })
+}
+
+test "a report that arrived while the clock was fast doesn't come back hours later" {
+  with_bank(() => {
+    move_clock(2h)
+    _ = report(every_machine, "up", ttl_seconds: 300)
+    move_clock(-2h)
+    if each(false, true) {
+      kill()
+      start([])
+    }
+
+    wait(2h + 1m)
+    expect overview() == "payments unknown, statements unknown"
   })
 }
 
