@@ -317,6 +317,44 @@ test "a report that arrived while the clock was fast doesn't come back hours lat
   })
 }
 
+// Times are seconds that have really passed. A report expires between two steps.
+test "whatever the clock does, a report is believed only for its time to live" (seed: u64) {
+  with_bank(() => {
+    var rng = random.new(seed), now = 0, expires = 0, sent = "unknown"
+
+    // How far the clock has been moved since the last report, in either direction.
+    var moved = 0
+    for _ in 0..60 {
+      match rng.below(4) {
+        0 => {
+          ttl_seconds = 5 + 10 * rng.below(30)
+          sent = if rng.chance(0.5) { "up" } else { "down" }
+          expect report(["switch"], sent, ttl_seconds).int_at("accepted") == 1
+          expires = now + ttl_seconds
+          moved = 0
+        }
+        1 => {
+          seconds = [-600, -120, -40, -10, 10, 120, 600][rng.below(7)]
+          move_clock(Duration.from_seconds(seconds))
+          moved += seconds.abs()
+        }
+        else => {
+          seconds = [10, 30, 120, 600][rng.below(4)]
+          wait(Duration.from_seconds(seconds))
+          now += seconds
+        }
+      }
+
+      shown = operator().get("/machines/switch").text_at("state")
+      if now > expires {
+        expect shown == "unknown"
+      } else {
+        expect shown == sent or (moved > 0 and shown == "unknown")
+      }
+    }
+  })
+}
+
 test "when monitors report at the same time, the latest observation stands" {
   with_bank(() => {
     _ = report(every_machine, "up")
