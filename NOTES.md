@@ -38,9 +38,10 @@ There are none.
   earlier or there's none. One without `observed_at` always replaces the saved one, and so does one with
   the same time. One that's dated over a minute ahead is ignored. A batch has at most 10,000.
 - A report without `observed_at` is given the time of its arrival, or the saved one's if that's later.
-- Expiry follows the server's clock. If that's set back to before a report arrived, the machine is
-  unknown until its next report. If it's set back by up to a minute, new reports are unknown too, until
-  it has caught up. If it's set back into an expired report's life, that counts again.
+- A report expires once its time has really passed, or sooner if the server's clock says so. Setting that
+  clock back doesn't lengthen its life, but it's unknown while the clock is over a minute before its arrival.
+- At a start, the clock alone says how long each saved report has left. If it's then before a report's
+  arrival, the machine is unknown until its next report.
 - Removing a machine, or making it a group, removes its report. Other edits keep it.
 - Names are 1 to 128 of a-z, 0-9, `-`, `_` and `.`, and begin with a letter or a digit. Relations and
   measures are 1 to 64 of a-z, 0-9 and `_`, and begin with a letter. Links can't form a cycle.

@@ -97,8 +97,10 @@ and `matters` go by the whole list, so those hosts are then said to matter.
 
 **Proved,** of each answer that the five health routes give, for any model and reports. The claims are
 in terms of the model's own links and formulas (src/meaning.stet, and `could_be` in src/estate.stet).
-- The answer comes from the saved model and reports, and from the clock's reading during that request.
-  A machine is unknown unless it has a report that has arrived and hasn't expired by then.
+- The answer comes from the saved model and reports, and from the clocks' readings during that request.
+  A machine is unknown unless it has a report that hasn't expired by then, either by the wall clock or
+  by a steady one that can't be set back. After a restart, a saved report has at most the time that the
+  wall clock then gives it. That the server does give it that time is only tested.
 - A component is called healthy exactly when it would work however the unknowns turned out, and down
   exactly when it would fail however they turned out.
 - In that, a machine counts once toward a count or a capacity, however many routes reach it, and only

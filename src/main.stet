@@ -5,11 +5,13 @@ import settings
 import system
 import server/config
 import server/http
+import server/rules
 import server/saved_state
 import ./access
 import ./architects
 import ./monitors
 import ./operators
+import ./reports { Time }
 import ./situation
 import ./state { database }
 
@@ -34,6 +36,11 @@ fn main() {
   // Check the settings first, since opening the data may upgrade it, and that can't be undone.
   http_config.validate(host)
   with saved_state.Store = database.open() {
+    database.change(rules.no_caller(), (state, tx) => {
+      tx.allow_when_full()
+      state.resume_reports(Time.now())
+    })
+
     cores.each(config.core_count(port), _ => {
       http.serve(
         host,

@@ -5,7 +5,8 @@ import tasks
 import server/access_test { Customer }
 import server/request_search
 import server/scenarios {
-  Reply, TestClient, anonymous, as_user, kill, move_clock, power_loss, start, stored_rows, wait,
+  Reply, TestClient, anonymous, as_user, kill, move_clock, power_loss, set_disk_fault, start,
+  stored_rows, wait,
 }
 import ./names { Name }
 import ./plain { draw_world, hosts, pools, World }
@@ -262,6 +263,32 @@ test "a report counts as unknown once it has expired, unless it's renewed" {
   })
 }
 
+test "a report keeps what's left of its life through a restart, even on a full disk" {
+  with_bank(() => {
+    _ = report(every_machine, "up", ttl_seconds: 300)
+    kill()
+    wait(2m)
+    set_disk_fault(each(:ok, :full))
+    start([])
+    wait(2m)
+    move_clock(-2m)
+    expect overview() == "payments healthy, statements healthy"
+    wait(61s)
+    expect overview() == "payments unknown, statements unknown"
+  })
+}
+
+test "a report lasts its whole life, through a refused write and the store's upkeep" {
+  with_bank(() => {
+    _ = report(every_machine, "up", ttl_seconds: 604_800)
+    set_disk_fault(:full)
+    expect report(["switch"], "down", ttl_seconds: 5).status() == 507
+    set_disk_fault(:ok)
+    wait(10h)
+    expect overview() == "payments healthy, statements healthy"
+  })
+}
+
 test "a report's time to live starts when it was observed" {
   with_bank(() => {
     _ = report(["switch"], "up")
@@ -374,6 +401,7 @@ test "whatever fails, a batch of reports is saved whole or not at all, and kept 
     saved = stored_rows("reports").size
     expect saved == 0 or saved == every_machine.size
     if reply.end is :status(200) { expect saved == every_machine.size }
+    if reply.end is :status(200) { expect overview() == "payments healthy, statements healthy" }
   })
 }
 

@@ -3,7 +3,7 @@ import json { Json }
 import server/http { Request, Response }
 import server/verbs { Verbs }
 import ./access { Monitor }
-import ./reports { Observation, Report }
+import ./reports { Observation, Report, Time }
 import ./state { database, State }
 
 pub fn add_routes(edit router: http.Router<Text>) {
@@ -29,9 +29,10 @@ data Receipt is Json { accepted: Int, ignored: List<Ignored> }
 
 fn post_reports(monitor: Monitor, request: Request, batch: Batch) -> Response {
   database.write(request, monitor.caller, (state, tx) => {
+    now = Time { wall: tx.now, steady: Clock.monotonic() }
     var ignored = List<Ignored>()
     for new in batch.reports {
-      if record(edit state, new, tx.now) is some(reason) {
+      if record(edit state, new, now) is some(reason) {
         ignored.push(Ignored { machine: new.machine, reason })
       }
     }
@@ -61,22 +62,31 @@ spec fn is_saved_as(new: NewReport, now: Moment, before: Report?, saved: Report)
 }
 
 // Saves the report, or returns why it didn't.
-fn record(edit state: State, new: NewReport, now: Moment) -> Reason? {
+fn record(edit state: State, new: NewReport, now: Time) -> Reason? {
   claim state.reports.differs_only_at(old state.reports, new.machine)
-  claim (result is none) == is_acceptable(old state, new, now)
+  claim state.deadlines.differs_only_at(old state.deadlines, new.machine)
+  claim (result is none) == is_acceptable(old state, new, now.wall)
   claim if result is not none { identical(state, old state) }
   claim if result is none {
     state.reports.row(new.machine) is some(saved)
-      and is_saved_as(new, now, (old state).reports.row(new.machine), saved)
+      and is_saved_as(new, now.wall, (old state).reports.row(new.machine), saved)
+      and state.deadlines.row(new.machine) == now.steady + (saved.expires_at - now.wall)
+  }
+
+  // Whatever the wall clock says, then or later, it doesn't outlast its time to live.
+  claim if result is none {
+    state.deadlines.row(new.machine) is some(deadline)
+      and deadline <= now.steady + Duration.from_seconds(new.ttl_seconds)
   }
 
   if not state.is_machine(new.machine) { return :no_such_machine }
-  if new.observed_at is some(time) and time > now + max_clock_skew { return :from_the_future }
+  if new.observed_at is some(time) and time > now.wall + max_clock_skew { return :from_the_future }
   saved = state.reports.get(new.machine)
-  observed_at = new.observed_at else reports.presumed_time(saved, now)
-  if saved is some(it) and not reports.may_replace(it, observed_at, now) { return :superseded }
+  observed_at = new.observed_at else reports.presumed_time(saved, now.wall)
+  if saved is some(it) and not reports.may_replace(it, observed_at, now.wall) { return :superseded }
 
-  time_to_live = Duration.from_seconds(new.ttl_seconds)
-  state.reports.put(new.machine, reports.receive(new.state, observed_at, time_to_live, now))
+  report = reports.receive(new.state, observed_at, Duration.from_seconds(new.ttl_seconds), now.wall)
+  state.reports.put(new.machine, report)
+  state.deadlines.put(new.machine, reports.deadline(report, now))
   none
 }

@@ -8,7 +8,7 @@ import ./access { Viewer }
 import ./estate
 import ./model { Model }
 import ./names { Name }
-import ./reports { Report, Status }
+import ./reports { Status, Time }
 import ./situation { Situation }
 import ./state { database, State }
 import ./views
@@ -96,20 +96,20 @@ fn look<R: Copy + Owned>(
   scope: Scope,
   view: pure fn(Situation, State) -> R fails error.Error,
 ) -> R {
-  // Every report is judged by the clock's reading during this request.
+  // Every report is judged by the clocks' readings during this request.
   claim before situation_at(state, _, time) {
-    last Clock.now returned time
+    last Time.now returned time
       and last saved_state.Database<State>.state returned saved
       and identical(saved.value, state)
   }
 
   // In the other order, a report that's saved in between would seem to be from the future.
   saved = database.state()
-  time = Clock.now()
+  time = Time.now()
   request.compute(() => view(situation_at(saved.value, scope, time), saved.value))
 }
 
-fn situation_at(saved: State, scope: Scope, time: Moment) -> Situation {
+fn situation_at(saved: State, scope: Scope, time: Time) -> Situation {
   claim is_as_of(result, saved, scope, time)
 
   definitions = match scope {
@@ -118,18 +118,17 @@ fn situation_at(saved: State, scope: Scope, time: Moment) -> Situation {
   }
 
   whole = estate.compile(definitions) catch _ { panic("only a model that compiles is saved") }
-  situation.observe(whole, name => reports.status_at(saved.reports.get(name), time))
+  situation.observe(whole, name => {
+    reports.status_at(saved.reports.get(name), saved.deadlines.get(name), time)
+  })
 }
 
 // Whether `now` has the saved model, nothing in maintenance, and the reports that are good at
 // `time`.
-spec fn is_as_of(now: Situation, saved: State, scope: Scope, time: Moment) -> Bool {
+spec fn is_as_of(now: Situation, saved: State, scope: Scope, time: Time) -> Bool {
   opaque
   has_saved_model(now, saved, scope) and every name, part in now.estate.parts {
-    now.has_status(
-      name,
-      if part.kind is :machine { believed(saved.reports.row(name), time) } else { :up },
-    )
+    now.has_status(name, if part.kind is :machine { believed(saved, name, time) } else { :up })
   }
 }
 
@@ -139,9 +138,11 @@ spec fn has_saved_model(now: Situation, saved: State, scope: Scope) -> Bool {
   any whole: Model { saved.has_model(whole) and used.is_part_of(whole) }
 }
 
-spec fn believed(report: Report?, time: Moment) -> Status {
-  match report {
-    some(it) if it.received_at <= time < it.expires_at => if it.state is :up { :up } else { :down }
-    else => :unknown
-  }
+spec fn believed(saved: State, machine: Name, time: Time) -> Status {
+  report = saved.reports.row(machine) else return :unknown
+  deadline = saved.deadlines.row(machine) else return :unknown
+  is_good = time.steady < deadline
+    and time.wall < report.expires_at
+    and report.received_at <= time.wall + 60s
+  if not is_good { :unknown } else if report.state is :up { :up } else { :down }
 }

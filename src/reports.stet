@@ -25,15 +25,31 @@ pub fn receive(
   Report { state, observed_at, received_at: now, expires_at: min(observed_at, now) + time_to_live }
 }
 
-// A report from the future isn't believed either. There can be one after the clock has been set
-// back, and it would otherwise outlast its time to live.
-pub fn status_at(report: Report?, now: Moment) -> Status {
-  claim (result is :unknown) == not (report is some(it) and it.received_at <= now < it.expires_at)
-  claim if result is :up { report?.state == :up }
-  claim if result is :down { report?.state == :down }
+// The time by both of the server's clocks. The wall clock can be set back, and the steady one stops
+// while the machine sleeps, so a report expires as soon as either says so.
+pub data Time { wall: Moment, steady: MonotonicTime }
 
-  latest = report else return :unknown
-  if now < latest.received_at or now >= latest.expires_at { return :unknown }
+pub fn Time.now() -> Time {
+  claim last Clock.now returned result.wall, last Clock.monotonic returned result.steady
+
+  Time { wall: Clock.now(), steady: Clock.monotonic() }
+}
+
+// When a report expires by the steady clock.
+pub fn deadline(report: Report, now: Time) -> MonotonicTime {
+  now.steady + (report.expires_at - now.wall)
+}
+
+// The store's time stands still while the wall clock is set back by up to this much, so even a new
+// report can have arrived that far ahead of it.
+const max_store_lead = 60s
+
+// If the wall clock is further behind than that, newer reports may be being ignored as from the
+// future, so this one isn't believed.
+pub fn status_at(report: Report?, steady_expiry: MonotonicTime?, now: Time) -> Status {
+  (some(latest), some(expiry)) = (report, steady_expiry) else return :unknown
+  if now.steady >= expiry or now.wall >= latest.expires_at { return :unknown }
+  if latest.received_at > now.wall + max_store_lead { return :unknown }
   match latest.state {
     :up => :up
     :down => :down

@@ -4,12 +4,31 @@ fn report(state: Observation, seconds: Int) -> Report {
   receive(state, at(seconds), 60s, at(seconds))
 }
 
+fn time(wall: Int, steady: Int) -> Time {
+  Time { wall: at(wall), steady: MonotonicTime.distant_past() + Duration.from_seconds(steady) }
+}
+
+// The clocks agreed when the report arrived.
+fn status(saved: Report, now: Time) -> Status {
+  arrived = saved.received_at.seconds()
+  status_at(saved, deadline(saved, time(arrived, arrived)), now)
+}
+
 test "a report is believed from when it arrives until it expires" {
-  expect status_at(none, at(100)) == :unknown
-  expect status_at(report(:up, 100), at(99)) == :unknown
-  expect status_at(report(:up, 100), at(100)) == :up
-  expect status_at(report(:down, 100), at(159)) == :down
-  expect status_at(report(each(Observation.all), 100), at(160)) == :unknown
+  expect status_at(none, none, time(100, 100)) == :unknown
+  expect status(report(:up, 100), time(100, 100)) == :up
+  expect status(report(:down, 100), time(159, 159)) == :down
+  expect status(report(each(Observation.all), 100), time(160, 160)) == :unknown
+}
+
+test "a report expires as soon as either clock says so" {
+  expect status(report(:up, 100), each(time(160, 101), time(101, 160))) == :unknown
+}
+
+test "a report isn't believed without a deadline, or over a minute before it arrived" {
+  expect status_at(report(:up, 100), none, time(100, 100)) == :unknown
+  expect status(report(:up, 100), time(40, 100)) == :up
+  expect status(report(:up, 100), time(39, 100)) == :unknown
 }
 
 test "a report gives way to one that's as new, or to any if it's from the future" {
@@ -20,7 +39,7 @@ test "a report gives way to one that's as new, or to any if it's from the future
 
 test "a clock that's ahead doesn't lengthen a report's life, or block one that has no time" {
   early = receive(:up, at(150), 60s, at(100))
-  expect status_at(early, at(100)) == :up and status_at(early, at(160)) == :unknown
+  expect status(early, time(100, 100)) == :up and status(early, time(160, 160)) == :unknown
   expect presumed_time(early, at(101)) == at(150) and presumed_time(early, at(151)) == at(151)
   expect presumed_time(early, at(99)) == at(99)
 }

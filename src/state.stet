@@ -8,14 +8,16 @@ import ./estate
 import ./model { Component, ComponentType, Model }
 import ./names { Name }
 import ./redundancy
-import ./reports { Report }
+import ./reports { Report, Time }
 
 // The model's tables are private, so that `edit_model` is the only way to change them. `reports`
-// has each machine's latest report, which stays after it has expired.
+// has each machine's latest report, which stays after it has expired. `deadlines` has when each
+// expires by the steady clock, whose readings mean nothing after a restart.
 pub type State {
   types: store.Table<Name, ComponentType> = store.Table(),
   components: store.Table<Name, Component> = store.Table(),
   pub reports: store.Table<Text, Report> = store.Table(),
+  pub deadlines: store.Table<Text, MonotonicTime, store.Unsaved> = store.Table(),
 }
 
 pub State is store.Tables
@@ -75,14 +77,32 @@ pub fn State.edit_model(edit self, changes: ModelEdit) {
 
   // A new machine mustn't inherit the report of an old one that had its name.
   for name in @reports.all().keys() {
-    if not @is_machine(name) { @reports.remove(name) }
+    if @is_machine(name) { continue }
+    @reports.remove(name)
+    @deadlines.remove(name)
+  }
+}
+
+// At the start, only the wall clock can say how long each saved report has left. If it's been set
+// back to before one arrived, nothing can, so that gets no deadline and is never believed.
+pub fn State.resume_reports(edit self, now: Time) {
+  claim every name: Text {
+    @deadlines.row(name) == (old @deadlines).row(name)
+      or (@reports.row(name) is some(report)
+        and report.received_at <= now.wall
+        and @deadlines.row(name) == now.steady + (report.expires_at - now.wall))
+  }
+
+  for (name, report) in @reports.all().to_list() {
+    if report.received_at <= now.wall { @deadlines.put(name, reports.deadline(report, now)) }
   }
 }
 
 pub State is saved_state.Stored {
   // This runs after every change, whichever route made it. If a rule is broken, nothing is saved.
   fn rules(before: State, after: State, edit tx: Tx) {
-    State { types, components, reports } = after  // A new table won't compile until it's listed.
+    // A new table won't compile until it's listed.
+    State { types, components, reports, deadlines } = after
 
     is_architect = tx.role == Role.architect.number
     by_architect = types.all_changes(before.types, (_, _, _) => is_architect)
@@ -94,6 +114,12 @@ pub State is saved_state.Stored {
     })
 
     tx.guard_rule("only a monitor changes a machine's report", by_monitor)
+
+    renewed_by_monitor = deadlines.all_changes(before.deadlines, (_, saved, new) => {
+      saved is none or new is none or tx.role == Role.monitor.number
+    })
+
+    tx.guard_rule("only a monitor moves a report's deadline", renewed_by_monitor)
 
     of_machines =
       reports.all_changes(before.reports, (name, _, new) => new is none or after.is_machine(name))

@@ -8,6 +8,7 @@ fn one_machine() -> State {
   state.types.put("host", ComponentType { kind: :machine })
   state.components.put("db-1", Component { type_name: "host" })
   state.reports.put("db-1", report)
+  state.deadlines.put("db-1", MonotonicTime.distant_past())
   state
 }
 
@@ -30,6 +31,12 @@ test "only a monitor changes a machine's report" {
   expect is_allowed(role, state => state.reports.put("db-1", Report { ..report, state: :down }))
     == (role is :monitor)
   expect not is_allowed(role, state => state.reports.remove("db-1"))
+}
+
+test "only a monitor moves a report's deadline" {
+  role = each(Role.all)
+  expect is_allowed(role, state => state.deadlines.put("db-1", MonotonicTime.distant_future()))
+    == (role is :monitor)
 }
 
 test "only a machine is reported on" {
@@ -75,5 +82,5 @@ test "a report is removed when its machine is, or stops being a machine" {
       )
     )
   )
-  expect state.reports.size() == 0
+  expect state.reports.size() == 0 and state.deadlines.size() == 0
 }
