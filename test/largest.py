@@ -139,6 +139,45 @@ def check_large_incidents():
         server.kill()
 
 
+def heaviest():
+    """20,000 components with every relation and measure that a type may have, and the longest names."""
+    measures = [f"measure_{i}".ljust(64, "x") for i in range(16)]
+    relations = [f"relation_{i}".ljust(64, "x") for i in range(32)]
+    hosts = [longest(f"host-{i}") for i in range(10)]
+    types = {
+        "host": {"kind": "machine"},
+        longest("rack"): {
+            "kind": "group",
+            "relations": {relation: "host" for relation in relations},
+            "measures": measures,
+            "health": f"any of {relations[0]}",
+        },
+    }
+    rack = {
+        "type": longest("rack"),
+        "links": {relation: [] for relation in relations} | {relations[0]: hosts},
+        "measures": {measure: 10**12 for measure in measures},
+    }
+    components = {name: {"type": "host"} for name in hosts}
+    components |= {longest(f"rack-{i}"): rack for i in range(19_990)}
+    return types, components
+
+
+def check_heaviest_model():
+    """It's too large for one request, so it's sent in parts."""
+    server = start("heaviest")
+    try:
+        types, components = heaviest()
+        entries = list(components.items())
+        for at in range(0, len(entries), 500):
+            part = {"types": types, "components": dict(entries[at:at + 500])}
+            call("architect", "PATCH", "/model", part, status=204)
+        saved = get("/model")["components"]
+        assert all(saved[name] == {"links": {}, "measures": {}} | sent for name, sent in entries)
+    finally:
+        server.kill()
+
+
 def healths():
     return {service["health"] for service in get("/services")["services"]}
 
@@ -186,3 +225,4 @@ def main():
 if __name__ == "__main__":
     main()
     check_large_incidents()
+    check_heaviest_model()
