@@ -140,40 +140,53 @@ def check_large_incidents():
 
 
 def heaviest():
-    """20,000 components with every relation and measure that a type may have, and the longest names."""
+    """A model at all the limits that take memory: 20,000 components, 2,000 services, 199,900 links,
+    499,750 steps, and every relation and measure that a type may have, with the longest names."""
     measures = [f"measure_{i}".ljust(64, "x") for i in range(16)]
     relations = [f"relation_{i}".ljust(64, "x") for i in range(32)]
     hosts = [longest(f"host-{i}") for i in range(10)]
-    types = {
-        "host": {"kind": "machine"},
-        longest("rack"): {
-            "kind": "group",
+    types = {"host": {"kind": "machine"}}
+    components = {name: {"type": "host"} for name in hosts}
+    for kind, count in [("group", 17_990), ("service", 2000)]:
+        types[longest(kind)] = {
+            "kind": kind,
             "relations": {relation: "host" for relation in relations},
             "measures": measures,
-            "health": f"any of {relations[0]}",
-        },
-    }
-    rack = {
-        "type": longest("rack"),
-        "links": {relation: [] for relation in relations} | {relations[0]: hosts},
-        "measures": {measure: 10**12 for measure in measures},
-    }
-    components = {name: {"type": "host"} for name in hosts}
-    components |= {longest(f"rack-{i}"): rack for i in range(19_990)}
-    return types, components
+            "health": " or ".join(f"any of {relation}" for relation in relations[:15]),
+        }
+        component = {
+            "type": longest(kind),
+            "links": {relation: [] for relation in relations} | {relations[0]: hosts},
+            "measures": {measure: 10**12 for measure in measures},
+        }
+        components |= {longest(f"{kind}-{i}"): component for i in range(count)}
+    return types, components, hosts
 
 
 def check_heaviest_model():
-    """It's too large for one request, so it's sent in parts."""
+    """Every route has to work on any model that's within the limits. This one is sent in parts, each
+    of which is nearly as large as a request may be."""
     server = start("heaviest")
     try:
-        types, components = heaviest()
+        types, components, hosts = heaviest()
         entries = list(components.items())
-        for at in range(0, len(entries), 500):
-            part = {"types": types, "components": dict(entries[at:at + 500])}
+        for at in range(0, len(entries), 6000):
+            part = {"types": types, "components": dict(entries[at:at + 6000])}
             call("architect", "PATCH", "/model", part, status=204)
         saved = get("/model")["components"]
         assert all(saved[name] == {"links": {}, "measures": {}} | sent for name, sent in entries)
+
+        assert healths() == {"unknown"}
+        report(hosts[2:], "down")
+        report(hosts[:2], "up")
+        assert get(f"/components/{longest('service-0')}")["health"] == "healthy"
+        assert len(get(f"/machines/{hosts[2]}")["services"]) == 2000
+        assert get(f"/components/{hosts[0]}/maintenance")["is_safe"]
+        [point] = get(f"/single-points?without={hosts[0]}")["single_points"]
+        assert (point["machine"], len(point["takes_down"])) == (hosts[1], 2000)
+
+        # Replacing the most that one request can, on top of the whole model, takes the most memory.
+        call("architect", "PATCH", "/model", {"components": dict(entries[:6000])}, status=204)
     finally:
         server.kill()
 
