@@ -142,8 +142,10 @@ saved definitions and all that they link to, and tested to give the whole model'
 
 ## Size
 
-A model can have 1,000 types, 20,000 components, 2,000 services and 200,000 links. Health is worked
-out afresh for each request. test/largest.py runs a model of that size, where a request typically
+A model can have 1,000 types, 20,000 components, 2,000 services and 200,000 links. An edit can be up to
+32 MiB, so the heaviest models are sent in parts, and a request may take up to 768 MiB of memory.
+
+Health is worked out afresh for each request. test/largest.py runs a model of that size, where a request typically
 takes under a second, and a page of 200 machines that would each take down every service takes 5 s.
 Causes take time for each unhealthy service and each failed group or machine beneath it, so
 `/services` and `/machines/NAME` take about 5 s if 2,000 services all rest on the same 17,000 failures.

@@ -7,7 +7,8 @@ import ./model { Model, Problem }
 import ./state { database, ModelEdit }
 
 pub fn add_routes(edit router: http.Router<Text>) {
-  router.with(http.Options { max_body: 32 << 20, cpu: 10s }, group => {
+  // The heaviest model takes more than the default 256 MiB, to check or to show.
+  router.with(http.Options { max_body: 32 << 20, cpu: 10s, memory: 768 << 20 }, group => {
     group.read("GET /model", show_model)
 
     // allow(mass-assignment): every field of a definition is the architect's to set.
