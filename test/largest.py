@@ -139,6 +139,37 @@ def check_large_incidents():
         server.kill()
 
 
+def check_shared_outage():
+    """2,000 services on 8,900 nodes, each of which needs its host and 16 facilities behind one switch."""
+    facilities = [f"facility_{i}" for i in range(16)]
+    hosts = [f"host-{i}" for i in range(8900)]
+    components = {name: {"type": "machine"} for name in hosts + ["switch"]}
+    components |= {name: {"type": "facility", "links": {"switch": ["switch"]}} for name in facilities}
+    for host in hosts:
+        links = {"host": [host]} | {name: [name] for name in facilities}
+        components[f"on-{host}"] = {"type": "node", "links": links}
+    components["cluster"] = {"type": "cluster", "links": {"nodes": [f"on-{host}" for host in hosts]}}
+    components |= {f"service-{i}": {"type": "app", "links": {"cluster": ["cluster"]}} for i in range(2000)}
+    needs = {"host": "machine"} | {name: "facility" for name in facilities}
+    types = {
+        "machine": {"kind": "machine"},
+        "facility": {"kind": "group", "relations": {"switch": "machine"}, "health": "all of switch"},
+        "node": {"kind": "group", "relations": needs, "health": " and ".join(f"all of {it}" for it in needs)},
+        "cluster": {"kind": "group", "relations": {"nodes": "node"}, "health": "any of nodes"},
+        "app": {"kind": "service", "relations": {"cluster": "cluster"}, "health": "all of cluster"},
+    }
+
+    server = start("shared")
+    try:
+        call("architect", "PATCH", "/model", {"types": types, "components": components}, status=204)
+        report(hosts, "up")
+        report(["switch"], "down")
+        expect_causes(["switch"])
+        assert get("/machines/switch")["matters"]
+    finally:
+        server.kill()
+
+
 def heaviest():
     """A model at all the limits that take memory: 20,000 components, 2,000 services, 199,900 links,
     499,750 steps, and every relation and measure that a type may have, with the longest names."""
@@ -238,4 +269,5 @@ def main():
 if __name__ == "__main__":
     main()
     check_large_incidents()
+    check_shared_outage()
     check_heaviest_model()
