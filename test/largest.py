@@ -4,6 +4,7 @@
 import http.client
 import json
 import os
+import random
 import socket
 import subprocess
 import time
@@ -170,6 +171,54 @@ def check_shared_outage():
         server.kill()
 
 
+def draw_platform(rng):
+    """Layers of groups, each on machines and on the layer below, and then one group on all of the last."""
+    machines = [f"machine-{i}" for i in range(rng.choice([10, 500, 5000]))]
+    components = {name: {"type": "machine"} for name in machines}
+    types = {"machine": {"kind": "machine"}}
+    below, below_type = machines, "machine"
+    for layer, width in enumerate([rng.choice([5, 500]), 3000, 3000, 1]):
+        name = f"layer-{layer}"
+        health = "any of below" if width == 1 else f"{rng.choice(['all', 'any'])} of below and all of own"
+        types[name] = {"kind": "group", "relations": {"below": below_type, "own": "machine"}, "health": health}
+        groups = [f"{name}-{i}" for i in range(width)]
+        for group in groups:
+            links = {"below": below if width == 1 else rng.sample(below, 3), "own": [rng.choice(machines)]}
+            components[group] = {"type": name, "links": links}
+        below, below_type = groups, name
+    return types, components, machines
+
+
+def check_shared_work():
+    """However a platform has failed, explaining that for 2,000 services mustn't take much longer than
+    for 20. Each service also has a machine of its own, which is up."""
+    for seed in range(6):
+        rng = random.Random(seed)
+        types, components, machines = draw_platform(rng)
+        health = rng.choice(["all of platform + own", "any of platform and any of own"])
+        types["app"] = {"kind": "service", "relations": {"platform": "layer-3", "own": "machine"}, "health": health}
+        failed = rng.sample(machines, len(machines) * 9 // 10)
+        server = start(f"platform-{seed}")
+        try:
+            seconds = []
+            for count in [20, 2000]:
+                own = [f"own-{i}" for i in range(count)]
+                for name in own:
+                    components[name] = {"type": "machine"}
+                    components[f"on-{name}"] = {"type": "app", "links": {"platform": ["layer-3-0"], "own": [name]}}
+                call("architect", "PATCH", "/model", {"types": types, "components": components}, status=204)
+                report(own, "up")
+                report(failed, "down")
+                began = time.monotonic()
+                assert all(service["causes"] for service in get("/services")["services"])
+                get(f"/machines/{failed[0]}")
+                seconds.append(time.monotonic() - began)
+            assert seconds[1] < 2 + 10 * seconds[0], (seed, seconds)
+        finally:
+            server.kill()
+            server.wait()
+
+
 def heaviest():
     """A model at all the limits that take memory: 20,000 components, 2,000 services, 199,900 links,
     499,750 steps, and every relation and measure that a type may have, with the longest names."""
@@ -270,4 +319,5 @@ if __name__ == "__main__":
     main()
     check_large_incidents()
     check_shared_outage()
+    check_shared_work()
     check_heaviest_model()
