@@ -88,10 +88,10 @@ machine up. In an incident of any size, `causes` lists:
 2. Any other failures that are responsible, in order of name.
 
 **The second part is only exact in a small incident,** of up to about ten failures under one
-component, or fewer if many groups have failed. In a large one it leaves out none that's responsible,
-but may include a failure that another hides. For example, if both of a pair of switches are down, they
-come first, but 20 dead hosts behind them are listed too. `cause_count`, `other_failures`, `is_cause`
-and `matters` go by the whole list, so those hosts are then said to matter.
+component, or fewer if they take many groups down in different ways. In a large one it leaves out none
+that's responsible, but may include a failure that another hides. For example, if both of a pair of
+switches are down, they come first, but 20 dead hosts behind them are listed too. `cause_count`,
+`other_failures`, `is_cause` and `matters` go by the whole list, so those hosts are then said to matter.
 
 ## What's proved, and what isn't
 
@@ -145,12 +145,13 @@ saved definitions and all that they link to, and tested to give the whole model'
 A model can have 1,000 types, 20,000 components, 2,000 services and 200,000 links. An edit can be up to
 32 MiB, so the heaviest models are sent in parts, and a request may take up to 768 MiB of memory.
 
-Health is worked out afresh for each request. test/largest.py runs a model of that size, where a request typically
-takes under a second, and a page of 200 machines that would each take down every service takes 5 s.
-Causes take time for each unhealthy service and each failed group or machine beneath it, so
-`/services` and `/machines/NAME` take about 5 s if 2,000 services all rest on the same 17,000 failures.
-They can time out on larger circuits, or if thousands of failures each spread by several separate
-routes through thousands of groups.
-Single points take time for each machine and each link that its failure spreads along. So on a model
-with thousands of machines under a chain of thousands of groups, `/components/NAME` and
-`/single-points` can time out with 504.
+Health is worked out afresh for each request. test/largest.py runs models of that size, where a request
+typically takes under a second, and a page of 200 machines that would each take down every service
+takes 5 to 7 s. Two kinds of request can take longer, and get 504 after 30 s:
+- **Causes** are worked out once for all the services that fail in the same way, and take time for each
+  failed group and link beneath them. If each service also has a failure of its own, as when no monitor
+  is reporting, nothing is shared. `/services` and `/machines/NAME` then take 6 s for 1,900 services on
+  7,000 nodes that have 3 conditions each, and 30 s if they have 17.
+- **Single points** take time for each machine and each link that its failure spreads along. If any of
+  1,000 switches would take down those 7,000 nodes, `/components/NAME` takes 10 s, or over 30.
+  `/single-points` is as slow if such failures stop short of the services, since no page then fills.

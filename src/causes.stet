@@ -6,37 +6,31 @@
 // explain it, but in a large one the rest may include too many.
 import ./circuit { Circuit, Gate, Input }
 import ./incident { explain }
+import ./outage { Outage }
 
 // The most gates and inputs to evaluate, over all the sets of failures that are tried.
 const max_work = 1 << 18
 
-// Returns gates that are switched off: first those that explain the failure, and then the others.
-// `working` is the circuit's evaluation with `off`.
-pub fn of_failure(wiring: Circuit, off: [Bool], working: [Bool], top: Size) -> List<Size> {
-  if working[top] { return [] }
-  failed = wiring.beneath(top, gate => not working[gate]).sorted()
-  found = explain(wiring, off, working, failed) else return []
-  if found.others.is_empty() { return found.first }
-
-  match exactly_responsible(wiring, off, working, failed) {
-    some(responsible) => found.first + found.others.filter(gate => responsible.has(gate))
-    none => found.first + found.others
+// `top` is a gate of the outage. Returns gates of the whole circuit that are switched off: first
+// those that explain the failure, and then the others.
+pub fn of_failure(failures: Outage, top: Size) -> List<Size> {
+  failed = failures.circuit.beneath(top).sorted()
+  var found = explain(failures.circuit, failed) else return []
+  if not found.others.is_empty() and exactly_responsible(failures.circuit, failed) is some(exact) {
+    found.others.retain(gate => exact.has(gate))
   }
+
+  (found.first + found.others).map(gate => failures.origins[gate])
 }
 
 // Returns none if the incident is too large.
-fn exactly_responsible(
-  wiring: Circuit,
-  off: [Bool],
-  working: [Bool],
-  failed: [Size],
-) -> List<Size>? {
-  suspects = failed.filter(gate => off[gate])
+fn exactly_responsible(wiring: Circuit, failed: [Size]) -> List<Size>? {
+  suspects = failed.filter(gate => wiring.gates[gate].needed == 0)
   if suspects.size > 18 { return none }
-  size = failed.sum(gate => 1 + wiring.gates[gate].inputs.count(input => not working[input.gate]))
+  size = failed.sum(gate => 1 + wiring.gates[gate].inputs.size)
   if size << suspects.size > max_work { return none }
 
-  (incident, positions) = extract(wiring, working, failed)
+  (incident, positions) = extract(wiring, failed)
   switches = suspects.map(gate => positions[gate])
   survives = List.filled_by(1 << suspects.size, set => survives_set(incident, switches, set))
   var responsible = List<Size>()
@@ -47,19 +41,13 @@ fn exactly_responsible(
   responsible
 }
 
-// Returns a circuit of just the failed gates, and where each is in it. The others work with any set
-// of the failures, so what they give is taken off what's needed.
-fn extract(wiring: Circuit, working: [Bool], failed: [Size]) -> (Circuit, Map<Size, Size>) {
+// Returns a circuit of just these gates, and where each is in it.
+fn extract(wiring: Circuit, failed: [Size]) -> (Circuit, Map<Size, Size>) {
   var incident = Circuit(), positions = Map<Size, Size>()
   for at in failed {
     gate = wiring.gates[at]
-    inputs = gate.inputs
-      .filter(input => not working[input.gate])
-      .map(input => Input { gate: positions[input.gate], weight: input.weight })
-
-    // A group that's down for maintenance may have more than it needs.
-    needed = max(gate.needed - gate.support(working), 0)
-    positions[at] = incident.add(Gate { needed, inputs })
+    inputs = gate.inputs.map(input => Input { gate: positions[input.gate], weight: input.weight })
+    positions[at] = incident.add(Gate { needed: gate.needed, inputs })
   }
 
   (incident, positions)

@@ -2,6 +2,7 @@ import random { Rng }
 import ./blame { expect_right_causes }
 import ./model { Model }
 import ./names { Name }
+import ./plain { draw_world }
 import ./sketches { hosts_up_to, letters, sketch, status_of, switched_nodes }
 import ./situation
 import ./estate
@@ -85,6 +86,24 @@ test "a group that's down for maintenance isn't blamed on its machines" {
   expect now.without("p0").causes("app") == ["c"]
 }
 
+test "a small incident's causes are exact, however many groups have failed in the same way" {
+  switches: List<Name> = ["sw-a", "sw-b"]
+  down = hosts_up_to(8) + switches
+  expect blamed_for_payments(switched_nodes(5_000, switches), down) == switches
+}
+
+test "components that are asked about together each get their own causes" (seed: u64) {
+  var rng = random.new(seed)
+  world = draw_world(edit rng, plain.hosts, [:up, :down, :down, :unknown, :unknown])
+  now = situation.observe(estate.compile(world.as_model()), name => world.statuses[name])
+  for name, causes in now.summarize_causes(
+    plain.hosts + plain.pools + plain.services,
+    it => it.sorted(),
+  ) {
+    expect causes == world.causes(name)
+  }
+}
+
 // The machines come first. The other gates share their inputs, and most need all of them or any.
 fn draw_circuit(edit rng: Rng, machines: Size) -> Circuit {
   var wiring = Circuit()
@@ -119,7 +138,8 @@ fn check_random_incident(seed: u64) -> List<Size> {
 
   off = only_off(wiring, failures)
   top = wiring.gates.size - 1
-  causes = of_failure(wiring, off, wiring.evaluate(off), top)
+  outage = Outage(wiring, off, wiring.evaluate(off))
+  causes = if outage.positions[top] is some(at) { of_failure(outage, at) } else { [] }
   expect_right_causes(
     causes,
     failures,

@@ -62,40 +62,33 @@ pub fn Circuit.evaluate(self, off: [Bool]) -> List<Bool> {
   working
 }
 
-// Returns `top` and the gates that it rests on, each once. It only goes through those that pass
-// `should_visit`.
-pub fn Circuit.beneath(self, top: Size, should_visit: fn(Size) -> Bool) -> List<Size> {
+// Returns `top` and the gates that it rests on, each once.
+pub fn Circuit.beneath(self, top: Size) -> List<Size> {
   claim result.has(top)
-  claim every at in result {
-    at < @gates.size and has_inputs(@gates[at], result, should_visit)
-  }
+  claim every at in result { at < @gates.size and has_inputs(@gates[at], result) }
 
   var found: List<Size> = [top], seen = Set<Size>(), next = 0
   while found.get(next) is some(at) {
     invariant 0 <= next <= found.size, found.has(top), every gate in seen { found.has(gate) }
     invariant every i in 0..next {
-      found[i] < @gates.size and has_inputs(@gates[found[i]], found, should_visit)
+      found[i] < @gates.size and has_inputs(@gates[found[i]], found)
     }
 
     next += 1
     spec before = found
     for done, input in @gates[at].inputs {
       invariant before.is_prefix_of(found), every gate in seen { found.has(gate) }
-      invariant every earlier in @gates[at].inputs[..done] {
-        if should_visit(earlier.gate) { found.has(earlier.gate) }
-      }
+      invariant every earlier in @gates[at].inputs[..done] { found.has(earlier.gate) }
 
-      if should_visit(input.gate) and seen.add(input.gate) { found.push(input.gate) }
+      if seen.add(input.gate) { found.push(input.gate) }
     }
   }
 
   found
 }
 
-pub spec fn has_inputs(gate: Gate, found: [Size], should_visit: fn(Size) -> Bool) -> Bool {
-  every input in gate.inputs {
-    if should_visit(input.gate) { found.has(input.gate) }
-  }
+pub spec fn has_inputs(gate: Gate, found: [Size]) -> Bool {
+  every input in gate.inputs { found.has(input.gate) }
 }
 
 // Returns whether each gate is `bottom` or rests on it.

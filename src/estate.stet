@@ -123,7 +123,7 @@ pub spec fn Estate.is_independent(self, name: Name, stopped: Name) -> Bool {
 pub fn Estate.gates_beneath(self, name: Name) -> List<Size> {
   claim every other, part in @parts { result.has(part.gate) or @is_independent(name, other) }
 
-  gates = @circuit.beneath(@part(name).gate, _ => true)
+  gates = @circuit.beneath(@part(name).gate)
   spec is_beneath = range_list(0, @circuit.gates.size).map(at => any gate in gates { gate == at })
   prove circuit.is_closed(@circuit.gates, is_beneath)
   prove every other, part in @parts { gates.has(part.gate) or @is_independent(name, other) } by {

@@ -5,8 +5,8 @@
 // undone.
 import ./circuit { Circuit }
 
-// The failed gates beneath a failed one, which is the top. The others work with any set of the
-// failures, so they're left out. Here, a gate goes by its position among these.
+// The gates of an outage that are beneath one of them, which is the top. Here, a gate goes by its
+// position among these.
 type Incident {
   failures: List<Size>,   // the gates that are switched off
   shortfalls: List<Int>,  // how much more weight each gate needs, which is 0 only for those
@@ -14,7 +14,7 @@ type Incident {
   starts: List<Size>,     // where each gate's links start, and then where the last one's end
 }
 
-// `input` is only there to sort by, and is a position in the whole circuit.
+// `input` is only there to sort by, and is a position in the outage.
 data Link { input: Size, user: Size, weight: Int }
 
 // `first` is the failures that are enough alone or, if there are none, some that are enough
@@ -22,10 +22,10 @@ data Link { input: Size, user: Size, weight: Int }
 // responsible, and may have some that aren't. Both are in order.
 pub data Explanation { first: List<Size>, others: List<Size> }
 
-// `failed` is the top and the gates with a chain of failed ones up to it, in order. Returns none if
-// the top wouldn't work even with nothing off.
-pub fn explain(wiring: Circuit, off: [Bool], working: [Bool], failed: [Size]) -> Explanation? {
-  incident = Incident(wiring, off, working, failed)
+// `wiring` is an outage's, and `failed` is the top and the gates beneath it, in order. Returns none
+// if the top wouldn't work even with nothing off.
+pub fn explain(wiring: Circuit, failed: [Size]) -> Explanation? {
+  incident = Incident(wiring, failed)
   alone = try incident.enough_alone()
   first = if alone.is_empty() { incident.enough_together() } else { copy alone }
 
@@ -36,21 +36,14 @@ pub fn explain(wiring: Circuit, off: [Bool], working: [Bool], failed: [Size]) ->
   Explanation { first: first.map(at => failed[at]), others: others.map(at => failed[at]) }
 }
 
-fn Incident.new(wiring: Circuit, off: [Bool], working: [Bool], failed: [Size]) -> Incident {
-  var failures = List<Size>(), shortfalls = List.filled(failed.size, 0), links = List<Link>()
+fn Incident.new(wiring: Circuit, failed: [Size]) -> Incident {
+  var failures = List<Size>(), shortfalls = List<Int>(), links = List<Link>()
   for user, at in failed {
-    // A group that's down for maintenance is a failure too, whatever its inputs do.
-    if off[at] {
-      failures.push(user)
-      continue
-    }
-
     gate = wiring.gates[at]
-    shortfalls[user] = gate.needed - gate.support(working)
+    if gate.needed == 0 { failures.push(user) }
+    shortfalls.push(gate.needed)
     for input in gate.inputs {
-      if not working[input.gate] {
-        links.push(Link { input: input.gate, user, weight: input.weight })
-      }
+      links.push(Link { input: input.gate, user, weight: input.weight })
     }
   }
 

@@ -5,6 +5,7 @@ import ./estate { Estate }
 import ./health { surely_fails, surely_works, Health }
 import ./model { Kind }
 import ./names { Name }
+import ./outage { Outage }
 import ./reports { Status }
 import ./risks { Risks }
 
@@ -121,10 +122,31 @@ pub fn Situation.status_of(self, machine: Str) -> Status { @statuses[@estate.par
 // The machines that keep a component from being healthy. An outage is explained by those that are
 // known to be down, and doubt by those and the unknown ones together. Those that explain it are
 // first.
-pub fn Situation.causes(self, name: Str) -> List<Name> {
-  top = @estate.part(name).gate
-  case = if @health[top] is :down { @best } else { @worst }
-  @machines_among(causes.of_failure(@estate.circuit, case.off, case.working, top))
+pub fn Situation.causes(self, name: Name) -> List<Name> {
+  copy @summarize_causes([name], machines => copy machines)[name]
+}
+
+// Returns a summary of each component's causes, which are only worked out once for all those that
+// fail in the same way. The whole lists could take gigabytes.
+pub fn Situation.summarize_causes<R: Copy + Owned>(
+  self,
+  names: [Name],
+  summarize: fn([Name]) -> R,
+) -> Map<Name, R> {
+  certain = Outage(@estate.circuit, @best.off, @best.working)
+  possible = Outage(@estate.circuit, @worst.off, @worst.working)
+  var summaries = Map<Name, R>(), known = Map<(Bool, Size?), R>()
+  for name in names {
+    gate = @estate.part(name).gate
+    is_down = @health[gate] is :down
+    failures = if is_down { certain } else { possible }
+    top = failures.positions[gate]
+    summaries[name] = known.get_or_insert_by((is_down, top), () => {
+      summarize(@machines_among(causes.of_failure(failures, top else return summarize([]))))
+    })
+  }
+
+  summaries
 }
 
 // The machines that a component's formula depends on, directly or not, in order of name.

@@ -37,14 +37,14 @@ pub spec fn Overview.is_true_of(self, now: Situation) -> Bool {
 pub fn overview(now: Situation) -> Overview {
   claim result.is_true_of(now)
 
-  services = now.names_of(:service).map(name => {
-    causes = now.causes(name)
-    ServiceSummary {
-      name,
-      health: now.health_of(name),
-      causes: failures(now, causes.first_items(max_causes_in_overview)),
-      cause_count: causes.size,
-    }
+  names = now.names_of(:service)
+  summaries = now.summarize_causes(names, causes => {
+    (failures(now, causes.first_items(max_causes_in_overview)), causes.size)
+  })
+
+  services = names.map(name => {
+    (causes, cause_count) = summaries[name]
+    ServiceSummary { name, health: now.health_of(name), causes, cause_count }
   })
 
   Overview { services: services.sorted_by(service => Int(service.health)) }
@@ -280,8 +280,15 @@ pub fn machine(now: Situation, name: Name, last_report: Report?) -> MachineView 
 
   if find(now, name).kind is not :machine { fail error.not_found() }
   state = now.status_of(name)
-  services = now.services_above(name).map(service => {
-    is_cause = state is not :up and now.causes(service).has(name)
+  above = now.services_above(name)
+  is_blamed = if state is :up {
+    Map<Name, Bool>()
+  } else {
+    now.summarize_causes(above, causes => causes.has(name))
+  }
+
+  services = above.map(service => {
+    is_cause = state is not :up and is_blamed[service]
     Dependent { name: service, health: now.health_of(service), is_cause }
   })
 
