@@ -58,3 +58,20 @@ test "a model's size is limited" {
   model.components["one-more"] = Component { type_name: "app" }
   expect validate(model) fails Problem { message: "a model can have at most 2,000 services", .. }
 }
+
+test "a model can have 1,000 types and no more" {
+  var model = json.decode<Model>(valid)
+  for i in 3..1_000 { model.types["spare-{i}"] = ComponentType { kind: :machine } }
+
+  _ = validate(model)
+  model.types["one-more"] = ComponentType { kind: :machine }
+  expect validate(model) fails Problem { message: "a model can have at most 1,000 types", .. }
+}
+
+test "a model can have 200,000 links and no more" {
+  var model = json.decode<Model>(valid)
+  model.components["east"].links["hosts"] = List.filled(199_999, Name("h1"))
+  _ = validate(model)
+  model.components["east"].links["hosts"].push("h1")
+  expect validate(model) fails Problem { message: "a model can have at most 200,000 links", .. }
+}

@@ -30,6 +30,18 @@ test "groups that share a machine can't have their capacity added up" {
   expect check_counts(estate.compile(definitions)) fails Problem { field: "components.app", .. }
 }
 
+test "the check gives up once it has taken 5,000,000 steps" {
+  whole = estate.compile(sketch("2 of pools", "", ["ab", "cd"]))
+  wired = whole.part("app").conditions[0]
+  var work = 5_000_000 - 4
+  check_count(whole, "app", wired, edit work)
+  work = 5_000_000 - 3
+  expect check_count(whole, "app", wired, edit work) fails Problem {
+    message: "the model counts too many large groups: count machines",
+    ..,
+  }
+}
+
 // The conditions that add their members up, and so take them to be separate.
 fn World.sums(self) -> List<(Name, Term)> {
   (pools + services).flat_map(name => {

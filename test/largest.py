@@ -2,6 +2,7 @@
 # Runs the built server on a model near every size limit, over a real socket and a real disk. The
 # program's path is in PROGRAM, and a free port in PORT.
 import http.client
+import itertools
 import json
 import os
 import random
@@ -276,9 +277,11 @@ def healths():
 
 
 def main():
-    # A token that two roles share would let a monitor edit the model.
-    shared = {**ENV, "MONITOR_TOKENS": f"monitor:{TOKENS['architect']}"}
-    assert subprocess.run([os.environ["PROGRAM"]], env=shared, timeout=30).returncode == 2
+    # A token or a name that two roles share would let one act as the other.
+    for one, other in itertools.combinations(TOKENS, 2):
+        for entry in [f"{one}:{TOKENS[other]}", f"{other}:{TOKENS[one]}"]:
+            shared = {**ENV, f"{one.upper()}_TOKENS": entry}
+            assert subprocess.run([os.environ["PROGRAM"]], env=shared, timeout=30).returncode == 2
 
     model, servers, switches = bank()
     server = start()
