@@ -149,9 +149,11 @@ spec fn is_single_point(now: Situation, machine: Name) -> Bool {
 pub data SinglePoints { single_points: List<SinglePoint>, next: Name? }
 pub SinglePoints is Json { writes_null = true }
 
-// Whether each row is right, and no single point is left out between `after` and the next page.
+// Whether each row is right, and no single point is left out between `after` and the next page,
+// which starts further on.
 pub spec fn SinglePoints.is_true_of(self, now: Situation, after: Str) -> Bool {
   (every row in @single_points { row.is_true_of(now) and is_single_point(now, row.machine) })
+    and (if @next is some(cursor) { cursor > after })
     and every machine: Name {
       is_on_later_page = @next is some(last) and last < machine
       if is_single_point(now, machine) and machine > after and not is_on_later_page {
