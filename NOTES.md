@@ -1,7 +1,20 @@
 # Notes
 
 ## Open questions about the spec
-There are none.
+1. **May a monitor whose clock is ahead shut out another?** Reports are ordered by `observed_at`, which
+   may be a minute ahead. If one monitor says `up` at 09:00:00 and dates it 09:00:50, another's `down` at
+   09:00:20 is ignored as `superseded`, and the service stays healthy. It looks just like a late report
+   from the first. The alternatives are to allow only a few seconds ahead, or to keep a report for each
+   monitor and believe the worst.
+2. **Should a restart forget the reports?** They're kept, so health is known at once. But if the clock is
+   set back into an expired report's life and the server then starts, that report counts again.
+   Forgetting them would rule that out, and leave each machine unknown until its next report.
+3. **Should health be shown without causes or single points when those take too long?** Today the whole
+   request gets 504, on the models that README.md gives under Size, and a few such requests at once delay
+   the others. The alternative is to answer with health, and mark the lists as incomplete.
+4. **Do monitors send an `idempotency-key`?** One name may use 100,000 keys in a day, and its reports with
+   a new key then get 429. Thousands of machines on one token would reach that in minutes. Keys could be
+   kept for minutes and not capped, but a later retry of a report with no time would then count as new.
 
 ## Rules that must always hold
 1. A report that has expired counts as unknown, and one that was observed earlier never hides a newer one.
@@ -39,7 +52,8 @@ There are none.
   the same time. One that's dated over a minute ahead is ignored. A batch has at most 10,000.
 - A report without `observed_at` is given the time of its arrival, or the saved one's if that's later.
 - A report expires once its time has really passed, or sooner if the server's clock says so. Setting that
-  clock back doesn't lengthen its life, but it's unknown while the clock is over a minute before its arrival.
+  clock back doesn't lengthen its life, but it's unknown while the clock is over a minute before its
+  arrival.
 - At a start, the clock alone says how long each saved report has left. If it's then before a report's
   arrival, the machine is unknown until its next report.
 - Removing a machine, or making it a group, removes its report. Other edits keep it.

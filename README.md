@@ -99,15 +99,15 @@ switches are down, they come first, but 20 dead hosts behind them are listed too
 in terms of the model's own links and formulas (src/meaning.stet, and `could_be` in src/estate.stet).
 - The answer comes from the saved model and reports, and from the clocks' readings during that request.
   A machine is unknown unless it has a report that hasn't expired by then, either by the wall clock or
-  by a steady one that can't be set back. After a restart, a saved report has at most the time that the
-  wall clock then gives it. That the server does give it that time is only tested.
+  by a steady one that can't be set back.
 - A component is called healthy exactly when it would work however the unknowns turned out, and down
   exactly when it would fail however they turned out.
 - In that, a machine counts once toward a count or a capacity, however many routes reach it, and only
   if everything on one of those routes works.
 - A machine is listed as a single point of failure exactly when the component isn't known to be down,
   and would be down with that one more failure, however the unknowns turned out. Possible single points
-  are exact too. A page of `/single-points` leaves none out, with `without` or not.
+  are exact too. A page of `/single-points` leaves none out, with `without` or not, and the next page
+  starts further on.
 - Maintenance shows the health that each listed service would have. It changes the health of no other
   service, so if it's called safe, every healthy service stays healthy.
 
@@ -117,9 +117,10 @@ in terms of the model's own links and formulas (src/meaning.stet, and `could_be`
 - A report is taken exactly when it's about a machine, isn't dated over a minute ahead, and doesn't say
   that it was observed before the saved one (unless the server's clock is back before that one was
   observed and arrived). It keeps its state, and expires its time to live after it was observed or
-  arrived, whichever is earlier.
+  arrived, whichever is earlier. By the steady clock, it never has longer than its time to live.
 - No route can save a report about anything but a machine, or one that lasts over a week. Nor can one
-  move a machine's time of observation back, with the same exception. These are also checked on every write.
+  move a machine's time of observation back, with the same exception. These are also checked on every
+  write.
 
 **Where the proofs stop.** They start from the parsed formulas and the decoded request, and end at the
 value that a handler returns, before it's written as JSON. They don't say that a request is answered
@@ -135,10 +136,13 @@ saved definitions and all that they link to, and tested to give the whole model'
 - The rules for causes, also on random incidents of up to 40 machines, where only a sample of the
   responsible failures is looked for.
 - Every health route's reply on the simulated server, through random reports, edits, restarts and expiry.
-- By examples: the refusal of invalid models and formulas, that a refused edit saves nothing, and that
-  every report of a batch is dealt with. Simulations test crashes, races and roles.
+- That a report's deadline is set from the right clock readings, through random steps of the wall clock,
+  and by examples that it's set again at a start. That takes the wall clock's word for how long is left.
+- By examples: the refusal of invalid models and formulas, that an edit saves what was sent and a refused
+  one saves nothing, and that every report of a batch is dealt with. Simulations test crashes, races and
+  roles.
 
-**Checked on every write,** and not proved: who may change the model or a report.
+**Checked on every write,** and not proved: who may change the model, a report or its deadline.
 
 ## Size
 
