@@ -70,14 +70,14 @@ pub fn Circuit.beneath(self, top: Size) -> List<Size> {
   var found: List<Size> = [top], seen = Set<Size>(), next = 0
   while found.get(next) is some(at) {
     invariant 0 <= next <= found.size, found.has(top), every gate in seen { found.has(gate) }
+
+    // The gates before `next` have been visited, so their inputs have been found.
     invariant every i in 0..next {
       found[i] < @gates.size and has_inputs(@gates[found[i]], found)
     }
 
     next += 1
-    spec before = found
     for done, input in @gates[at].inputs {
-      invariant before.is_prefix_of(found), every gate in seen { found.has(gate) }
       invariant every earlier in @gates[at].inputs[..done] { found.has(earlier.gate) }
 
       if seen.add(input.gate) { found.push(input.gate) }

@@ -103,7 +103,6 @@ fn look<R: Copy + Owned>(
       and identical(saved.value, state)
   }
 
-  // In the other order, a report that's saved in between would seem to be from the future.
   saved = database.state()
   time = Time.now()
   request.compute(() => view(situation_at(saved.value, scope, time), saved.value))
