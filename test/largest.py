@@ -27,6 +27,12 @@ def start(data="bank"):
     raise AssertionError("the server didn't start")
 
 
+def stop(server):
+    """Kills the server, and waits until its port is free for the next one."""
+    server.kill()
+    server.wait()
+
+
 def call(role, method, path, body=None, status=200):
     headers = {"Content-Type": "application/json", "Authorization": f"Bearer {TOKENS[role]}"}
     sent = None if body is None else json.dumps(body)
@@ -138,7 +144,7 @@ def check_large_incidents():
         report(switches, "down")
         expect_causes(switches)
     finally:
-        server.kill()
+        stop(server)
 
 
 def check_shared_outage():
@@ -169,7 +175,7 @@ def check_shared_outage():
         expect_causes(["switch"])
         assert get("/machines/switch")["matters"]
     finally:
-        server.kill()
+        stop(server)
 
 
 def draw_platform(rng):
@@ -216,8 +222,7 @@ def check_shared_work():
                 seconds.append(time.monotonic() - began)
             assert seconds[1] < 2 + 10 * seconds[0], (seed, seconds)
         finally:
-            server.kill()
-            server.wait()
+            stop(server)
 
 
 def heaviest():
@@ -269,7 +274,7 @@ def check_heaviest_model():
         # Replacing the most that one request can, on top of the whole model, takes the most memory.
         call("architect", "PATCH", "/model", {"components": dict(entries[:6000])}, status=204)
     finally:
-        server.kill()
+        stop(server)
 
 
 def healths():
@@ -291,8 +296,7 @@ def main():
         assert healths() == {"unknown"}
         report(servers + switches, "up")
 
-        server.kill()
-        server.wait()
+        stop(server)
         server = start()
         assert len(get("/model")["components"]) == 20_000
         assert healths() == {"healthy"}
@@ -315,7 +319,7 @@ def main():
         server.terminate()
         assert server.wait(30) == 0
     finally:
-        server.kill()
+        stop(server)
 
 
 if __name__ == "__main__":
