@@ -2,6 +2,7 @@
 import json
 import random
 import tasks
+import time
 import server/access_test { Customer }
 import server/request_search
 import server/scenarios {
@@ -10,7 +11,7 @@ import server/scenarios {
 }
 import ./names { Name }
 import ./plain { draw_world, hosts, pools, World }
-import ./reports { Observation }
+import ./reports { Observation, Report }
 import ./sketches { hosts_up_to, switched_nodes }
 import ./situation
 import ./estate
@@ -86,10 +87,18 @@ fn report(machines: [Str], state: Str, ttl_seconds: Int = 3600) -> Reply {
 }
 
 // Scenes begin just after 09:00 on this day.
-fn report_as_of(time: Str, machine: Str, state: Str) -> Reply {
-  fields = json.object().put("machine", machine).put("state", state).put("ttl_seconds", 3600)
-  stamped = fields.put("observed_at", "2027-03-01T{time}Z").finish()
+fn at(time_of_day: Str) -> Moment {
+  time.parse("2027-03-01T{time_of_day}Z") else panic("it isn't a time of day")
+}
+
+fn report_dated(date: Moment, machine: Str, state: Str, ttl_seconds: Int) -> Reply {
+  fields = json.object().put("machine", machine).put("state", state).put("ttl_seconds", ttl_seconds)
+  stamped = fields.put("observed_at", "{date}").finish()
   monitor().post("/reports", `{"reports":[` + stamped + "]}")
+}
+
+fn report_as_of(time_of_day: Str, machine: Str, state: Str) -> Reply {
+  report_dated(at(time_of_day), machine, state, ttl_seconds: 3600)
 }
 
 test "a late report doesn't replace a newer one, even after a crash" {
@@ -134,6 +143,44 @@ test "a late report doesn't hide a newer one that arrived while the server's clo
     move_clock(-10m)
     expect report_as_of("08:58:00", "switch", "up").int_at("accepted") == 0
     expect report_as_of("08:59:30", "switch", "up").int_at("accepted") == 1
+  })
+}
+
+fn wait_until(time_of_day: Str) { wait(at(time_of_day) - Clock.now()) }
+
+// Returns "accepted", or why the report was ignored.
+fn report_switch(state: Str, date: Moment, ttl_seconds: Int = 300) -> Text {
+  receipt = report_dated(date, "switch", state, ttl_seconds)
+  if receipt.int_at("accepted") == 1 { "accepted" } else { receipt.text_at("ignored.0.reason") }
+}
+
+fn last_switch_report() -> Report {
+  json.decode<Report>(operator().get("/machines/switch").json_at("last_report"))
+}
+
+// It's 09:00:20, and every machine is up. The switch's report came at 09:00:00, dated 09:00:50.
+fn after_up_from_fast_clock(scene: fn()) {
+  with_bank(() => {
+    _ = report(every_machine, "up")
+    expect report_switch("up", at("09:00:50")) == "accepted"
+    wait_until("09:00:20")
+    scene()
+  })
+}
+
+test "a monitor whose clock is ahead doesn't shut out a newer down" {
+  after_up_from_fast_clock(() => {
+    expect report_switch("down", at("09:00:20")) == "accepted"
+    if each(false, true) {
+      kill()
+      start([])
+    }
+
+    payments = operator().get("/components/payments")
+    expect payments.text_at("health") == "down" and machines_at(payments, "causes") == ["switch"]
+    saved = last_switch_report()
+    expect saved.state is :down and saved.received_at.seconds() == at("09:00:20").seconds()
+    expect saved.observed_at == at("09:00:50") and saved.expires_at == at("09:05:20")
   })
 }
 
