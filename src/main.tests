@@ -429,6 +429,31 @@ test "whatever the clock does, a report is believed only for its time to live" (
   })
 }
 
+// This goes by when each state was really seen, which the server can't know.
+test "however fast monitors' clocks are, a failure since the last report is shown" (seed: u64) {
+  with_bank(() => {
+    _ = report(every_machine, "up")
+    var rng = random.new(seed), last_taken = Clock.now()
+    var latest_date = last_switch_report().observed_at
+    for _ in 0..30 {
+      wait([0s, 1s, 10s, 40s][rng.below(4)])
+      seen = Clock.now() - [0s, 0s, 5s, 30s][rng.below(4)]
+      date = seen + [0s, 0s, 10s, 50s, 59s][rng.below(5)]
+      state = if rng.chance(0.5) { "up" } else { "down" }
+      outcome = report_switch(state, date)
+      if state == "down" and seen >= last_taken {
+        expect overview() == "payments down, statements down"
+      }
+
+      if state == "up" { expect (outcome == "superseded") == (date < latest_date) }
+      if outcome == "accepted" {
+        last_taken = Clock.now()
+        latest_date = max(latest_date, date)
+      }
+    }
+  })
+}
+
 test "when monitors report at the same time, the latest observation stands" {
   with_bank(() => {
     _ = report(every_machine, "up")

@@ -79,6 +79,19 @@ fn record(edit state: State, new: NewReport, now: Time) -> Reason? {
       and deadline <= now.steady + Duration.from_seconds(new.ttl_seconds)
   }
 
+  // Whatever date the saved report has, it can't hide a failure that was seen after it arrived.
+  spec before = (old state).reports.row(new.machine)
+  claim if new.state is :down and new.observed_at is some(date) and before is some(saved) {
+    if date >= saved.received_at { result != :superseded }
+  }
+
+  // Unless the clock is set back, no report makes room for an `up` that would have been ignored.
+  claim every up: NewReport, later: Moment {
+    if up.state is :up and before is some(saved) and saved.received_at <= now.wall <= later {
+      if is_acceptable(state, up, later) { is_acceptable(old state, up, later) }
+    }
+  }
+
   if not state.is_machine(new.machine) { return :no_such_machine }
   if new.observed_at is some(time) and time > now.wall + max_clock_skew { return :from_the_future }
   saved = state.reports.get(new.machine)
