@@ -1,23 +1,19 @@
 # Notes
 
 ## Open questions about the spec
-1. **May a monitor whose clock is ahead shut out another?** Reports are ordered by `observed_at`, which
-   may be a minute ahead. If one monitor says `up` at 09:00:00 and dates it 09:00:50, another's `down` at
-   09:00:20 is ignored as `superseded`, and the service stays healthy. It looks just like a late report
-   from the first. The alternatives are to allow only a few seconds ahead, or to keep a report for each
-   monitor and believe the worst.
-2. **Should a restart forget the reports?** They're kept, so health is known at once. But if the clock is
+1. **Should a restart forget the reports?** They're kept, so health is known at once. But if the clock is
    set back into an expired report's life and the server then starts, that report counts again.
    Forgetting them would rule that out, and leave each machine unknown until its next report.
-3. **Should health be shown without causes or single points when those take too long?** Today the whole
+2. **Should health be shown without causes or single points when those take too long?** Today the whole
    request gets 504, on the models that README.md gives under Size, and a few such requests at once delay
    the others. The alternative is to answer with health, and mark the lists as incomplete.
-4. **Do monitors send an `idempotency-key`?** One name may use 100,000 keys in a day, and its reports with
+3. **Do monitors send an `idempotency-key`?** One name may use 100,000 keys in a day, and its reports with
    a new key then get 429. Thousands of machines on one token would reach that in minutes. Keys could be
    kept for minutes and not capped, but a later retry of a report with no time would then count as new.
 
 ## Rules that must always hold
-1. A report that has expired counts as unknown, and one that was observed earlier never hides a newer one.
+1. A report that has expired counts as unknown, and one that's dated earlier never hides a newer one,
+   unless it's a `down` that's dated at or after that one's arrival.
 2. A service is called healthy only if it would be so however the unknowns turned out, and down only
    if it would be down however they turned out.
 3. A machine that's reached by two routes counts once toward redundancy or capacity.
@@ -27,6 +23,9 @@
 6. If maintenance is said to leave a service healthy, it does. Asking changes nothing.
 7. Only architects change the model, only monitors report, and the saved model can always be evaluated.
 8. A failure that would take a component down alone is never listed behind one that wouldn't.
+9. A `down` that's dated at or after the saved report's arrival is never ignored as superseded.
+10. Unless the server's clock is set back, taking such a `down` never makes room for an `up` that would
+    have been superseded without it.
 
 ## Other rules that a user would notice
 - **Causes.** A failure is responsible if it can tip the balance: the component would survive some set
@@ -40,14 +39,16 @@
 - **Single points** are judged from the state of things now: one more failure, of that machine and no
   other, and the service is down however the unknowns turn out. A machine whose failure would only
   leave it in doubt is listed apart.
-- Two monitors may watch one machine, and the latest observation stands.
+- Two monitors may watch one machine, which has one saved report. Who sent it makes no difference, so a
+  late `down` from a fast clock may replace that monitor's own newer report. If that `down` has already
+  expired, the machine is then unknown.
 - A component whose formula can't be met even with every machine up is accepted, and is down. It
   has no causes, however many machines have failed, and its conditions show the shortfall.
 - A component that's already down has no single points of failure.
 - Maintenance is safe only if every service that depends on the component would be healthy without
   it, so it isn't while one of them is already down or unknown. Taking a group down leaves its members
   up. Nothing records that maintenance has begun.
-- A report lasts from 1 second to 7 days, counted from `observed_at`, or from its arrival if that's
+- A report lasts from 1 second to 7 days, counted from its own date, or from its arrival if that's
   earlier or there's none. One without `observed_at` always replaces the saved one, and so does one with
   the same time. One that's dated over a minute ahead is ignored. A batch has at most 10,000.
 - A report without `observed_at` is given the time of its arrival, or the saved one's if that's later.

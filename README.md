@@ -59,6 +59,16 @@ db-2 are possible ones, since losing either would leave it depending on db-3.
 | `GET /components/NAME/maintenance` | architect, operator | The health of each service that depends on it, now and without it, and whether that `is_safe` |
 | `GET /healthz` | anyone | Whether the server is ready |
 
+## Reports
+
+A report is ignored as `superseded` if its `observed_at` is before the saved one's. Dates can't always
+settle which is newer, so the server errs toward down: a `down` is only superseded if it's also dated
+before the saved report arrived. One that's taken for that reason alone keeps the saved `observed_at`,
+but expires by its own date or its arrival, whichever is earlier.
+
+**That doesn't make up for every wrong clock.** A `down` from a slow clock still looks late, and a
+delayed `up` from a fast clock still looks new. Either can leave a dead machine shown as up.
+
 ## Formulas
 
 A type's `kind` is `machine`, whose health is reported, or `group` or `service`, which have
@@ -114,10 +124,12 @@ in terms of the model's own links and formulas (src/meaning.stet, and `could_be`
 **Proved** of changes:
 - An edit of the model is checked, and passes only if the model compiles and no count or capacity has
   two members whose health depends on one machine. `all of` and `any of` may.
-- A report is taken exactly when it's about a machine, isn't dated over a minute ahead, and doesn't say
-  that it was observed before the saved one (unless the server's clock is back before that one was
-  observed and arrived). It keeps its state, and expires its time to live after it was observed or
-  arrived, whichever is earlier. By the steady clock, it never has longer than its time to live.
+- A report is taken exactly when it's about a machine, isn't dated over a minute ahead, and isn't
+  superseded by the rule under Reports (none is, if the server's clock is back before the saved one was
+  observed and arrived). It keeps its state, and expires its time to live after its own date or its
+  arrival, whichever is earlier. By the steady clock, it never has longer than its time to live.
+- A `down` that's dated at or after the saved report's arrival is never superseded. Unless the server's
+  clock is set back, no report makes room for an `up` that would have been ignored without it.
 - No route can save a report about anything but a machine, or one that lasts over a week. Nor can one
   move a machine's time of observation back, with the same exception. These are also checked on every
   write.

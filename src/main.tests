@@ -146,7 +146,10 @@ test "a late report doesn't hide a newer one that arrived while the server's clo
   })
 }
 
-fn wait_until(time_of_day: Str) { wait(at(time_of_day) - Clock.now()) }
+// `wait` drops any fraction of a millisecond, so the exact difference would fall short.
+fn wait_until(time_of_day: Str) {
+  wait(Duration.from_ms(at(time_of_day).ms() - Clock.now().ms()))
+}
 
 // Returns "accepted", or why the report was ignored.
 fn report_switch(state: Str, date: Moment, ttl_seconds: Int = 300) -> Text {
@@ -179,8 +182,61 @@ test "a monitor whose clock is ahead doesn't shut out a newer down" {
     payments = operator().get("/components/payments")
     expect payments.text_at("health") == "down" and machines_at(payments, "causes") == ["switch"]
     saved = last_switch_report()
-    expect saved.state is :down and saved.received_at.seconds() == at("09:00:20").seconds()
+    expect saved.state is :down and saved.received_at == at("09:00:20")
     expect saved.observed_at == at("09:00:50") and saved.expires_at == at("09:05:20")
+  })
+}
+
+test "a down that gets past a fast clock makes no room for a late up" {
+  after_up_from_fast_clock(() => {
+    _ = report_switch("down", at("09:00:20"))
+    wait_until("09:00:25")
+    expect report_switch("up", at("09:00:40")) == "superseded"
+    expect overview() == "payments down, statements down"
+    wait_until("09:00:55")
+    expect report_switch("up", at("09:00:55")) == "accepted"
+    expect overview() == "payments healthy, statements healthy"
+  })
+}
+
+test "a down that gets past a fast clock expires by its own date" {
+  after_up_from_fast_clock(() => {
+    _ = report_switch("down", at("09:00:20"))
+    wait_until(each("09:00:30", "09:00:33"))
+    expect report_switch("down", at("09:00:30"), ttl_seconds: 5) == "accepted"
+    wait_until("09:00:34")
+    expect overview() == "payments down, statements down"
+    wait_until("09:00:36")
+    expect overview() == "payments unknown, statements unknown"
+  })
+}
+
+test "a down only gets past a fast clock if it's dated since that report arrived" {
+  after_up_from_fast_clock(() => {
+    arrival = last_switch_report().received_at
+    expect report_switch("down", each(at("08:59:59"), arrival - 1ms)) == "superseded"
+    expect overview() == "payments healthy, statements healthy"
+    expect report_switch("down", arrival) == "accepted"
+    expect overview() == "payments down, statements down"
+  })
+}
+
+test "after a delayed up, a down is judged by the two dates" {
+  with_bank(() => {
+    _ = report_switch("up", at("08:59:30"))
+    expect report_switch("down", at("08:59:29")) == "superseded"
+    expect report_switch("down", at("08:59:40")) == "accepted"
+    expect last_switch_report().observed_at == at("08:59:40")
+  })
+}
+
+test "when monitors report at the same time after a fast clock, the down stands" {
+  after_up_from_fast_clock(() => {
+    sent = [("up", "09:00:30"), ("down", "09:00:20"), ("up", "09:00:40")]
+    outcomes =
+      simulate(only: [], () => tasks.map_index(3, i => report_switch(sent[i].0, at(sent[i].1))))
+    expect outcomes == ["superseded", "accepted", "superseded"]
+    expect overview() == "payments down, statements down"
   })
 }
 
@@ -684,7 +740,7 @@ test "every route counts an expired report as unknown" {
 }
 
 // What a machine's report should be. Times are seconds since the scene began.
-data PlainReport { state: Observation, observed: Int, expires: Int }
+data PlainReport { state: Observation, observed: Int, arrived: Int, expires: Int }
 
 // The scene moves by whole minutes and reports expire half way through one, so the time that
 // requests take doesn't matter.
@@ -700,16 +756,21 @@ fn send_random_report(
   var fields =
     json.object().put("machine", host).put("state", state.name).put("ttl_seconds", ttl_seconds)
   is_stamped = rng.chance(0.5)
-  observed = if is_stamped { now - 60 * rng.below(3) } else { now + 1 }
+  arrived = now + 1
+  date = if is_stamped { now + [-120, -60, 0, 40, 50][rng.below(5)] } else { arrived }
   if is_stamped {
-    fields = fields.put("observed_at", "{began + Duration.from_seconds(observed)}")
+    fields = fields.put("observed_at", "{began + Duration.from_seconds(date)}")
   }
 
-  is_late = kept.get(host) is some(saved) and observed < saved.observed
+  is_late = is_stamped
+    and kept.get(host) is some(saved)
+    and date < saved.observed
+    and (state is :up or date < saved.arrived)
   receipt = monitor().post("/reports", `{"reports":[` + fields.finish() + "]}")
   expect receipt.int_at("accepted") == if is_late { 0 } else { 1 }
   if not is_late {
-    kept[host] = PlainReport { state, observed, expires: observed + ttl_seconds }
+    observed = max(date, kept.get(host)?.observed else date)
+    kept[host] = PlainReport { state, observed, arrived, expires: min(date, arrived) + ttl_seconds }
   }
 }
 

@@ -42,23 +42,31 @@ fn post_reports(monitor: Monitor, request: Request, batch: Batch) -> Response {
 }
 
 // A report is taken if it's about a machine, isn't dated too far ahead, and doesn't say that it was
-// observed before the saved one, unless the clock has since been set back to before that.
+// observed before the saved one, unless the clock has since been set back to before that. A `down`
+// is only late if it's also dated before the saved one arrived.
 spec fn is_acceptable(state: State, new: NewReport, now: Moment) -> Bool {
   time = new.observed_at else return state.is_machine(new.machine)
   is_late = state.reports.row(new.machine) is some(saved)
     and time < saved.observed_at
     and (saved.observed_at <= now or saved.received_at <= now)
+    and (new.state is :up or time < saved.received_at)
   state.is_machine(new.machine) and time <= now + 60s and not is_late
 }
 
-// It lasts for its time to live, from when it was observed or arrived, whichever is earlier.
+// It lasts for its time to live, from its own date or its arrival, whichever is earlier. The
+// machine keeps its time of observation if that's later, unless the clock has been set back to
+// before it.
 spec fn is_saved_as(new: NewReport, now: Moment, before: Report?, saved: Report) -> Bool {
-  newest = if before is some(it) and it.received_at <= now { max(it.observed_at, now) } else { now }
+  date = new.observed_at else now
+  newest = match before {
+    some(it) if it.observed_at <= now or it.received_at <= now => max(it.observed_at, date)
+    else => date
+  }
+
   saved.state == new.state
     and saved.received_at == now
-    and saved.observed_at == (new.observed_at else newest)
-    and saved.expires_at
-      == min(new.observed_at else now, now) + Duration.from_seconds(new.ttl_seconds)
+    and saved.observed_at == newest
+    and saved.expires_at == min(date, now) + Duration.from_seconds(new.ttl_seconds)
 }
 
 // Saves the report, or returns why it didn't.
@@ -93,12 +101,16 @@ fn record(edit state: State, new: NewReport, now: Time) -> Reason? {
   }
 
   if not state.is_machine(new.machine) { return :no_such_machine }
-  if new.observed_at is some(time) and time > now.wall + max_clock_skew { return :from_the_future }
   saved = state.reports.get(new.machine)
-  observed_at = new.observed_at else reports.presumed_time(saved, now.wall)
-  if saved is some(it) and not reports.may_replace(it, observed_at, now.wall) { return :superseded }
+  if new.observed_at is some(date) {
+    if date > now.wall + max_clock_skew { return :from_the_future }
+    if saved is some(it) and not reports.may_replace(it, new.state, date, now.wall) {
+      return :superseded
+    }
+  }
 
-  report = reports.receive(new.state, observed_at, Duration.from_seconds(new.ttl_seconds), now.wall)
+  time_to_live = Duration.from_seconds(new.ttl_seconds)
+  report = reports.receive(saved, new.state, new.observed_at else now.wall, time_to_live, now.wall)
   state.reports.put(new.machine, report)
   state.deadlines.put(new.machine, reports.deadline(report, now))
   none

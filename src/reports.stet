@@ -8,21 +8,25 @@ pub Observation is Json
 pub type Status = up | down | unknown
 pub Status is Json
 
-// `observed_at` is by the monitor's clock, if it gave a time. The others are by ours.
+// `observed_at` is by a monitor's clock, if one gave a time. The others are by ours.
 pub data Report { state: Observation, observed_at: Moment, received_at: Moment, expires_at: Moment }
 pub Report is Json
 
+// The report to keep in place of `saved`. It takes over the saved time of observation if its own
+// date looks older, since going back would make room for a late `up`.
 pub fn receive(
+  saved: Report?,
   state: Observation,
-  observed_at: Moment,
+  date: Moment,
   time_to_live: Duration,
   now: Moment,
 ) -> Report {
   // Neither a delay nor a clock that's ahead makes a report last longer.
   claim result.expires_at <= now + time_to_live
-  claim result.expires_at <= result.observed_at + time_to_live
+  claim result.expires_at <= date + time_to_live <= result.observed_at + time_to_live
 
-  Report { state, observed_at, received_at: now, expires_at: min(observed_at, now) + time_to_live }
+  observed_at = if saved is some(it) and looks_older(date, it, now) { it.observed_at } else { date }
+  Report { state, observed_at, received_at: now, expires_at: min(date, now) + time_to_live }
 }
 
 // The time by both of the server's clocks. The wall clock can be set back, and the steady one stops
@@ -56,14 +60,14 @@ pub fn status_at(report: Report?, steady_expiry: MonotonicTime?, now: Time) -> S
   }
 }
 
-// A report that was delayed on its way mustn't hide a newer one. One that was both observed and
-// received in the future gives way to any other, or it would block them until the clock caught up.
-pub fn may_replace(saved: Report, observed_at: Moment, now: Moment) -> Bool {
-  observed_at >= saved.observed_at or min(saved.observed_at, saved.received_at) > now
+// A report that was delayed on its way mustn't hide a newer one. But the saved one can't have been
+// observed after it arrived, whatever its date, so a `down` from since then may be the newer.
+pub fn may_replace(saved: Report, state: Observation, date: Moment, now: Moment) -> Bool {
+  not looks_older(date, saved, now) or (state is :down and date >= saved.received_at)
 }
 
-// The time of a report that doesn't say when it was observed. It's the newest when it arrives, even
-// if the saved one is from a monitor whose clock is ahead.
-pub fn presumed_time(saved: Report?, now: Moment) -> Moment {
-  if saved is some(it) and not may_replace(it, now, now) { it.observed_at } else { now }
+// Nothing looks older than a report that was both observed and received in the future, or that
+// would block the others until the clock caught up.
+fn looks_older(date: Moment, saved: Report, now: Moment) -> Bool {
+  date < saved.observed_at and min(saved.observed_at, saved.received_at) <= now
 }

@@ -1,7 +1,7 @@
 fn at(seconds: Int) -> Moment { Moment.from_seconds(seconds) }
 
 fn report(state: Observation, seconds: Int) -> Report {
-  receive(state, at(seconds), 60s, at(seconds))
+  receive(none, state, at(seconds), 60s, at(seconds))
 }
 
 fn time(wall: Int, steady: Int) -> Time {
@@ -32,14 +32,16 @@ test "a report isn't believed without a deadline, or over a minute before it arr
 }
 
 test "a report gives way to one that's as new, or to any if it's from the future" {
-  expect may_replace(report(:down, 100), at(100), at(100))
-  expect not may_replace(report(:down, 100), at(99), at(500))
-  expect may_replace(report(:up, 100), at(50), at(50))
+  state = each(Observation.all)
+  expect may_replace(report(:down, 100), state, at(100), at(100))
+  expect not may_replace(report(:down, 100), state, at(99), at(500))
+  expect may_replace(report(:up, 100), state, at(50), at(50))
 }
 
 test "a clock that's ahead doesn't lengthen a report's life, or block one that has no time" {
-  early = receive(:up, at(150), 60s, at(100))
+  early = receive(none, :up, at(150), 60s, at(100))
   expect status(early, time(100, 100)) == :up and status(early, time(160, 160)) == :unknown
-  expect presumed_time(early, at(101)) == at(150) and presumed_time(early, at(151)) == at(151)
-  expect presumed_time(early, at(99)) == at(99)
+  for (now, observed) in [(101, 150), (151, 151), (99, 99)] {
+    expect receive(early, :up, at(now), 60s, at(now)).observed_at == at(observed)
+  }
 }

@@ -142,7 +142,7 @@ pub State is saved_state.Stored {
         or (earlier.observed_at > tx.now and earlier.received_at > tx.now)
     })
 
-    kept_in_order = tx.keeps_rule("an older observation never replaces a newer one", in_order)
+    kept_in_order = tx.keeps_rule("a machine's time of observation never goes back", in_order)
     proved require kept_in_order
   }
 }

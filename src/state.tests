@@ -1,7 +1,7 @@
 // These tests break each rule in `State.rules` on purpose. The routes never do, so nothing else
 // would notice if a rule were weakened or removed.
 
-const report = reports.receive(:up, Moment.epoch(), 60s, Moment.epoch())
+const report = reports.receive(none, :up, Moment.epoch(), 60s, Moment.epoch())
 
 fn one_machine() -> State {
   var state = State {}
@@ -53,7 +53,7 @@ test "a report expires within a week of its arrival" {
   expect not may_save(Report { ..report, received_at: Moment.epoch() + 1s })
 }
 
-test "an older observation never replaces a newer one" {
+test "a machine's time of observation never goes back" {
   expect may_save(Report { ..report, observed_at: Moment.epoch() + 1s })
   expect not may_save(Report { ..report, observed_at: Moment.epoch() - 1s })
 }
