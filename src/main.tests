@@ -697,6 +697,24 @@ test "the single points during maintenance can be seen beforehand" {
   })
 }
 
+fn refuses(reply: Reply, parameter: Str) -> Bool {
+  reply.status() == 400 and reply.text_at("field") == parameter
+}
+
+test "a question about maintenance that a route can't answer is refused" {
+  with_bank(() => {
+    _ = report(every_machine, "up")
+    for path in [
+      "/components/db-1/maintenance?without=db-2", "/single-points?without=",
+      "/services?without=db-1", "/components/payments?without=db-1", "/machines/db-1?without=db-2",
+    ] {
+      expect refuses(operator().get(path), "without")
+    }
+
+    expect refuses(operator().get("/single-points?withuot=db-1"), "withuot")
+  })
+}
+
 test "an operator can see whether a failed machine matters" {
   with_bank(() => {
     expect operator().get("/machines/db-1").json_at("last_report") == "null"
