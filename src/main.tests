@@ -9,6 +9,7 @@ import server/scenarios {
   Reply, TestClient, anonymous, as_user, kill, move_clock, power_loss, set_disk_fault, start,
   stored_rows, wait,
 }
+import ./model { Model }
 import ./names { Name }
 import ./plain { draw_world, hosts, pools, World }
 import ./reports { Observation, Report }
@@ -731,15 +732,61 @@ test "an operator can see whether a failed machine matters" {
   })
 }
 
+const health_paths: List<Str> = [
+  "/services", "/single-points", "/machines/db-1", "/components/db-1",
+  "/components/db-1/maintenance",
+]
+
 test "only operators and architects see health" {
   with_bank(() => {
     callers = [monitor(), operator(), architect(), anonymous()]
-    paths = [
-      "/services", "/single-points", "/machines/db-1", "/components/db-1",
-      "/components/db-1/maintenance",
-    ]
-    for path in paths {
+    for path in health_paths {
       expect callers.map(caller => caller.get(path).status()) == [403, 200, 200, 401]
+    }
+  })
+}
+
+// `sent` is how it's spelled in the query. `is_valid` says whether /single-points takes it.
+data Parameter { name: Text, value: Text, sent: Text, is_valid: Bool }
+
+fn draw_parameter(edit rng: random.Rng) -> Parameter {
+  (meant, usual) = [("without", "db-3"), ("after", "db-1"), ("limit", "1")][rng.below(3)]
+  slips: List<Text> = [meant.upper_ascii(), meant[1..], "{meant}[]", "{meant} ", "?{meant}", "é"]
+  name: Text = if rng.chance(0.8) { meant } else { slips[rng.below(slips.size)] }
+  value = if rng.chance(0.8) { usual } else { "" }
+  escaped = name.bytes.map(byte => "%{byte.hex(2)}").join("")
+  key = if rng.chance(0.8) { name.percent_encode() } else { escaped }
+  sent = if value == "" and rng.chance(0.5) { key } else { "{key}={value}" }
+  Parameter { name, value, sent, is_valid: name == meant and (value != "" or name == "after") }
+}
+
+fn single_points_when_all_up(query: [Parameter]) -> views.SinglePoints {
+  asked = Map.of(query, it => (it.name, it.value))
+  now = situation.observe(estate.compile(json.decode<Model>(bank)), _ => :up)
+  during = if asked.get("without") is some(name) { now.without(Name(name)) } else { now }
+  views.single_points(during, asked.get("after") else "", asked.get("limit")?.to_int() else 100)
+}
+
+test "a health route answers all of its query, or names a part that it refuses" (seed: u64) {
+  with_bank(() => {
+    _ = report(every_machine, "up")
+    var rng = random.new(seed)
+    for _ in 0..10 {
+      query = List.filled_by(rng.below(4), _ => draw_parameter(edit rng))
+      for path in health_paths {
+        reply = operator().get("{path}?{query.map(it => it.sent).join("&")}")
+        wrong = query.filter(it => {
+          path != "/single-points" or not it.is_valid or query.count(one => one.name == it.name) > 1
+        })
+
+        if not wrong.is_empty() {
+          expect wrong.any(it => refuses(reply, it.name))
+        } else if path == "/single-points" {
+          expect reply.body == json.encode(single_points_when_all_up(query))
+        } else {
+          expect reply.status() == 200
+        }
+      }
     }
   })
 }

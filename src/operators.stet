@@ -1,6 +1,7 @@
 // The routes that show health. Nothing that they show is stored or cached, so none of it can
 // outlast the reports that it came from.
 import error
+import url
 import server/http { Request }
 import server/saved_state
 import server/verbs { Verbs }
@@ -25,6 +26,7 @@ pub fn add_routes(edit router: http.Router<Text>) {
 }
 
 fn list_services(_: Viewer, request: Request) -> views.Overview {
+  claim if succeeds { asks_only(request, []) }
   claim if succeeds {
     any situation_at(_, scope, _) returned now { scope is :everything and result.is_true_of(now) }
   }
@@ -35,6 +37,7 @@ fn list_services(_: Viewer, request: Request) -> views.Overview {
 // This tries the failure of each of the component's machines. On the whole model, it would follow
 // each of them into every other service too.
 fn show_component(_: Viewer, request: Request, name: Name) -> views.ComponentView {
+  claim if succeeds { asks_only(request, []) }
   claim if succeeds {
     any situation_at(_, scope, _) returned now {
       scope == :beneath(name) and result.name == name and result.is_true_of(now)
@@ -45,6 +48,7 @@ fn show_component(_: Viewer, request: Request, name: Name) -> views.ComponentVie
 }
 
 fn show_maintenance(_: Viewer, request: Request, name: Name) -> views.Maintenance {
+  claim if succeeds { asks_only(request, []) }
   claim if succeeds {
     any situation_at(_, scope, _) returned now {
       scope is :everything and result.component == name and result.is_true_of(now)
@@ -55,6 +59,7 @@ fn show_maintenance(_: Viewer, request: Request, name: Name) -> views.Maintenanc
 }
 
 fn show_machine(_: Viewer, request: Request, name: Name) -> views.MachineView {
+  claim if succeeds { asks_only(request, []) }
   claim if succeeds {
     any situation_at(_, scope, _) returned now {
       scope is :everything and result.name == name and result.is_true_of(now)
@@ -70,6 +75,7 @@ type PageSize = Int where 1 <= it <= 200
 data Wanted is http.Query { after: Text = "", limit: PageSize = 100, without: Name? = none }
 
 fn list_single_points(_: Viewer, request: Request, wanted: Wanted) -> views.SinglePoints {
+  claim if succeeds { asks_only(request, ["after", "limit", "without"]) }
   claim if succeeds {
     any situation_at(_, scope, _) returned now {
       scope is :everything and match wanted.without {
@@ -87,6 +93,12 @@ fn list_single_points(_: Viewer, request: Request, wanted: Wanted) -> views.Sing
     name = wanted.without else return views.single_points(now, wanted.after, wanted.limit)
     views.single_points(views.without(now, name), wanted.after, wanted.limit)
   })
+}
+
+// Whether every parameter in the request's query has one of these names.
+spec fn asks_only(request: Request, names: [Str]) -> Bool {
+  query = request.target().cut('?').1 else return true
+  every parameter in url.parse_query(query) { names.has(parameter.name) }
 }
 
 type Scope = everything | beneath(Name)
