@@ -26,6 +26,7 @@
 9. A `down` that's dated at or after the saved report's arrival is never ignored as superseded.
 10. Unless the server's clock is set back, taking such a `down` never makes room for an `up` that would
     have been superseded without it.
+11. A health route never ignores part of its query: it answers what was asked, or refuses.
 
 ## Other rules that a user would notice
 - **Causes.** A failure is responsible if it can tip the balance: the component would survive some set
@@ -44,6 +45,8 @@
   expired, the machine is then unknown.
 - A component whose formula can't be met even with every machine up is accepted, and is down. It
   has no causes, however many machines have failed, and its conditions show the shortfall.
+- A query that's refused gets its 400 even if the component doesn't exist. But a path whose NAME isn't a
+  valid name gets 404 first. `after` may be any text, and needn't name a machine.
 - A component that's already down has no single points of failure.
 - Maintenance is safe only if every service that depends on the component would be healthy without
   it, so it isn't while one of them is already down or unknown. Taking a group down leaves its members

@@ -59,6 +59,10 @@ db-2 are possible ones, since losing either would leave it depending on db-3.
 | `GET /components/NAME/maintenance` | architect, operator | The health of each service that depends on it, now and without it, and whether that `is_safe` |
 | `GET /healthz` | anyone | Whether the server is ready |
 
+The five health routes answer 400 to a query parameter that they don't take or that's sent twice, and to
+an empty `without`. The error's `field` names it. Only `/single-points` takes any, and an empty `after`
+asks for its first page. A caller with no token or the wrong role gets 401 or 403 first.
+
 ## Reports
 
 A report is ignored as `superseded` if its `observed_at` is before the saved one's. Dates can't always
@@ -110,6 +114,7 @@ in terms of the model's own links and formulas (src/meaning.stet, and `could_be`
 - The answer comes from the saved model and reports, and from the clocks' readings during that request.
   A machine is unknown unless it has a report that hasn't expired by then, either by the wall clock or
   by a steady one that can't be set back.
+- The query had no parameter that the route doesn't take.
 - A component is called healthy exactly when it would work however the unknowns turned out, and down
   exactly when it would fail however they turned out.
 - In that, a machine counts once toward a count or a capacity, however many routes reach it, and only
@@ -148,6 +153,8 @@ saved definitions and all that they link to, and tested to give the whole model'
 - The rules for causes, also on random incidents of up to 40 machines, where only a sample of the
   responsible failures is looked for.
 - Every health route's reply on the simulated server, through random reports, edits, restarts and expiry.
+- On random queries: that a repeated parameter or an empty `without` is refused, that a refusal is a 400
+  which names the parameter, and that a valid query is answered.
 - That a report's deadline is set from the right clock readings, through random steps of the wall clock,
   and by examples that it's set again at a start. That takes the wall clock's word for how long is left.
 - By examples: the refusal of invalid models and formulas, that an edit saves what was sent and a refused

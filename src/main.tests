@@ -698,6 +698,14 @@ test "the single points during maintenance can be seen beforehand" {
   })
 }
 
+test "an empty `after` asks for the first page" {
+  with_bank(() => {
+    _ = report(every_machine, "up")
+    page = operator().get("/single-points?without=db-1&limit=2&after=")
+    expect machines_at(page, "single_points") == ["db-2", "db-3"] and page.text_at("next") == "db-3"
+  })
+}
+
 fn refuses(reply: Reply, parameter: Str) -> Bool {
   reply.status() == 400 and reply.text_at("field") == parameter
 }
@@ -743,6 +751,28 @@ test "only operators and architects see health" {
     for path in health_paths {
       expect callers.map(caller => caller.get(path).status()) == [403, 200, 200, 401]
     }
+  })
+}
+
+test "a caller's token and role are checked before the query" {
+  with_bank(() => {
+    callers = [monitor(), operator(), architect(), anonymous()]
+    query = each("without=", "without=db-1&withuot=db-2")
+    for path in health_paths {
+      expect callers.map(caller => caller.get("{path}?{query}").status()) == [403, 400, 400, 401]
+    }
+
+    expect callers.map(caller => caller.get("/services?without=db-1").status())
+      == [403, 400, 400, 401]
+  })
+}
+
+test "the routes that don't show health ignore their query" {
+  with_bank(() => {
+    expect anonymous().get("/healthz?probe=1").status() == 200
+    expect operator().get("/model?probe=1").status() == 200
+    expect architect().patch("/model?probe=1", "\{}").status() == 204
+    expect monitor().post("/reports?probe=1", `{"reports":[]}`).status() == 200
   })
 }
 

@@ -1,6 +1,7 @@
 // The routes that show health. Nothing that they show is stored or cached, so none of it can
 // outlast the reports that it came from.
 import error
+import format
 import url
 import server/http { Request }
 import server/saved_state
@@ -72,7 +73,10 @@ fn show_machine(_: Viewer, request: Request, name: Name) -> views.MachineView {
 type PageSize = Int where 1 <= it <= 200
 
 // `without` asks what the single points would be while that component is down for maintenance.
-data Wanted is http.Query { after: Text = "", limit: PageSize = 100, without: Name? = none }
+data Wanted { after: Text = "", limit: PageSize = 100, without: Name? = none }
+Wanted is http.Query { null_is_none = false }  // An empty `without` mustn't be read as left out.
+
+const wanted_parameters = format.names_of<Wanted, http.InQuery>()
 
 fn list_single_points(_: Viewer, request: Request, wanted: Wanted) -> views.SinglePoints {
   claim if succeeds { asks_only(request, ["after", "limit", "without"]) }
@@ -89,7 +93,7 @@ fn list_single_points(_: Viewer, request: Request, wanted: Wanted) -> views.Sing
     }
   }
 
-  look(request, :everything, (now, _) => {
+  look(request, :everything, parameters: wanted_parameters, (now, _) => {
     name = wanted.without else return views.single_points(now, wanted.after, wanted.limit)
     views.single_points(views.without(now, name), wanted.after, wanted.limit)
   })
@@ -101,11 +105,24 @@ spec fn asks_only(request: Request, names: [Str]) -> Bool {
   every parameter in url.parse_query(query) { names.has(parameter.name) }
 }
 
+// The library ignores a parameter that it doesn't know, and the answer to the rest of a question
+// could pass for an all-clear.
+fn check_query(request: Request, names: [Str]) {
+  query = request.target().cut('?').1 else return
+  for parameter in url.parse_query(query) {
+    if not names.has(parameter.name) {
+      fail error.with_field(error.bad_request("it isn't a parameter of this route"), parameter.name)
+    }
+  }
+}
+
 type Scope = everything | beneath(Name)
 
+// `parameters` names those of the query that the route reads. Any other gets 400.
 fn look<R: Copy + Owned>(
   request: Request,
   scope: Scope,
+  parameters: [Str] = [],
   view: pure fn(Situation, State) -> R fails error.Error,
 ) -> R {
   // Every report is judged by the clocks' readings during this request.
@@ -115,6 +132,7 @@ fn look<R: Copy + Owned>(
       and identical(saved.value, state)
   }
 
+  check_query(request, parameters)
   saved = database.state()
   time = Time.now()
   request.compute(() => view(situation_at(saved.value, scope, time), saved.value))
