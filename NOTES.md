@@ -1,15 +1,9 @@
 # Notes
 
 ## Open questions about the spec
-1. **Should a restart forget the reports?** They're kept, so health is known at once. But if the clock is
-   set back into an expired report's life and the server then starts, that report counts again.
-   Forgetting them would rule that out, and leave each machine unknown until its next report.
-2. **Should health be shown without causes or single points when those take too long?** Today the whole
-   request gets 504, on the models that README.md gives under Size, and a few such requests at once delay
-   the others. The alternative is to answer with health, and mark the lists as incomplete.
-3. **Do monitors send an `idempotency-key`?** One name may use 100,000 keys in a day, and its reports with
-   a new key then get 429. Thousands of machines on one token would reach that in minutes. Keys could be
-   kept for minutes and not capped, but a later retry of a report with no time would then count as new.
+1. **Should `after` have to be a valid name?** It may be any text, so if `&` is mistyped, as in
+   `/single-points?after=db-1?without=db-2`, all of the rest is read as `after`, and the page is for no
+   maintenance. The alternative is 400 for an `after` that's neither empty nor a valid name.
 
 ## Rules that must always hold
 1. A report that has expired counts as unknown, and one that's dated earlier never hides a newer one,
@@ -40,13 +34,14 @@
 - **Single points** are judged from the state of things now: one more failure, of that machine and no
   other, and the service is down however the unknowns turn out. A machine whose failure would only
   leave it in doubt is listed apart.
+- Any monitor may report on any machine.
 - Two monitors may watch one machine, which has one saved report. Who sent it makes no difference, so a
   late `down` from a fast clock may replace that monitor's own newer report. If that `down` has already
   expired, the machine is then unknown.
 - A component whose formula can't be met even with every machine up is accepted, and is down. It
   has no causes, however many machines have failed, and its conditions show the shortfall.
 - A query that's refused gets its 400 even if the component doesn't exist. But a path whose NAME isn't a
-  valid name gets 404 first. `after` may be any text, and needn't name a machine.
+  valid name gets 404 first.
 - A component that's already down has no single points of failure.
 - Maintenance is safe only if every service that depends on the component would be healthy without
   it, so it isn't while one of them is already down or unknown. Taking a group down leaves its members
@@ -58,8 +53,12 @@
 - A report expires once its time has really passed, or sooner if the server's clock says so. Setting that
   clock back doesn't lengthen its life, but it's unknown while the clock is over a minute before its
   arrival.
-- At a start, the clock alone says how long each saved report has left. If it's then before a report's
-  arrival, the machine is unknown until its next report.
+- A restart keeps the reports, and the clock alone says how long each has left. So if it has been set back
+  into an expired report's life, that report counts again. If it's before a report's arrival, the machine
+  is unknown until its next report.
+- One name may use 100,000 idempotency keys in a day, and its reports with a new key then get 429.
+- An answer is whole or is refused. Health isn't shown with lists cut short for lack of time: the whole
+  request gets 504, on the models that README.md gives under Size.
 - Removing a machine, or making it a group, removes its report. Other edits keep it.
 - Names are 1 to 128 of a-z, 0-9, `-`, `_` and `.`, and begin with a letter or a digit. Relations and
   measures are 1 to 64 of a-z, 0-9 and `_`, and begin with a letter. Links can't form a cycle.

@@ -65,6 +65,10 @@ asks for its first page. A caller with no token or the wrong role gets 401 or 40
 
 ## Reports
 
+**Monitors should date their reports, and send no `idempotency-key`.** A retry without `observed_at`
+counts as a new observation. One name may use only 100,000 keys in a day, and its reports with a new key
+then get 429.
+
 A report is ignored as `superseded` if its `observed_at` is before the saved one's. Dates can't always
 settle which is newer, so the server errs toward down: a `down` is only superseded if it's also dated
 before the saved report arrived. One that's taken for that reason alone keeps the saved `observed_at`,
@@ -170,7 +174,8 @@ A model can have 1,000 types, 20,000 components, 2,000 services and 200,000 link
 
 Health is worked out afresh for each request. test/largest.py runs models of that size, where a request
 typically takes under a second, and a page of 200 machines that would each take down every service
-takes 5 to 7 s. Two kinds of request can take longer, and get 504 after 30 s:
+takes 5 to 7 s. Two kinds of request can take longer, and a few of those at once delay the others. After
+30 s they get 504, and never a part of the answer:
 - **Causes** are worked out once for all the services that fail in the same way, and take time for each
   failed group and link beneath them. If each service also has a failure of its own, as when no monitor
   is reporting, nothing is shared. `/services` and `/machines/NAME` then take 6 s for 1,900 services on
