@@ -1,9 +1,10 @@
 # Notes
 
 ## Open questions about the spec
-1. **Should `after` have to be a valid name?** It may be any text, so if `&` is mistyped, as in
-   `/single-points?after=db-1?without=db-2`, all of the rest is read as `after`, and the page is for no
-   maintenance. The alternative is 400 for an `after` that's neither empty nor a valid name.
+1. **Should a window stay ended if the server's clock is set back?** Windows go by that clock alone, so
+   one comes back if the clock is set to before its end, unless a booking or an edit of the model has
+   been saved since it ended. Those remove ended windows for good. The alternative is to remove each as
+   soon as it ends, but then a clock that's briefly far ahead would always wipe out the bookings.
 
 ## Rules that must always hold
 1. A report that has expired counts as unknown, and one that's dated earlier never hides a newer one,
@@ -20,7 +21,13 @@
 9. A `down` that's dated at or after the saved report's arrival is never ignored as superseded.
 10. Unless the server's clock is set back, taking such a `down` never makes room for an `up` that would
     have been superseded without it.
-11. A health route never ignores part of its query: it answers what was asked, or refuses.
+11. A health or window route never ignores part of its query: it answers what was asked, or refuses.
+12. With every other machine up, no booking adds an outage that no open window accepts, at any moment
+    from now on, even when bookings arrive together.
+13. A window's `conflicts` and `at_risk` name exactly the services that README.md describes.
+14. A window never hides a failure, or makes a service look healthier.
+15. Only operators book and cancel. A window that hasn't ended names only components of the model, and
+    accepts only the outage of services.
 
 ## Other rules that a user would notice
 - **Causes.** A failure is responsible if it can tip the balance: the component would survive some set
@@ -44,8 +51,15 @@
   valid name gets 404 first.
 - A component that's already down has no single points of failure.
 - Maintenance is safe only if every service that depends on the component would be healthy without
-  it, so it isn't while one of them is already down or unknown. Taking a group down leaves its members
-  up. Nothing records that maintenance has begun.
+  it and the open windows' components, so it isn't while one of them is already down or unknown. Taking
+  a group down leaves its members up, in a window too. A window that hasn't started makes no difference.
+- **Windows.** The limit of 200 components counts them as they're sent, before repeats are dropped. An
+  invalid name in either list gets 400, and a valid one that isn't in the model gets 422. A booking with
+  several faults that get 422 is told of the first of `components`, `accepts_outage` and `ends_at`.
+- A window may accept the outage of any service, even one that doesn't depend on its components.
+  Accepting one service's outage doesn't excuse another that needs it.
+- A booking is refused for a conflict even if the other windows would cause that outage without it.
+- An edit that would break both a window and the model is told of the window, the first by name.
 - A report lasts from 1 second to 7 days, counted from its own date, or from its arrival if that's
   earlier or there's none. One without `observed_at` always replaces the saved one, and so does one with
   the same time. One that's dated over a minute ahead is ignored. A batch has at most 10,000.
