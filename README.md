@@ -59,9 +59,10 @@ db-2 are possible ones, since losing either would leave it depending on db-3.
 | `GET /components/NAME/maintenance` | architect, operator | The health of each service that depends on it, now and without it, and whether that `is_safe` |
 | `GET /healthz` | anyone | Whether the server is ready |
 
-The five health routes answer 400 to a query parameter that they don't take or that's sent twice, and to
-an empty `without`. The error's `field` names it. Only `/single-points` takes any, and an empty `after`
-asks for its first page. A caller with no token or the wrong role gets 401 or 403 first.
+The five health routes answer 400 to a query parameter that they don't take or that's sent twice, to
+an empty `without`, and to an `after` that's neither empty nor a valid name. The error's `field` names it.
+Only `/single-points` takes any, and an empty `after` asks for its first page. A caller with no token or
+the wrong role gets 401 or 403 first.
 
 ## Reports
 

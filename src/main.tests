@@ -724,6 +724,17 @@ test "a question about maintenance that a route can't answer is refused" {
   })
 }
 
+test "`after` has to be a valid name, but needn't be a machine's" {
+  with_bank(() => {
+    _ = report(every_machine, "up")
+    for after in ["db-1?without=db-2", "db-1;without=db-2", "DB-1", "%20", "a".repeat(129)] {
+      expect refuses(operator().get("/single-points?after={after}"), "after")
+    }
+
+    expect machines_at(operator().get("/single-points?after=gone"), "single_points") == ["switch"]
+  })
+}
+
 test "an operator can see whether a failed machine matters" {
   with_bank(() => {
     expect operator().get("/machines/db-1").json_at("last_report") == "null"

@@ -7,7 +7,7 @@ pub type Name = Text
 
 const name_bytes = ascii_set_where(c => c is 'a'..='z' | '0'..='9' | '-' | '_' | '.')
 
-fn is_name(text: Str) -> Bool {
+pub fn is_name(text: Str) -> Bool {
   1 <= text.size <= 128
     and text[0] is 'a'..='z' | '0'..='9'
     and text.bytes.all(byte => name_bytes.has(byte))

@@ -72,8 +72,11 @@ fn show_machine(_: Viewer, request: Request, name: Name) -> views.MachineView {
 
 type PageSize = Int where 1 <= it <= 200
 
+// If this took any text, a mistyped `&` would make the rest of the query part of it.
+type Cursor = Text where it.is_empty() or names.is_name(it), "must be empty or a valid name"
+
 // `without` asks what the single points would be while that component is down for maintenance.
-data Wanted { after: Text = "", limit: PageSize = 100, without: Name? = none }
+data Wanted { after: Cursor = "", limit: PageSize = 100, without: Name? = none }
 Wanted is http.Query { null_is_none = false }  // An empty `without` mustn't be read as left out.
 
 const wanted_parameters = format.names_of<Wanted, http.InQuery>()
