@@ -61,6 +61,16 @@ pub Monitor is verbs.Caller<Text> {
   }
 }
 
+pub check Operator { pub caller: SignedIn<Text> }
+
+pub Operator is verbs.Caller<Text> {
+  checks = ["operator"]
+  fn admit(take by: SignedIn<Text>, _given: (), edit _tx: NoDatabase) -> Operator {
+    permit(by, [:operator])
+    Operator { caller: by }
+  }
+}
+
 pub check Architect { pub caller: SignedIn<Text> }
 
 pub Architect is verbs.Caller<Text> {

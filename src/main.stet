@@ -9,6 +9,7 @@ import server/rules
 import server/saved_state
 import ./access
 import ./architects
+import ./bookings
 import ./monitors
 import ./operators
 import ./reports { Time }
@@ -21,6 +22,7 @@ claim never uses operators.situation_at except [operators.look]
 
 fn add_routes(edit router: http.Router<Text>) {
   architects.add_routes(edit router)
+  bookings.add_routes(edit router)
   monitors.add_routes(edit router)
   operators.add_routes(edit router)
   router.health("/healthz", () => true)

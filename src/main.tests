@@ -23,7 +23,7 @@ with scenarios
 fn with_server(scene: fn()) {
   variables = [
     "MONITOR_TOKENS=probe:token-of-probe-for-tests",
-    "OPERATOR_TOKENS=olga:token-of-olga-for-tests",
+    "OPERATOR_TOKENS=olga:token-of-olga-for-tests,omar:token-of-omar-for-tests",
     "ARCHITECT_TOKENS=ada:token-of-ada-for-tests",
   ]
   scenarios.run(main, settings: variables, scene)
@@ -948,6 +948,215 @@ test "every route follows the reports, through edits, restarts and the passing o
   })
 }
 
+// The model in README.md. Payments needs two of three databases, which share one switch.
+const example: Str = """
+  \{"types": \{
+    "host": \{"kind": "machine"},
+    "database": \{"kind": "group", "relations": \{"host": "host", "switch": "host"},
+      "health": "all of host and any of switch"},
+    "app": \{"kind": "service", "relations": \{"databases": "database"},
+      "health": "2 of databases.host"}},
+   "components": \{
+    "db-1": \{"type": "host"}, "db-2": \{"type": "host"}, "db-3": \{"type": "host"},
+    "switch": \{"type": "host"},
+    "ledger-a": \{"type": "database", "links": \{"host": ["db-1"], "switch": ["switch"]}},
+    "ledger-b": \{"type": "database", "links": \{"host": ["db-2"], "switch": ["switch"]}},
+    "ledger-c": \{"type": "database", "links": \{"host": ["db-3"], "switch": ["switch"]}},
+    "payments": \{"type": "app", "links": \{"databases": ["ledger-a", "ledger-b", "ledger-c"]}}}}
+  """
+
+fn with_example(scene: fn()) {
+  with_server(() => {
+    expect architect().patch("/model", example).status() == 204
+    _ = report(["db-1", "db-2", "db-3", "switch"], "up", ttl_seconds: 86_400)
+    scene()
+  })
+}
+
+// `hours` is like "10:00-11:00", or "-11:00" to leave the start out.
+fn booking(name: Str, components: [Str], hours: Str, accepts: [Str] = []) -> Text {
+  (starts, ends) = hours.cut('-')
+  var fields = json.object().put("name", name).put("components", components.map(it => Text(it)))
+  if starts != "" { fields = fields.put("starts_at", at("{starts}:00")) }
+  if ends is some(it) { fields = fields.put("ends_at", at("{it}:00")) }
+  if not accepts.is_empty() {
+    fields = fields.put("accepts_outage", accepts.map(it => Text(it)))
+  }
+
+  fields.finish()
+}
+
+fn book(name: Str, components: [Str], hours: Str, accepts: [Str] = []) -> Reply {
+  operator().post("/windows", booking(name, components, hours, accepts))
+}
+
+fn cancel(name: Str) -> Int { operator().delete("/windows/{name}").status() }
+
+// One field of each window, as JSON, in the order that they're listed.
+fn listed(field: Str) -> Text {
+  reply = operator().get("/windows")
+  List.filled_by(reply.int_at("windows.size"), i => reply.json_at("windows.{i}.{field}")).join(" ")
+}
+
+fn with_two_patches(scene: fn()) {
+  with_example(() => {
+    expect book("patch-1", ["db-1"], "10:00-11:00").status() == 201
+    expect book("patch-2", ["db-2"], "11:00-12:00").status() == 201
+    scene()
+  })
+}
+
+test "a booking is answered with its window, whose lists are sorted and have no repeats" {
+  with_bank(() => {
+    accepted = ["statements", "payments", "statements"]
+    reply = book("patch", ["web-2", "archive", "web-2", "payments"], "08:00-11:00", accepted)
+    expect reply.status() == 201 and reply.text_at("name") == "patch"
+    expect reply.json_at("components") == `["archive","payments","web-2"]`
+    expect reply.json_at("accepts_outage") == `["payments","statements"]`
+    expect time.parse(reply.text_at("starts_at")) == at("08:00:00")
+    expect time.parse(reply.text_at("ends_at")) == at("11:00:00")
+    expect reply.text_at("booked_by") == "olga"
+    expect operator().get("/windows").json_at("windows") == "[{reply.body}]"
+  })
+}
+
+test "windows are listed by start and then name, and survive a power failure" {
+  with_two_patches(() => {
+    expect book("ledger", ["ledger-a"], "10:00-11:00").status() == 201
+    expect listed("name") == `"ledger" "patch-1" "patch-2"`
+    expect book("soon", ["db-3"], "09:30-10:00").status() == 201
+    expect cancel("patch-1") == 204 and cancel("patch-1") == 404
+    before = operator().get("/windows").body
+    power_loss()
+    start([])
+    expect listed("name") == `"soon" "ledger" "patch-2"`
+    expect operator().get("/windows").body == before
+  })
+}
+
+test "a window starts now unless it says, and counts as cancelled once it has ended" {
+  with_example(() => {
+    sent = Moment.from_ms(Clock.now().ms())
+    expect time.parse(book("urgent", ["db-1"], "-09:30").text_at("starts_at")) == sent
+    wait_until("09:29:59.999")
+    expect listed("name") == `"urgent"`
+    wait_until("09:30:00")
+    expect listed("name") == "" and cancel("urgent") == 404
+    expect book("urgent", ["db-2"], "-10:00").status() == 201
+    expect cancel("urgent") == 204
+  })
+}
+
+test "a window keeps any times that RFC 3339 allows, in UTC, through a restart" {
+  with_example(() => {
+    (starts, ends) = each(
+      ("0000-01-01T00:00:00Z", "9999-12-31T23:59:59Z"),
+      ("2027-03-01T12:00:00+02:00", "2027-03-01T06:00:00-05:00"),
+      ("2027-03-01T10:00:00.000001Z", "2027-03-01T10:00:00.000002Z"),
+    )
+    fields = json.object().put("name", "odd").put("components", [Text("db-1")])
+    reply =
+      operator().post("/windows", fields.put("starts_at", starts).put("ends_at", ends).finish())
+    expect time.parse(reply.text_at("starts_at")) == time.parse(starts)
+    expect time.parse(reply.text_at("ends_at")) == time.parse(ends)
+    kill()
+    start([])
+    expect operator().get("/windows").json_at("windows.0") == reply.body
+  })
+}
+
+test "a window that ended before another was booked doesn't come back with the clock" {
+  with_example(() => {
+    _ = book("first", ["db-1"], "-09:30")
+    wait_until("09:30:00")
+    expect book("second", ["db-2"], "09:00-10:00").status() == 201
+    move_clock(-10m)
+    expect listed("name") == `"second"`
+  })
+}
+
+test "a malformed booking gets 400, whatever else is wrong with it" {
+  with_two_patches(() => {
+    for body in [
+      booking("patch-1", [], "10:00-11:00"),
+      booking("patch-1", List<Str>.filled(201, "db-9"), "10:00-11:00"),
+      booking("Patch", ["db-9"], "10:00-11:00"),
+      booking("patch-1", ["DB-1"], "10:00-11:00"),
+      booking("patch-1", ["db-9"], "10:00"),
+      `{"name": "patch-1", "components": ["db-9"], "ends_at": "11:00"}`,
+      booking("patch-1", ["db-9"], "10:00-11:00").replace("starts_at", "start"),
+      "\{",
+    ] {
+      expect operator().post("/windows", body).status() == 400
+    }
+  })
+}
+
+fn is_invalid(reply: Reply, field: Str) -> Bool {
+  reply.status() == 422 and reply.text_at("field") == field
+}
+
+fn is_turned_down(reply: Reply, code: Str) -> Bool {
+  reply.status() == 409 and reply.text_at("error") == code
+}
+
+test "a booking that doesn't fit the model or the time gets 422, before its name is looked at" {
+  with_two_patches(() => {
+    before = operator().get("/windows").body
+    name = each("new", "patch-1")
+    expect is_invalid(book(name, ["db-1", "db-9"], "13:00-14:00"), "components")
+    for accepted in ["db-1", "ledger-a", "loans"] {
+      expect is_invalid(book(name, ["db-1"], "13:00-14:00", [accepted]), "accepts_outage")
+    }
+
+    for hours in ["10:00-10:00", "08:00-08:30", "11:00-10:00", "08:00-09:00", "-09:00"] {
+      expect is_invalid(book(name, ["db-1"], hours), "ends_at")
+    }
+
+    expect is_turned_down(book("patch-1", ["db-2"], "10:00-11:00"), "name_taken")
+    expect operator().get("/windows").body == before
+  })
+}
+
+test "there can be 500 windows, not counting those that have ended" {
+  set_time_limit(120s)
+  with_example(() => {
+    expect book("first", List<Str>.filled(200, "db-1"), "-09:30").status() == 201
+    for i in 1..500 {
+      expect book("patch-{i}", ["db-1"], "10:00-11:00").status() == 201
+    }
+
+    expect is_turned_down(book("first", ["db-1"], "10:00-11:00"), "name_taken")
+    expect is_turned_down(book("extra", ["switch"], "10:00-11:00"), "too_many_windows")
+    wait_until("09:30:00")
+    expect book("extra", ["db-1"], "10:00-11:00").status() == 201
+  })
+}
+
+test "operators book and cancel, and architects may list too" {
+  with_two_patches(() => {
+    callers = [monitor(), architect(), anonymous(), operator()]
+    body = booking("patch-3", ["db-3"], "12:00-13:00")
+    expect callers.map(it => it.post("/windows", body).status()) == [403, 403, 401, 201]
+    expect callers.map(it => it.delete("/windows/patch-1").status()) == [403, 403, 401, 204]
+    expect callers.map(it => it.get("/windows").status()) == [403, 200, 401, 200]
+    expect callers.map(it => it.get("/windows?open=true").status()) == [403, 400, 401, 400]
+
+    expect client("omar").delete("/windows/patch-3").status() == 204
+    expect client("omar").post("/windows", body).text_at("booked_by") == "omar"
+  })
+}
+
+test "the routes for windows take no query" {
+  with_two_patches(() => {
+    body = booking("patch-3", ["db-3"], "12:00-13:00")
+    expect refuses(operator().get("/windows?open=true"), "open")
+    expect refuses(operator().post("/windows?dry_run=true", body), "dry_run")
+    expect refuses(operator().delete("/windows/patch-1?dry_run"), "dry_run")
+    expect listed("name") == `"patch-1" "patch-2"`
+  })
+}
+
 fn set_up_staff(name: Str) -> Customer {
   expect architect().patch("/model", bank).status() == 204
   expect edit_component("{name}-1", `{"type": "host"}`).status() == 204
@@ -962,6 +1171,9 @@ fn set_up_staff(name: Str) -> Customer {
   }
 
   _ = report(["db-1", "db-2", "switch"], "up")
+  expect book("{name}-patch", ["db-1"], "08:00-23:00", ["statements"]).status() == 201
+  expect book("{name}-swap", ["web-2"], "10:00-11:00").status() == 201
+  expect cancel("{name}-swap") == 204
   for path in ["/machines/db-1", "/components/payments", "/components/db-1/maintenance"] {
     expect operator().get(path).status() == 200
   }
@@ -970,7 +1182,8 @@ fn set_up_staff(name: Str) -> Customer {
     people: [architect(), operator(), monitor()],
     refused: [
       (architect(), "/reports"),
-      (operator(), "POST PUT PATCH DELETE /*"),
+      (architect(), "POST DELETE /windows/*"),
+      (operator(), "POST PUT PATCH DELETE /* except /windows/*"),
       (monitor(), "/* except /reports /healthz"),
     ],
   }

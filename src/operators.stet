@@ -110,7 +110,7 @@ spec fn asks_only(request: Request, names: [Str]) -> Bool {
 
 // The library ignores a parameter that it doesn't know, and the answer to the rest of a question
 // could pass for an all-clear.
-fn check_query(request: Request, names: [Str]) {
+pub fn check_query(request: Request, names: [Str]) {
   query = request.target().cut('?').1 else return
   for parameter in url.parse_query(query) {
     if not names.has(parameter.name) {

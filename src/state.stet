@@ -5,19 +5,22 @@ import server/saved_state { Tx }
 import server/store
 import ./access { Role }
 import ./estate
-import ./model { Component, ComponentType, Model }
+import ./model { Component, ComponentType, Kind, Model }
 import ./names { Name }
 import ./redundancy
 import ./reports { Report, Time }
+import ./windows { Schedule, Window }
 
 // The model's tables are private, so that `edit_model` is the only way to change them. `reports`
 // has each machine's latest report, which stays after it has expired. `deadlines` has when each
-// expires by the steady clock, whose readings mean nothing after a restart.
+// expires by the steady clock, whose readings mean nothing after a restart. `windows` is private
+// too, so that `book` is the only way to add one. It may still have some that have ended.
 pub type State {
   types: store.Table<Name, ComponentType> = store.Table(),
   components: store.Table<Name, Component> = store.Table(),
   pub reports: store.Table<Text, Report> = store.Table(),
   pub deadlines: store.Table<Text, MonotonicTime, store.Unsaved> = store.Table(),
+  windows: store.Table<Name, Frozen<Window>> = store.Table(),
 }
 
 pub State is store.Tables
@@ -48,6 +51,11 @@ pub fn State.is_machine(self, name: Str) -> Bool {
 
   component = @components.get(Name.of(name) else return false) else return false
   @types.get(component.type_name)?.kind == :machine
+}
+
+fn State.kind_of(self, name: Name) -> Kind? {
+  type_name = try @components.read(name, it => copy it.type_name)
+  @types.read(type_name, it => it.kind)
 }
 
 // Each entry replaces the whole definition of that name, or removes it if it's none.
@@ -98,11 +106,66 @@ pub fn State.resume_reports(edit self, now: Time) {
   }
 }
 
+// The time that a change judges windows by. The store's own stands still if the clock is set back a
+// little, and a window that began then wouldn't yet be open to the routes that read.
+pub fn time_of(tx: Tx) -> Moment { min(tx.now, Clock.now()) }
+
+// The windows that haven't ended.
+pub fn State.schedule(self, now: Moment) -> Schedule {
+  var schedule = Map.of_pairs(@windows.all().to_list())
+  schedule.retain((_, window) => not window.has_ended(now))
+  schedule
+}
+
+pub const max_windows = 500
+
+// Why a window can't be booked.
+pub type Refusal = invalid(field: Text, message: Text) | name_taken | too_many_windows
+
+pub fn State.book(edit self, name: Name, window: Window, now: Moment) fails Refusal {
+  @check_window(window, now)
+  others = @schedule(now)
+  if others.has(name) { fail Refusal.name_taken }
+  if others.size >= max_windows { fail Refusal.too_many_windows }
+
+  @remove_ended_windows(now)
+  @windows.insert(name, Frozen.of(window))
+}
+
+fn State.check_window(self, window: Window, now: Moment) {
+  if window.components.first_where(it => not @components.has(it)) is some(name) {
+    fail Refusal.invalid("components", "{name} isn't a component")
+  }
+
+  if window.accepts_outage.first_where(it => @kind_of(it) != :service) is some(name) {
+    fail Refusal.invalid("accepts_outage", "{name} isn't a service")
+  }
+
+  if window.ends_at <= max(window.starts_at, now) {
+    fail Refusal.invalid("ends_at", "it must be after both the start and now")
+  }
+}
+
+// Returns false if there's no such window.
+pub fn State.cancel(edit self, name: Name, now: Moment) -> Bool {
+  if not @schedule(now).has(name) { return false }
+  @windows.remove(name)
+  true
+}
+
+// A change that counts on their having ended calls this, or setting the clock back would bring them
+// back.
+fn State.remove_ended_windows(edit self, now: Moment) {
+  for (name, window) in @windows.all().to_list() {
+    if window.has_ended(now) { @windows.remove(name) }
+  }
+}
+
 pub State is saved_state.Stored {
   // This runs after every change, whichever route made it. If a rule is broken, nothing is saved.
   fn rules(before: State, after: State, edit tx: Tx) {
     // A new table won't compile until it's listed.
-    State { types, components, reports, deadlines } = after
+    State { types, components, reports, deadlines, windows } = after
 
     is_architect = tx.role == Role.architect.number
     by_architect = types.all_changes(before.types, (_, _, _) => is_architect)
@@ -120,6 +183,13 @@ pub State is saved_state.Stored {
     })
 
     tx.guard_rule("only a monitor moves a report's deadline", renewed_by_monitor)
+
+    by_operator = windows.all_changes(before.windows, (_, saved, new) => {
+      tx.role == Role.operator.number
+        or (new is none and saved is some(it) and it.ends_at <= tx.now)
+    })
+
+    tx.guard_rule("only an operator books or cancels a window", by_operator)
 
     of_machines =
       reports.all_changes(before.reports, (name, _, new) => new is none or after.is_machine(name))

@@ -39,6 +39,23 @@ test "only a monitor moves a report's deadline" {
     == (role is :monitor)
 }
 
+test "only an operator books or cancels a window, but anyone may remove one that has ended" {
+  (role, left) = (each(Role.all), each(0s, 1s))
+  window = Frozen.of(Window {
+    components: ["db-1"],
+    starts_at: Moment.epoch() - 1h,
+    ends_at: Moment.epoch() + left,
+    accepts_outage: [],
+    booked_by: "someone",
+  })
+
+  var before = one_machine()
+  before.windows.put("patch", window)
+  expect is_allowed(role, state => state.windows.put("patch", window)) == (role is :operator)
+  expect is_allowed(role, state => state.windows.remove("patch"), before)
+    == (role is :operator or left == 0s)
+}
+
 test "only a machine is reported on" {
   expect not is_allowed(:monitor, state => state.reports.put("db-2", report))
 }

@@ -1,0 +1,99 @@
+// The routes that book, cancel and list maintenance windows.
+import error
+import json { Json }
+import server/http { Request, Response }
+import server/verbs { Verbs }
+import ./access { Operator, Viewer }
+import ./names { Name }
+import ./operators { check_query }
+import ./state { database, time_of, Refusal }
+import ./windows { Window }
+
+pub fn add_routes(edit router: http.Router<Text>) {
+  // A window may accept the outage of 2,000 services.
+  router.with(http.Options { max_body: 1 << 20, cpu: 10s, memory: 768 << 20 }, group => {
+    group.read("GET /windows", list_windows)
+    group.write("POST /windows", book_window)
+  })
+
+  router.write("DELETE /windows/:name", cancel_window)
+}
+
+data WindowView is Json {
+  name: Name,
+  components: List<Name>,
+  starts_at: Moment,
+  ends_at: Moment,
+  accepts_outage: List<Name>,
+  booked_by: Text,
+}
+
+fn show(name: Name, window: Window) -> WindowView {
+  Window { components, starts_at, ends_at, accepts_outage, booked_by } = window
+  WindowView { name, components, starts_at, ends_at, accepts_outage, booked_by }
+}
+
+data Listing is Json { windows: List<WindowView> }
+
+fn list_windows(_: Viewer, request: Request) -> Listing {
+  check_query(request, [])
+  time = Clock.now()
+  database.read(request, state => {
+    shown = state.schedule(time).map((name, window) => show(name, window.value))
+    Listing { windows: shown.sorted_by(it => (it.starts_at, it.name[..])) }
+  })
+}
+
+type Components = List<Name> where 1 <= it.size <= 200, "must have 1 to 200 components"
+
+data Booking is Json {
+  name: Name,
+  components: Components,
+  starts_at: Moment?,
+  ends_at: Moment,
+  accepts_outage: List<Name> = [],
+}
+
+// The booking is checked in the change that saves it, so it's checked against every other one.
+fn book_window(operator: Operator, request: Request, booking: Booking) -> Response {
+  check_query(request, [])
+  database.write(request, operator.caller, (state, tx) => {
+    time = time_of(tx)
+    window = Window {
+      components: each_once(booking.components),
+      starts_at: booking.starts_at else time,
+      ends_at: booking.ends_at,
+      accepts_outage: each_once(booking.accepts_outage),
+      booked_by: tx.user_id,
+    }
+
+    state.book(booking.name, window, time) catch Refusal(refusal) { return refuse(refusal) }
+    http.json_of(201, show(booking.name, window))
+  })
+}
+
+fn each_once(sent: [Name]) -> List<Name> { Set.of(sent).keys().sorted() }
+
+// This has the form of the library's own errors.
+data RefusalView is Json { error: Text, message: Text, field: Text? = none }
+
+fn refuse(refusal: Refusal) -> Response {
+  shown = match refusal {
+    :invalid(field, message) => RefusalView { error: "invalid_window", message, field }
+    :name_taken => RefusalView { error: "name_taken", message: "another window has that name" }
+    :too_many_windows => RefusalView {
+      error: "too_many_windows",
+      message: "there can be at most {state.max_windows} windows",
+    }
+  }
+
+  http.json(if refusal is :invalid(_, _) { 422 } else { 409 }, json.encode(shown))
+}
+
+fn cancel_window(operator: Operator, request: Request, name: Name) -> Response {
+  check_query(request, [])
+  database.write(request, operator.caller, (state, tx) => {
+    if not state.cancel(name, time_of(tx)) { fail error.not_found() }
+    http.empty(204)
+  })
+}

@@ -1,0 +1,16 @@
+// Planned maintenance. A window is only a plan, so it never changes what's known of a machine.
+import ./names { Name }
+
+// Both lists are sorted, without repeats.
+pub data Window {
+  components: List<Name>,
+  starts_at: Moment,
+  ends_at: Moment,
+  accepts_outage: List<Name>,
+  booked_by: Text,
+}
+
+// Windows by name. One can have thousands of names, so they're shared and not copied.
+pub type Schedule = Map<Name, Frozen<Window>>
+
+pub fn Window.has_ended(self, now: Moment) -> Bool { @ends_at <= now }
