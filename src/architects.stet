@@ -4,7 +4,7 @@ import server/http { Request, Response }
 import server/verbs { Verbs }
 import ./access { Architect, Viewer }
 import ./model { Model, Problem }
-import ./state { database, ModelEdit }
+import ./state { database, time_of, ModelEdit }
 
 pub fn add_routes(edit router: http.Router<Text>) {
   // The heaviest model takes more than the default 256 MiB, to check or to show.
@@ -26,8 +26,8 @@ data Refusal is Json { error: Text, message: Text, field: Text }
 // The edit is checked in the change that saves it, so two that are each valid can't add up to one
 // that isn't. A response of 422 saves nothing.
 fn edit_model(architect: Architect, request: Request, changes: ModelEdit) -> Response {
-  database.write(request, architect.caller, (state, _) => {
-    state.edit_model(changes) catch Problem(problem) {
+  database.write(request, architect.caller, (state, tx) => {
+    state.edit_model(changes, time_of(tx)) catch Problem(problem) {
       refusal = Refusal { error: "invalid_model", message: problem.message, field: problem.field }
       return http.json(422, json.encode(refusal))
     }

@@ -1157,6 +1157,48 @@ test "the routes for windows take no query" {
   })
 }
 
+test "a component can't be removed until its window is cancelled or has ended" {
+  with_two_patches(() => {
+    expect edit_component("spare", `{"type": "host"}`).status() == 204
+    expect book("swap", ["spare"], "10:00-11:00").status() == 201
+    refusal = edit_component("spare", "null")
+    expect is_invalid(refusal, "components.spare") and refusal.text_at("message").contains("swap")
+    expect operator().get("/machines/spare").status() == 200
+
+    if each(false, true) { expect cancel("swap") == 204 } else { wait_until("11:00:00") }
+    expect edit_component("spare", "null").status() == 204
+    move_clock(-30m)
+    expect not listed("name").contains("swap")
+  })
+}
+
+test "what a window accepts the outage of has to stay a service" {
+  with_example(() => {
+    expect book("net", ["switch"], "10:00-11:00", ["payments"]).status() == 201
+    changes = each(`{"components": {"payments": null}}`, example.replace("service", "group"))
+    refusal = architect().patch("/model", changes)
+    expect refusal.status() == 422 and refusal.text_at("message").contains("window net")
+    expect cancel("net") == 204 and architect().patch("/model", changes).status() == 204
+  })
+}
+
+test "of a booking and the removal of its component, only one is saved" {
+  with_example(() => {
+    expect edit_component("spare", `{"type": "host"}`).status() == 204
+    statuses = simulate(only: [], () => tasks.map_index(2, i => {
+      reply = if i == 0 {
+        book("swap", ["spare"], "10:00-11:00")
+      } else {
+        edit_component("spare", "null")
+      }
+
+      reply.status()
+    }))
+
+    expect statuses == [201, 422] or statuses == [422, 204]
+  })
+}
+
 fn set_up_staff(name: Str) -> Customer {
   expect architect().patch("/model", bank).status() == 204
   expect edit_component("{name}-1", `{"type": "host"}`).status() == 204

@@ -64,9 +64,9 @@ pub data ModelEdit is Json {
   components: Map<Name, Component?> = Map(),
 }
 
-// Fails with a model.Problem if the result isn't a model that can be evaluated. The State is then
-// half edited, so the change has to be given up.
-pub fn State.edit_model(edit self, changes: ModelEdit) {
+// Fails with a model.Problem if the result isn't a model that can be evaluated, or lacks what a
+// window names. The State is then half edited, so the change has to be given up.
+pub fn State.edit_model(edit self, changes: ModelEdit, now: Moment) {
   claim if succeeds {
     any estate.compile(definitions) returned whole {
       @has_model(definitions) and redundancy.counts_once(whole)
@@ -81,6 +81,8 @@ pub fn State.edit_model(edit self, changes: ModelEdit) {
     if component is some(new) { @components.put(name, new) } else { @components.remove(name) }
   }
 
+  @check_windows_fit(now)
+  @remove_ended_windows(now)
   redundancy.check_counts(estate.compile(@model()))
 
   // A new machine mustn't inherit the report of an old one that had its name.
@@ -89,6 +91,29 @@ pub fn State.edit_model(edit self, changes: ModelEdit) {
     @reports.remove(name)
     @deadlines.remove(name)
   }
+}
+
+fn State.check_windows_fit(self, now: Moment) {
+  for name, window in @schedule(now) {
+    if @unknown_component(window.value) is some(it) {
+      fail model.component_problem(it, "the window {name} names it, so it can't be removed")
+    }
+
+    if @unknown_service(window.value) is some(it) {
+      fail model.component_problem(
+        it,
+        "the window {name} accepts its outage, so it must be a service",
+      )
+    }
+  }
+}
+
+fn State.unknown_component(self, window: Window) -> Name? {
+  copy window.components.first_where(name => not @components.has(name))
+}
+
+fn State.unknown_service(self, window: Window) -> Name? {
+  copy window.accepts_outage.first_where(name => @kind_of(name) != :service)
 }
 
 // At the start, only the wall clock can say how long each saved report has left. If it's been set
@@ -133,11 +158,11 @@ pub fn State.book(edit self, name: Name, window: Window, now: Moment) fails Refu
 }
 
 fn State.check_window(self, window: Window, now: Moment) {
-  if window.components.first_where(it => not @components.has(it)) is some(name) {
+  if @unknown_component(window) is some(name) {
     fail Refusal.invalid("components", "{name} isn't a component")
   }
 
-  if window.accepts_outage.first_where(it => @kind_of(it) != :service) is some(name) {
+  if @unknown_service(window) is some(name) {
     fail Refusal.invalid("accepts_outage", "{name} isn't a service")
   }
 

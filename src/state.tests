@@ -97,7 +97,8 @@ test "a report is removed when its machine is, or stops being a machine" {
         `{"components": {"db-1": null}}`,
         `{"types": {"host": {"kind": "group", "relations": {"a": "host"}, "health": "any of a"}}}`,
       )
-    )
+    ),
+    Moment.epoch(),
   )
   expect state.reports.size() == 0 and state.deadlines.size() == 0
 }
