@@ -4,10 +4,13 @@ import json { Json }
 import server/http { Request, Response }
 import server/verbs { Verbs }
 import ./access { Operator, Viewer }
+import ./forecast { Forecast, Outlook }
 import ./names { Name }
-import ./operators { check_query }
-import ./state { database, time_of, Refusal }
-import ./windows { Window }
+import ./operators { check_query, look, situation_at }
+import ./reports { Time }
+import ./situation { Situation }
+import ./state { database, time_of, Refusal, State }
+import ./windows { Schedule, Window }
 
 pub fn add_routes(edit router: http.Router<Text>) {
   // A window may accept the outage of 2,000 services.
@@ -26,27 +29,32 @@ data WindowView is Json {
   ends_at: Moment,
   accepts_outage: List<Name>,
   booked_by: Text,
+  conflicts: List<Name>,
+  at_risk: List<Name>,
 }
 
-fn show(name: Name, window: Window) -> WindowView {
+fn show(name: Name, window: Window, take outlook: Outlook) -> WindowView {
   Window { components, starts_at, ends_at, accepts_outage, booked_by } = window
-  WindowView { name, components, starts_at, ends_at, accepts_outage, booked_by }
+  Outlook { conflicts, at_risk } = take outlook
+  WindowView { name, components, starts_at, ends_at, accepts_outage, booked_by, conflicts, at_risk }
 }
 
 data Listing is Json { windows: List<WindowView> }
 
 fn list_windows(_: Viewer, request: Request) -> Listing {
-  check_query(request, [])
-  time = Clock.now()
-  database.read(request, state => {
-    shown = state.schedule(time).map((name, window) => show(name, window.value))
-    Listing { windows: shown.sorted_by(it => (it.starts_at, it.name[..])) }
-  })
+  look(request, :everything, (now, saved, time) => listing(now, saved.schedule(time), time))
+}
+
+fn listing(now: Situation, schedule: Schedule, time: Moment) -> Listing {
+  ahead = Forecast(now, schedule, time)
+  var shown = schedule.map((name, window) => show(name, window.value, ahead.outlook(window.value)))
+  shown.sort_by(it => (it.starts_at, it.name[..]))
+  Listing { windows: shown }
 }
 
 type Components = List<Name> where 1 <= it.size <= 200, "must have 1 to 200 components"
 
-data Booking is Json {
+pub data Booking is Json {
   name: Name,
   components: Components,
   starts_at: Moment?,
@@ -58,18 +66,23 @@ data Booking is Json {
 fn book_window(operator: Operator, request: Request, booking: Booking) -> Response {
   check_query(request, [])
   database.write(request, operator.caller, (state, tx) => {
-    time = time_of(tx)
-    window = Window {
-      components: each_once(booking.components),
-      starts_at: booking.starts_at else time,
-      ends_at: booking.ends_at,
-      accepts_outage: each_once(booking.accepts_outage),
-      booked_by: tx.user_id,
-    }
-
-    state.book(booking.name, window, time) catch Refusal(refusal) { return refuse(refusal) }
-    http.json_of(201, show(booking.name, window))
+    time = Time { wall: time_of(tx), steady: Clock.monotonic() }
+    booked = book(edit state, booking, tx.user_id, time) catch Refusal(it) { return refuse(it) }
+    http.json_of(201, booked)
   })
+}
+
+pub fn book(edit state: State, booking: Booking, operator: Str, time: Time) -> WindowView {
+  window = Window {
+    components: each_once(booking.components),
+    starts_at: booking.starts_at else time.wall,
+    ends_at: booking.ends_at,
+    accepts_outage: each_once(booking.accepts_outage),
+    booked_by: operator,
+  }
+
+  now = situation_at(state, :everything, time)
+  show(booking.name, window, state.book(booking.name, window, now, time.wall))
 }
 
 fn each_once(sent: [Name]) -> List<Name> { Set.of(sent).keys().sorted() }

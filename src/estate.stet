@@ -136,3 +136,5 @@ pub fn Estate.gates_beneath(self, name: Name) -> List<Size> {
 pub fn Estate.part(self, name: Str) -> read Part {
   @parts.get(name) else panic("only a component of the estate is asked about")
 }
+
+pub fn Estate.gates_of(self, names: [Name]) -> List<Size> { names.map(name => @part(name).gate) }

@@ -1199,6 +1199,46 @@ test "of a booking and the removal of its component, only one is saved" {
   })
 }
 
+test "a window that harms nothing has no conflicts and no risks" {
+  with_example(() => {
+    reply = book("patch-1", ["db-1"], "10:00-11:00")
+    expect ["accepts_outage", "conflicts", "at_risk"].all(field => reply.json_at(field) == "[]")
+  })
+}
+
+test "a machine that's down or unknown puts windows at risk, which is only a warning" {
+  with_two_patches(() => {
+    _ = if each(false, true) {
+      report(["db-3"], "down")
+    } else {
+      report(["db-3"], "up", ttl_seconds: 5)
+    }
+
+    wait(5s)
+    expect listed("at_risk") == `["payments"] ["payments"]` and listed("conflicts") == "[] []"
+    later = book("later", ["db-1"], "13:00-14:00")
+    expect later.status() == 201 and later.json_at("at_risk") == `["payments"]`
+    repair = book("repair", ["db-3"], "14:00-15:00")
+    expect repair.status() == 201 and repair.json_at("at_risk") == "[]"
+  })
+}
+
+fn let_payments_need(count: Str) {
+  expect architect().patch("/model", example.replace("2 of", "{count} of")).status() == 204
+}
+
+test "an edit that creates conflicts is taken, and a service that could never work has none" {
+  with_two_patches(() => {
+    let_payments_need("3")
+    expect listed("conflicts") == `["payments"] ["payments"]`
+    expect edit_component("spare", `{"type": "host"}`).status() == 204
+    expect book("swap", ["spare"], "10:00-11:00").status() == 201
+    expect listed("conflicts") == `["payments"] [] ["payments"]`
+    let_payments_need("4")
+    expect listed("conflicts") == "[] [] []" and listed("at_risk") == "[] [] []"
+  })
+}
+
 fn set_up_staff(name: Str) -> Customer {
   expect architect().patch("/model", bank).status() == 204
   expect edit_component("{name}-1", `{"type": "host"}`).status() == 204

@@ -32,7 +32,7 @@ fn list_services(_: Viewer, request: Request) -> views.Overview {
     any situation_at(_, scope, _) returned now { scope is :everything and result.is_true_of(now) }
   }
 
-  look(request, :everything, (now, _) => views.overview(now))
+  look(request, :everything, (now, _, _) => views.overview(now))
 }
 
 // This tries the failure of each of the component's machines. On the whole model, it would follow
@@ -45,7 +45,7 @@ fn show_component(_: Viewer, request: Request, name: Name) -> views.ComponentVie
     }
   }
 
-  look(request, :beneath(name), (now, _) => views.component(now, name))
+  look(request, :beneath(name), (now, _, _) => views.component(now, name))
 }
 
 fn show_maintenance(_: Viewer, request: Request, name: Name) -> views.Maintenance {
@@ -56,7 +56,7 @@ fn show_maintenance(_: Viewer, request: Request, name: Name) -> views.Maintenanc
     }
   }
 
-  look(request, :everything, (now, _) => views.maintenance(now, name))
+  look(request, :everything, (now, _, _) => views.maintenance(now, name))
 }
 
 fn show_machine(_: Viewer, request: Request, name: Name) -> views.MachineView {
@@ -67,7 +67,7 @@ fn show_machine(_: Viewer, request: Request, name: Name) -> views.MachineView {
     }
   }
 
-  look(request, :everything, (now, saved) => views.machine(now, name, saved.reports.get(name)))
+  look(request, :everything, (now, saved, _) => views.machine(now, name, saved.reports.get(name)))
 }
 
 type PageSize = Int where 1 <= it <= 200
@@ -96,7 +96,7 @@ fn list_single_points(_: Viewer, request: Request, wanted: Wanted) -> views.Sing
     }
   }
 
-  look(request, :everything, parameters: wanted_parameters, (now, _) => {
+  look(request, :everything, parameters: wanted_parameters, (now, _, _) => {
     name = wanted.without else return views.single_points(now, wanted.after, wanted.limit)
     views.single_points(views.without(now, name), wanted.after, wanted.limit)
   })
@@ -119,14 +119,14 @@ pub fn check_query(request: Request, names: [Str]) {
   }
 }
 
-type Scope = everything | beneath(Name)
+pub type Scope = everything | beneath(Name)
 
 // `parameters` names those of the query that the route reads. Any other gets 400.
-fn look<R: Copy + Owned>(
+pub fn look<R: Copy + Owned>(
   request: Request,
   scope: Scope,
   parameters: [Str] = [],
-  view: pure fn(Situation, State) -> R fails error.Error,
+  view: pure fn(Situation, State, Moment) -> R fails error.Error,
 ) -> R {
   // Every report is judged by the clocks' readings during this request.
   claim before situation_at(state, _, time) {
@@ -138,10 +138,10 @@ fn look<R: Copy + Owned>(
   check_query(request, parameters)
   saved = database.state()
   time = Time.now()
-  request.compute(() => view(situation_at(saved.value, scope, time), saved.value))
+  request.compute(() => view(situation_at(saved.value, scope, time), saved.value, time.wall))
 }
 
-fn situation_at(saved: State, scope: Scope, time: Time) -> Situation {
+pub fn situation_at(saved: State, scope: Scope, time: Time) -> Situation {
   claim is_as_of(result, saved, scope, time)
 
   definitions = match scope {

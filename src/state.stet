@@ -5,10 +5,12 @@ import server/saved_state { Tx }
 import server/store
 import ./access { Role }
 import ./estate
+import ./forecast { Forecast, Outlook }
 import ./model { Component, ComponentType, Kind, Model }
 import ./names { Name }
 import ./redundancy
 import ./reports { Report, Time }
+import ./situation { Situation }
 import ./windows { Schedule, Window }
 
 // The model's tables are private, so that `edit_model` is the only way to change them. `reports`
@@ -147,14 +149,19 @@ pub const max_windows = 500
 // Why a window can't be booked.
 pub type Refusal = invalid(field: Text, message: Text) | name_taken | too_many_windows
 
-pub fn State.book(edit self, name: Name, window: Window, now: Moment) fails Refusal {
-  @check_window(window, now)
-  others = @schedule(now)
-  if others.has(name) { fail Refusal.name_taken }
-  if others.size >= max_windows { fail Refusal.too_many_windows }
+pub fn State.book(edit self, name: Name, window: Window, now: Situation, time: Moment) -> Outlook
+    fails Refusal {
+  @check_window(window, time)
+  var schedule = @schedule(time)
+  if schedule.has(name) { fail Refusal.name_taken }
+  if schedule.size >= max_windows { fail Refusal.too_many_windows }
 
-  @remove_ended_windows(now)
-  @windows.insert(name, Frozen.of(window))
+  schedule[name] = Frozen.of(window)
+  ahead = Forecast(now, schedule, max(window.starts_at, time), window.ends_at)
+
+  @remove_ended_windows(time)
+  @windows.insert(name, schedule[name])
+  ahead.outlook(window)
 }
 
 fn State.check_window(self, window: Window, now: Moment) {

@@ -238,7 +238,7 @@ pub fn maintenance(now: Situation, name: Name) -> Maintenance {
   }
 
   during = without(now, name)
-  services = now.services_above(name).map(service => {
+  services = now.services_above([name]).map(service => {
     Effect {
       name: service,
       health_now: now.health_of(service),
@@ -282,7 +282,7 @@ pub fn machine(now: Situation, name: Name, last_report: Report?) -> MachineView 
 
   if find(now, name).kind is not :machine { fail error.not_found() }
   state = now.status_of(name)
-  above = now.services_above(name)
+  above = now.services_above([name])
   is_blamed = if state is :up {
     Map<Name, Bool>()
   } else {

@@ -14,3 +14,5 @@ pub data Window {
 pub type Schedule = Map<Name, Frozen<Window>>
 
 pub fn Window.has_ended(self, now: Moment) -> Bool { @ends_at <= now }
+
+pub fn Window.is_open(self, moment: Moment) -> Bool { @starts_at <= moment < @ends_at }

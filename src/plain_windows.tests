@@ -1,0 +1,75 @@
+// Random windows, and a plain version of what they would do. It follows the ticket's words, and
+// tries every minute. Times are whole minutes, and few enough that windows often start or end
+// together.
+import random { Rng }
+import ./names { Name }
+import ./plain { hosts, pools, services, World }
+import ./windows { Schedule, Window }
+
+pub fn minute(count: Int) -> Moment { Moment.epoch() + 1m * count }
+
+// It hasn't ended by minute 0, but may have started.
+pub fn draw_window(edit rng: Rng) -> Window {
+  names = hosts + hosts + pools + services
+  components = List.filled_by(rng.between(1, 2), _ => copy names[rng.below(names.size)])
+  start = rng.between(-2, 6)
+  var accepts_outage = List<Name>()
+  for service in services {
+    if rng.chance(0.3) { accepts_outage.push(service) }
+  }
+
+  Window {
+    components: Set.of(components).keys().sorted(),
+    starts_at: minute(start),
+    ends_at: minute(max(start, 0) + rng.between(1, 5)),
+    accepts_outage,
+    booked_by: "olga",
+  }
+}
+
+pub fn draw_schedule(edit rng: Rng) -> Schedule {
+  Map.of_pairs(List.filled_by(rng.below(7), i => (Name("w{i}"), Frozen.of(draw_window(edit rng)))))
+}
+
+pub fn open_at(schedule: Schedule, moment: Moment) -> List<Name> {
+  schedule.keys()
+    .filter(name => schedule[name].starts_at <= moment < schedule[name].ends_at)
+    .sorted()
+}
+
+pub fn out_at(schedule: Schedule, moment: Moment) -> List<Name> {
+  open_at(schedule, moment).flat_map(name => schedule[name].components)
+}
+
+pub fn is_excused(schedule: Schedule, moment: Moment, service: Name) -> Bool {
+  open_at(schedule, moment).any(name => schedule[name].accepts_outage.has(service))
+}
+
+// From minute 0 on.
+pub fn minutes_of(window: Window) -> List<Moment> {
+  List.filled_by(12, i => minute(i)).filter(it => window.starts_at <= it < window.ends_at)
+}
+
+fn considered(world: World, window: Window) -> List<Name> {
+  services.filter(service => {
+    world.is_up(service, []) and window.components.any(it => world.beneath(service).has(it))
+  })
+}
+
+pub fn conflicts_at(
+  world: World,
+  schedule: Schedule,
+  window: Window,
+  moments: [Moment],
+) -> List<Name> {
+  considered(world, window).filter(service => moments.any(moment => {
+    not world.is_up(service, out_at(schedule, moment)) and not is_excused(schedule, moment, service)
+  }))
+}
+
+pub fn at_risk(world: World, schedule: Schedule, window: Window) -> List<Name> {
+  considered(world, window).filter(service => minutes_of(window).any(moment => {
+    world.health(service, out_at(schedule, moment)) is not :healthy
+      and not is_excused(schedule, moment, service)
+  }))
+}
