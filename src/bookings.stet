@@ -87,8 +87,15 @@ pub fn book(edit state: State, booking: Booking, operator: Str, time: Time) -> W
 
 fn each_once(sent: [Name]) -> List<Name> { Set.of(sent).keys().sorted() }
 
-// This has the form of the library's own errors.
-data RefusalView is Json { error: Text, message: Text, field: Text? = none }
+// This has the form of the library's own errors, with more fields for a conflict.
+data RefusalView is Json {
+  error: Text,
+  message: Text,
+  field: Text? = none,
+  at: Moment? = none,
+  services: List<Name>? = none,
+  windows: List<Name>? = none,
+}
 
 fn refuse(refusal: Refusal) -> Response {
   shown = match refusal {
@@ -97,6 +104,13 @@ fn refuse(refusal: Refusal) -> Response {
     :too_many_windows => RefusalView {
       error: "too_many_windows",
       message: "there can be at most {state.max_windows} windows",
+    }
+    :conflict(it) => RefusalView {
+      error: "conflict",
+      message: "a service would be down, and no open window accepts that",
+      at: it.at,
+      services: it.services,
+      windows: it.windows,
     }
   }
 

@@ -119,3 +119,21 @@ pub fn Forecast.outlook(self, window: Window) -> Outlook {
     at_risk: dependents.filter(service => first_loss(@as_reported, service, window) is not none),
   }
 }
+
+// `services` is a window's conflicts at that moment, and `windows` is the others then open that
+// name a component on which one of those depends. Both are in order of name.
+pub data Conflict { at: Moment, services: List<Name>, windows: List<Name> }
+
+// `others` is the rest of the schedule.
+pub fn Forecast.first_conflict(self, window: Window, others: Schedule) -> Conflict? {
+  dependents = @now.services_above(window.components)
+  at = try dependents.filter_map(service => first_loss(@if_all_up, service, window)).min()
+  services = dependents.filter(service => first_loss(@if_all_up, service, window) == at)
+  lost = Set.of(services)
+  involved = others.keys().filter(name => {
+    other = others[name]
+    other.is_open(at) and @now.services_above(other.components).any(service => lost.has(service))
+  })
+
+  Conflict { at, services, windows: involved.sorted() }
+}

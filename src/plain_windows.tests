@@ -2,6 +2,7 @@
 // tries every minute. Times are whole minutes, and few enough that windows often start or end
 // together.
 import random { Rng }
+import ./forecast { Conflict }
 import ./names { Name }
 import ./plain { hosts, pools, services, World }
 import ./windows { Schedule, Window }
@@ -72,4 +73,31 @@ pub fn at_risk(world: World, schedule: Schedule, window: Window) -> List<Name> {
     world.health(service, out_at(schedule, moment)) is not :healthy
       and not is_excused(schedule, moment, service)
   }))
+}
+
+pub fn first_conflict(world: World, schedule: Schedule, name: Name) -> Conflict? {
+  window = schedule[name].value
+  for at in minutes_of(window) {
+    lost = conflicts_at(world, schedule, window, [at])
+    if lost.is_empty() { continue }
+    needed = lost.flat_map(service => world.beneath(service).keys())
+    involved = open_at(schedule, at).filter(other => {
+      other != name and schedule[other].components.any(it => needed.has(it))
+    })
+
+    return Conflict { at, services: lost, windows: involved }
+  }
+
+  none
+}
+
+// Every outage that no open window accepts, with every other machine up, whatever it depends on.
+pub fn outages(world: World, schedule: Schedule) -> List<(Moment, Name)> {
+  List.filled_by(12, i => minute(i)).flat_map(moment => {
+    services
+      .filter(
+        it => not world.is_up(it, out_at(schedule, moment)) and not is_excused(schedule, moment, it)
+      )
+      .map(service => (moment, service))
+  })
 }

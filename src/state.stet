@@ -5,7 +5,7 @@ import server/saved_state { Tx }
 import server/store
 import ./access { Role }
 import ./estate
-import ./forecast { Forecast, Outlook }
+import ./forecast { Conflict, Forecast, Outlook }
 import ./model { Component, ComponentType, Kind, Model }
 import ./names { Name }
 import ./redundancy
@@ -147,17 +147,23 @@ pub fn State.schedule(self, now: Moment) -> Schedule {
 pub const max_windows = 500
 
 // Why a window can't be booked.
-pub type Refusal = invalid(field: Text, message: Text) | name_taken | too_many_windows
+pub type Refusal =
+  | invalid(field: Text, message: Text)
+  | name_taken
+  | too_many_windows
+  | conflict(Conflict)
 
 pub fn State.book(edit self, name: Name, window: Window, now: Situation, time: Moment) -> Outlook
     fails Refusal {
   @check_window(window, time)
-  var schedule = @schedule(time)
-  if schedule.has(name) { fail Refusal.name_taken }
-  if schedule.size >= max_windows { fail Refusal.too_many_windows }
+  others = @schedule(time)
+  if others.has(name) { fail Refusal.name_taken }
+  if others.size >= max_windows { fail Refusal.too_many_windows }
 
+  var schedule = copy others
   schedule[name] = Frozen.of(window)
   ahead = Forecast(now, schedule, max(window.starts_at, time), window.ends_at)
+  if ahead.first_conflict(window, others) is some(conflict) { fail Refusal.conflict(conflict) }
 
   @remove_ended_windows(time)
   @windows.insert(name, schedule[name])

@@ -1,5 +1,8 @@
-// These tests break each rule in `State.rules` on purpose. The routes never do, so nothing else
+// The first tests break each rule in `State.rules` on purpose. The routes never do, so nothing else
 // would notice if a rule were weakened or removed.
+import random
+import ./plain { draw_world, hosts }
+import ./plain_windows { at_risk, draw_window, first_conflict, minute, outages }
 
 const report = reports.receive(none, :up, Moment.epoch(), 60s, Moment.epoch())
 
@@ -101,4 +104,33 @@ test "a report is removed when its machine is, or stops being a machine" {
     Moment.epoch(),
   )
   expect state.reports.size() == 0 and state.deadlines.size() == 0
+}
+
+// Cancellations leave conflicts behind, which the later bookings then meet.
+test "a booking is refused just as the plain version says, and never adds an outage" (seed: u64) {
+  set_time_limit(120s)
+  var rng = random.new(seed), state = State {}
+  world = draw_world(edit rng, hosts, [:up, :up, :up, :down, :unknown])
+  for name, definition in world.as_model().types { state.types.put(name, definition) }
+  for name, component in world.as_model().components { state.components.put(name, component) }
+
+  now = situation.observe(estate.compile(state.model()), name => world.statuses[name])
+  for i in 0..12 {
+    if rng.chance(0.3) { _ = state.cancel("w{rng.below(i + 1)}", minute(0)) }
+    (name, window) = (Name("w{i}"), draw_window(edit rng))
+    before = state.schedule(minute(0))
+    var wanted = copy before
+    wanted[name] = Frozen.of(window)
+    conflict = first_conflict(world, wanted, name)
+    outlook = state.book(name, window, now, minute(0)) catch refusal {
+      expect refusal is :conflict(it) and conflict == it
+      expect state.schedule(minute(0)) == before
+      continue
+    }
+
+    expect conflict is none and state.schedule(minute(0)) == wanted
+    expect outlook == Outlook { conflicts: [], at_risk: at_risk(world, wanted, window) }
+    earlier = outages(world, before)
+    expect outages(world, wanted).all(outage => earlier.has(outage))
+  }
 }
