@@ -17,6 +17,7 @@ import ./sketches { hosts_up_to, switched_nodes }
 import ./situation
 import ./estate
 import ./views
+import ./windows { OpenWindows }
 
 with scenarios
 
@@ -888,7 +889,7 @@ fn expect_every_route(world: World, asked: Name) {
   expect operator().get("/single-points").body == json.encode(views.single_points(now, "", 100))
   expect operator().get("/single-points?without={asked}").body
     == json.encode(views.single_points(now.without(asked), "", 100))
-  expect maintenance(asked).body == json.encode(views.maintenance(now, asked))
+  expect maintenance(asked).body == json.encode(views.maintenance(now, OpenWindows {}, asked))
   for name in plain.services + [asked] {
     shown = operator().get("/components/{name}")
     expect shown.text_at("health") == world.health(name).name
@@ -1322,6 +1323,33 @@ test "whatever fails, two bookings that conflict aren't both saved, and one is k
     for i, reply in replies {
       if reply.end is :status(201) { expect listed("name") == json.quote("patch-{i}") }
     }
+  })
+}
+
+test "maintenance allows for the windows that are open, whatever outages they accept" {
+  with_example(() => {
+    accepted: List<Str> = if each(false, true) { ["payments"] } else { [] }
+    expect book("urgent", ["db-1"], "-09:30", accepted).status() == 201
+    expect book("later", ["ledger-c"], "10:00-11:00").status() == 201
+    during = maintenance("db-2")
+    expect during.json_at("is_safe") == "false" and during.json_at("windows") == `["urgent"]`
+    expect during.json_at("services")
+      == `[{"name":"payments","health_now":"healthy","health_during":"down"}]`
+    expect maintenance("db-1").json_at("is_safe") == "true"
+
+    wait_until("09:30:00")
+    between = maintenance("db-2")
+    expect between.json_at("is_safe") == "true" and between.json_at("windows") == "[]"
+    wait_until("10:00:00")
+    expect maintenance("db-2").json_at("is_safe") == "false"
+  })
+}
+
+test "a window with no start is open at once, even just after the clock is set back" {
+  with_example(() => {
+    move_clock(each(-30s, -10m))
+    expect book("urgent", ["db-1"], "-09:30").status() == 201
+    expect maintenance("db-2").json_at("windows") == `["urgent"]`
   })
 }
 

@@ -56,7 +56,11 @@ fn show_maintenance(_: Viewer, request: Request, name: Name) -> views.Maintenanc
     }
   }
 
-  look(request, :everything, (now, _, _) => views.maintenance(now, name))
+  look(
+    request,
+    :everything,
+    (now, saved, time) => views.maintenance(now, saved.open_windows(time), name),
+  )
 }
 
 fn show_machine(_: Viewer, request: Request, name: Name) -> views.MachineView {

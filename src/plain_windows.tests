@@ -5,7 +5,7 @@ import random { Rng }
 import ./forecast { Conflict }
 import ./names { Name }
 import ./plain { hosts, pools, services, World }
-import ./windows { Schedule, Window }
+import ./windows { OpenWindows, Schedule, Window }
 
 pub fn minute(count: Int) -> Moment { Moment.epoch() + 1m * count }
 
@@ -100,4 +100,8 @@ pub fn outages(world: World, schedule: Schedule) -> List<(Moment, Name)> {
       )
       .map(service => (moment, service))
   })
+}
+
+pub fn open_windows(schedule: Schedule, moment: Moment) -> OpenWindows {
+  OpenWindows { names: open_at(schedule, moment), components: Set.of(out_at(schedule, moment)) }
 }

@@ -101,6 +101,13 @@ pub fn Situation.without(self, name: Name) -> Situation {
   Situation(@estate, statuses)
 }
 
+pub fn Situation.without_all(self, names: [Name]) -> Situation {
+  var statuses = copy @statuses
+  for gate in @estate.gates_of(names) { statuses[gate] = :down }
+
+  Situation(@estate, statuses)
+}
+
 pub fn Situation.health_of(self, name: Name) -> Health {
   claim @has_health(name, result)
 

@@ -11,7 +11,7 @@ import ./names { Name }
 import ./redundancy
 import ./reports { Report, Time }
 import ./situation { Situation }
-import ./windows { Schedule, Window }
+import ./windows { OpenWindows, Schedule, Window }
 
 // The model's tables are private, so that `edit_model` is the only way to change them. `reports`
 // has each machine's latest report, which stays after it has expired. `deadlines` has when each
@@ -143,6 +143,8 @@ pub fn State.schedule(self, now: Moment) -> Schedule {
   schedule.retain((_, window) => not window.has_ended(now))
   schedule
 }
+
+pub fn State.open_windows(self, now: Moment) -> OpenWindows { windows.open_at(@schedule(now), now) }
 
 pub const max_windows = 500
 

@@ -8,6 +8,7 @@ import ./names { Name }
 import ./reports { Report, Status }
 import ./risks { Risks }
 import ./situation { Situation }
+import ./windows { OpenWindows }
 
 pub data Failure { machine: Name, state: Status }
 
@@ -207,8 +208,14 @@ fn services_among(now: Situation, gates: Set<Size>) -> List<Name> {
 
 pub data Effect { name: Name, health_now: Health, health_during: Health }
 
-// It's safe if every service that depends on the component would be healthy without it.
-pub data Maintenance is Json { component: Name, is_safe: Bool, services: List<Effect> }
+// It's safe if every service that depends on the component would be healthy without it, and
+// without the components of `windows`, which are those that are open.
+pub data Maintenance is Json {
+  component: Name,
+  is_safe: Bool,
+  services: List<Effect>,
+  windows: List<Name>,
+}
 
 pub spec fn Maintenance.is_true_of(self, now: Situation) -> Bool {
   during = now.statuses_without(@component)
@@ -225,7 +232,7 @@ pub spec fn Maintenance.is_true_of(self, now: Situation) -> Bool {
     }
 }
 
-pub fn maintenance(now: Situation, name: Name) -> Maintenance {
+pub fn maintenance(now: Situation, open: OpenWindows, name: Name) -> Maintenance {
   claim if succeeds { result.component == name and result.is_true_of(now) }
 
   // What's called safe never costs a service its health, even one that isn't listed.
@@ -237,7 +244,8 @@ pub fn maintenance(now: Situation, name: Name) -> Maintenance {
     }
   }
 
-  during = without(now, name)
+  _ = find(now, name)
+  during = now.without_all(open.components.keys() + [name])
   services = now.services_above([name]).map(service => {
     Effect {
       name: service,
@@ -250,6 +258,7 @@ pub fn maintenance(now: Situation, name: Name) -> Maintenance {
     component: name,
     is_safe: services.all(service => service.health_during is :healthy),
     services: services.sorted_by(service => Int(service.health_during)),
+    windows: open.names,
   }
 }
 

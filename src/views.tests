@@ -5,6 +5,7 @@ import ./blame { expect_right_causes }
 import ./estate
 import ./model { Model }
 import ./plain { draw_world, hosts, pools, services, World }
+import ./plain_windows { draw_schedule, minute, open_windows }
 import ./sketches { hosts_up_to }
 
 fn World.observe(self, definitions: Model) -> Situation {
@@ -101,7 +102,7 @@ fn expect_single_points(world: World, now: Situation, limit: Int) {
 fn expect_maintenance(world: World, now: Situation) {
   healths = Map.of(services, name => (name, world.health(name)))
   for name in hosts + pools + services {
-    shown = maintenance(now, name)
+    shown = maintenance(now, OpenWindows {}, name)
     during = Map.of(services, service => (service, world.health(service, [name])))
     effects = world.dependents(name, service => during[service]).map(service => {
       Effect { name: service, health_now: healths[service], health_during: during[service] }
@@ -115,6 +116,20 @@ fn expect_maintenance(world: World, now: Situation) {
       expect (effect?.health_during else healths[service]) == during[service]
       if shown.is_safe and healths[service] is :healthy { expect during[service] is :healthy }
     }
+  }
+}
+
+fn expect_maintenance_with_windows(world: World, now: Situation, open: OpenWindows) {
+  for name in hosts + pools + services {
+    shown = maintenance(now, open, name)
+    during = Map.of(services, it => (it, world.health(it, open.components.keys() + [name])))
+    effects = world.dependents(name, service => during[service]).map(service => {
+      Effect { name: service, health_now: world.health(service), health_during: during[service] }
+    })
+
+    expect shown.services == effects and shown.windows == open.names
+    expect shown.is_safe == effects.all(effect => effect.health_during is :healthy)
+    if shown.is_safe { expect maintenance(now, OpenWindows {}, name).is_safe }
   }
 }
 
@@ -155,6 +170,7 @@ fn compare(seed: u64) -> Health {
   expect_single_points(world, now, limit: rng.between(1, 6))
   expect_maintenance(world, now)
   expect_causes(world, now, edit rng)
+  expect_maintenance_with_windows(world, now, open_windows(draw_schedule(edit rng), minute(0)))
   now.health_of("x")
 }
 

@@ -16,3 +16,11 @@ pub type Schedule = Map<Name, Frozen<Window>>
 pub fn Window.has_ended(self, now: Moment) -> Bool { @ends_at <= now }
 
 pub fn Window.is_open(self, moment: Moment) -> Bool { @starts_at <= moment < @ends_at }
+
+// The windows that are open at one moment, in order of name, and the components that they name.
+pub data OpenWindows { names: List<Name> = [], components: Set<Name> = Set() }
+
+pub fn open_at(schedule: Schedule, moment: Moment) -> OpenWindows {
+  open = schedule.keys().filter(name => schedule[name].is_open(moment)).sorted()
+  OpenWindows { components: Set.of(open.flat_map(name => schedule[name].components)), names: open }
+}
