@@ -12,12 +12,13 @@ import server/scenarios {
 import ./model { Model }
 import ./names { Name }
 import ./plain { draw_world, hosts, pools, World }
+import ./plain_windows { draw_window, minute }
 import ./reports { Observation, Report }
 import ./sketches { hosts_up_to, switched_nodes }
 import ./situation
 import ./estate
 import ./views
-import ./windows { OpenWindows }
+import ./windows { Schedule }
 
 with scenarios
 
@@ -539,12 +540,14 @@ test "an outage is shown with its causes, and with what each condition has and n
   with_bank(() => {
     _ = report(["db-1", "db-2", "switch", "web-1"], "up")
     _ = report(["web-2", "web-3"], "down")
-    causes = `[{"machine":"web-2","state":"down"},{"machine":"web-3","state":"down"}]`
+    causes = `[{"machine":"web-2","state":"down","in_maintenance":false},`
+      + `{"machine":"web-3","state":"down","in_maintenance":false}]`
     expect operator().get("/services").json_at("services.0.causes") == causes
 
     payments = operator().get("/components/payments")
     expect payments.text_at("health") == "down" and payments.json_at("causes") == causes
-    expect payments.json_at("other_failures") == `[{"machine":"db-3","state":"unknown"}]`
+    expect payments.json_at("other_failures")
+      == `[{"machine":"db-3","state":"unknown","in_maintenance":false}]`
     expect payments.json_at("conditions.0")
       == `{"condition":"2 of databases.host","needed":2,"working":2,"unknown":1}`
     expect payments.json_at("conditions.1")
@@ -609,7 +612,8 @@ test "a switch whose report has expired is the only cause of the doubt" {
     wait(5s)
     services = operator().get("/services")
     expect services.text_at("services.0.health") == "unknown"
-    expect services.json_at("services.0.causes") == `[{"machine":"sw","state":"unknown"}]`
+    expect services.json_at("services.0.causes")
+      == `[{"machine":"sw","state":"unknown","in_maintenance":false}]`
   })
 }
 
@@ -882,24 +886,67 @@ fn send_random_report(
 }
 
 // views.tests compares the views with the plain version. This checks that each route gives its view
-// the whole model and the right states.
-fn expect_every_route(world: World, asked: Name) {
+// the whole model, and the right states and windows.
+fn expect_every_route(world: World, schedule: Schedule, asked: Name) {
+  open = plain_windows.open_windows(schedule, minute(0))
   now = situation.observe(estate.compile(world.as_model()), name => world.statuses[name])
-  expect operator().get("/services").body == json.encode(views.overview(now))
+  expect operator().get("/services").body == json.encode(views.overview(now, open))
   expect operator().get("/single-points").body == json.encode(views.single_points(now, "", 100))
   expect operator().get("/single-points?without={asked}").body
     == json.encode(views.single_points(now.without(asked), "", 100))
-  expect maintenance(asked).body == json.encode(views.maintenance(now, OpenWindows {}, asked))
+  expect maintenance(asked).body == json.encode(views.maintenance(now, open, asked))
   for name in plain.services + [asked] {
     shown = operator().get("/components/{name}")
     expect shown.text_at("health") == world.health(name).name
-    expect shown.body == json.encode(views.component(now, name))
+    expect shown.body == json.encode(views.component(now, open, name))
   }
 
   for host in hosts {
     shown = json.decode<views.MachineView>(operator().get("/machines/{host}").body)
     expect shown.state == world.statuses[host]
-    expect shown == views.machine(now, host, shown.last_report)
+    expect shown == views.machine(now, open, host, shown.last_report)
+  }
+}
+
+// In `schedule`, it's always minute 0, which is `origin` by the server's clock.
+fn book_or_cancel(edit rng: random.Rng, world: World, edit schedule: Schedule, origin: Moment) {
+  name = Name("w{rng.below(8)}")
+  if schedule.swap_remove(name) is not none {
+    expect cancel(name) == 204
+    return
+  }
+
+  window = draw_window(edit rng)
+  fields = json.object()
+    .put("name", name)
+    .put("components", window.components)
+    .put("starts_at", origin + (window.starts_at - minute(0)))
+    .put("ends_at", origin + (window.ends_at - minute(0)))
+    .put("accepts_outage", window.accepts_outage)
+  reply = operator().post("/windows", fields.finish())
+  schedule[name] = Frozen.of(window)
+  if plain_windows.first_conflict(world, schedule, name) is some(it) {
+    expect is_turned_down(reply, "conflict")
+    expect reply.json_at("services") == json.encode(it.services)
+    expect reply.json_at("windows") == json.encode(it.windows)
+    _ = schedule.swap_remove(name)
+  } else {
+    expect reply.status() == 201
+  }
+}
+
+fn expect_listing(world: World, schedule: Schedule) {
+  in_order = schedule.keys().sorted().sorted_by(name => schedule[name].starts_at)
+  reply = operator().get("/windows")
+  expect reply.int_at("windows.size") == schedule.size
+  for i, name in in_order {
+    window = schedule[name].value
+    conflicts =
+      plain_windows.conflicts_at(world, schedule, window, plain_windows.minutes_of(window))
+    expect reply.text_at("windows.{i}.name") == name
+    expect reply.json_at("windows.{i}.conflicts") == json.encode(conflicts)
+    expect reply.json_at("windows.{i}.at_risk")
+      == json.encode(plain_windows.at_risk(world, schedule, window))
   }
 }
 
@@ -918,12 +965,16 @@ test "every route follows the reports, through edits, restarts and the passing o
 ) {
   set_time_limit(120s)
   with_server(() => {
-    var rng = random.new(seed), kept = Map<Name, PlainReport>(), now = 0
+    var rng = random.new(seed), kept = Map<Name, PlainReport>(), schedule = Schedule(), now = 0
     began = Clock.now()
     wait(1s)
     var world = save_random_model(edit rng)
     for _ in 0..6 {
       for _ in 0..rng.below(8) { send_random_report(edit rng, edit kept, began, now) }
+      for _ in 0..rng.below(4) {
+        book_or_cancel(edit rng, world, edit schedule, began + Duration.from_seconds(now))
+      }
+
       match rng.below(5) {
         0 => world = save_random_model(edit rng)
         1 => {
@@ -934,6 +985,7 @@ test "every route follows the reports, through edits, restarts and the passing o
           minutes = rng.between(1, 2)
           wait(1m * minutes)
           now += 60 * minutes
+          schedule = plain_windows.after(schedule, 1m * minutes)
         }
       }
 
@@ -944,7 +996,8 @@ test "every route follows the reports, through edits, restarts and the passing o
         }
       }
 
-      expect_every_route(world, asked: (hosts + pools + plain.services)[rng.below(10)])
+      expect_listing(world, schedule)
+      expect_every_route(world, schedule, asked: (hosts + pools + plain.services)[rng.below(10)])
     }
   })
 }
@@ -1350,6 +1403,40 @@ test "a window with no start is open at once, even just after the clock is set b
     move_clock(each(-30s, -10m))
     expect book("urgent", ["db-1"], "-09:30").status() == 201
     expect maintenance("db-2").json_at("windows") == `["urgent"]`
+  })
+}
+
+fn in_maintenance(machine: Str) -> Bool {
+  json.decode<Bool>(operator().get("/machines/{machine}").json_at("in_maintenance"))
+}
+
+test "an open window marks its machines, and health still goes by the reports alone" {
+  with_example(() => {
+    expect book("urgent", ["db-1"], "-09:30").status() == 201
+    expect operator().get("/machines/db-1").text_at("state") == "up" and in_maintenance("db-1")
+    expect overview() == "payments healthy"
+    expect machines_at(operator().get("/single-points"), "single_points") == ["switch"]
+
+    _ = report(["db-1", "db-2"], "down")
+    causes = `[{"machine":"db-1","state":"down","in_maintenance":true},`
+      + `{"machine":"db-2","state":"down","in_maintenance":false}]`
+    expect overview() == "payments down"
+    expect operator().get("/services").json_at("services.0.causes") == causes
+    expect operator().get("/components/payments").json_at("causes") == causes
+
+    _ = report(["db-2"], "up")
+    expect operator().get("/components/payments").json_at("other_failures.0.in_maintenance")
+      == "true"
+    _ = report(["db-1"], "up")
+    wait_until("09:30:00")
+    expect not in_maintenance("db-1")
+  })
+}
+
+test "a window doesn't mark the members of a group, or anything before it opens" {
+  with_two_patches(() => {
+    expect book("ledger", ["ledger-a"], "-09:30").status() == 201
+    expect not in_maintenance("db-1") and not in_maintenance("switch")
   })
 }
 

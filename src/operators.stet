@@ -32,7 +32,7 @@ fn list_services(_: Viewer, request: Request) -> views.Overview {
     any situation_at(_, scope, _) returned now { scope is :everything and result.is_true_of(now) }
   }
 
-  look(request, :everything, (now, _, _) => views.overview(now))
+  look(request, :everything, (now, saved, time) => views.overview(now, saved.open_windows(time)))
 }
 
 // This tries the failure of each of the component's machines. On the whole model, it would follow
@@ -45,7 +45,9 @@ fn show_component(_: Viewer, request: Request, name: Name) -> views.ComponentVie
     }
   }
 
-  look(request, :beneath(name), (now, _, _) => views.component(now, name))
+  look(request, :beneath(name), (now, saved, time) => {
+    views.component(now, saved.open_windows(time), name)
+  })
 }
 
 fn show_maintenance(_: Viewer, request: Request, name: Name) -> views.Maintenance {
@@ -56,11 +58,9 @@ fn show_maintenance(_: Viewer, request: Request, name: Name) -> views.Maintenanc
     }
   }
 
-  look(
-    request,
-    :everything,
-    (now, saved, time) => views.maintenance(now, saved.open_windows(time), name),
-  )
+  look(request, :everything, (now, saved, time) => {
+    views.maintenance(now, saved.open_windows(time), name)
+  })
 }
 
 fn show_machine(_: Viewer, request: Request, name: Name) -> views.MachineView {
@@ -71,7 +71,9 @@ fn show_machine(_: Viewer, request: Request, name: Name) -> views.MachineView {
     }
   }
 
-  look(request, :everything, (now, saved, _) => views.machine(now, name, saved.reports.get(name)))
+  look(request, :everything, (now, saved, time) => {
+    views.machine(now, saved.open_windows(time), name, saved.reports.get(name))
+  })
 }
 
 type PageSize = Int where 1 <= it <= 200

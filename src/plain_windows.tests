@@ -105,3 +105,14 @@ pub fn outages(world: World, schedule: Schedule) -> List<(Moment, Name)> {
 pub fn open_windows(schedule: Schedule, moment: Moment) -> OpenWindows {
   OpenWindows { names: open_at(schedule, moment), components: Set.of(out_at(schedule, moment)) }
 }
+
+// What's left once some time has passed, with minute 0 moved to then.
+pub fn after(schedule: Schedule, passed: Duration) -> Schedule {
+  var left = Schedule()
+  for name, it in schedule {
+    moved = Window { ..it.value, starts_at: it.starts_at - passed, ends_at: it.ends_at - passed }
+    if moved.ends_at > minute(0) { left[name] = Frozen.of(moved) }
+  }
+
+  left
+}

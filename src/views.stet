@@ -10,10 +10,15 @@ import ./risks { Risks }
 import ./situation { Situation }
 import ./windows { OpenWindows }
 
-pub data Failure { machine: Name, state: Status }
+// `in_maintenance` says that an open window names the machine itself.
+pub data Failure { machine: Name, state: Status, in_maintenance: Bool }
 
-fn failures(now: Situation, machines: [Name]) -> List<Failure> {
-  machines.map(machine => Failure { machine, state: now.status_of(machine) })
+fn failures(now: Situation, open: OpenWindows, machines: [Name]) -> List<Failure> {
+  machines.map(machine => Failure {
+    machine,
+    state: now.status_of(machine),
+    in_maintenance: open.components.has(machine),
+  })
 }
 
 // In a large incident the overview has to stay short enough to read.
@@ -35,12 +40,12 @@ pub spec fn Overview.is_true_of(self, now: Situation) -> Bool {
 }
 
 // Every service, with those that are down first, and then those in doubt.
-pub fn overview(now: Situation) -> Overview {
+pub fn overview(now: Situation, open: OpenWindows) -> Overview {
   claim result.is_true_of(now)
 
   names = now.names_of(:service)
   summaries = now.summarize_causes(names, causes => {
-    (failures(now, causes.first_items(max_causes_in_overview)), causes.size)
+    (failures(now, open, causes.first_items(max_causes_in_overview)), causes.size)
   })
 
   services = names.map(name => {
@@ -76,7 +81,7 @@ pub spec fn ComponentView.is_true_of(self, now: Situation) -> Bool {
   }
 }
 
-pub fn component(now: Situation, name: Name) -> ComponentView {
+pub fn component(now: Situation, open: OpenWindows, name: Name) -> ComponentView {
   claim if succeeds { result.name == name and result.is_true_of(now) }
 
   part = find(now, name)
@@ -103,8 +108,8 @@ pub fn component(now: Situation, name: Name) -> ComponentView {
     kind: part.kind,
     health: now.health_of(name),
     conditions: part.conditions.map(wired => condition(now, wired)),
-    causes: failures(now, causes),
-    other_failures: failures(now, others),
+    causes: failures(now, open, causes),
+    other_failures: failures(now, open, others),
     single_points_of_failure: certain,
     possible_single_points: possible,
   }
@@ -274,6 +279,7 @@ pub data Dependent { name: Name, health: Health, is_cause: Bool }
 pub data MachineView {
   name: Name,
   state: Status,
+  in_maintenance: Bool,
   last_report: Report?,
   matters: Bool,
   services: List<Dependent>,
@@ -286,7 +292,7 @@ pub spec fn MachineView.is_true_of(self, now: Situation) -> Bool {
     and every shown in @services { now.has_health(shown.name, shown.health) }
 }
 
-pub fn machine(now: Situation, name: Name, last_report: Report?) -> MachineView {
+pub fn machine(now: Situation, open: OpenWindows, name: Name, last_report: Report?) -> MachineView {
   claim if succeeds { result.name == name and result.is_true_of(now) }
 
   if find(now, name).kind is not :machine { fail error.not_found() }
@@ -306,6 +312,7 @@ pub fn machine(now: Situation, name: Name, last_report: Report?) -> MachineView 
   MachineView {
     name,
     state,
+    in_maintenance: open.components.has(name),
     last_report,
     matters: services.any(service => service.is_cause),
     services: services.sorted_by(service => Int(service.health)),

@@ -12,8 +12,12 @@ fn World.observe(self, definitions: Model) -> Situation {
   situation.observe(estate.compile(definitions), name => @statuses[name])
 }
 
-fn World.failures(self, machines: [Name]) -> List<Failure> {
-  machines.map(machine => Failure { machine, state: @statuses[machine] })
+fn World.failures(self, open: OpenWindows, machines: [Name]) -> List<Failure> {
+  machines.map(machine => Failure {
+    machine,
+    state: @statuses[machine],
+    in_maintenance: open.components.has(machine),
+  })
 }
 
 fn World.conditions(self, name: Name) -> List<ConditionView> {
@@ -34,10 +38,10 @@ fn World.dependents(self, name: Name, health: fn(Name) -> Health) -> List<Name> 
   [Health.down, :unknown, :healthy].flat_map(wanted => above.filter(it => health(it) == wanted))
 }
 
-fn expect_components(world: World, now: Situation) {
+fn expect_components(world: World, now: Situation, open: OpenWindows) {
   for name in hosts + pools + services {
-    shown = component(now, name)
-    expect shown == component(world.observe(world.as_model().beneath(name)), name)
+    shown = component(now, open, name)
+    expect shown == component(world.observe(world.as_model().beneath(name)), open, name)
     expect shown.health == world.health(name)
     expect shown.conditions == world.conditions(name)
     expect shown.single_points_of_failure == hosts.filter(host => world.takes_down(host, name))
@@ -45,7 +49,7 @@ fn expect_components(world: World, now: Situation) {
 
     // The causes bring the outage about by themselves, and mending them ends it.
     blamed = shown.causes.map(cause => cause.machine)
-    expect blamed.sorted() == world.causes(name) and shown.causes == world.failures(blamed)
+    expect blamed.sorted() == world.causes(name) and shown.causes == world.failures(open, blamed)
     if shown.health is :down and world.is_up(name, []) {
       expect not world.is_up(name, blamed)
       expect world.is_up(name, world.hosts_that_are(:down).filter(host => not blamed.has(host)))
@@ -53,12 +57,12 @@ fn expect_components(world: World, now: Situation) {
 
     beneath = world.beneath(name)
     failed = hosts.filter(host => beneath.has(host) and world.statuses[host] is not :up)
-    expect shown.other_failures == world.failures(failed.filter(host => not blamed.has(host)))
+    expect shown.other_failures == world.failures(open, failed.filter(host => not blamed.has(host)))
   }
 }
 
-fn expect_services(world: World, now: Situation) {
-  listed = overview(now).services
+fn expect_services(world: World, now: Situation, open: OpenWindows) {
+  listed = overview(now, open).services
   expect listed.map(it => it.name) == services.sorted_by(name => Int(world.health(name)))
   for shown in listed {
     expect shown.health == world.health(shown.name)
@@ -66,11 +70,11 @@ fn expect_services(world: World, now: Situation) {
   }
 }
 
-fn expect_machines(world: World, now: Situation) {
+fn expect_machines(world: World, now: Situation, open: OpenWindows) {
   healths = Map.of(services, name => (name, world.health(name)))
   causes = Map.of(services, name => (name, world.causes(name)))
   for host in hosts {
-    shown = machine(now, host, none)
+    shown = machine(now, open, host, none)
     expect shown.state == world.statuses[host]
     expect shown.matters == services.any(name => causes[name].has(host))
     expect shown.services == world.dependents(host, name => healths[name]).map(name => {
@@ -134,14 +138,14 @@ fn expect_maintenance_with_windows(world: World, now: Situation, open: OpenWindo
 }
 
 // Every view has to give the same causes, in the right order, whatever order the model is in.
-fn expect_causes(world: World, now: Situation, edit rng: Rng) {
+fn expect_causes(world: World, now: Situation, open: OpenWindows, edit rng: Rng) {
   var definitions = world.as_model(), entries = definitions.components.entry_list()
   rng.shuffle(edit entries)
   definitions.components = Map.of(entries, entry => (entry.key, entry.value))
 
-  for summary in overview(now).services {
+  for summary in overview(now, open).services {
     name = summary.name
-    shown = component(world.observe(definitions.beneath(name)), name)
+    shown = component(world.observe(definitions.beneath(name)), open, name)
     blamed = shown.causes.map(cause => cause.machine)
     expect_right_causes(
       blamed,
@@ -153,7 +157,7 @@ fn expect_causes(world: World, now: Situation, edit rng: Rng) {
     expect summary.causes == shown.causes.first_items(20) and summary.cause_count == blamed.size
     expect shown.other_failures.all(other => not blamed.has(other.machine))
     for host in world.machines {
-      dependent = machine(now, host, none).services.first_where(it => it.name == name)
+      dependent = machine(now, open, host, none).services.first_where(it => it.name == name)
       expect (dependent?.is_cause else false) == blamed.has(host)
     }
   }
@@ -164,13 +168,14 @@ fn compare(seed: u64) -> Health {
   var rng = random.new(seed)
   world = draw_world(edit rng, hosts, [:up, :up, :down, :unknown])
   now = world.observe(world.as_model())
-  expect_components(world, now)
-  expect_services(world, now)
-  expect_machines(world, now)
+  open = open_windows(draw_schedule(edit rng), minute(0))
+  expect_components(world, now, open)
+  expect_services(world, now, open)
+  expect_machines(world, now, open)
   expect_single_points(world, now, limit: rng.between(1, 6))
   expect_maintenance(world, now)
-  expect_causes(world, now, edit rng)
-  expect_maintenance_with_windows(world, now, open_windows(draw_schedule(edit rng), minute(0)))
+  expect_causes(world, now, open, edit rng)
+  expect_maintenance_with_windows(world, now, open)
   now.health_of("x")
 }
 
@@ -209,5 +214,5 @@ test "every view gives the right causes of a large incident" (seed: u64) {
   set_time_limit(120s)
   var rng = random.new(seed)
   world = draw_world(edit rng, hosts_up_to(30), List.filled(12, Status.down) + [:unknown, :up])
-  expect_causes(world, world.observe(world.as_model()), edit rng)
+  expect_causes(world, world.observe(world.as_model()), OpenWindows {}, edit rng)
 }
