@@ -47,7 +47,7 @@ fn list_windows(_: Viewer, request: Request) -> Listing {
 
 fn listing(now: Situation, schedule: Schedule, time: Moment) -> Listing {
   ahead = Forecast(now, schedule, time)
-  var shown = schedule.map((name, window) => show(name, window.value, ahead.outlook(window.value)))
+  var shown = schedule.map((name, window) => show(name, window.value, ahead.outlook(name)))
   shown.sort_by(it => (it.starts_at, it.name[..]))
   Listing { windows: shown }
 }

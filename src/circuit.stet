@@ -91,25 +91,19 @@ pub spec fn has_inputs(gate: Gate, found: [Size]) -> Bool {
   every input in gate.inputs { found.has(input.gate) }
 }
 
-// Returns whether each gate is one of `bottoms` or rests on one.
-pub fn Circuit.above(self, bottoms: [Size]) -> List<Bool> {
+// Returns whether each gate is `bottom` or rests on it.
+pub fn Circuit.above(self, bottom: Size) -> List<Bool> {
   claim result.size == @gates.size
   claim every at, gate in @gates {
-    result[at] == (bottoms.has(at) or any input in gate.inputs { result[input.gate] })
+    result[at] == (at == bottom or any input in gate.inputs { result[input.gate] })
   }
 
-  var is_bottom = List.filled(@gates.size, false), is_above = List<Bool>()
-  mark(edit is_bottom, bottoms)
+  var is_above = List<Bool>()
   for at, gate in @gates {
-    is_above.push(is_bottom[at] or gate.inputs.any(input => is_above[input.gate]))
+    is_above.push(at == bottom or gate.inputs.any(input => is_above[input.gate]))
   }
 
   is_above
-}
-
-// `flags` has an item for each gate.
-pub fn mark(edit flags: List<Bool>, gates: [Size]) {
-  for gate in gates { flags[gate] = true }
 }
 
 // Switching more gates off never makes one work.

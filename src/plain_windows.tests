@@ -9,11 +9,11 @@ import ./windows { OpenWindows, Schedule, Window }
 
 pub fn minute(count: Int) -> Moment { Moment.epoch() + 1m * count }
 
-// It hasn't ended by minute 0, but may have started.
-pub fn draw_window(edit rng: Rng) -> Window {
+// It hasn't ended by minute 0, but may have started. It starts by minute `span`.
+pub fn draw_window(edit rng: Rng, span: Int = 6) -> Window {
   names = hosts + hosts + pools + services
   components = List.filled_by(rng.between(1, 2), _ => copy names[rng.below(names.size)])
-  start = rng.between(-2, 6)
+  start = rng.between(-2, span)
   var accepts_outage = List<Name>()
   for service in services {
     if rng.chance(0.3) { accepts_outage.push(service) }
@@ -28,8 +28,14 @@ pub fn draw_window(edit rng: Rng) -> Window {
   }
 }
 
-pub fn draw_schedule(edit rng: Rng) -> Schedule {
-  Map.of_pairs(List.filled_by(rng.below(7), i => (Name("w{i}"), Frozen.of(draw_window(edit rng)))))
+// There are up to 6 windows, unless `count` says how many.
+pub fn draw_schedule(edit rng: Rng, count: Int? = none, span: Int = 6) -> Schedule {
+  var schedule = Schedule()
+  for i in 0..(count else rng.below(7)) {
+    schedule["w{i}"] = Frozen.of(draw_window(edit rng, span))
+  }
+
+  schedule
 }
 
 pub fn open_at(schedule: Schedule, moment: Moment) -> List<Name> {
@@ -46,9 +52,13 @@ pub fn is_excused(schedule: Schedule, moment: Moment, service: Name) -> Bool {
   open_at(schedule, moment).any(name => schedule[name].accepts_outage.has(service))
 }
 
+fn minutes_before(end: Moment) -> List<Moment> {
+  List.filled_by(end.seconds() / 60, i => minute(i))
+}
+
 // From minute 0 on.
 pub fn minutes_of(window: Window) -> List<Moment> {
-  List.filled_by(12, i => minute(i)).filter(it => window.starts_at <= it < window.ends_at)
+  minutes_before(window.ends_at).filter(it => it >= window.starts_at)
 }
 
 fn considered(world: World, window: Window) -> List<Name> {
@@ -92,8 +102,8 @@ pub fn first_conflict(world: World, schedule: Schedule, name: Name) -> Conflict?
 }
 
 // Every outage that no open window accepts, with every other machine up, whatever it depends on.
-pub fn outages(world: World, schedule: Schedule) -> List<(Moment, Name)> {
-  List.filled_by(12, i => minute(i)).flat_map(moment => {
+pub fn outages(world: World, schedule: Schedule, end: Moment) -> List<(Moment, Name)> {
+  minutes_before(end).flat_map(moment => {
     services
       .filter(
         it => not world.is_up(it, out_at(schedule, moment)) and not is_excused(schedule, moment, it)

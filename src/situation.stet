@@ -168,19 +168,17 @@ pub fn Situation.machines_beneath(self, name: Name) -> List<Name> {
   @machines_among(@estate.gates_beneath(name).sorted())
 }
 
-// The services whose formulas depend on any of these components, including those that are services.
-pub fn Situation.services_above(self, names: [Name]) -> List<Name> {
+// The services whose formulas depend on a component, including itself if it's one.
+pub fn Situation.services_above(self, name: Name) -> List<Name> {
   claim every service, part in @estate.parts {
     if part.kind is :service {
-      result.has(service) or every name in names { @estate.is_independent(service, name) }
+      result.has(service) or @estate.is_unaffected(@statuses, service, name)
     }
   }
 
-  is_above = @estate.circuit.above(@estate.gates_of(names))
-  prove every name in names {
-    every service, part in @estate.parts {
-      is_above[part.gate] or @estate.is_independent(service, name)
-    }
+  is_above = @estate.circuit.above(@estate.part(name).gate)
+  prove every service, part in @estate.parts {
+    is_above[part.gate] or @estate.is_independent(service, name)
   } by {
     estate.independent_if_apart(@estate, is_above.map(it => not it), service, name)
   }

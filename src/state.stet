@@ -158,18 +158,18 @@ pub type Refusal =
 pub fn State.book(edit self, name: Name, window: Window, now: Situation, time: Moment) -> Outlook
     fails Refusal {
   @check_window(window, time)
-  others = @schedule(time)
-  if others.has(name) { fail Refusal.name_taken }
-  if others.size >= max_windows { fail Refusal.too_many_windows }
+  var schedule = @schedule(time)
+  if schedule.has(name) { fail Refusal.name_taken }
+  if schedule.size >= max_windows { fail Refusal.too_many_windows }
 
-  var schedule = copy others
-  schedule[name] = Frozen.of(window)
-  ahead = Forecast(now, schedule, max(window.starts_at, time), window.ends_at)
-  if ahead.first_conflict(window, others) is some(conflict) { fail Refusal.conflict(conflict) }
+  row = Frozen.of(window)
+  schedule[name] = row
+  ahead = Forecast(now, schedule, time)
+  if ahead.first_conflict(name) is some(conflict) { fail Refusal.conflict(conflict) }
 
   @remove_ended_windows(time)
-  @windows.insert(name, schedule[name])
-  ahead.outlook(window)
+  @windows.insert(name, row)
+  ahead.outlook(name)
 }
 
 fn State.check_window(self, window: Window, now: Moment) {

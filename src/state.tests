@@ -130,7 +130,7 @@ test "a booking is refused just as the plain version says, and never adds an out
 
     expect conflict is none and state.schedule(minute(0)) == wanted
     expect outlook == Outlook { conflicts: [], at_risk: at_risk(world, wanted, window) }
-    earlier = outages(world, before)
-    expect outages(world, wanted).all(outage => earlier.has(outage))
+    earlier = outages(world, before, minute(12))
+    expect outages(world, wanted, minute(12)).all(outage => earlier.has(outage))
   }
 }

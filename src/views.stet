@@ -251,7 +251,7 @@ pub fn maintenance(now: Situation, open: OpenWindows, name: Name) -> Maintenance
 
   _ = find(now, name)
   during = now.without_all(open.components.keys() + [name])
-  services = now.services_above([name]).map(service => {
+  services = now.services_above(name).map(service => {
     Effect {
       name: service,
       health_now: now.health_of(service),
@@ -297,7 +297,7 @@ pub fn machine(now: Situation, open: OpenWindows, name: Name, last_report: Repor
 
   if find(now, name).kind is not :machine { fail error.not_found() }
   state = now.status_of(name)
-  above = now.services_above([name])
+  above = now.services_above(name)
   is_blamed = if state is :up {
     Map<Name, Bool>()
   } else {
