@@ -103,6 +103,23 @@ pub spec fn Estate.has_health(self, statuses: [Status], name: Name, shown: Healt
     and (shown is :down) == @surely_fails(statuses, name)
 }
 
+pub spec fn Estate.has_gate(self, names: [Name], gate: Int) -> Bool {
+  any name in names { @parts.get(name)?.gate == gate }
+}
+
+// The statuses with some components down for maintenance.
+pub spec fn Estate.with_out(self, statuses: [Status], out: [Name]) -> [Status] {
+  opaque
+
+  claim result.size == statuses.size
+  claim every at in 0..statuses.size {
+    result[at] == if @has_gate(out, at) { :down } else { statuses[at] }
+  }
+
+  range_list(0, statuses.size)
+    .map(at => if @has_gate(out, at) { Status.down } else { statuses.get(at) else :up })
+}
+
 // Whether taking `stopped` down would leave a component's health as it is.
 pub spec fn Estate.is_unaffected(self, statuses: [Status], name: Name, stopped: Name) -> Bool {
   part = @parts.get(stopped) else return true
@@ -137,4 +154,10 @@ pub fn Estate.part(self, name: Str) -> read Part {
   @parts.get(name) else panic("only a component of the estate is asked about")
 }
 
-pub fn Estate.gates_of(self, names: [Name]) -> List<Size> { names.map(name => @part(name).gate) }
+pub fn Estate.gates_of(self, names: [Name]) -> List<Size> {
+  claim result.size == names.size,
+    every i in 0..names.size { @parts.get(names[i])?.gate == result[i] }
+  claim every gate: Size { result.has(gate) == @has_gate(names, gate) }
+
+  names.map(name => @part(name).gate)
+}

@@ -101,3 +101,19 @@ pub proof fn stays_apart(gates: [Gate], statuses: [Status], apart: [Bool], stopp
   circuit.others_never_matter(gates, apart, best_case(statuses), best_case(after), gates.size)
   circuit.others_never_matter(gates, apart, worst_case(statuses), worst_case(after), gates.size)
 }
+
+pub proof fn more_down_never_helps(gates: [Gate], statuses: [Status], worse: [Status], at: Int) {
+  require worse.size == statuses.size
+  require every i in 0..statuses.size { worse[i] == statuses[i] or worse[i] is :down }
+  claim if surely_works(gates, worse, at) { surely_works(gates, statuses, at) }
+  claim if surely_fails(gates, statuses, at) { surely_fails(gates, worse, at) }
+
+  spec best = statuses.map(it => it is :down)
+  spec worst = statuses.map(it => it is not :up)
+  spec new_best = worse.map(it => it is :down)
+  spec new_worst = worse.map(it => it is not :up)
+  extremes_decide(gates, statuses, best, worst, at)
+  extremes_decide(gates, worse, new_best, new_worst, at)
+  circuit.failures_never_help(gates, best, new_best, gates.size)
+  circuit.failures_never_help(gates, worst, new_worst, gates.size)
+}

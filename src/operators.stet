@@ -53,8 +53,12 @@ fn show_component(_: Viewer, request: Request, name: Name) -> views.ComponentVie
 fn show_maintenance(_: Viewer, request: Request, name: Name) -> views.Maintenance {
   claim if succeeds { asks_only(request, []) }
   claim if succeeds {
-    any situation_at(_, scope, _) returned now {
-      scope is :everything and result.component == name and result.is_true_of(now)
+    any situation_at(saved, scope, time) returned now {
+      scope is :everything
+        and result.component == name
+        and any State.open_windows returned open {
+          saved.has_open(time.wall, open) and result.is_true_of(now, open)
+        }
     }
   }
 
@@ -66,8 +70,12 @@ fn show_maintenance(_: Viewer, request: Request, name: Name) -> views.Maintenanc
 fn show_machine(_: Viewer, request: Request, name: Name) -> views.MachineView {
   claim if succeeds { asks_only(request, []) }
   claim if succeeds {
-    any situation_at(_, scope, _) returned now {
-      scope is :everything and result.name == name and result.is_true_of(now)
+    any situation_at(saved, scope, time) returned now {
+      scope is :everything
+        and result.name == name
+        and any State.open_windows returned open {
+          saved.has_open(time.wall, open) and result.is_true_of(now, open)
+        }
     }
   }
 

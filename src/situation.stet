@@ -102,6 +102,8 @@ pub fn Situation.without(self, name: Name) -> Situation {
 }
 
 pub fn Situation.without_all(self, names: [Name]) -> Situation {
+  claim identical(result.estate, @estate), result.statuses == @estate.with_out(@statuses, names)
+
   var statuses = copy @statuses
   for gate in @estate.gates_of(names) { statuses[gate] = :down }
 
@@ -171,9 +173,7 @@ pub fn Situation.machines_beneath(self, name: Name) -> List<Name> {
 // The services whose formulas depend on a component, including itself if it's one.
 pub fn Situation.services_above(self, name: Name) -> List<Name> {
   claim every service, part in @estate.parts {
-    if part.kind is :service {
-      result.has(service) or @estate.is_unaffected(@statuses, service, name)
-    }
+    if part.kind is :service { result.has(service) or @estate.is_independent(service, name) }
   }
 
   is_above = @estate.circuit.above(@estate.part(name).gate)

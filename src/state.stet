@@ -137,14 +137,39 @@ pub fn State.resume_reports(edit self, now: Time) {
 // little, and a window that began then wouldn't yet be open to the routes that read.
 pub fn time_of(tx: Tx) -> Moment { min(tx.now, Clock.now()) }
 
-// The windows that haven't ended.
+// Whether `schedule` has just the windows that haven't ended.
+pub spec fn State.has_schedule(self, now: Moment, schedule: Schedule) -> Bool {
+  every name: Name {
+    identical(
+      schedule.get(name),
+      if @windows.row(name) is some(it) and now < it.ends_at { some(it) } else { none },
+    )
+  }
+}
+
 pub fn State.schedule(self, now: Moment) -> Schedule {
+  claim @has_schedule(now, result)
+
   var schedule = Map.of_pairs(@windows.all().to_list())
   schedule.retain((_, window) => not window.has_ended(now))
   schedule
 }
 
-pub fn State.open_windows(self, now: Moment) -> OpenWindows { windows.open_at(@schedule(now), now) }
+pub spec fn State.has_open(self, now: Moment, open: OpenWindows) -> Bool {
+  opaque
+  any schedule: Schedule {
+    @has_schedule(now, schedule) and every name: Name {
+      open.names.has(name) == windows.is_open_at(schedule, now, name)
+        and open.components.has(name) == windows.is_out(schedule, now, name)
+    }
+  }
+}
+
+pub fn State.open_windows(self, now: Moment) -> OpenWindows {
+  claim @has_open(now, result)
+
+  windows.open_at(@schedule(now), now)
+}
 
 pub const max_windows = 500
 

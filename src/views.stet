@@ -14,6 +14,14 @@ import ./windows { OpenWindows }
 pub data Failure { machine: Name, state: Status, in_maintenance: Bool }
 
 fn failures(now: Situation, open: OpenWindows, machines: [Name]) -> List<Failure> {
+  // A window only marks a failure, and never hides one or changes its state.
+  claim result.size == machines.size
+  claim every i, shown in result {
+    shown.machine == machines[i]
+      and now.has_status(shown.machine, shown.state)
+      and shown.in_maintenance == open.components.has(shown.machine)
+  }
+
   machines.map(machine => Failure {
     machine,
     state: now.status_of(machine),
@@ -222,12 +230,13 @@ pub data Maintenance is Json {
   windows: List<Name>,
 }
 
-pub spec fn Maintenance.is_true_of(self, now: Situation) -> Bool {
-  during = now.statuses_without(@component)
+pub spec fn Maintenance.is_true_of(self, now: Situation, open: OpenWindows) -> Bool {
+  during = now.estate.with_out(now.statuses, open.components.keys() + [@component])
   (every shown in @services {
     now.has_health(shown.name, shown.health_now)
       and now.estate.has_health(during, shown.name, shown.health_during)
   })
+    and @windows == open.names
     and @is_safe == (every shown in @services { shown.health_during is :healthy })
     and every name, part in now.estate.parts {
       if part.kind is :service {
@@ -238,7 +247,7 @@ pub spec fn Maintenance.is_true_of(self, now: Situation) -> Bool {
 }
 
 pub fn maintenance(now: Situation, open: OpenWindows, name: Name) -> Maintenance {
-  claim if succeeds { result.component == name and result.is_true_of(now) }
+  claim if succeeds { result.component == name and result.is_true_of(now, open) }
 
   // What's called safe never costs a service its health, even one that isn't listed.
   claim if succeeds and result.is_safe {
@@ -249,8 +258,29 @@ pub fn maintenance(now: Situation, open: OpenWindows, name: Name) -> Maintenance
     }
   }
 
+  // Nor does it cost one the health that the open windows would leave it.
+  spec planned = now.estate.with_out(now.statuses, open.components.keys())
+  spec both = now.estate.with_out(now.statuses, open.components.keys() + [name])
+  claim if succeeds and result.is_safe {
+    every service, part in now.estate.parts {
+      if part.kind is :service and now.estate.surely_works(planned, service) {
+        now.estate.surely_works(both, service)
+      }
+    }
+  }
+
+  // No service looks healthier than it would with no windows.
+  claim if succeeds {
+    every shown in result.services {
+      alone = now.statuses_without(name)
+      (if shown.health_during is :healthy { now.estate.surely_works(alone, shown.name) })
+        and (if now.estate.surely_fails(alone, shown.name) { shown.health_during is :down })
+    }
+  }
+
   _ = find(now, name)
   during = now.without_all(open.components.keys() + [name])
+  proof one_more_out(now, open.components.keys(), name)
   services = now.services_above(name).map(service => {
     Effect {
       name: service,
@@ -265,6 +295,30 @@ pub fn maintenance(now: Situation, open: OpenWindows, name: Name) -> Maintenance
     services: services.sorted_by(service => Int(service.health_during)),
     windows: open.names,
   }
+}
+
+proof fn one_more_out(now: Situation, out: [Name], name: Name) {
+  require now.estate.parts.has(name)
+
+  spec whole = now.estate
+  spec alone = now.statuses_without(name)
+  spec planned = whole.with_out(now.statuses, out)
+  spec both = whole.with_out(now.statuses, out + [name])
+  claim every other, _ in whole.parts {
+    if whole.is_independent(other, name) {
+      whole.surely_works(both, other) == whole.surely_works(planned, other)
+    }
+  }
+
+  claim every other, _ in whole.parts {
+    (if whole.surely_works(both, other) { whole.surely_works(alone, other) })
+      and (if whole.surely_fails(alone, other) { whole.surely_fails(both, other) })
+  } by {
+    estate.more_down_never_helps(whole, alone, both, other)
+  }
+
+  prove both == planned.with_item_at(whole.parts[name].gate, :down)
+  prove whole.has_statuses(planned) and whole.has_statuses(both)
 }
 
 // Fails with 404 if there's no such component.
@@ -287,13 +341,14 @@ pub data MachineView {
 
 pub MachineView is Json { writes_null = true }
 
-pub spec fn MachineView.is_true_of(self, now: Situation) -> Bool {
+pub spec fn MachineView.is_true_of(self, now: Situation, open: OpenWindows) -> Bool {
   now.has_status(@name, @state)
+    and @in_maintenance == open.components.has(@name)
     and every shown in @services { now.has_health(shown.name, shown.health) }
 }
 
 pub fn machine(now: Situation, open: OpenWindows, name: Name, last_report: Report?) -> MachineView {
-  claim if succeeds { result.name == name and result.is_true_of(now) }
+  claim if succeeds { result.name == name and result.is_true_of(now, open) }
 
   if find(now, name).kind is not :machine { fail error.not_found() }
   state = now.status_of(name)

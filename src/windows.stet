@@ -20,7 +20,23 @@ pub fn Window.is_open(self, moment: Moment) -> Bool { @starts_at <= moment < @en
 // The windows that are open at one moment, in order of name, and the components that they name.
 pub data OpenWindows { names: List<Name> = [], components: Set<Name> = Set() }
 
+pub spec fn is_open_at(schedule: Schedule, moment: Moment, name: Name) -> Bool {
+  schedule.get(name) is some(window) and window.starts_at <= moment < window.ends_at
+}
+
+// Whether a window that's open names the component.
+pub spec fn is_out(schedule: Schedule, moment: Moment, component: Name) -> Bool {
+  any name, window in schedule {
+    is_open_at(schedule, moment, name) and window.components.has(component)
+  }
+}
+
 pub fn open_at(schedule: Schedule, moment: Moment) -> OpenWindows {
+  claim every name: Name { result.names.has(name) == is_open_at(schedule, moment, name) }
+  claim every name: Name {
+    result.components.has(name) == is_out(schedule, moment, name)
+  }
+
   open = schedule.keys().filter(name => schedule[name].is_open(moment)).sorted()
   OpenWindows { components: Set.of(open.flat_map(name => schedule[name].components)), names: open }
 }

@@ -49,6 +49,18 @@ pub proof fn independent_if_apart(whole: Estate, apart: [Bool], name: Name, stop
   }
 }
 
+// Taking more components down never makes another one healthier.
+pub proof fn more_down_never_helps(whole: Estate, statuses: [Status], worse: [Status], name: Name) {
+  require whole.has_statuses(statuses), whole.has_statuses(worse), whole.parts.has(name)
+  require every at in 0..statuses.size { worse[at] == statuses[at] or worse[at] is :down }
+  claim if whole.surely_works(worse, name) { whole.surely_works(statuses, name) }
+  claim if whole.surely_fails(statuses, name) { whole.surely_fails(worse, name) }
+
+  circuit_decides(whole, statuses, name)
+  circuit_decides(whole, worse, name)
+  health.more_down_never_helps(whole.circuit.gates, statuses, worse, whole.parts[name].gate)
+}
+
 spec fn not_working(whole: Estate, off: [Bool]) -> [Name] {
   whole.parts.keys()
     .filter(name => not works(whole.circuit.gates, off, whole.parts.get(name)?.gate else 0))
