@@ -91,12 +91,23 @@ pub spec fn has_inputs(gate: Gate, found: [Size]) -> Bool {
   every input in gate.inputs { found.has(input.gate) }
 }
 
+// Whether `top` is `bottom`, or a chain of inputs leads from it to there.
+pub spec fn rests_on(gates: [Gate], top: Int, bottom: Int) -> Bool {
+  decreases max(top, 0)
+
+  gate = gates.get(top) else return false
+  top == bottom
+    or any input in gate.inputs { input.gate < top and rests_on(gates, input.gate, bottom) }
+}
+
 // Returns whether each gate is `bottom` or rests on it.
 pub fn Circuit.above(self, bottom: Size) -> List<Bool> {
   claim result.size == @gates.size
   claim every at, gate in @gates {
     result[at] == (at == bottom or any input in gate.inputs { result[input.gate] })
   }
+
+  claim every at in 0..@gates.size { result[at] == rests_on(@gates, at, bottom) }
 
   var is_above = List<Bool>()
   for at, gate in @gates {

@@ -136,6 +136,13 @@ pub spec fn Estate.is_independent(self, name: Name, stopped: Name) -> Bool {
   }
 }
 
+// Whether a component is `other`, or its formula uses that, directly or not.
+pub spec fn Estate.depends_on(self, name: Name, other: Name) -> Bool {
+  @parts.get(name) is some(top)
+    and @parts.get(other) is some(bottom)
+    and circuit.rests_on(@circuit.gates, top.gate, bottom.gate)
+}
+
 // A component's gate, and those that it rests on.
 pub fn Estate.gates_beneath(self, name: Name) -> List<Size> {
   claim every other, part in @parts { result.has(part.gate) or @is_independent(name, other) }

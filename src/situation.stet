@@ -176,6 +176,10 @@ pub fn Situation.services_above(self, name: Name) -> List<Name> {
     if part.kind is :service { result.has(service) or @estate.is_independent(service, name) }
   }
 
+  claim every service: Name {
+    result.has(service) == (@is_service(service) and @estate.depends_on(service, name))
+  }
+
   is_above = @estate.circuit.above(@estate.part(name).gate)
   prove every service, part in @estate.parts {
     is_above[part.gate] or @estate.is_independent(service, name)
