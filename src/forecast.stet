@@ -3,34 +3,62 @@
 // Things only change when a window starts or ends, so the circuit is evaluated for just those
 // moments, and once for all the windows.
 import ./batch { every_case, max_cases, no_case, Cases }
+import ./circuit
+import ./conflicts {
+  all_up, depends_on_window, during, is_conflict, is_considered, is_excused, is_lost, is_outage,
+  is_viable, out_at,
+}
 import ./estate { Estate }
+import ./health
 import ./names { Name }
 import ./reports { Status }
 import ./situation { Situation }
-import ./windows { Schedule, Window }
+import ./windows { is_open_at, is_out, Schedule, Window }
+
+part proofs/forecast
 
 // `services` is those that would work with everything up, in order of name. The other lists have an
 // item for each of those. Its losses are the moments at which it wouldn't be healthy and isn't
 // excused, in order.
 pub type Forecast {
-  schedule: Schedule,
+  pub readonly now: ProofOnly<Situation>,
+  pub readonly from: ProofOnly<Moment>,
+  pub readonly schedule: Schedule,
   services: List<Name>,
   is_dependent: Map<Name, List<Bool>>,  // by window
   losses_if_all_up: List<List<Moment>>,
   losses_as_reported: List<List<Moment>>,
 }
+  claim @services.is_sorted(),
+    every name: Name { @services.has(name) == is_viable(@now.estate, name) }
+  claim every name, found in @is_dependent {
+    are_dependents(@now.estate, @schedule, name, @services, found)
+  }
+  claim are_each_ones_losses(
+    @now.estate,
+    all_up(@now.estate),
+    @schedule,
+    @from,
+    @services,
+    @losses_if_all_up,
+  )
+  claim are_each_ones_losses(
+    @now.estate, @now.statuses, @schedule, @from, @services, @losses_as_reported,
+  )
 
 // It covers the moments from `from` on.
 pub fn Forecast.new(now: Situation, take schedule: Schedule, from: Moment) -> Forecast {
-  plans = schedule.values().map(window => Plan(now.estate, window))
-  moments = turning_points(schedule, from)
-  all_up = List.filled(now.statuses.size, Status.up)
+  claim identical(result.now, now), identical(result.schedule, old schedule), result.from == from
+
+  plans = plans_of(now.estate, schedule)
   services = viable_services(now)
-  gates = now.estate.gates_of(services)
+  nothing_wrong = now.estate.circuit.gates.map(_ => Status.up)
   Forecast {
-    is_dependent: dependents(now.estate, schedule, gates),
-    losses_if_all_up: losses(now.estate, all_up, plans, moments, gates),
-    losses_as_reported: losses(now.estate, now.statuses, plans, moments, gates),
+    now: proof_only(now),
+    from: proof_only(from),
+    is_dependent: dependents(now.estate, schedule, services),
+    losses_if_all_up: losses(now.estate, nothing_wrong, schedule, plans, from, services),
+    losses_as_reported: losses(now.estate, now.statuses, schedule, plans, from, services),
     schedule,
     services,
   }
@@ -38,12 +66,30 @@ pub fn Forecast.new(now: Situation, take schedule: Schedule, from: Moment) -> Fo
 
 // The services that would work with everything up, in order of name.
 fn viable_services(now: Situation) -> List<Name> {
-  working = now.estate.circuit.evaluate(List.filled(now.statuses.size, false))
+  claim result.is_sorted(), every name: Name { result.has(name) == is_viable(now.estate, name) }
+
+  nothing_off = List.filled(now.statuses.size, false)
+  working = now.estate.circuit.evaluate(nothing_off)
+  prove every name, part in now.estate.parts {
+    working[part.gate] == now.estate.surely_works(all_up(now.estate), name)
+  } by {
+    estate.circuit_decides(now.estate, all_up(now.estate), name)
+    health.extremes_decide(
+      now.estate.circuit.gates,
+      all_up(now.estate),
+      nothing_off,
+      nothing_off,
+      part.gate,
+    )
+  }
+
   now.names_of(:service).filter(name => working[now.estate.part(name).gate])
 }
 
 // `from`, and each later moment at which a window starts or ends, in order.
 fn turning_points(schedule: Schedule, from: Moment) -> List<Moment> {
+  claim are_turning_points(schedule, from, result)
+
   var moments: List<Moment> = [from]
   for _, window in schedule {
     if window.starts_at > from { moments.push(window.starts_at) }
@@ -55,24 +101,64 @@ fn turning_points(schedule: Schedule, from: Moment) -> List<Moment> {
   moments
 }
 
-// For each window, whether each of `gates` rests on one of its components.
-fn dependents(whole: Estate, schedule: Schedule, gates: [Size]) -> Map<Name, List<Bool>> {
+// For each window, whether each service depends on one of its components.
+fn dependents(whole: Estate, schedule: Schedule, services: [Name]) -> Map<Name, List<Bool>> {
+  claim every name, found in result { are_dependents(whole, schedule, name, services, found) }
+
   names = schedule.keys()
   var found = Map<Name, List<Bool>>()
-  for first in 0..names.size by max_cases {
-    some_names = names[first..].first_items(max_cases)
-    var marks = List.filled(whole.circuit.gates.size, no_case)
-    for case, name in some_names {
-      batch.mark(edit marks, whole.gates_of(schedule[name].components), batch.only(case))
-    }
-
-    above = batch.above(whole.circuit, marks)
-    for case, name in some_names {
-      found[name] = gates.map(gate => batch.has(above[gate], case))
-    }
+  for some_names in names.chunks(max_cases) {
+    rows = dependents_of(whole, schedule, some_names, services)
+    for case, name in some_names { found[name] = rows[case] }
   }
 
   found
+}
+
+// The same, for one batch of windows.
+fn dependents_of(
+  whole: Estate,
+  schedule: Schedule,
+  names: [Name],
+  services: [Name],
+) -> List<List<Bool>> {
+  require names.size <= max_cases
+  claim result.size == names.size
+  claim every case, name in names {
+    are_dependents(whole, schedule, name, services, result[case])
+  }
+
+  above = batch.above(whole.circuit, named_by(whole, schedule, names))
+  gates = whole.gates_of(services)
+  List.filled_by(names.size, case => gates.map(gate => batch.has(above[gate], case)))
+}
+
+// For each gate, which of a batch of windows name its component.
+fn named_by(whole: Estate, schedule: Schedule, names: [Name]) -> List<Cases> {
+  require names.size <= max_cases
+  claim result.size == whole.circuit.gates.size
+  claim every gate, cases in result {
+    every case, name in names {
+      batch.has(cases, case)
+        == (schedule.get(name) is some(it) and whole.has_gate(it.components, gate))
+    }
+  }
+
+  var marks = List.filled(whole.circuit.gates.size, no_case)
+  for done, name in names {
+    invariant every gate, cases in marks {
+      every case, other in names {
+        batch.has(cases, case)
+          == (case < done
+            and schedule.get(other) is some(it)
+            and whole.has_gate(it.components, gate))
+      }
+    }
+
+    batch.mark(edit marks, whole.gates_of(schedule[name].components), batch.only(done))
+  }
+
+  marks
 }
 
 // A window with the gates of its names, so that they aren't looked up again for each batch.
@@ -86,28 +172,78 @@ fn Plan.new(whole: Estate, window: Frozen<Window>) -> Plan {
   }
 }
 
-// For each of `gates`, the moments at which it wouldn't be healthy and isn't excused.
+fn plans_of(whole: Estate, schedule: Schedule) -> List<Plan> {
+  claim are_plans(whole, schedule, result)
+
+  schedule.values().map(window => Plan(whole, window))
+}
+
+// For each service, the turning points at which it wouldn't be healthy and isn't excused.
 fn losses(
+  whole: Estate,
+  statuses: [Status],
+  schedule: Schedule,
+  plans: [Plan],
+  from: Moment,
+  services: [Name],
+) -> List<List<Moment>> {
+  proved require whole.has_statuses(statuses), are_plans(whole, schedule, plans)
+  claim are_each_ones_losses(whole, statuses, schedule, from, services, result)
+
+  moments = turning_points(schedule, from)
+  found = lost_among(whole, statuses, plans, moments, whole.gates_of(services))
+  prove every i, service in services {
+    are_losses(whole, statuses, schedule, from, service, found[i])
+  } by {
+    turning_points_decide(whole, statuses, schedule, plans, from, moments, service, found[i])
+  }
+
+  found
+}
+
+fn lost_among(
   whole: Estate,
   statuses: [Status],
   plans: [Plan],
   moments: [Moment],
   gates: [Size],
 ) -> List<List<Moment>> {
-  var is_lost = List<List<Bool>>()
-  while is_lost.size < moments.size {
-    is_lost.append(
-      lost_at(whole, statuses, plans, moments[is_lost.size..].first_items(max_cases), gates)
-    )
+  proved require moments.is_sorted()
+  claim result.size == gates.size
+  claim every i, gate in gates {
+    are_lost_among(whole, statuses, plans, moments, gate, result[i])
   }
 
-  List.filled_by(gates.size, position => moments_lost(moments, is_lost, position))
+  var rows = List<List<Bool>>()
+  while rows.size < moments.size {
+    invariant rows.size <= moments.size
+    invariant every at, row in rows { is_row(whole, statuses, plans, moments[at], gates, row) }
+
+    next = moments[rows.size..].first_items(max_cases)
+    rows.append(lost_at(whole, statuses, plans, next, gates))
+  }
+
+  List.filled_by(gates.size, i => pick(moments, rows.map(row => row[i])))
 }
 
-fn moments_lost(moments: [Moment], is_lost: [List<Bool>], position: Size) -> List<Moment> {
-  var found = List<Moment>()
-  for at, moment in moments {
-    if is_lost[at][position] { found.push(moment) }
+// The items that are wanted.
+fn pick<T: Copy + Ordered>(items: [T], is_wanted: [Bool]) -> List<T> {
+  require is_wanted.size == items.size
+  claim every item: T {
+    result.has(item) == any i in 0..items.size { is_wanted[i] and items[i] == item }
+  }
+
+  claim if items.is_sorted() { result.is_sorted() }
+
+  var found = List<T>()
+  for done, item in items {
+    invariant every it: T {
+      found.has(it) == any i in 0..done { is_wanted[i] and items[i] == it }
+    }
+
+    invariant if items.is_sorted() { found.is_sorted() }
+
+    if is_wanted[done] { found.push(item) }
   }
 
   found
@@ -121,12 +257,29 @@ fn lost_at(
   moments: [Moment],
   gates: [Size],
 ) -> List<List<Bool>> {
+  require moments.size <= max_cases
+  claim result.size == moments.size
+  claim every at, row in result { is_row(whole, statuses, plans, moments[at], gates, row) }
+
   var off = statuses.map(status => if status is :up { no_case } else { every_case })
   var excused = List.filled(statuses.size, no_case)
-  for plan in plans {
+  for done, plan in plans {
+    invariant off.size == statuses.size, excused.size == statuses.size
+    invariant every gate in 0..statuses.size {
+      every case, moment in moments {
+        batch.has(off[gate], case)
+            == (statuses[gate] is not :up or takes_out(plans[..done], moment, gate))
+          and batch.has(excused[gate], case) == excuses(plans[..done], moment, gate)
+      }
+    }
+
     open = when_open(plan.window.value, moments)
     batch.mark(edit off, plan.out, open)
     batch.mark(edit excused, plan.excused, open)
+  }
+
+  prove every case, moment in moments {
+    batch.in_case(off, case) == off_at(statuses, plans, moment)
   }
 
   working = batch.evaluate(whole.circuit, off)
@@ -136,8 +289,15 @@ fn lost_at(
 }
 
 fn when_open(window: Window, moments: [Moment]) -> Cases {
+  require moments.size <= max_cases
+  claim every case, moment in moments { batch.has(result, case) == window.is_open(moment) }
+
   var open = no_case
   for case, moment in moments {
+    invariant every i in 0..64 {
+      batch.has(open, i) == (i < case and window.is_open(moments[i]))
+    }
+
     if window.is_open(moment) { open |= batch.only(case) }
   }
 
@@ -145,12 +305,27 @@ fn when_open(window: Window, moments: [Moment]) -> Cases {
 }
 
 fn first_within(moments: [Moment], window: Window) -> Moment? {
+  proved require moments.is_sorted()
+  claim if result is some(at) { moments.has(at) and window.is_open(at) }
+  claim every moment in moments {
+    if window.is_open(moment) { result is some(at) and at <= moment }
+  }
+
   first = try moments.get(moments.partition_point(moment => moment < window.starts_at))
   if first < window.ends_at { first } else { none }
 }
 
 // For each service, its first loss during a window, if it has one and depends on that window.
-fn Forecast.first_losses(self, found: [List<Moment>], name: Name) -> List<Moment?> {
+fn Forecast.first_losses(
+  self,
+  found: [List<Moment>],
+  statuses: ProofOnly<List<Status>>,
+  name: Name,
+) -> List<Moment?> {
+  proved require are_each_ones_losses(@now.estate, statuses, @schedule, @from, @services, found)
+  claim result.size == @services.size
+  claim every i, service in @services { @is_first_loss(statuses, name, service, result[i]) }
+
   (window, is_dependent) = (@schedule[name], @is_dependent[name])
   List.filled_by(found.size, i => if is_dependent[i] {
     first_within(found[i], window.value)
@@ -159,23 +334,50 @@ fn Forecast.first_losses(self, found: [List<Moment>], name: Name) -> List<Moment
   })
 }
 
-fn Forecast.services_where(self, is_wanted: [Bool]) -> List<Name> {
-  var found = List<Name>()
-  for i, service in @services {
-    if is_wanted[i] { found.push(service) }
-  }
-
-  found
-}
-
 // Both are in order of name.
 pub data Outlook { conflicts: List<Name>, at_risk: List<Name> }
 
-pub fn Forecast.outlook(self, name: Name) -> Outlook {
-  Outlook {
-    conflicts: @services_where(@first_losses(@losses_if_all_up, name).map(it => it is not none)),
-    at_risk: @services_where(@first_losses(@losses_as_reported, name).map(it => it is not none)),
+pub spec fn Outlook.is_true_of(
+  self,
+  now: Situation,
+  schedule: Schedule,
+  from: Moment,
+  name: Name,
+) -> Bool {
+  opaque
+  every service: Name {
+    @conflicts.has(service) == (any moment: Moment {
+      is_conflict(now.estate, schedule, from, name, moment, service)
+    })
+      and @at_risk.has(service) == any moment: Moment {
+        is_considered(now.estate, schedule, from, name, moment, service)
+          and is_lost(now.estate, now.statuses, schedule, moment, service)
+      }
   }
+}
+
+pub fn Forecast.outlook(self, name: Name) -> Outlook {
+  claim result.is_true_of(@now, @schedule, @from, name)
+
+  proof losses_are_conflicts(self, name)
+  Outlook {
+    conflicts: @ever_lost(@losses_if_all_up, proof_only(all_up(@now.estate)), name),
+    at_risk: @ever_lost(@losses_as_reported, proof_only(@now.statuses), name),
+  }
+}
+
+fn Forecast.ever_lost(
+  self,
+  found: [List<Moment>],
+  statuses: ProofOnly<List<Status>>,
+  name: Name,
+) -> List<Name> {
+  proved require are_each_ones_losses(@now.estate, statuses, @schedule, @from, @services, found)
+  claim every service: Name {
+    result.has(service) == any moment: Moment { @has_loss(statuses, name, moment, service) }
+  }
+
+  pick(@services, @first_losses(found, statuses, name).map(first => first is not none))
 }
 
 // `services` is a window's conflicts at that moment, and `windows` is the others then open that
@@ -183,20 +385,54 @@ pub fn Forecast.outlook(self, name: Name) -> Outlook {
 pub data Conflict { at: Moment, services: List<Name>, windows: List<Name> }
 
 pub fn Forecast.first_conflict(self, name: Name) -> Conflict? {
-  firsts = @first_losses(@losses_if_all_up, name)
-  at = try firsts.filter_map(it => it).min()
-  is_lost = firsts.map(it => it == at)
-  involved = @schedule.keys().filter(other => {
-    other != name and @schedule[other].is_open(at) and overlap(is_lost, @is_dependent[other])
-  })
-
-  Conflict { at, services: @services_where(is_lost), windows: involved.sorted() }
-}
-
-fn overlap(one: [Bool], other: [Bool]) -> Bool {
-  for i, is_in in one {
-    if is_in and other[i] { return true }
+  claim every moment: Moment, service: Name {
+    if is_conflict(@now.estate, @schedule, @from, name, moment, service) {
+      result is some(first) and first.at <= moment
+    }
   }
 
-  false
+  claim if result is some(first) {
+    not first.services.is_empty() and every service: Name {
+      first.services.has(service)
+        == is_conflict(@now.estate, @schedule, @from, name, first.at, service)
+    }
+  }
+
+  claim if result is some(first) {
+    every other: Name {
+      first.windows.has(other)
+        == (other != name
+          and is_open_at(@schedule, first.at, other)
+          and any service in first.services {
+            depends_on_window(@now.estate, @schedule, other, service)
+          })
+    }
+  }
+
+  proof losses_are_conflicts(self, name)
+  firsts = @first_losses(@losses_if_all_up, proof_only(all_up(@now.estate)), name)
+  at = try firsts.filter_map(it => it).min()
+  is_first = firsts.map(it => it == at)
+  services = pick(@services, is_first)
+  prove any i, service in @services { is_first[i] and services.has(service) }
+  proof picked_dependents(self, is_first, services)
+  Conflict { at, services, windows: @windows_beneath(is_first, at).filter(other => other != name) }
+}
+
+// The windows that are open at a moment and that any of some services depends on, in order of name.
+fn Forecast.windows_beneath(self, is_among: [Bool], at: Moment) -> List<Name> {
+  require is_among.size == @services.size
+  claim every name: Name {
+    result.has(name) == (is_open_at(@schedule, at, name) and @has_dependent(name, is_among))
+  }
+
+  @schedule.keys()
+    .filter(name => @schedule[name].is_open(at) and @is_needed(name, is_among))
+    .sorted()
+}
+
+fn Forecast.is_needed(self, name: Name, is_among: [Bool]) -> Bool {
+  claim result == @has_dependent(name, is_among)
+
+  pick(@is_dependent[name], is_among).has(true)
 }
