@@ -39,13 +39,49 @@ fn show(name: Name, window: Window, take outlook: Outlook) -> WindowView {
   WindowView { name, components, starts_at, ends_at, accepts_outage, booked_by, conflicts, at_risk }
 }
 
+spec fn WindowView.window(self) -> Window {
+  Window {
+    components: @components,
+    starts_at: @starts_at,
+    ends_at: @ends_at,
+    accepts_outage: @accepts_outage,
+    booked_by: @booked_by,
+  }
+}
+
+spec fn WindowView.outlook(self) -> Outlook { Outlook { conflicts: @conflicts, at_risk: @at_risk } }
+
 data Listing is Json { windows: List<WindowView> }
 
+// Whether it has every window and nothing else, each with exactly its conflicts and risks.
+spec fn Listing.is_true_of(self, now: Situation, schedule: Schedule, time: Moment) -> Bool {
+  opaque
+  (every shown in @windows {
+    schedule.get(shown.name)?.value == shown.window()
+      and shown.outlook().is_true_of(now, schedule, time, shown.name)
+  })
+    and every name, _ in schedule {
+      any shown in @windows { shown.name == name }
+    }
+}
+
 fn list_windows(_: Viewer, request: Request) -> Listing {
+  claim if succeeds { operators.asks_only(request, []) }
+  claim if succeeds {
+    any situation_at(saved, scope, time) returned now {
+      scope is :everything
+        and any State.schedule returned schedule {
+          saved.has_schedule(time.wall, schedule) and result.is_true_of(now, schedule, time.wall)
+        }
+    }
+  }
+
   look(request, :everything, (now, saved, time) => listing(now, saved.schedule(time), time))
 }
 
 fn listing(now: Situation, schedule: Schedule, time: Moment) -> Listing {
+  claim result.is_true_of(now, schedule, time)
+
   ahead = Forecast(now, schedule, time)
   var shown = schedule.map((name, window) => show(name, window.value, ahead.outlook(name)))
   shown.sort_by(it => (it.starts_at, it.name[..]))
@@ -73,6 +109,22 @@ fn book_window(operator: Operator, request: Request, booking: Booking) -> Respon
 }
 
 pub fn book(edit state: State, booking: Booking, operator: Str, time: Time) -> WindowView {
+  claim if succeeds {
+    any situation_at(saved, scope, at) returned now {
+      identical(saved, old state)
+        and scope is :everything
+        and at == time
+        and state.has_booked(
+          old state,
+          result.name,
+          result.window(),
+          now,
+          time.wall,
+          result.outlook(),
+        )
+    }
+  }
+
   window = Window {
     components: each_once(booking.components),
     starts_at: booking.starts_at else time.wall,

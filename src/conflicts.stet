@@ -1,9 +1,12 @@
 // What conflicts and risks are, by the model's own formulas and at every moment. Only claims use
 // this.
 import ./estate { Estate }
+import ./health
 import ./names { Name }
 import ./reports { Status }
 import ./windows { is_open_at, is_out, Schedule }
+
+part proofs/conflicts
 
 pub spec fn all_up(whole: Estate) -> [Status] { whole.circuit.gates.map(_ => Status.up) }
 
@@ -87,4 +90,24 @@ pub spec fn is_conflict(
 ) -> Bool {
   is_considered(whole, schedule, from, name, moment, service)
     and is_outage(whole, schedule, moment, service)
+}
+
+// Whether `after` is `before` and one more window.
+pub spec fn is_added(before: Schedule, after: Schedule, name: Name) -> Bool {
+  not before.has(name) and after.has(name) and every other: Name {
+    other == name or identical(after.get(other), before.get(other))
+  }
+}
+
+// Whether each outage that no open window accepts was already there, whatever the service depends
+// on.
+pub spec fn adds_no_outage(whole: Estate, before: Schedule, after: Schedule, from: Moment) -> Bool {
+  opaque
+  every moment: Moment, service: Name {
+    if moment >= from
+        and whole.parts.get(service)?.kind == :service
+        and is_outage(whole, after, moment, service) {
+      is_outage(whole, before, moment, service)
+    }
+  }
 }

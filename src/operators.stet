@@ -117,7 +117,7 @@ fn list_single_points(_: Viewer, request: Request, wanted: Wanted) -> views.Sing
 }
 
 // Whether every parameter in the request's query has one of these names.
-spec fn asks_only(request: Request, names: [Str]) -> Bool {
+pub spec fn asks_only(request: Request, names: [Str]) -> Bool {
   query = request.target().cut('?').1 else return true
   every parameter in url.parse_query(query) { names.has(parameter.name) }
 }

@@ -4,6 +4,7 @@ import json { Json }
 import server/saved_state { Tx }
 import server/store
 import ./access { Role }
+import ./conflicts { adds_no_outage, is_added }
 import ./estate
 import ./forecast { Conflict, Forecast, Outlook }
 import ./model { Component, ComponentType, Kind, Model }
@@ -180,10 +181,40 @@ pub type Refusal =
   | too_many_windows
   | conflict(Conflict)
 
+// Whether just this window has been added since `earlier`, has this outlook, and adds no outage.
+pub spec fn State.has_booked(
+  self,
+  earlier: State,
+  name: Name,
+  window: Window,
+  now: Situation,
+  time: Moment,
+  outlook: Outlook,
+) -> Bool {
+  opaque
+  any before: Schedule, after: Schedule {
+    earlier.has_schedule(time, before)
+      and @has_schedule(time, after)
+      and is_added(before, after, name)
+      and after.get(name)?.value == window
+      and outlook.is_true_of(now, after, time, name)
+      and adds_no_outage(now.estate, before, after, time)
+  }
+}
+
 pub fn State.book(edit self, name: Name, window: Window, now: Situation, time: Moment) -> Outlook
     fails Refusal {
+  proved require @has_model(Model {
+    types: now.estate.model.types,
+    components: now.estate.model.components,
+  })
+
+  claim if succeeds { @has_booked(old self, name, window, now, time, result) }
+  claim if fails { identical(self, old self) }
+
   @check_window(window, time)
   var schedule = @schedule(time)
+  spec others = schedule
   if schedule.has(name) { fail Refusal.name_taken }
   if schedule.size >= max_windows { fail Refusal.too_many_windows }
 
@@ -191,6 +222,7 @@ pub fn State.book(edit self, name: Name, window: Window, now: Situation, time: M
   schedule[name] = row
   ahead = Forecast(now, schedule, time)
   if ahead.first_conflict(name) is some(conflict) { fail Refusal.conflict(conflict) }
+  proof conflicts.no_conflict_no_new_outage(now.estate, others, ahead.schedule, time, name)
 
   @remove_ended_windows(time)
   @windows.insert(name, row)
@@ -221,6 +253,13 @@ pub fn State.cancel(edit self, name: Name, now: Moment) -> Bool {
 // A change that counts on their having ended calls this, or setting the clock back would bring them
 // back.
 fn State.remove_ended_windows(edit self, now: Moment) {
+  claim every name: Name {
+    identical(
+      @windows.row(name),
+      if (old @windows).row(name) is some(it) and now < it.ends_at { some(it) } else { none },
+    )
+  }
+
   for (name, window) in @windows.all().to_list() {
     if window.has_ended(now) { @windows.remove(name) }
   }

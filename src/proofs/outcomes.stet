@@ -49,6 +49,43 @@ pub proof fn independent_if_apart(whole: Estate, apart: [Bool], name: Name, stop
   }
 }
 
+pub proof fn only_dependencies_matter(whole: Estate, one: [Status], other: [Status], name: Name) {
+  require whole.has_statuses(one), whole.has_statuses(other), whole.parts.has(name)
+  require every it, part in whole.parts {
+    if whole.depends_on(name, it) { one[part.gate] == other[part.gate] }
+  }
+
+  claim whole.surely_fails(one, name) == whole.surely_fails(other, name)
+
+  spec gates = whole.circuit.gates
+  spec gate = whole.parts[name].gate
+  spec apart = range_list(0, gates.size).map(top => agree_beneath(gates, one, other, top))
+  prove circuit.is_closed(gates, apart) and apart[gate]
+  circuit_decides(whole, one, name)
+  circuit_decides(whole, other, name)
+  health.extremes_decide(gates, one, one.map(it => it is :down), one.map(it => it is not :up), gate)
+  health.extremes_decide(
+    gates,
+    other,
+    other.map(it => it is :down),
+    other.map(it => it is not :up),
+    gate,
+  )
+  circuit.others_never_matter(
+    gates,
+    apart,
+    one.map(it => it is :down),
+    other.map(it => it is :down),
+    gates.size,
+  )
+}
+
+spec fn agree_beneath(gates: [Gate], one: [Status], other: [Status], top: Int) -> Bool {
+  every at in 0..gates.size {
+    if circuit.rests_on(gates, top, at) { one.get(at) == other.get(at) }
+  }
+}
+
 // Taking more components down never makes another one healthier.
 pub proof fn more_down_never_helps(whole: Estate, statuses: [Status], worse: [Status], name: Name) {
   require whole.has_statuses(statuses), whole.has_statuses(worse), whole.parts.has(name)
