@@ -69,7 +69,6 @@ fn supported(gate: Gate, working: [Cases]) -> Cases {
 
     if has(surely, case) or not has(possibly, case) { continue }
     weight = gate.inputs.sum(input => if has(working[input.gate], case) { input.weight } else { 0 })
-    prove weight == weight_of(gate.inputs, in_case(working, case))
     if weight >= gate.needed { found |= only(case) }
   }
 
@@ -132,13 +131,6 @@ pub fn above(wiring: Circuit, marks: [Cases]) -> List<Cases> {
 
   var found = List<Cases>()
   for at, gate in wiring.gates {
-    invariant found.size == at
-    invariant every top in 0..at {
-      every case in 0..64 {
-        has(found[top], case) == rests_on_marked(wiring.gates, marks, top, case)
-      }
-    }
-
     proof marks_spread(wiring.gates, marks, at)
     found.push(marks[at] | of_any_input(gate, found))
   }

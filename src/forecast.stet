@@ -237,12 +237,6 @@ fn pick<T: Copy + Ordered>(items: [T], is_wanted: [Bool]) -> List<T> {
 
   var found = List<T>()
   for done, item in items {
-    invariant every it: T {
-      found.has(it) == any i in 0..done { is_wanted[i] and items[i] == it }
-    }
-
-    invariant if items.is_sorted() { found.is_sorted() }
-
     if is_wanted[done] { found.push(item) }
   }
 
@@ -264,7 +258,6 @@ fn lost_at(
   var off = statuses.map(status => if status is :up { no_case } else { every_case })
   var excused = List.filled(statuses.size, no_case)
   for done, plan in plans {
-    invariant off.size == statuses.size, excused.size == statuses.size
     invariant every gate in 0..statuses.size {
       every case, moment in moments {
         batch.has(off[gate], case)
@@ -294,10 +287,6 @@ fn when_open(window: Window, moments: [Moment]) -> Cases {
 
   var open = no_case
   for case, moment in moments {
-    invariant every i in 0..64 {
-      batch.has(open, i) == (i < case and window.is_open(moments[i]))
-    }
-
     if window.is_open(moment) { open |= batch.only(case) }
   }
 

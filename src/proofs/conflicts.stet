@@ -22,7 +22,6 @@ pub proof fn no_conflict_no_new_outage(
       is_outage(whole, before, moment, service)
     }
   } by {
-    prove not is_conflict(whole, after, from, name, moment, service)
     others_were_down_already(whole, before, after, name, moment, service)
   }
 }
@@ -54,9 +53,7 @@ proof fn others_were_down_already(
     estate.only_dependencies_matter(whole, earlier, later, service)
   } else {
     // It's down even with everything up.
-    spec off = all_up(whole).map(_ => false)
     estate.circuit_decides(whole, all_up(whole), service)
-    health.extremes_decide(whole.circuit.gates, all_up(whole), off, off, whole.parts[service].gate)
     estate.more_down_never_helps(whole, all_up(whole), earlier, service)
   }
 }

@@ -96,7 +96,6 @@ proof fn plans_decide(
     plans_take_out(whole, schedule, plans, moment, at)
   }
 
-  prove whole.has_statuses(after)
   estate.circuit_decides(whole, after, service)
   health.extremes_decide(whole.circuit.gates, after, after.map(it => it is :down), off, gate)
 }
@@ -147,8 +146,6 @@ proof fn latest_stands_for(schedule: Schedule, from: Moment, moments: [Moment], 
   }
 
   spec latest = moments.filter(it => it <= moment).max() else from
-  prove moments.has(latest) and from <= latest <= moment
-  prove every it in moments { it <= latest or it > moment }
   prove have_same_windows(schedule, latest, moment)
 }
 
