@@ -56,6 +56,8 @@
 - **Windows.** The limit of 200 components counts them as they're sent, before repeats are dropped. An
   invalid name in either list gets 400, and a valid one that isn't in the model gets 422. A booking with
   several faults that get 422 is told of the first of `components`, `accepts_outage` and `ends_at`.
+- A window's times are kept to the microsecond and shown in UTC. One that's then outside the years 0 to
+  9999 gets 400.
 - A window may accept the outage of any service, even one that doesn't depend on its components.
   Accepting one service's outage doesn't excuse another that needs it.
 - A booking is refused for a conflict even if the other windows would cause that outage without it.

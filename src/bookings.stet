@@ -90,11 +90,16 @@ fn listing(now: Situation, schedule: Schedule, time: Moment) -> Listing {
 
 type Components = List<Name> where 1 <= it.size <= 200, "must have 1 to 200 components"
 
+// An offset can take a time outside the years that RFC 3339 has, and it's shown in UTC.
+type BookedTime = Moment
+  where -62_167_219_200_000_000 <= it.micros() < 253_402_300_800_000_000,
+    "must be in the years 0 to 9999 in UTC"
+
 pub data Booking is Json {
   name: Name,
   components: Components,
-  starts_at: Moment?,
-  ends_at: Moment,
+  starts_at: BookedTime?,
+  ends_at: BookedTime,
   accepts_outage: List<Name> = [],
 }
 

@@ -1119,6 +1119,16 @@ test "a window keeps any times that RFC 3339 allows, in UTC, through a restart" 
   })
 }
 
+test "a time that couldn't be shown as RFC 3339 in UTC is refused" {
+  with_example(() => {
+    body = booking("odd", ["db-1"], "10:00-11:00")
+    early = body.replace("2027-03-01T10:00:00.000Z", "0000-01-01T00:00:00+00:01")
+    late = body.replace("2027-03-01T11:00:00.000Z", "9999-12-31T19:00:00-05:00")
+    expect refuses(operator().post("/windows", early), "starts_at")
+    expect refuses(operator().post("/windows", late), "ends_at")
+  })
+}
+
 test "a window that ended before another was booked doesn't come back with the clock" {
   with_example(() => {
     _ = book("first", ["db-1"], "-09:30")
