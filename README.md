@@ -3,7 +3,7 @@
 An HTTP service that tells overnight staff whether a failed machine matters. Architects define types
 of component and formulas for their health, and monitors report on machines. Operators see each
 business service's health, the failures responsible, what's one failure from an outage, and what
-maintenance would do.
+maintenance would do. They book maintenance windows, which are checked against each other.
 
 ## Running it
 
@@ -54,15 +54,18 @@ db-2 are possible ones, since losing either would leave it depending on db-3.
 | `POST /reports` | monitor | Takes `up` or `down` for each machine, with `ttl_seconds` and optionally `observed_at` (RFC 3339). The reply lists any that were `ignored`, and why |
 | `GET /services` | architect, operator | Every service as `down`, `unknown` or `healthy`, in that order, with its first 20 `causes` |
 | `GET /components/NAME` | architect, operator | Any component's health, what each of its conditions needs and has, its `causes`, its `other_failures` and its single points of failure |
-| `GET /machines/NAME` | architect, operator | A machine's last report, whether its failure `matters`, and the services that depend on it |
+| `GET /machines/NAME` | architect, operator | A machine's last report, whether it's `in_maintenance`, whether its failure `matters`, and the services that depend on it |
 | `GET /single-points` | architect, operator | Each machine that would take a service down, or may. It's paged by `limit` and `after`, which takes the last page's `next`. `without=NAME` answers for when that component is in maintenance |
-| `GET /components/NAME/maintenance` | architect, operator | The health of each service that depends on it, now and without it, and whether that `is_safe` |
+| `GET /components/NAME/maintenance` | architect, operator | The health of each service that depends on it, now and without both it and the components of the open `windows`, and whether that `is_safe` |
+| `POST /windows` | operator | Books a maintenance window, unless it would have conflicts |
+| `GET /windows` | architect, operator | Every window, by start and then name, with who it was `booked_by`, its `conflicts` and what's `at_risk` |
+| `DELETE /windows/NAME` | operator | Cancels anyone's window, even if it's open |
 | `GET /healthz` | anyone | Whether the server is ready |
 
-The five health routes answer 400 to a query parameter that they don't take or that's sent twice, to
-an empty `without`, and to an `after` that's neither empty nor a valid name. The error's `field` names it.
-Only `/single-points` takes any, and an empty `after` asks for its first page. A caller with no token or
-the wrong role gets 401 or 403 first.
+The five health routes and the three for windows answer 400 to a query parameter that they don't take or
+that's sent twice, to an empty `without`, and to an `after` that's neither empty nor a valid name. The
+error's `field` names it. Only `/single-points` takes any, and an empty `after` asks for its first page.
+A caller with no token or the wrong role gets 401 or 403 first.
 
 ## Reports
 
@@ -77,6 +80,44 @@ but expires by its own date or its arrival, whichever is earlier.
 
 **That doesn't make up for every wrong clock.** A `down` from a slow clock still looks late, and a
 delayed `up` from a fast clock still looks new. Either can leave a dead machine shown as up.
+
+## Maintenance windows
+
+```sh
+curl 127.0.0.1:8080/windows -H 'Authorization: Bearer [REDACTED]' --json '{
+  "name": "net", "components": ["switch"], "accepts_outage": ["payments"],
+  "starts_at": "2030-03-01T22:00:00Z", "ends_at": "2030-03-01T23:00:00Z"}'
+```
+
+A window has 1 to 200 components of any kind. It starts now unless it says, and `accepts_outage` is
+optional too. It's *open* from its start until just before its end, by the server's clock, and then counts
+as cancelled.
+
+At any moment, the components of all open windows are out, and a service is *excused* if any of those
+windows accepts its outage. A window's two lists cover its moments from now on, and the services that
+depend on one of its components and would work with everything up:
+- `conflicts` has those that would be down and not excused, with every other machine up.
+- `at_risk` has those that would be down or unknown and not excused, with every other machine as it's
+  known now. It's only a warning.
+
+A booking is refused for the first of these that applies:
+
+| Reply | Why |
+|-|-|
+| 400 | A malformed body, an invalid name, or too few or too many components |
+| 422 `invalid_window` | An unknown component, an accepted outage of something that isn't a service, or an end that isn't after both the start and now. `field` says which |
+| 409 `name_taken` | Another window has that name |
+| 409 `too_many_windows` | There are 500 already |
+| 409 `conflict` | It would have conflicts. `at` is the earliest such moment, `services` is its conflicts then, and `windows` is the others then open that name something on which one of those depends |
+
+A cancellation or an edit of the model may create conflicts, and is still taken. But an edit gets 422 if
+it would leave a window with an unknown component, or accepting the outage of something that isn't a
+service.
+
+**A booking is only a plan.** Health, causes and single points go by the reports alone, even with
+`without`. Only the maintenance route takes the open windows' components out, whatever outages they accept.
+A machine, and each entry of `causes` and `other_failures`, is `in_maintenance` if an open window names that
+machine itself.
 
 ## Formulas
 
@@ -128,8 +169,21 @@ in terms of the model's own links and formulas (src/meaning.stet, and `could_be`
   and would be down with that one more failure, however the unknowns turned out. Possible single points
   are exact too. A page of `/single-points` leaves none out, with `without` or not, and the next page
   starts further on.
-- Maintenance shows the health that each listed service would have. It changes the health of no other
-  service, so if it's called safe, every healthy service stays healthy.
+- Maintenance shows the health that each listed service would have with the open windows' components out
+  too, which is never better than with no windows. It changes the health of no other service, so if it's
+  called safe, every service that the open windows leave healthy stays healthy.
+- Maintenance names exactly the open windows, and `/machines/NAME` is `in_maintenance` exactly when one of
+  them names it.
+
+**Proved** of windows, for every moment and not just those that the code looks at (src/conflicts.stet):
+- With every other machine up, a booking adds no outage that no open window accepts, of any service, at
+  any moment from then on. That's by the model and the windows in the change that saves it, and changes are
+  saved one at a time. It leaves alone the other windows that haven't ended, and a refused one changes none.
+- The list has exactly the saved windows that haven't ended. There and in a booking's reply, `conflicts` and
+  `at_risk` name exactly the services described above. Which services depend on a component is proved to be
+  what the maintenance route lists, and that it lists no more than it should is only tested.
+- The search for a booking's first conflict finds one exactly when there is one, with the right `at`,
+  `services` and `windows`. That the 409 carries those is only tested.
 
 **Proved** of changes:
 - An edit of the model is checked, and passes only if the model compiles and no count or capacity has
@@ -157,7 +211,14 @@ saved definitions and all that they link to, and tested to give the whole model'
   component are listed for it, and that a model isn't refused for sharing a machine when it doesn't.
 - The rules for causes, also on random incidents of up to 40 machines, where only a sample of the
   responsible failures is looked for.
-- Every health route's reply on the simulated server, through random reports, edits, restarts and expiry.
+- Every health route's reply and the list of windows on the simulated server, through random reports,
+  bookings, cancellations, edits, restarts and expiry. That covers `in_maintenance` in causes and other
+  failures, and the order of the windows and of their lists.
+- Against a plain version that tries every minute (src/plain_windows.tests): that a valid booking with no
+  conflict is taken.
+- By examples: a booking's other refusals and their order, that it saves what was sent and goes by the
+  server's clock, cancelling, that an edit can't take away what a window names, and that a bad `after`, or
+  a query on a booking or a cancellation, is refused.
 - On random queries: that a repeated parameter or an empty `without` is refused, that a refusal is a 400
   which names the parameter, and that a valid query is answered.
 - That a report's deadline is set from the right clock readings, through random steps of the wall clock,
@@ -166,7 +227,7 @@ saved definitions and all that they link to, and tested to give the whole model'
   one saves nothing, and that every report of a batch is dealt with. Simulations test crashes, races and
   roles.
 
-**Checked on every write,** and not proved: who may change the model, a report or its deadline.
+**Checked on every write,** and not proved: who may change the model, a window, a report or its deadline.
 
 ## Size
 
@@ -184,3 +245,15 @@ takes 5 to 7 s. Two kinds of request can take longer, and a few of those at once
 - **Single points** take time for each machine and each link that its failure spreads along. If any of
   1,000 switches would take down those 7,000 nodes, `/components/NAME` takes 10 s, or over 30.
   `/single-points` is as slow if such failures stop short of the services, since no page then fills.
+
+These are the times with 500 windows of 200 components each, which start and end at about 1,000 different
+moments. test/windows.py runs the first two columns, and slow/worst_windows.py the others. On that
+machine, the page of 200 single points above takes 3 s.
+
+| | 20,000 components, 199,000 links | The heaviest model, 2,000 conflicts a window | The same, 2,000 accepted outages a window | Nearly 500,000 steps along routes |
+|-|-|-|-|-|
+| Booking the 500th, or refusing it | 0.3 s | 0.8 s | 1 s | 1 s |
+| `GET /windows` | 0.4 s | 1.9 s, for 275 MB | 1.4 s | 1 s |
+
+Cancelling takes under 0.01 s. The windows add up to 0.1 s to a health route, and 0.4 s to an edit. Reports
+and other writes wait while a booking is checked, as they do for an edit. A booking can be up to 1 MiB.
