@@ -1,10 +1,12 @@
 # Notes
 
 ## Open questions about the spec
-1. **Should a window stay ended if the server's clock is set back?** Windows go by that clock alone, so
-   one comes back if the clock is set to before its end, unless a booking or an edit of the model has
-   been saved since it ended. Those remove ended windows for good. The alternative is to remove each as
-   soon as it ends, but then a clock that's briefly far ahead would always wipe out the bookings.
+1. **May a later end add an outage that no open window accepts?** The ticket for `PATCH /windows/NAME`
+   lists no such refusal. But a later end books more time, and a short booking that's then extended would
+   get around rule 12. So just those changes get 409 `conflict`. The price is that work which overruns
+   into another team's window can't be recorded until that window is cancelled or the outage is accepted.
+2. **Should an earlier end be refused if another window relies on an outage that this one accepts?** It's
+   taken, as a cancellation is, since it books no time. The other window then shows the conflict.
 
 ## Rules that must always hold
 1. A report that has expired counts as unknown, and one that's dated earlier never hides a newer one,
@@ -23,11 +25,13 @@
     have been superseded without it.
 11. A health or window route never ignores part of its query: it answers what was asked, or refuses.
 12. With every other machine up, no booking adds an outage that no open window accepts, at any moment
-    from now on, even when bookings arrive together.
+    from now on, even when bookings arrive together. Giving a window a later end counts as a booking here.
 13. A window's `conflicts` and `at_risk` name exactly the services that README.md describes.
 14. A window never hides a failure, or makes a service look healthier.
-15. Only operators book and cancel. A window that hasn't ended names only components of the model, and
-    accepts only the outage of services.
+15. Only operators book, change and cancel windows. One that hasn't ended names only components of the
+    model, and accepts only the outage of services.
+16. Changing a window's end changes nothing else, of that window or of any other.
+17. A change of an end that gets 200 survives a restart, and one that's refused saves nothing.
 
 ## Other rules that a user would notice
 - **Causes.** A failure is responsible if it can tip the balance: the component would survive some set
@@ -60,7 +64,11 @@
   9999 gets 400.
 - A window may accept the outage of any service, even one that doesn't depend on its components.
   Accepting one service's outage doesn't excuse another that needs it.
-- A booking is refused for a conflict even if the other windows would cause that outage without it.
+- A booking is refused for a conflict even if the other windows would cause that outage without it. A
+  later end isn't.
+- Windows go by the server's clock alone, so an ended one may come back if that clock is set back to
+  before its end. A booking or an edit of the model removes those that have ended for good, but a
+  cancellation or a change of an end doesn't.
 - An edit that would break both a window and the model is told of the window, the first by name.
 - A report lasts from 1 second to 7 days, counted from its own date, or from its arrival if that's
   earlier or there's none. One without `observed_at` always replaces the saved one, and so does one with
