@@ -1,4 +1,4 @@
-// The routes that book, cancel and list maintenance windows.
+// The routes that book, change, cancel and list maintenance windows.
 import error
 import json { Json }
 import server/http { Request, Response }
@@ -17,6 +17,7 @@ pub fn add_routes(edit router: http.Router<Text>) {
   router.with(http.Options { max_body: 1 << 20, cpu: 10s, memory: 768 << 20 }, group => {
     group.read("GET /windows", list_windows)
     group.write("POST /windows", book_window)
+    group.write("PATCH /windows/:name", change_window)
   })
 
   router.write("DELETE /windows/:name", cancel_window)
@@ -143,6 +144,27 @@ pub fn book(edit state: State, booking: Booking, operator: Str, time: Time) -> W
 }
 
 fn each_once(sent: [Name]) -> List<Name> { Set.of(sent).keys().sorted() }
+
+data NewEnd is Json { ends_at: BookedTime }
+
+fn change_window(operator: Operator, request: Request, name: Name, new: NewEnd) -> Response {
+  check_query(request, [])
+  database.write(request, operator.caller, (state, tx) => {
+    time = Time { wall: time_of(tx), steady: Clock.monotonic() }
+    changed = change_end(edit state, name, new.ends_at, time) catch Refusal(it) {
+      return refuse(it)
+    }
+
+    http.json_of(200, error.found(changed))
+  })
+}
+
+// Returns none if there's no such window.
+pub fn change_end(edit state: State, name: Name, ends_at: Moment, time: Time) -> WindowView? {
+  now = situation_at(state, :everything, time)
+  (window, outlook) = try state.change_end(name, ends_at, now, time.wall)
+  show(name, window, outlook)
+}
 
 // This has the form of the library's own errors, with more fields for a conflict.
 data RefusalView is Json {

@@ -18,8 +18,9 @@ import ./state { database }
 
 // No route, including any that's added later, works out health from other reports or another time.
 claim never uses situation.observe except [operators.situation_at]
-claim never uses operators.situation_at except [operators.look, bookings.book]
+claim never uses operators.situation_at except [operators.look, bookings.book, bookings.change_end]
 claim never uses bookings.book except [bookings.book_window]
+claim never uses bookings.change_end except [bookings.change_window]
 
 fn add_routes(edit router: http.Router<Text>) {
   architects.add_routes(edit router)

@@ -1450,6 +1450,147 @@ test "a window doesn't mark the members of a group, or anything before it opens"
   })
 }
 
+fn new_end(hour: Str) -> Text { json.object().put("ends_at", at("{hour}:00")).finish() }
+
+fn change_end(name: Str, hour: Str) -> Reply { operator().patch("/windows/{name}", new_end(hour)) }
+
+fn with_one_patch(scene: fn()) {
+  with_example(() => {
+    expect book("patch-1", ["db-1"], "10:00-11:00").status() == 201
+    scene()
+  })
+}
+
+test "any operator may change a window's end, which changes nothing else and survives a power failure" {
+  with_one_patch(() => {
+    reply = client("omar").patch("/windows/patch-1", new_end("11:30"))
+    expect reply.status() == 200 and reply.text_at("name") == "patch-1"
+    expect reply.json_at("components") == `["db-1"]` and reply.text_at("booked_by") == "olga"
+    expect time.parse(reply.text_at("starts_at")) == at("10:00:00")
+    expect time.parse(reply.text_at("ends_at")) == at("11:30:00")
+    expect ["accepts_outage", "conflicts", "at_risk"].all(field => reply.json_at(field) == "[]")
+
+    again = client("omar").patch("/windows/patch-1", new_end("11:30"))
+    expect again.status() == 200 and again.body == reply.body
+    expect operator().get("/windows").json_at("windows") == "[{reply.body}]"
+    power_loss()
+    start([])
+    expect operator().get("/windows").json_at("windows") == "[{reply.body}]"
+  })
+}
+
+test "an open window stays open until its later end, and then can't be changed" {
+  with_example(() => {
+    expect book("urgent", ["db-1"], "09:00-09:30").status() == 201
+    wait_until("09:20:00")
+    expect time.parse(change_end("urgent", "10:00").text_at("starts_at")) == at("09:00:00")
+    wait_until("09:45:00")
+    expect in_maintenance("db-1") and maintenance("db-2").json_at("windows") == `["urgent"]`
+    wait_until("10:00:00")
+    expect listed("name") == "" and change_end("urgent", "11:00").status() == 404
+    expect listed("name") == ""
+  })
+}
+
+test "an open window may end earlier, but only after now" {
+  with_example(() => {
+    expect book("long", ["db-1"], "08:00-12:00").status() == 201
+    expect is_invalid(change_end("long", "08:30"), "ends_at")
+    expect change_end("long", "09:15").status() == 200
+    wait_until("09:14:00")
+    expect is_invalid(change_end("long", "09:14"), "ends_at") and in_maintenance("db-1")
+    wait_until("09:15:00")
+    expect not in_maintenance("db-1")
+  })
+}
+
+test "a window accepts its outages until its new end" {
+  with_example(() => {
+    expect book("net", ["switch"], "10:00-11:00", ["payments"]).status() == 201
+    reply = change_end("net", "12:00")
+    expect reply.status() == 200 and reply.json_at("accepts_outage") == `["payments"]`
+    expect reply.json_at("conflicts") == "[]"
+  })
+}
+
+test "a change of an end is warned of what's at risk" {
+  with_one_patch(() => {
+    _ = report(["db-3"], "down")
+    reply = change_end("patch-1", "12:00")
+    expect reply.status() == 200 and reply.json_at("at_risk") == `["payments"]`
+  })
+}
+
+test "one of 500 windows can be changed, and the others keep their ends" {
+  set_time_limit(120s)
+  with_example(() => {
+    for i in 0..500 {
+      expect book("patch-{i}", ["db-1"], "10:00-11:00").status() == 201
+    }
+
+    expect change_end("patch-0", "12:00").status() == 200
+    ends = [at("12:00:00")] + List.filled(499, at("11:00:00"))
+    expect listed("ends_at") == ends.map(it => json.encode(it)).join(" ")
+  })
+}
+
+test "a change of an end is refused for the first of its faults, and saves nothing" {
+  with_one_patch(() => {
+    before = operator().get("/windows").body
+    valid = new_end("12:00")
+    callers = [monitor(), architect(), anonymous()]
+    expect callers.map(it => it.patch("/windows/patch-1", valid).status()) == [403, 403, 401]
+    expect operator().patch("/windows/Patch-1?notify=true", "\{").status() == 404
+
+    for path in ["/windows/patch-1", "/windows/patch-9"] {
+      expect refuses(operator().patch("{path}?notify=true", valid), "notify")
+      for body in [
+        "",
+        "\{",
+        `{}`,
+        `{"ends_at": null}`,
+        `{"ends_at": "12:00"}`,
+        `{"ends_at": "9999-12-31T19:00:00-05:00"}`,
+        `{"ends_at": "2027-03-01T12:00:00Z", "starts_at": "2027-03-01T10:00:00Z"}`,
+        `{"ends_at": "2027-03-01T12:00:00Z", "name": "patch-1"}`,
+      ] {
+        expect operator().patch(path, body).status() == 400
+      }
+    }
+
+    expect ["12:00", "08:00"].all(hour => change_end("patch-9", hour).status() == 404)
+    for hour in ["10:00", "09:30"] {
+      reply = change_end("patch-1", hour)
+      expect is_invalid(reply, "ends_at") and reply.text_at("error") == "invalid_window"
+    }
+
+    expect operator().get("/windows").body == before
+    kill()
+    start([])
+    expect operator().get("/windows").body == before
+  })
+}
+
+test "sending the end that a window has needs no write" {
+  with_one_patch(() => {
+    set_disk_fault(:full)
+    expect change_end("patch-1", "11:00").status() == 200
+    expect change_end("patch-1", "12:00").status() == 507
+    expect listed("ends_at") == json.encode(at("11:00:00"))
+  })
+}
+
+test "an ended window comes back with the clock, even if another's end was changed meanwhile" {
+  with_one_patch(() => {
+    expect book("first", ["db-2"], "-09:30").status() == 201
+    wait_until("09:30:00")
+    expect change_end("patch-1", "12:00").status() == 200
+    move_clock(each(-30s, -10m))
+    expect listed("name") == `"first" "patch-1"`
+    expect change_end("first", "09:45").status() == 200
+  })
+}
+
 fn set_up_staff(name: Str) -> Customer {
   expect architect().patch("/model", bank).status() == 204
   expect edit_component("{name}-1", `{"type": "host"}`).status() == 204
@@ -1466,6 +1607,7 @@ fn set_up_staff(name: Str) -> Customer {
   _ = report(["db-1", "db-2", "switch"], "up")
   expect book("{name}-patch", ["db-2"], "08:00-23:00", ["statements"]).status() == 201
   expect book("{name}-swap", ["web-2"], "10:00-11:00").status() == 201
+  expect change_end("{name}-swap", "11:30").status() == 200
   expect cancel("{name}-swap") == 204
   for path in ["/machines/db-1", "/components/payments", "/components/db-1/maintenance"] {
     expect operator().get(path).status() == 200
@@ -1475,7 +1617,7 @@ fn set_up_staff(name: Str) -> Customer {
     people: [architect(), operator(), monitor()],
     refused: [
       (architect(), "/reports"),
-      (architect(), "POST DELETE /windows/*"),
+      (architect(), "POST PATCH DELETE /windows/*"),
       (operator(), "POST PUT PATCH DELETE /* except /windows/*"),
       (monitor(), "/* except /reports /healthz"),
     ],

@@ -174,7 +174,7 @@ pub fn State.open_windows(self, now: Moment) -> OpenWindows {
 
 pub const max_windows = 500
 
-// Why a window can't be booked.
+// Why a window can't be booked, or given another end.
 pub type Refusal =
   | invalid(field: Text, message: Text)
   | name_taken
@@ -229,6 +229,27 @@ pub fn State.book(edit self, name: Name, window: Window, now: Situation, time: M
   ahead.outlook(name)
 }
 
+// Returns the changed window and its outlook, or none if there's no such window.
+pub fn State.change_end(
+  edit self,
+  name: Name,
+  ends_at: Moment,
+  now: Situation,
+  time: Moment,
+) -> (Window, Outlook)? fails Refusal {
+  before = @schedule(time)
+  booked = try before.get(name)
+  window = Window { ..booked.value, ends_at }
+  check_end(window, time)
+
+  row = Frozen.of(window)
+  var schedule = copy before
+  schedule[name] = row
+  ahead = Forecast(now, schedule, time)
+  if ends_at != booked.ends_at { @windows.put(name, row) }
+  (window, ahead.outlook(name))
+}
+
 fn State.check_window(self, window: Window, now: Moment) {
   if @unknown_component(window) is some(name) {
     fail Refusal.invalid("components", "{name} isn't a component")
@@ -238,6 +259,10 @@ fn State.check_window(self, window: Window, now: Moment) {
     fail Refusal.invalid("accepts_outage", "{name} isn't a service")
   }
 
+  check_end(window, now)
+}
+
+fn check_end(window: Window, now: Moment) {
   if window.ends_at <= max(window.starts_at, now) {
     fail Refusal.invalid("ends_at", "it must be after both the start and now")
   }

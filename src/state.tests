@@ -59,6 +59,23 @@ test "only an operator books or cancels a window, but anyone may remove one that
     == (role is :operator or left == 0s)
 }
 
+test "only an operator changes a window's end" {
+  (role, ends_at) = (each(Role.all), minute(each(1, 3)))
+  window = Window {
+    components: ["db-1"],
+    starts_at: minute(0),
+    ends_at: minute(2),
+    accepts_outage: [],
+    booked_by: "someone",
+  }
+
+  var before = one_machine()
+  before.windows.put("patch", Frozen.of(window))
+  changed = Frozen.of(Window { ..window, ends_at })
+  expect is_allowed(role, state => state.windows.put("patch", changed), before)
+    == (role is :operator)
+}
+
 test "only a machine is reported on" {
   expect not is_allowed(:monitor, state => state.reports.put("db-2", report))
 }
