@@ -214,6 +214,21 @@ fn lost_among(
     are_lost_among(whole, statuses, plans, moments, gate, result[i])
   }
 
+  rows = lost_by_moment(whole, statuses, plans, moments, gates)
+  List.filled_by(gates.size, i => pick(moments, rows.map(row => row[i])))
+}
+
+// For each moment, whether each of `gates` wouldn't be healthy and isn't excused.
+fn lost_by_moment(
+  whole: Estate,
+  statuses: [Status],
+  plans: [Plan],
+  moments: [Moment],
+  gates: [Size],
+) -> List<List<Bool>> {
+  claim result.size == moments.size
+  claim every at, row in result { is_row(whole, statuses, plans, moments[at], gates, row) }
+
   var rows = List<List<Bool>>()
   while rows.size < moments.size {
     invariant rows.size <= moments.size
@@ -223,7 +238,7 @@ fn lost_among(
     rows.append(lost_at(whole, statuses, plans, next, gates))
   }
 
-  List.filled_by(gates.size, i => pick(moments, rows.map(row => row[i])))
+  rows
 }
 
 // The items that are wanted.
@@ -406,6 +421,35 @@ pub fn Forecast.first_conflict(self, name: Name) -> Conflict? {
   prove any i, service in @services { is_first[i] and services.has(service) }
   proof picked_dependents(self, is_first, services)
   Conflict { at, services, windows: @windows_beneath(is_first, at).filter(other => other != name) }
+}
+
+// The first outage that the window of that name adds by ending later than it does in `before`. The
+// result leaves out any conflict that would be there anyway.
+pub fn Forecast.first_added_outage(self, whole: Estate, before: Schedule, name: Name) -> Conflict? {
+  (old_end, new_end) = (before[name].ends_at, @schedule[name].ends_at)
+  moments = turning_points(before, old_end).filter(moment => moment < new_end)
+  was_down = outages_at(whole, before, moments, @services)
+  is_down = outages_at(whole, @schedule, moments, @services)
+  for row, at in moments {
+    is_added = List.filled_by(@services.size, i => is_down[row][i] and not was_down[row][i])
+    services = pick(@services, is_added)
+    if services.is_empty() { continue }
+    others = @windows_beneath(is_added, at).filter(other => other != name)
+    return Conflict { at, services, windows: others }
+  }
+
+  none
+}
+
+// For each moment, whether each service would be down and not excused, with every other machine up.
+fn outages_at(
+  whole: Estate,
+  schedule: Schedule,
+  moments: [Moment],
+  services: [Name],
+) -> List<List<Bool>> {
+  nothing_wrong = whole.circuit.gates.map(_ => Status.up)
+  lost_by_moment(whole, nothing_wrong, plans_of(whole, schedule), moments, whole.gates_of(services))
 }
 
 // The windows that are open at a moment and that any of some services depends on, in order of name.

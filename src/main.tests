@@ -1591,6 +1591,106 @@ test "an ended window comes back with the clock, even if another's end was chang
   })
 }
 
+test "a later end can't stop payments, but may reach the start of the next window" {
+  with_one_patch(() => {
+    expect book("patch-2", ["db-2"], "11:30-12:30").status() == 201
+    before = operator().get("/windows").body
+    expect conflict(change_end("patch-1", each("11:31", "23:00"))) == `11:30 ["patch-2"]`
+    kill()
+    start([])
+    expect operator().get("/windows").body == before
+    expect change_end("patch-1", "11:30").status() == 200
+  })
+}
+
+fn with_excused_pair(scene: fn()) {
+  with_example(() => {
+    expect book("net", ["switch"], "10:00-11:00", ["payments"]).status() == 201
+    expect book("both", ["db-1", "db-2"], "10:15-10:45").status() == 201
+    scene()
+  })
+}
+
+test "a later end can't outlast the window that accepts its outage" {
+  with_excused_pair(() => {
+    expect conflict(change_end("both", "11:15")) == "11:00 []"
+    expect change_end("net", "11:15").status() == 200
+    expect change_end("both", "11:15").status() == 200
+  })
+}
+
+test "an earlier end is taken even if it leaves another window with a conflict" {
+  with_excused_pair(() => {
+    expect change_end("net", "10:30").status() == 200
+    expect listed("conflicts") == `[] ["payments"]`
+  })
+}
+
+test "a window with a conflict may have any end that adds no outage" {
+  with_excused_pair(() => {
+    expect cancel("net") == 204
+    expect conflict(change_end("both", "11:00")) == "10:45 []"
+    expect book("net", ["switch"], "10:30-11:00", ["payments"]).status() == 201
+    for hour in ["10:45", "10:30", "11:00"] {
+      reply = change_end("both", hour)
+      expect reply.status() == 200 and reply.json_at("conflicts") == `["payments"]`
+    }
+  })
+}
+
+test "a later end may run into an outage that the other windows cause without it" {
+  with_excused_pair(() => {
+    expect book("early", ["db-3"], "09:30-10:00").status() == 201 and cancel("net") == 204
+    reply = change_end("early", "12:00")
+    expect reply.status() == 200 and reply.json_at("conflicts") == `["payments"]`
+  })
+}
+
+test "of a later end and a booking that conflict, only one is saved" {
+  with_one_patch(() => {
+    statuses = simulate(only: [], () => tasks.map_index(2, i => {
+      reply = if i == 0 {
+        change_end("patch-1", "12:00")
+      } else {
+        book("patch-2", ["db-2"], "11:00-12:00")
+      }
+
+      reply.status()
+    }))
+
+    expect statuses == [200, 409] or statuses == [409, 201]
+  })
+}
+
+test "a change of an end doesn't bring back a window that's cancelled at the same time" {
+  with_one_patch(() => {
+    statuses = simulate(only: [], () => tasks.map_index(2, i => {
+      if i == 0 { change_end("patch-1", "12:00").status() } else { cancel("patch-1") }
+    }))
+
+    expect statuses == [200, 204] or statuses == [404, 204]
+    expect listed("name") == ""
+  })
+}
+
+test "whatever fails, two later ends that conflict aren't both saved, and one is kept once acknowledged" {
+  with_example(() => {
+    let_payments_need("any")
+    for i, hours in ["10:00-11:00", "10:00-11:00", "11:00-12:00"] {
+      expect book("patch-{i}", ["db-{i + 1}"], hours).status() == 201
+    }
+
+    replies = simulate(() => tasks.map_index(2, i => change_end("patch-{i}", "12:00")))
+    expect listed("conflicts") == "[] [] []"
+    for i, reply in replies {
+      if reply.end is :status(200) {
+        expect time.parse(operator().get("/windows").text_at("windows.{i}.ends_at"))
+          == at("12:00:00")
+      }
+    }
+  })
+}
+
 fn set_up_staff(name: Str) -> Customer {
   expect architect().patch("/model", bank).status() == 204
   expect edit_component("{name}-1", `{"type": "host"}`).status() == 204

@@ -89,16 +89,35 @@ pub fn first_conflict(world: World, schedule: Schedule, name: Name) -> Conflict?
   window = schedule[name].value
   for at in minutes_of(window) {
     lost = conflicts_at(world, schedule, window, [at])
-    if lost.is_empty() { continue }
-    needed = lost.flat_map(service => world.beneath(service).keys())
-    involved = open_at(schedule, at).filter(other => {
-      other != name and schedule[other].components.any(it => needed.has(it))
-    })
-
-    return Conflict { at, services: lost, windows: involved }
+    if not lost.is_empty() { return describe(world, schedule, name, at, lost) }
   }
 
   none
+}
+
+fn describe(world: World, schedule: Schedule, name: Name, at: Moment, lost: [Name]) -> Conflict {
+  needed = lost.flat_map(service => world.beneath(service).keys())
+  involved = open_at(schedule, at).filter(other => {
+    other != name and schedule[other].components.any(it => needed.has(it))
+  })
+
+  Conflict { at, services: lost, windows: involved }
+}
+
+pub fn with_end(schedule: Schedule, name: Name, ends_at: Moment) -> Schedule {
+  var changed = copy schedule
+  changed[name] = Frozen.of(Window { ..schedule[name].value, ends_at })
+  changed
+}
+
+// Why a window can't have this end, if it's a later one that adds an outage.
+pub fn refusal_of_end(world: World, before: Schedule, name: Name, ends_at: Moment) -> Conflict? {
+  if ends_at <= before[name].ends_at { return none }
+  wanted = with_end(before, name, ends_at)
+  earlier = outages(world, before, ends_at)
+  added = outages(world, wanted, ends_at).filter(outage => not earlier.has(outage))
+  (at, _) = try added.first()
+  describe(world, wanted, name, at, added.filter(it => it.0 == at).map(it => it.1))
 }
 
 // Every outage that no open window accepts, with every other machine up, whatever it depends on.

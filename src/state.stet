@@ -246,6 +246,13 @@ pub fn State.change_end(
   var schedule = copy before
   schedule[name] = row
   ahead = Forecast(now, schedule, time)
+
+  // A later end books more time, so it mustn't add an outage. An earlier one is like a
+  // cancellation.
+  if ends_at > booked.ends_at and ahead.first_added_outage(now.estate, before, name) is some(it) {
+    fail Refusal.conflict(it)
+  }
+
   if ends_at != booked.ends_at { @windows.put(name, row) }
   (window, ahead.outlook(name))
 }
