@@ -935,6 +935,24 @@ fn book_or_cancel(edit rng: random.Rng, world: World, edit schedule: Schedule, o
   }
 }
 
+fn change_random_end(edit rng: random.Rng, world: World, edit schedule: Schedule, origin: Moment) {
+  name = copy (rng.choice(schedule.keys()) else return)
+  ends_at = minute(rng.between(0, 12))
+  body = json.object().put("ends_at", origin + (ends_at - minute(0))).finish()
+  reply = operator().patch("/windows/{name}", body)
+  if ends_at <= minute(0) or ends_at <= schedule[name].starts_at {
+    expect is_invalid(reply, "ends_at")
+  } else if plain_windows.refusal_of_end(world, schedule, name, ends_at) is some(it) {
+    expect is_turned_down(reply, "conflict")
+    expect time.parse(reply.text_at("at")) == origin + (it.at - minute(0))
+    expect reply.json_at("services") == json.encode(it.services)
+    expect reply.json_at("windows") == json.encode(it.windows)
+  } else {
+    expect reply.status() == 200 and operator().get("/windows").body.contains(reply.body)
+    schedule = plain_windows.with_end(schedule, name, ends_at)
+  }
+}
+
 fn expect_listing(world: World, schedule: Schedule) {
   in_order = schedule.keys().sorted().sorted_by(name => schedule[name].starts_at)
   reply = operator().get("/windows")
@@ -973,6 +991,10 @@ test "every route follows the reports, through edits, restarts and the passing o
       for _ in 0..rng.below(8) { send_random_report(edit rng, edit kept, began, now) }
       for _ in 0..rng.below(4) {
         book_or_cancel(edit rng, world, edit schedule, began + Duration.from_seconds(now))
+      }
+
+      for _ in 0..rng.below(3) {
+        change_random_end(edit rng, world, edit schedule, began + Duration.from_seconds(now))
       }
 
       match rng.below(5) {
