@@ -7,7 +7,7 @@ import sys
 
 sys.path.insert(0, str(pathlib.Path(__file__).resolve().parent.parent / "test"))
 from largest import get, longest, report, start, stop
-from windows import SERVICES, book, book_499, check_heaviest
+from windows import SERVICES, book, book_499, check_heaviest, check_longest_extension
 
 
 def check_largest_circuit():
@@ -31,6 +31,7 @@ def check_largest_circuit():
         report(hosts, "up")
         assert book("last", SERVICES[:200], 400, 2000, status=409)["services"] == SERVICES[:200]
         book("last", hosts[:200], 0, 2000, SERVICES)
+        check_longest_extension()
         assert len(get("/windows")["windows"]) == 500
     finally:
         stop(server)

@@ -16,6 +16,17 @@ def book(name, components, first_hour, last_hour, accepts=(), status=201):
     return call("operator", "POST", "/windows", window | {"accepts_outage": accepts}, status)
 
 
+def change_end(name, last_hour, status=200):
+    ends_at = (BEGAN + datetime.timedelta(hours=last_hour)).isoformat()
+    return call("operator", "PATCH", f"/windows/{longest(name)}", {"ends_at": ends_at}, status)
+
+
+def check_longest_extension():
+    """Shortens the window "last", which is open, and extends it again past all the others."""
+    for hour in [0.75, 2000]:
+        assert change_end("last", hour)["conflicts"] == []
+
+
 def book_499(model, choices, accepts=(), hours=50):
     """Books each window for 200 of the choices, and then saves the model. The first is open now. To
     save time, they're booked on a stand-in for the model, with the same names and no links."""
@@ -45,6 +56,7 @@ def check_bank():
         refusal = book("last", switches[:200], 300, 2000, status=409)
         assert (len(refusal["services"]), len(refusal["windows"])) == (2000, 51)
         assert book("last", servers[1::80], 0, 2000)["at_risk"] == []
+        check_longest_extension()
         assert book("extra", servers[:1], 0, 1, status=409)["error"] == "too_many_windows"
 
         stop(server)
@@ -70,6 +82,11 @@ def check_heaviest(is_accepted):
         book_499({"types": types, "components": components}, names, accepts, hours=500)
         assert book("last", names, 499, 2000, status=409)["services"] == SERVICES
         book("last", names, 0 if is_accepted else 1000, 2000, SERVICES)
+        if is_accepted:
+            check_longest_extension()
+        else:
+            assert change_end("window-000", 3000, status=409)["services"] == SERVICES
+        assert change_end("window-000", 998.5)["conflicts"] == conflicts
         windows = get("/windows")["windows"]
         assert [(it["conflicts"], it["at_risk"]) for it in windows[:499]] == [(conflicts, conflicts)] * 499
         assert get("/services")["services"][0]["causes"][0]["in_maintenance"]
