@@ -161,6 +161,24 @@ fn change_window(operator: Operator, request: Request, name: Name, new: NewEnd) 
 
 // Returns none if there's no such window.
 pub fn change_end(edit state: State, name: Name, ends_at: Moment, time: Time) -> WindowView? {
+  claim if succeeds and result is some(shown) {
+    shown.name == name
+      and shown.ends_at == ends_at
+      and any situation_at(saved, scope, at) returned now {
+        identical(saved, old state)
+          and scope is :everything
+          and at == time
+          and state.has_changed_end(
+            old state,
+            name,
+            shown.window(),
+            now,
+            time.wall,
+            shown.outlook(),
+          )
+      }
+  }
+
   now = situation_at(state, :everything, time)
   (window, outlook) = try state.change_end(name, ends_at, now, time.wall)
   show(name, window, outlook)

@@ -4,7 +4,7 @@ import ./estate { Estate }
 import ./health
 import ./names { Name }
 import ./reports { Status }
-import ./windows { is_open_at, is_out, Schedule }
+import ./windows { is_open_at, is_out, Schedule, Window }
 
 part proofs/conflicts
 
@@ -110,4 +110,31 @@ pub spec fn adds_no_outage(whole: Estate, before: Schedule, after: Schedule, fro
       is_outage(whole, before, moment, service)
     }
   }
+}
+
+// Whether `after` is `before` with this end for one window.
+pub spec fn has_new_end(before: Schedule, after: Schedule, name: Name, ends_at: Moment) -> Bool {
+  before.get(name) is some(booked)
+    and after.get(name)?.value == Window { ..booked.value, ends_at }
+    and every other: Name {
+      other == name or identical(after.get(other), before.get(other))
+    }
+}
+
+pub spec fn is_extended(before: Schedule, after: Schedule, name: Name) -> Bool {
+  after.get(name) is some(window)
+    and has_new_end(before, after, name, window.ends_at)
+    and before[name].ends_at < window.ends_at
+}
+
+pub spec fn is_added_outage(
+  whole: Estate,
+  before: Schedule,
+  after: Schedule,
+  moment: Moment,
+  service: Name,
+) -> Bool {
+  whole.parts.get(service)?.kind == :service
+    and is_outage(whole, after, moment, service)
+    and not is_outage(whole, before, moment, service)
 }

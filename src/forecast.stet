@@ -6,7 +6,7 @@ import ./batch { every_case, max_cases, no_case, Cases }
 import ./circuit
 import ./conflicts {
   all_up, depends_on_window, during, is_conflict, is_considered, is_excused, is_lost, is_outage,
-  is_viable, out_at,
+  is_viable, out_at, is_added_outage, is_extended,
 }
 import ./estate { Estate }
 import ./health
@@ -423,17 +423,79 @@ pub fn Forecast.first_conflict(self, name: Name) -> Conflict? {
   Conflict { at, services, windows: @windows_beneath(is_first, at).filter(other => other != name) }
 }
 
+// Whether it has the earliest moment at which a change to a window adds an outage, exactly the
+// outages that it adds then, and the other windows that are involved.
+pub spec fn Conflict.is_first_added(
+  self,
+  whole: Estate,
+  before: Schedule,
+  after: Schedule,
+  name: Name,
+) -> Bool {
+  opaque
+  not @services.is_empty()
+    and (every moment: Moment, service: Name {
+      if is_added_outage(whole, before, after, moment, service) { @at <= moment }
+    })
+    and (every service: Name {
+      @services.has(service) == is_added_outage(whole, before, after, @at, service)
+    })
+    and every other: Name {
+      @windows.has(other)
+        == (other != name
+          and is_open_at(after, @at, other)
+          and any service in @services { depends_on_window(whole, after, other, service) })
+    }
+}
+
 // The first outage that the window of that name adds by ending later than it does in `before`. The
 // result leaves out any conflict that would be there anyway.
 pub fn Forecast.first_added_outage(self, whole: Estate, before: Schedule, name: Name) -> Conflict? {
+  proved require identical(whole, @now.estate), is_extended(before, @schedule, name)
+  claim if result is some(first) { first.is_first_added(whole, before, @schedule, name) }
+  claim if result is none {
+    every moment: Moment, service: Name {
+      not is_added_outage(whole, before, @schedule, moment, service)
+    }
+  }
+
   (old_end, new_end) = (before[name].ends_at, @schedule[name].ends_at)
   moments = turning_points(before, old_end).filter(moment => moment < new_end)
+  prove moments.is_sorted()
+  prove every moment: Moment, service: Name {
+    if is_added_outage(whole, before, @schedule, moment, service) {
+      @services.has(service) and any at in moments {
+        at <= moment and is_added_outage(whole, before, @schedule, at, service)
+      }
+    }
+  } by {
+    conflicts.only_added_time_matters(whole, before, @schedule, name, moment, service)
+    added_at_turning_point(whole, before, @schedule, name, moments, moment, service)
+  }
+
   was_down = outages_at(whole, before, moments, @services)
   is_down = outages_at(whole, @schedule, moments, @services)
   for row, at in moments {
+    invariant every done in 0..row {
+      every service in @services {
+        not is_added_outage(whole, before, @schedule, moments[done], service)
+      }
+    }
+
     is_added = List.filled_by(@services.size, i => is_down[row][i] and not was_down[row][i])
     services = pick(@services, is_added)
+    prove every service: Name {
+      services.has(service) == is_added_outage(whole, before, @schedule, at, service)
+    }
+
     if services.is_empty() { continue }
+    prove every earlier in moments {
+      every service in @services {
+        at <= earlier or not is_added_outage(whole, before, @schedule, earlier, service)
+      }
+    }
+
+    proof picked_dependents(self, is_added, services)
     others = @windows_beneath(is_added, at).filter(other => other != name)
     return Conflict { at, services, windows: others }
   }
@@ -448,8 +510,26 @@ fn outages_at(
   moments: [Moment],
   services: [Name],
 ) -> List<List<Bool>> {
+  claim result.size == moments.size
+  claim every at, row in result {
+    row.size == services.size and every i, service in services {
+      row[i] == is_outage(whole, schedule, moments[at], service)
+    }
+  }
+
   nothing_wrong = whole.circuit.gates.map(_ => Status.up)
-  lost_by_moment(whole, nothing_wrong, plans_of(whole, schedule), moments, whole.gates_of(services))
+  plans = plans_of(whole, schedule)
+  prove every moment: Moment, service: Name {
+    if whole.parts.has(service) {
+      loses(whole, nothing_wrong, plans, moment, whole.parts[service].gate)
+        == is_outage(whole, schedule, moment, service)
+    }
+  } by {
+    plans_decide(whole, nothing_wrong, schedule, plans, moment, service)
+    nothing_is_in_doubt(whole, schedule, moment, service)
+  }
+
+  lost_by_moment(whole, nothing_wrong, plans, moments, whole.gates_of(services))
 }
 
 // The windows that are open at a moment and that any of some services depends on, in order of name.

@@ -4,7 +4,7 @@ import json { Json }
 import server/saved_state { Tx }
 import server/store
 import ./access { Role }
-import ./conflicts { adds_no_outage, is_added }
+import ./conflicts { adds_no_outage, has_new_end, is_added, is_extended }
 import ./estate
 import ./forecast { Conflict, Forecast, Outlook }
 import ./model { Component, ComponentType, Kind, Model }
@@ -229,6 +229,29 @@ pub fn State.book(edit self, name: Name, window: Window, now: Situation, time: M
   ahead.outlook(name)
 }
 
+// Whether just this window's end has changed since `earlier`, it has this outlook, and a later end
+// has added no outage.
+pub spec fn State.has_changed_end(
+  self,
+  earlier: State,
+  name: Name,
+  window: Window,
+  now: Situation,
+  time: Moment,
+  outlook: Outlook,
+) -> Bool {
+  opaque
+  any before: Schedule, after: Schedule {
+    earlier.has_schedule(time, before)
+      and @has_schedule(time, after)
+      and has_new_end(before, after, name, window.ends_at)
+      and after.get(name)?.value == window
+      and outlook.is_true_of(now, after, time, name)
+      and (window.ends_at <= before[name].ends_at
+        or adds_no_outage(now.estate, before, after, time))
+  }
+}
+
 // Returns the changed window and its outlook, or none if there's no such window.
 pub fn State.change_end(
   edit self,
@@ -237,6 +260,26 @@ pub fn State.change_end(
   now: Situation,
   time: Moment,
 ) -> (Window, Outlook)? fails Refusal {
+  proved require @has_model(Model {
+    types: now.estate.model.types,
+    components: now.estate.model.components,
+  })
+
+  claim if succeeds and result is some((window, outlook)) {
+    window.ends_at == ends_at and @has_changed_end(old self, name, window, now, time, outlook)
+  }
+
+  claim if fails or result is none { identical(self, old self) }
+  claim if (old @windows).row(name)?.ends_at == ends_at { identical(self, old self) }
+  claim if fails Refusal.conflict(first) {
+    any before: Schedule, after: Schedule {
+      @has_schedule(time, before)
+        and has_new_end(before, after, name, ends_at)
+        and is_extended(before, after, name)
+        and first.is_first_added(now.estate, before, after, name)
+    }
+  }
+
   before = @schedule(time)
   booked = try before.get(name)
   window = Window { ..booked.value, ends_at }
@@ -254,6 +297,9 @@ pub fn State.change_end(
   }
 
   if ends_at != booked.ends_at { @windows.put(name, row) }
+  prove @has_schedule(time, ahead.schedule)
+  prove has_new_end(before, ahead.schedule, name, ends_at)
+  prove ends_at <= booked.ends_at or adds_no_outage(now.estate, before, ahead.schedule, time)
   (window, ahead.outlook(name))
 }
 

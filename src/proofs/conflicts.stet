@@ -57,3 +57,34 @@ proof fn others_were_down_already(
     estate.more_down_never_helps(whole, all_up(whole), earlier, service)
   }
 }
+
+pub proof fn only_added_time_matters(
+  whole: Estate,
+  before: Schedule,
+  after: Schedule,
+  name: Name,
+  moment: Moment,
+  service: Name,
+) {
+  require is_extended(before, after, name), is_added_outage(whole, before, after, moment, service)
+  claim before[name].ends_at <= moment < after[name].ends_at, is_viable(whole, service)
+
+  prove not is_excused(before, moment, service)
+
+  if not (before[name].ends_at <= moment < after[name].ends_at) {
+    same_components_out(whole, before, after, moment)
+  }
+
+  estate.circuit_decides(whole, all_up(whole), service)
+  estate.more_down_never_helps(
+    whole,
+    all_up(whole),
+    during(whole, all_up(whole), before, moment),
+    service,
+  )
+}
+
+proof fn same_components_out(whole: Estate, one: Schedule, other: Schedule, moment: Moment) {
+  require every name: Name { is_out(one, moment, name) == is_out(other, moment, name) }
+  claim during(whole, all_up(whole), one, moment) == during(whole, all_up(whole), other, moment)
+}

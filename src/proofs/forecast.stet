@@ -308,3 +308,34 @@ proof fn picked_dependents(ahead: Forecast, is_among: [Bool], picked: [Name]) {
     }
   }
 }
+
+// In the time that a later end adds, both schedules change only where the earlier one does.
+proof fn added_at_turning_point(
+  whole: Estate,
+  before: Schedule,
+  after: Schedule,
+  name: Name,
+  moments: [Moment],
+  moment: Moment,
+  service: Name,
+) {
+  require is_extended(before, after, name), is_added_outage(whole, before, after, moment, service)
+  require before[name].ends_at <= moment < after[name].ends_at
+  require every _, window in before {
+    (if before[name].ends_at <= window.starts_at <= moment { moments.has(window.starts_at) })
+      and if before[name].ends_at <= window.ends_at <= moment { moments.has(window.ends_at) }
+  }
+
+  claim any at in moments {
+    at <= moment and is_added_outage(whole, before, after, at, service)
+  }
+
+  spec latest = moments.filter(it => it <= moment).max() else moment
+  prove moments.has(latest) and before[name].ends_at <= latest <= moment
+  same_windows_same_loss(whole, all_up(whole), before, latest, moment, service)
+  same_windows_same_loss(whole, all_up(whole), after, latest, moment, service)
+  nothing_is_in_doubt(whole, before, latest, service)
+  nothing_is_in_doubt(whole, before, moment, service)
+  nothing_is_in_doubt(whole, after, latest, service)
+  nothing_is_in_doubt(whole, after, moment, service)
+}
