@@ -462,6 +462,8 @@ pub fn Forecast.first_added_outage(self, whole: Estate, before: Schedule, name: 
   (old_end, new_end) = (before[name].ends_at, @schedule[name].ends_at)
   moments = turning_points(before, old_end).filter(moment => moment < new_end)
   prove moments.is_sorted()
+
+  // Any outage that's added has begun by one of these moments, so no others need looking at.
   prove every moment: Moment, service: Name {
     if is_added_outage(whole, before, @schedule, moment, service) {
       @services.has(service) and any at in moments {

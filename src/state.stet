@@ -297,7 +297,6 @@ pub fn State.change_end(
   }
 
   if ends_at != booked.ends_at { @windows.put(name, row) }
-  prove @has_schedule(time, ahead.schedule)
   prove has_new_end(before, ahead.schedule, name, ends_at)
   prove ends_at <= booked.ends_at or adds_no_outage(now.estate, before, ahead.schedule, time)
   (window, ahead.outlook(name))

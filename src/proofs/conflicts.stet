@@ -58,6 +58,7 @@ proof fn others_were_down_already(
   }
 }
 
+// A later end takes no excuse away, so it can't harm a service that's down with everything up.
 pub proof fn only_added_time_matters(
   whole: Estate,
   before: Schedule,
