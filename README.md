@@ -59,10 +59,11 @@ db-2 are possible ones, since losing either would leave it depending on db-3.
 | `GET /components/NAME/maintenance` | architect, operator | The health of each service that depends on it, now and without both it and the components of the open `windows`, and whether that `is_safe` |
 | `POST /windows` | operator | Books a maintenance window, unless it would have conflicts |
 | `GET /windows` | architect, operator | Every window, by start and then name, with who it was `booked_by`, its `conflicts` and what's `at_risk` |
+| `PATCH /windows/NAME` | operator | Gives anyone's window another `ends_at`, even if it's open, unless a later one would add an outage |
 | `DELETE /windows/NAME` | operator | Cancels anyone's window, even if it's open |
 | `GET /healthz` | anyone | Whether the server is ready |
 
-The five health routes and the three for windows answer 400 to a query parameter that they don't take or
+The five health routes and the four for windows answer 400 to a query parameter that they don't take or
 that's sent twice, to an empty `without`, and to an `after` that's neither empty nor a valid name. The
 error's `field` names it. Only `/single-points` takes any, and an empty `after` asks for its first page.
 A caller with no token or the wrong role gets 401 or 403 first.
@@ -113,6 +114,28 @@ A booking is refused for the first of these that applies:
 A cancellation or an edit of the model may create conflicts, and is still taken. But an edit gets 422 if
 it would leave a window with an unknown component, or accepting the outage of something that isn't a
 service.
+
+**To change when a window ends,** earlier or later, send `ends_at` and no other field:
+
+```sh
+curl -X PATCH 127.0.0.1:8080/windows/net -H 'Authorization: Bearer [REDACTED]' \
+  --json '{"ends_at": "2030-03-01T23:30:00Z"}'
+```
+
+The reply is 200, with the window as the list would show it. Nothing else changes, not even `booked_by`,
+and sending the end that it already has changes nothing at all. A NAME that isn't a valid name gets 404.
+Otherwise a change is refused, saving nothing, for the first of these that applies:
+
+| Reply | Why |
+|-|-|
+| 400 | A malformed body, a missing `ends_at`, any other field, or any query parameter |
+| 404 | The window doesn't exist, or has ended |
+| 422 `invalid_window` | The end isn't after both the start and now, and `field` is `ends_at`. To end a window at once, cancel it |
+| 409 `conflict` | The end is later, and would add an outage: with every other machine up, a service would be down and not excused at a moment when it otherwise wouldn't be. `at` is the earliest such moment, `services` is those services then, and `windows` is as for a booking |
+
+Unlike a booking, a change isn't refused for a conflict that would be there anyway, so its reply may have
+`conflicts`. An earlier end is like a cancellation: it's taken even if another window relied on an outage
+that this one accepted, and the list then shows that window's conflict.
 
 **A booking is only a plan.** Health, causes and single points go by the reports alone, even with
 `without`. Only the maintenance route takes the open windows' components out, whatever outages they accept.
@@ -179,9 +202,13 @@ in terms of the model's own links and formulas (src/meaning.stet, and `could_be`
 - With every other machine up, a booking adds no outage that no open window accepts, of any service, at
   any moment from then on. That's by the model and the windows in the change that saves it, and changes are
   saved one at a time. It leaves alone the other windows that haven't ended, and a refused one changes none.
-- The list has exactly the saved windows that haven't ended. There and in a booking's reply, `conflicts` and
-  `at_risk` name exactly the services described above. Which services depend on a component is proved to be
-  what the maintenance route lists, and that it lists no more than it should is only tested.
+- Nor does a later end add such an outage. Of the windows that haven't ended, a change of an end alters only
+  that window's end, to the one that was asked for. A refused one, or one to the same end, changes nothing.
+- A change is refused as a conflict only if its end is later and does add such an outage, and the refusal
+  has the right `at`, `services` and `windows`. That the 409 carries those is only tested.
+- The list has exactly the saved windows that haven't ended. There and in the reply to a booking or a change,
+  `conflicts` and `at_risk` name exactly the services described above. Which services depend on a component
+  is proved to be what the maintenance route lists, and that it lists no more than it should is only tested.
 - The search for a booking's first conflict finds one exactly when there is one, with the right `at`,
   `services` and `windows`. That the 409 carries those is only tested.
 
@@ -212,10 +239,12 @@ saved definitions and all that they link to, and tested to give the whole model'
 - The rules for causes, also on random incidents of up to 40 machines, where only a sample of the
   responsible failures is looked for.
 - Every health route's reply and the list of windows on the simulated server, through random reports,
-  bookings, cancellations, edits, restarts and expiry. That covers `in_maintenance` in causes and other
-  failures, and the order of the windows and of their lists.
+  bookings, changes of ends, cancellations, edits, restarts and expiry. That covers `in_maintenance` in
+  causes and other failures, and the order of the windows and of their lists.
 - Against a plain version that tries every minute (src/plain_windows.tests): that a valid booking with no
-  conflict is taken.
+  conflict is taken, and that a new end is taken unless it's too early, or is later and adds an outage.
+- By examples: a change's 400s and 404s and the order of its refusals, that its handler passes on the name,
+  the end and the server's time, and that it leaves ended windows alone and survives a restart.
 - By examples: a booking's other refusals and their order, that it saves what was sent and goes by the
   server's clock, cancelling, that an edit can't take away what a window names, and that a bad `after`, or
   a query on a booking or a cancellation, is refused.
@@ -253,7 +282,9 @@ machine, the page of 200 single points above takes 3 s.
 | | 20,000 components, 199,000 links | The heaviest model, 2,000 conflicts a window | The same, 2,000 accepted outages a window | Nearly 500,000 steps along routes |
 |-|-|-|-|-|
 | Booking the 500th, or refusing it | 0.3 s | 0.8 s | 1 s | 1 s |
+| Changing an end, at worst past all the other windows | 0.5 s | 1 s | 1.6 s | 1.3 s |
 | `GET /windows` | 0.4 s | 1.9 s, for 275 MB | 1.4 s | 1 s |
 
 Cancelling takes under 0.01 s. The windows add up to 0.1 s to a health route, and 0.4 s to an edit. Reports
-and other writes wait while a booking is checked, as they do for an edit. A booking can be up to 1 MiB.
+and other writes wait while a booking or a new end is checked, as they do for an edit. A booking can be up
+to 1 MiB.
