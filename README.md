@@ -178,64 +178,76 @@ switches are down, they come first, but 20 dead hosts behind them are listed too
 
 ## What's proved, and what isn't
 
-**Proved,** of each answer that the five health routes give, for any model and reports. The claims are
-in terms of the model's own links and formulas (src/meaning.stet, and `could_be` in src/estate.stet).
-- The answer comes from the saved model and reports, and from the clocks' readings during that request.
-  A machine is unknown unless it has a report that hasn't expired by then, either by the wall clock or
-  by a steady one that can't be set back.
-- The query had no parameter that the route doesn't take.
+Health, single points and the effect of maintenance are proved. **Which failures are blamed is only tested:**
+that's `causes`, `other_failures`, `is_cause` and `matters`.
+
+**Proved** of the five health routes, for any model and reports, by the model's own links and formulas
+(src/meaning.stet, and `could_be` in src/estate.stet):
+- Health comes from the saved model and reports, at the time of the request.
+- A machine has the state of its saved report, and is unknown if it has none or that has expired. A report
+  expires as soon as either of two clocks says so: the server's clock, or a steady one that can't be set
+  back. The machine is also unknown while the server's clock is over a minute before the report's arrival.
+- A query with a parameter that the route doesn't take is never answered.
 - A component is called healthy exactly when it would work however the unknowns turned out, and down
   exactly when it would fail however they turned out.
-- In that, a machine counts once toward a count or a capacity, however many routes reach it, and only
+- A machine counts once toward a count or a capacity, however many routes reach it, and only
   if everything on one of those routes works.
 - A machine is listed as a single point of failure exactly when the component isn't known to be down,
   and would be down with that one more failure, however the unknowns turned out. Possible single points
   are exact too. A page of `/single-points` leaves none out, with `without` or not, and the next page
   starts further on.
-- Maintenance shows the health that each listed service would have with the open windows' components out
-  too, which is never better than with no windows. It changes the health of no other service, so if it's
-  called safe, every service that the open windows leave healthy stays healthy.
+- Maintenance lists every service whose health would change without that one component. It shows the health
+  that each would have with the open windows' components out too, which is never better than with no windows.
+- Maintenance is called safe exactly when every listed service would be healthy. Then every service that
+  the open windows leave healthy stays healthy.
 - Maintenance names exactly the open windows, and `/machines/NAME` is `in_maintenance` exactly when one of
   them names it.
 
-**Proved** of windows, for every moment and not just those that the code looks at (src/conflicts.stet):
-- With every other machine up, a booking adds no outage that no open window accepts, of any service, at
-  any moment from then on. That's by the model and the windows in the change that saves it, and changes are
-  saved one at a time. It leaves alone the other windows that haven't ended, and a refused one changes none.
-- Nor does a later end add such an outage. Of the windows that haven't ended, a change of an end alters only
-  that window's end, to the one that was asked for. A refused one, or one to the same end, changes nothing.
-- A change is refused as a conflict only if its end is later and does add such an outage, and the refusal
-  has the right `at`, `services` and `windows`. That the 409 carries those is only tested.
-- The list has exactly the saved windows that haven't ended. There and in the reply to a booking or a change,
-  `conflicts` and `at_risk` name exactly the services described above. Which services depend on a component
-  is proved to be what the maintenance route lists, and that it lists no more than it should is only tested.
-- The search for a booking's first conflict finds one exactly when there is one, with the right `at`,
-  `services` and `windows`. That the 409 carries those is only tested.
+**Proved** of windows, at every moment from now on (src/conflicts.stet):
+- With every other machine up, neither a booking nor a later end adds an outage that no open window
+  accepts. That goes by the model and the windows as they are when it's saved.
+- Among the windows that haven't ended, a booking only adds its own, and a new end only changes that
+  window's end. Nothing changes if either is refused, or if the end is the one that the window has.
+- A new end is refused as a conflict only if it's later and does add such an outage. The `at`, `services`
+  and `windows` that are found for it are right.
+- The check of a booking finds a conflict exactly when there is one, with the right `at`, `services` and
+  `windows`. That the booking is refused exactly then is only tested.
+- The list has exactly the saved windows that haven't ended. There, and in the reply to a booking or a new
+  end, `conflicts` and `at_risk` name exactly the services described above.
 
-**Proved** of changes:
-- An edit of the model is checked, and passes only if the model compiles and no count or capacity has
-  two members whose health depends on one machine. `all of` and `any of` may.
+**Proved** of edits and reports:
+- An edit of the model is taken only if the result can be evaluated, and no count or capacity has two
+  members whose health depends on one machine. The members of `all of`, `any of` and `1 of` may share one.
 - A report is taken exactly when it's about a machine, isn't dated over a minute ahead, and isn't
-  superseded by the rule under Reports (none is, if the server's clock is back before the saved one was
-  observed and arrived). It keeps its state, and expires its time to live after its own date or its
-  arrival, whichever is earlier. By the steady clock, it never has longer than its time to live.
-- A `down` that's dated at or after the saved report's arrival is never superseded. Unless the server's
-  clock is set back, no report makes room for an `up` that would have been ignored without it.
-- No route can save a report about anything but a machine, or one that lasts over a week. Nor can one
-  move a machine's time of observation back, with the same exception. These are also checked on every
-  write.
+  superseded by the rule under Reports.
+- It's saved with the state that was sent. Its time to live runs from its own date or its arrival, whichever
+  is earlier, and setting the server's clock back doesn't lengthen it. After a restart, only the server's
+  clock says how long is left, and that's only tested.
+- A `down` that's dated at or after the saved report's arrival is never superseded.
+- Taking a report never lets in an `up` that would have been ignored without it, and never moves the
+  machine's `observed_at` back.
+- No route can save a report about anything but a machine, or one that lasts over a week.
 
-**Where the proofs stop.** They start from the parsed formulas and the decoded request, and end at the
-value that a handler returns, before it's written as JSON. They don't say that a request is answered
-and not refused, or that compiling leaves out no component. They take the word of the store and of
-Stet's other libraries. `/components/NAME` uses only a part of the model. That's proved to have the
-saved definitions and all that they link to, and tested to give the whole model's answer.
+There's one exception. If the server's clock is set back to before a report arrived, an older report may
+replace it, and `observed_at` may go back.
 
-**Only tested:**
+**Where the proofs stop.**
+- They don't cover reading a request or a formula, or writing the reply as JSON.
+- For a write, they don't cover the route that calls the proved code. It's only tested that the route passes
+  on what was sent and the right time, deals with every report of a batch, and puts the details in a 409.
+- They don't say that a valid query, edit, booking or new end is taken and not refused.
+- Where a reply lists the services that depend on a component, it's only tested that it has no others, and
+  that `/machines/NAME` has them all.
+- It's only tested that no saved component is left out when the model is made ready to evaluate.
+- `/components/NAME` uses only a part of the model. That's proved to have the saved definitions and all that
+  they link to, and tested to give the whole model's answer.
+- They trust Stet's libraries, and its store to save changes one at a time and to keep them.
+
+**Only tested,** and how:
 - Against a plain version that tries every outcome on small random models, which have nested formulas
   and a service that needs another (src/plain.tests): the parser, `conditions`, `causes`,
-  `other_failures`, `matters`, the order of each list, that only the services which depend on a
-  component are listed for it, and that a model isn't refused for sharing a machine when it doesn't.
+  `other_failures`, `matters`, which services are listed, the order of each list, and that a model isn't
+  refused for sharing a machine when it doesn't.
 - The rules for causes, also on random incidents of up to 40 machines, where only a sample of the
   responsible failures is looked for.
 - Every health route's reply and the list of windows on the simulated server, through random reports,
@@ -243,20 +255,20 @@ saved definitions and all that they link to, and tested to give the whole model'
   causes and other failures, and the order of the windows and of their lists.
 - Against a plain version that tries every minute (src/plain_windows.tests): that a valid booking with no
   conflict is taken, and that a new end is taken unless it's too early, or is later and adds an outage.
-- By examples: a change's 400s and 404s and the order of its refusals, that its handler passes on the name,
-  the end and the server's time, and that it leaves ended windows alone and survives a restart.
-- By examples: a booking's other refusals and their order, that it saves what was sent and goes by the
-  server's clock, cancelling, that an edit can't take away what a window names, and that a bad `after`, or
-  a query on a booking or a cancellation, is refused.
+- By examples: a new end's 400s and 404s and the order of its refusals, and that it leaves ended windows
+  alone and survives a restart.
+- By examples: a booking's other refusals and their order, that it saves what was sent, cancelling, that an
+  edit can't take away what a window names, and that a bad `after`, or a query on a booking or a
+  cancellation, is refused.
 - On random queries: that a repeated parameter or an empty `without` is refused, that a refusal is a 400
   which names the parameter, and that a valid query is answered.
-- That a report's deadline is set from the right clock readings, through random steps of the wall clock,
-  and by examples that it's set again at a start. That takes the wall clock's word for how long is left.
-- By examples: the refusal of invalid models and formulas, that an edit saves what was sent and a refused
-  one saves nothing, and that every report of a batch is dealt with. Simulations test crashes, races and
-  roles.
+- That a report expires on time through random steps of the server's clock, and by examples after a restart.
+- By examples: the refusal of invalid models and formulas, and that an edit saves what was sent and a refused
+  one saves nothing.
+- By simulations: crashes, races and roles.
 
-**Checked on every write,** and not proved: who may change the model, a window, a report or its deadline.
+**Checked on every write,** and not proved: who may change the model, a window, a report or when a report
+expires.
 
 ## Size
 
