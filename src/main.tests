@@ -426,6 +426,58 @@ test "after the clock is set back a little, a new report counts at once and expi
   })
 }
 
+// It's 09:00:01. Every machine was reported up at 09:00:00, when the server's clock read 09:00:50,
+// and that was then put right.
+fn after_clock_is_put_right(is_dated: Bool, scene: fn()) {
+  with_server(() => {
+    expect architect().patch("/model", example).status() == 204
+    move_clock(50s)
+    if is_dated {
+      for machine in example_machines { _ = report_dated(at("09:00:00"), machine, "up", 300) }
+    } else {
+      _ = report(example_machines, "up", ttl_seconds: 300)
+    }
+
+    move_clock(-50s)
+    wait_until("09:00:01")
+    expect overview() == "payments healthy"
+    scene()
+  })
+}
+
+test "after the clock is put right, a report arrives by that clock, and a newer down is taken" {
+  after_clock_is_put_right(is_dated: true, () => {
+    _ = report(["switch"], "up", ttl_seconds: 300)
+    saved = last_switch_report()
+    expect saved.received_at == at("09:00:01") and saved.expires_at == at("09:05:01")
+
+    wait_until("09:00:06")
+    expect report_switch("down", at("09:00:06")) == "accepted"
+    payments = operator().get("/components/payments")
+    expect payments.text_at("health") == "down" and machines_at(payments, "causes") == ["switch"]
+    wait_until("09:00:07")
+    expect report_switch("up", at("09:00:03")) == "superseded"
+  })
+}
+
+test "after the clock is put right, a down replaces an undated report from when it was fast" {
+  after_clock_is_put_right(is_dated: false, () => {
+    expect report_switch("down", at("09:00:01")) == "accepted"
+    expect overview() == "payments down"
+  })
+}
+
+test "after the clock is put right, a dated report lasts for its time to live" {
+  after_clock_is_put_right(is_dated: true, () => {
+    expect report_switch("down", at("09:00:01"), ttl_seconds: 30) == "accepted"
+    for (moment, state) in [("09:00:02", "down"), ("09:00:30", "down"), ("09:00:32", "unknown")] {
+      wait_until(moment)
+      expect operator().get("/machines/switch").text_at("state") == state
+      expect overview() == "payments {state}"
+    }
+  })
+}
+
 test "an expired report stays expired when the clock is set back" {
   with_bank(() => {
     _ = report(every_machine, "up", ttl_seconds: 300)
@@ -1041,10 +1093,12 @@ const example: Str = """
     "payments": \{"type": "app", "links": \{"databases": ["ledger-a", "ledger-b", "ledger-c"]}}}}
   """
 
-fn with_example(scene: fn()) {
+const example_machines: List<Str> = ["db-1", "db-2", "db-3", "switch"]
+
+fn with_example(ttl_seconds: Int = 86_400, scene: fn()) {
   with_server(() => {
     expect architect().patch("/model", example).status() == 204
-    _ = report(["db-1", "db-2", "db-3", "switch"], "up", ttl_seconds: 86_400)
+    _ = report(example_machines, "up", ttl_seconds)
     scene()
   })
 }
