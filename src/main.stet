@@ -22,6 +22,9 @@ claim never uses operators.situation_at except [operators.look, bookings.book, b
 claim never uses bookings.book except [bookings.book_window]
 claim never uses bookings.change_end except [bookings.change_window]
 
+// Nor does any other route time a report's arrival.
+claim never uses reports.receive except [monitors.post_reports]
+
 fn add_routes(edit router: http.Router<Text>) {
   architects.add_routes(edit router)
   bookings.add_routes(edit router)

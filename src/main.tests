@@ -540,6 +540,39 @@ test "whatever the clock does, a report is believed only for its time to live" (
   })
 }
 
+// The monitor's clock agrees with the server's, wherever that has been set.
+test "whatever the clock read earlier, a report arrives by what it reads now, and a down is shown" (
+  seed: u64,
+) {
+  with_example(() => {
+    var rng = random.new(seed)
+    for _ in 0..20 {
+      move_clock([-10m, -61s, -59s, -20s, -3s, 0s, 0s, 3s, 50s, 10m][rng.below(10)])
+      wait([0s, 1s, 5s][rng.below(3)])
+      now = Moment.from_ms(Clock.now().ms())
+      state = if rng.chance(0.5) { "up" } else { "down" }
+      ttl_seconds = [2, 30, 300][rng.below(3)]
+      if rng.chance(0.5) {
+        expect report(["switch"], state, ttl_seconds).int_at("accepted") == 1
+      } else if report_switch(state, now, ttl_seconds) != "accepted" {
+        expect state == "up" and last_switch_report().observed_at > now
+        continue
+      }
+
+      saved = last_switch_report()
+      time_to_live = Duration.from_seconds(ttl_seconds)
+      expect saved.received_at == now and saved.expires_at == now + time_to_live
+      expect operator().get("/machines/switch").text_at("state") == state
+      if rng.chance(0.3) {
+        wait(time_to_live - 1s)
+        expect operator().get("/machines/switch").text_at("state") == state
+        wait(1s)
+        expect operator().get("/machines/switch").text_at("state") == "unknown"
+      }
+    }
+  })
+}
+
 // This goes by when each state was really seen, which the server can't know.
 test "however fast monitors' clocks are, a failure since the last report is shown" (seed: u64) {
   with_bank(() => {

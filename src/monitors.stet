@@ -29,6 +29,11 @@ data Receipt is Json { accepted: Int, ignored: List<Ignored> }
 
 fn post_reports(monitor: Monitor, request: Request, batch: Batch) -> Response {
   database.write(request, monitor.caller, (state, tx) => {
+    // A report is timed by the clock as it is during this change, whatever that read earlier.
+    claim before record(_, _, arrival) {
+      last Clock.now returned reading and min((old tx).now, reading) - 1ms < arrival.wall <= reading
+    }
+
     now = Time { wall: tx.now, steady: Clock.monotonic() }
     var ignored = List<Ignored>()
     for new in batch.reports {
