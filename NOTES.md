@@ -10,7 +10,8 @@
 
 ## Rules that must always hold
 1. A report that has expired counts as unknown, and one that's dated earlier never hides a newer one,
-   unless it's a `down` that's dated at or after that one's arrival.
+   unless it's a `down` that's dated at or after that one's arrival. While the server's clock is set back
+   to before that arrival, this only holds for an `up` against a `down` that's still shown.
 2. A service is called healthy only if it would be so however the unknowns turned out, and down only
    if it would be down however they turned out.
 3. A machine that's reached by two routes counts once toward redundancy or capacity.
@@ -32,6 +33,8 @@
     model, and accepts only the outage of services.
 16. Changing a window's end changes nothing else, of that window or of any other.
 17. A change of an end that gets 200 survives a restart, and one that's refused saves nothing.
+18. A report's arrival is timed by the server's clock as it is then, whatever it read earlier. Setting that
+    clock back never lengthens a report's life while the server runs.
 
 ## Other rules that a user would notice
 - **Causes.** A failure is responsible if it can tip the balance: the component would survive some set
@@ -73,7 +76,8 @@
 - A report lasts from 1 second to 7 days, counted from its own date, or from its arrival if that's
   earlier or there's none. One without `observed_at` always replaces the saved one, and so does one with
   the same time. One that's dated over a minute ahead is ignored. A batch has at most 10,000.
-- A report without `observed_at` is given the time of its arrival, or the saved one's if that's later.
+- A report without `observed_at` is given the time of its arrival, or the saved one's if that's later,
+  unless the clock has been set back to before that one's date and arrival.
 - A report expires once its time has really passed, or sooner if the server's clock says so. Setting that
   clock back doesn't lengthen its life, but it's unknown while the clock is over a minute before its
   arrival.

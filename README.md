@@ -82,6 +82,13 @@ but expires by its own date or its arrival, whichever is earlier.
 **That doesn't make up for every wrong clock.** A `down` from a slow clock still looks late, and a
 delayed `up` from a fast clock still looks new. Either can leave a dead machine shown as up.
 
+A report's `received_at` is what the server's clock read when it arrived. While that clock is set back to
+before both the saved report's date and its arrival, a report with any date replaces it. But an `up` that's
+dated before a saved `down` is still superseded, unless the clock is over a minute before both.
+
+**Keep the server's clock right too.** If it's over a minute slow, correctly dated reports are ignored as
+`from_the_future`, even a `down`.
+
 ## Maintenance windows
 
 ```sh
@@ -218,23 +225,27 @@ that's `causes`, `other_failures`, `is_cause` and `matters`.
 **Proved** of edits and reports:
 - An edit of the model is taken only if the result can be evaluated, and no count or capacity has two
   members whose health depends on one machine. The members of `all of`, `any of` and `1 of` may share one.
+- A report's arrival is timed by the server's clock during the change that saves it, to the millisecond, and
+  never later than that clock then reads.
 - A report is taken exactly when it's about a machine, isn't dated over a minute ahead, and isn't
   superseded by the rule under Reports.
 - It's saved with the state that was sent. Its time to live runs from its own date or its arrival, whichever
   is earlier, and setting the server's clock back doesn't lengthen it. After a restart, only the server's
   clock says how long is left, and that's only tested.
-- A `down` that's dated at or after the saved report's arrival is never superseded.
+- A `down` that's dated at or after the saved report's `received_at` is never superseded.
+- While a machine is shown as down, an `up` that's dated before its `observed_at` is never taken, wherever
+  the clock is set.
 - Taking a report never lets in an `up` that would have been ignored without it, and never moves the
   machine's `observed_at` back.
 - No route can save a report about anything but a machine, or one that lasts over a week.
 
 There's one exception. If the server's clock is set back to before a report arrived, an older report may
-replace it, and `observed_at` may go back.
+replace it as described under Reports, and `observed_at` may go back.
 
 **Where the proofs stop.**
 - They don't cover reading a request or a formula, or writing the reply as JSON.
 - For a write, they don't cover the route that calls the proved code. It's only tested that the route passes
-  on what was sent and the right time, deals with every report of a batch, and puts the details in a 409.
+  on what was sent and, for a window or an edit, the right time, deals with every report of a batch, and puts the details in a 409.
 - They don't say that a valid query, edit, booking or new end is taken and not refused.
 - Where a reply lists the services that depend on a component, it's only tested that it has no others, and
   that `/machines/NAME` has them all.
@@ -262,7 +273,8 @@ replace it, and `observed_at` may go back.
   cancellation, is refused.
 - On random queries: that a repeated parameter or an empty `without` is refused, that a refusal is a 400
   which names the parameter, and that a valid query is answered.
-- That a report expires on time through random steps of the server's clock, and by examples after a restart.
+- That a report expires on time, and that a `down` dated now is shown, through random steps of the server's
+  clock. Expiry after a restart is tested by examples.
 - By examples: the refusal of invalid models and formulas, and that an edit saves what was sent and a refused
   one saves nothing.
 - By simulations: crashes, races and roles.

@@ -439,8 +439,8 @@ fn after_clock_is_put_right(is_dated: Bool, scene: fn()) {
     }
 
     move_clock(-50s)
-    wait_until("09:00:01")
     expect overview() == "payments healthy"
+    wait_until("09:00:01")
     scene()
   })
 }
@@ -475,6 +475,17 @@ test "after the clock is put right, a dated report lasts for its time to live" {
       expect operator().get("/machines/switch").text_at("state") == state
       expect overview() == "payments {state}"
     }
+  })
+}
+
+test "after the clock is set back a little, a late up still doesn't hide a newer down" {
+  with_example(() => {
+    wait_until("09:00:10")
+    expect report_switch("down", at("09:00:10")) == "accepted"
+    move_clock(each(-3s, -30s, -59s))
+    expect report_switch("up", at(each("09:00:05", "08:59:00"))) == "superseded"
+    expect overview() == "payments down"
+    expect report_switch("up", at("09:00:10")) == "accepted"
   })
 }
 
@@ -552,16 +563,19 @@ test "whatever the clock read earlier, a report arrives by what it reads now, an
       now = Moment.from_ms(Clock.now().ms())
       state = if rng.chance(0.5) { "up" } else { "down" }
       ttl_seconds = [2, 30, 300][rng.below(3)]
-      if rng.chance(0.5) {
+      is_dated = rng.chance(0.5)
+      if not is_dated {
         expect report(["switch"], state, ttl_seconds).int_at("accepted") == 1
       } else if report_switch(state, now, ttl_seconds) != "accepted" {
         expect state == "up" and last_switch_report().observed_at > now
         continue
       }
 
+      answered = Clock.now()
       saved = last_switch_report()
       time_to_live = Duration.from_seconds(ttl_seconds)
-      expect saved.received_at == now and saved.expires_at == now + time_to_live
+      expect now <= saved.received_at <= answered
+      expect saved.expires_at == (if is_dated { now } else { saved.received_at }) + time_to_live
       expect operator().get("/machines/switch").text_at("state") == state
       if rng.chance(0.3) {
         wait(time_to_live - 1s)

@@ -4,7 +4,7 @@ import server/http { Request, Response }
 import server/verbs { Verbs }
 import ./access { Monitor }
 import ./reports { Observation, Report, Time }
-import ./state { database, State }
+import ./state { database, time_of, State }
 
 pub fn add_routes(edit router: http.Router<Text>) {
   router.with(http.Options { max_body: 4 << 20, cpu: 1s }, group => {
@@ -31,10 +31,13 @@ fn post_reports(monitor: Monitor, request: Request, batch: Batch) -> Response {
   database.write(request, monitor.caller, (state, tx) => {
     // A report is timed by the clock as it is during this change, whatever that read earlier.
     claim before record(_, _, arrival) {
-      last Clock.now returned reading and min((old tx).now, reading) - 1ms < arrival.wall <= reading
+      last Clock.now returned reading
+        and arrival.wall <= reading
+        and min((old tx).now, reading) - arrival.wall < 1ms
     }
 
-    now = Time { wall: tx.now, steady: Clock.monotonic() }
+    // In whole milliseconds, or a `down` that's dated in the same one would look late.
+    now = Time { wall: time_of(tx).round_down(1ms), steady: Clock.monotonic() }
     var ignored = List<Ignored>()
     for new in batch.reports {
       if record(edit state, new, now) is some(reason) {
@@ -48,13 +51,16 @@ fn post_reports(monitor: Monitor, request: Request, batch: Batch) -> Response {
 
 // A report is taken if it's about a machine, isn't dated too far ahead, and doesn't say that it was
 // observed before the saved one, unless the clock has since been set back to before that. A `down`
-// is only late if it's also dated before the saved one arrived.
+// is only late if it's also dated before the saved one arrived. For an `up` to replace a later
+// `down`, the clock has to be over a minute before that.
 spec fn is_acceptable(state: State, new: NewReport, now: Moment) -> Bool {
   time = new.observed_at else return state.is_machine(new.machine)
-  is_late = state.reports.row(new.machine) is some(saved)
-    and time < saved.observed_at
-    and (saved.observed_at <= now or saved.received_at <= now)
-    and (new.state is :up or time < saved.received_at)
+  saved = state.reports.row(new.machine)
+  limit = if new.state is :up and saved?.state == :down { now + 60s } else { now }
+  is_late = saved is some(it)
+    and time < it.observed_at
+    and (it.observed_at <= limit or it.received_at <= limit)
+    and (new.state is :up or time < it.received_at)
   state.is_machine(new.machine) and time <= now + 60s and not is_late
 }
 
@@ -96,6 +102,12 @@ fn record(edit state: State, new: NewReport, now: Time) -> Reason? {
   spec before = (old state).reports.row(new.machine)
   claim if new.state is :down and new.observed_at is some(date) and before is some(saved) {
     if date >= saved.received_at { result != :superseded }
+  }
+
+  // Wherever the clock has been set, a failure that's shown isn't hidden by an older `up`.
+  claim if new.state is :up and new.observed_at is some(date) and before is some(saved) {
+    shown = reports.status_at(before, (old state).deadlines.row(new.machine), now)
+    if shown is :down and date < saved.observed_at { result is not none }
   }
 
   // Unless the clock is set back, no report makes room for an `up` that would have been ignored.

@@ -44,16 +44,15 @@ pub fn deadline(report: Report, now: Time) -> MonotonicTime {
   now.steady + (report.expires_at - now.wall)
 }
 
-// The store's time stands still while the wall clock is set back by up to this much, so even a new
-// report can have arrived that far ahead of it.
-const max_store_lead = 60s
+// A report is still believed if the wall clock is set back to this long before it arrived.
+const max_step_back = 60s
 
 // If the wall clock is further behind than that, newer reports may be being ignored as from the
 // future, so this one isn't believed.
 pub fn status_at(report: Report?, steady_expiry: MonotonicTime?, now: Time) -> Status {
   (some(latest), some(expiry)) = (report, steady_expiry) else return :unknown
   if now.steady >= expiry or now.wall >= latest.expires_at { return :unknown }
-  if latest.received_at > now.wall + max_store_lead { return :unknown }
+  if latest.received_at > now.wall + max_step_back { return :unknown }
   match latest.state {
     :up => :up
     :down => :down
@@ -63,7 +62,12 @@ pub fn status_at(report: Report?, steady_expiry: MonotonicTime?, now: Time) -> S
 // A report that was delayed on its way mustn't hide a newer one. But the saved one can't have been
 // observed after it arrived, whatever its date, so a `down` from since then may be the newer.
 pub fn may_replace(saved: Report, state: Observation, date: Moment, now: Moment) -> Bool {
-  not looks_older(date, saved, now) or (state is :down and date >= saved.received_at)
+  if state is :down {
+    return not looks_older(date, saved, now) or date >= saved.received_at
+  }
+
+  // A small step back of the clock mustn't let a late `up` hide a `down` that's still believed.
+  not looks_older(date, saved, if saved.state is :down { now + max_step_back } else { now })
 }
 
 // Nothing looks older than a report that was both observed and received in the future, or that

@@ -38,6 +38,12 @@ test "a report gives way to one that's as new, or to any if it's from the future
   expect may_replace(report(:up, 100), state, at(50), at(50))
 }
 
+test "a down from the future only gives way to an older up once it's no longer believed" {
+  expect may_replace(report(:down, 100), :down, at(99), at(99))
+  expect not may_replace(report(:down, 100), :up, at(40), at(40))
+  expect may_replace(report(:down, 100), :up, at(39), at(39))
+}
+
 test "a clock that's ahead doesn't lengthen a report's life, or block one that has no time" {
   early = receive(none, :up, at(150), 60s, at(100))
   expect status(early, time(100, 100)) == :up and status(early, time(160, 160)) == :unknown

@@ -134,8 +134,8 @@ pub fn State.resume_reports(edit self, now: Time) {
   }
 }
 
-// The time that a change judges windows by. The store's own stands still if the clock is set back a
-// little, and a window that began then wouldn't yet be open to the routes that read.
+// The time of a change. The store's own stands still if the clock is set back a little, so it can
+// be ahead of the time that monitors date their reports by, and that the routes that read go by.
 pub fn time_of(tx: Tx) -> Moment { min(tx.now, Clock.now()) }
 
 // Whether `schedule` has just the windows that haven't ended.
@@ -379,7 +379,7 @@ pub State is saved_state.Stored {
 
     expire = reports.all_changes(before.reports, (_, _, new) => {
       report = new else return true
-      report.received_at == tx.now and report.expires_at <= tx.now + 7 * 24h
+      report.received_at <= tx.now and report.expires_at <= report.received_at + 7 * 24h
     })
 
     kept_expire = tx.keeps_rule("a report expires within a week of its arrival", expire)
@@ -390,7 +390,7 @@ pub State is saved_state.Stored {
     in_order = reports.all_changes(before.reports, (_, saved, new) => {
       (some(earlier), some(later)) = (saved, new) else return true
       later.observed_at >= earlier.observed_at
-        or (earlier.observed_at > tx.now and earlier.received_at > tx.now)
+        or min(earlier.observed_at, earlier.received_at) > later.received_at
     })
 
     kept_in_order = tx.keeps_rule("a machine's time of observation never goes back", in_order)

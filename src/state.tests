@@ -91,6 +91,10 @@ test "a report expires within a week of its arrival" {
   expect may_save(Report { ..report, expires_at: Moment.epoch() + 168h })
   expect not may_save(Report { ..report, expires_at: Moment.epoch() + 168h + 1s })
   expect not may_save(Report { ..report, received_at: Moment.epoch() + 1s })
+
+  // The store's time is ahead of the clock just after that's set back.
+  earlier = Report { ..report, received_at: Moment.epoch() - 1s }
+  expect may_save(earlier) and not may_save(Report { ..earlier, expires_at: Moment.epoch() + 168h })
 }
 
 test "a machine's time of observation never goes back" {
