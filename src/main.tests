@@ -270,6 +270,94 @@ test "a report on something that isn't a machine is ignored, and the others are 
   })
 }
 
+fn post_entries(entries: [Str]) -> Reply {
+  monitor().post("/reports", `{"reports":[` + entries.join(",") + "]}")
+}
+
+// Each entry that was ignored, as its machine in JSON and the reason.
+fn ignored_in(receipt: Reply) -> List<Text> {
+  json.parse(receipt.body)
+    .at("ignored")
+    .list(it => { "{it.at("machine").json()} {it.at("reason").text()}" })
+}
+
+const switch_down: Str = `{"machine":"switch","state":"down","ttl_seconds":300}`
+
+test "an invalid entry costs only itself, and is listed in the order sent" {
+  with_example(ttl_seconds: 300, () => {
+    before = ["db-1", "db-2"].map(it => operator().get("/machines/{it}").json_at("last_report"))
+    wait(1s)
+    receipt = post_entries([
+      `{"machine":"db-1","state":"degraded","ttl_seconds":300}`,
+      switch_down,
+      `{"machine":"db-2","state":"down","ttl_seconds":0}`,
+      "null",
+      `{"machine":"db-9","state":"up","ttl_seconds":300}`,
+      `{"machine":"db-9","state":"up","ttl_seconds":300,"observed_at":"yesterday"}`,
+      `{"machine":"db-3","state":"up","ttl_seconds":300}`,
+    ])
+
+    expect receipt.status() == 200 and receipt.int_at("accepted") == 2
+    expect ignored_in(receipt) == [
+      `"db-1" invalid`,
+      `"db-2" invalid`,
+      "null invalid",
+      `"db-9" no_such_machine`,
+      `"db-9" invalid`,
+    ]
+    for (i, field) in [(0, "state"), (1, "ttl_seconds"), (4, "observed_at")] {
+      expect receipt.text_at("ignored.{i}.message").contains(field)
+    }
+
+    expect receipt.json_at("ignored.3") == `{"machine":"db-9","reason":"no_such_machine"}`
+    if each(false, true) {
+      kill()
+      start([])
+    }
+
+    expect overview() == "payments down"
+    expect ["db-1", "db-2"].map(it => operator().get("/machines/{it}").json_at("last_report"))
+      == before
+  })
+}
+
+test "a batch may have 10,000 entries, valid or not, and no more" {
+  set_time_limit(120s)
+  with_example(ttl_seconds: 300, () => {
+    expect refuses(post_entries(List.filled(10_001, switch_down)), "reports")
+    expect overview() == "payments healthy"
+
+    noted: Str = `{"machine":"db-1","state":"down","ttl_seconds":300,"note":"hot"}`
+    receipt = post_entries(List.filled(9999, noted) + [switch_down])
+    expect receipt.status() == 200 and receipt.int_at("accepted") == 1
+    expect ignored_in(receipt) == List.filled(9999, Text(`"db-1" invalid`))
+    expect overview() == "payments down"
+  })
+}
+
+test "a body that isn't just a list of reports is refused whole" {
+  with_example(ttl_seconds: 300, () => {
+    for body in [
+      `{"reports":[DOWN],"x":1}`,
+      `{"reports":[DOWN],"reports":[DOWN]}`,
+      `{"reports":[DOWN,]}`,
+      `{"reports":[DOWN,{"machine":}]}`,
+      `{"reports":[DOWN]`,
+      `{"reports":[DOWN]} x`,
+      `{"reports":DOWN}`,
+      `{"reports":null}`,
+      `{}`,
+      "[DOWN]",
+      "null",
+      "",
+    ] {
+      expect monitor().post("/reports", body.replace("DOWN", switch_down)).status() == 400
+    }
+
+    expect overview() == "payments healthy"
+  })
+}
+
 test "the model survives a power failure, and can be sent back as it was read" {
   with_bank(() => {
     before = operator().get("/model")
