@@ -358,6 +358,88 @@ test "a body that isn't just a list of reports is refused whole" {
   })
 }
 
+// `machine` is what an invalid entry should be listed under, in JSON. A valid one has none.
+data DrawnEntry { sent: Text, machine: Text? = none }
+
+// A report on HOST-1, HOST-2 or HOST-9. Half of them have a fault of some kind.
+fn draw_entry(edit rng: random.Rng, now: Moment) -> DrawnEntry {
+  name = json.quote("HOST-{[1, 2, 9][rng.below(3)]}")
+  var fields: List<(Text, Text)> = [
+    ("machine", name),
+    ("state", json.quote(["up", "down"][rng.below(2)])),
+    ("ttl_seconds", ["1", "300", "300.0", "604800"][rng.below(4)]),
+    (
+      "observed_at",
+      if rng.chance(0.2) { "null" } else { json.encode(now + [-20s, -5s, 40s, 2m][rng.below(4)]) },
+    ),
+  ]
+
+  junk: List<Text> = [
+    "0",
+    "-1.5",
+    "604801",
+    "1e999",
+    "true",
+    "[]",
+    `{"a":1,"a":2}`,
+    "[".repeat(300) + "]".repeat(300),
+  ]
+  odd = junk[rng.below(junk.size)]
+  var machine: Text? = name
+  match rng.below(12) {
+    0 => return DrawnEntry { sent: if rng.chance(0.8) { odd } else { name }, machine: "null" }
+    1 => {
+      gone = rng.below(3)
+      if rng.chance(0.5) { _ = fields.remove(gone) } else { fields[gone].1 = "null" }
+      if gone == 0 { machine = "null" }
+    }
+    2 => {
+      wrong = rng.below(4)
+      fields[wrong].1 = odd
+      if wrong == 0 { machine = "null" }
+    }
+    3 => fields[rng.between(1, 3)].1 = [`"degraded"`, `"300"`, `""`, `"\ud800"`][rng.below(4)]
+    4 => fields.push((["note", "State", "", `\ud800`][rng.below(4)], odd))
+    5 => fields.push(fields[rng.below(4)])
+    else => machine = none
+  }
+
+  rng.shuffle(edit fields)
+  DrawnEntry {
+    sent: "\{" + fields.map(((key, value)) => "\"{key}\":{value}").join(",") + "}",
+    machine,
+  }
+}
+
+// Requests take a little time, so this is to the second.
+fn saved_report(machine: Str) -> (Observation, Int, Int)? {
+  saved = try json.decode<Report?>(operator().get("/machines/{machine}").json_at("last_report"))
+  (saved.state, saved.observed_at.seconds(), saved.expires_at.seconds())
+}
+
+// The web servers get each whole batch, and the databases get only its valid entries.
+test "invalid entries make no difference to the others in their batch" (seed: u64) {
+  with_bank(() => {
+    var rng = random.new(seed)
+    for now in ["09:01:00", "09:01:10", "09:01:20"] {
+      wait_until(now)
+      entries = List.filled_by(rng.below(12), _ => draw_entry(edit rng, at(now)))
+      whole = entries.map(it => it.sent.replace("HOST", "web"))
+      valid = entries.filter(it => it.machine is none).map(it => it.sent.replace("HOST", "db"))
+      receipt = post_entries(whole.map(it => it[..]))
+      alone = post_entries(valid.map(it => it[..]))
+      expect receipt.status() == 200 and receipt.int_at("accepted") == alone.int_at("accepted")
+
+      ignored = ignored_in(receipt)
+      expect ignored.filter(it => not it.ends_with("invalid"))
+        == ignored_in(alone).map(it => it.replace("db", "web"))
+      expect ignored.filter(it => it.ends_with("invalid"))
+        == entries.filter_map(it => "{try it.machine} invalid".replace("HOST", "web"))
+      for i in 1..=2 { expect saved_report("web-{i}") == saved_report("db-{i}") }
+    }
+  })
+}
+
 test "the model survives a power failure, and can be sent back as it was read" {
   with_bank(() => {
     before = operator().get("/model")
