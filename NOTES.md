@@ -35,6 +35,7 @@
 17. A change of an end that gets 200 survives a restart, and one that's refused saves nothing.
 18. A report's arrival is timed by the server's clock as it is then, whatever it read earlier. Setting that
     clock back never lengthens a report's life while the server runs.
+19. An invalid entry changes nothing, and makes no difference to what happens to the others in its batch.
 
 ## Other rules that a user would notice
 - **Causes.** A failure is responsible if it can tip the balance: the component would survive some set
@@ -49,6 +50,8 @@
   other, and the service is down however the unknowns turn out. A machine whose failure would only
   leave it in doubt is listed apart.
 - Any monitor may report on any machine.
+- An entry that repeats a field is invalid, and is listed under its last `machine`. A body that repeats
+  `reports` gets 400.
 - Two monitors may watch one machine, which has one saved report. Who sent it makes no difference, so a
   late `down` from a fast clock may replace that monitor's own newer report. If that `down` has already
   expired, the machine is then unknown.

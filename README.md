@@ -74,6 +74,12 @@ A caller with no token or the wrong role gets 401 or 403 first.
 counts as a new observation. One name may use only 100,000 keys in a day, and its reports with a new key
 then get 429.
 
+**A fault in an entry costs only that entry.** It changes nothing, and is listed in `ignored`, in the order
+sent. Its `reason` is `invalid`, which comes before the other reasons, a `message` says what's wrong, and its
+`machine` is null if it gives none as a string. The reply is still 200, so monitors should read `ignored`.
+The whole batch gets 400 only if the body isn't well-formed JSON, has no list of `reports`, has another field
+beside it, or has over 10,000 entries.
+
 A report is ignored as `superseded` if its `observed_at` is before the saved one's. Dates can't always
 settle which is newer, so the server errs toward down: a `down` is only superseded if it's also dated
 before the saved report arrived. One that's taken for that reason alone keeps the saved `observed_at`,
@@ -275,6 +281,8 @@ replace it as described under Reports, and `observed_at` may go back.
   which names the parameter, and that a valid query is answered.
 - That a report expires on time, and that a `down` dated now is shown, through random steps of the server's
   clock. Expiry after a restart is tested by examples.
+- That an invalid entry is listed, changes nothing and makes no difference to the others, on random batches
+  that are also sent without those entries. Its `message`, and the refusal of a whole body, by examples.
 - By examples: the refusal of invalid models and formulas, and that an edit saves what was sent and a refused
   one saves nothing.
 - By simulations: crashes, races and roles.

@@ -247,8 +247,10 @@ test "a report has to expire" {
   with_bank(() => {
     for ttl in ["", `,"ttl_seconds":0`, `,"ttl_seconds":604801`] {
       body = `{"reports":[{"machine":"db-1","state":"up"` + ttl + "}]}"
-      expect monitor().post("/reports", body).status() == 400
+      expect ignored_in(monitor().post("/reports", body)) == [`"db-1" invalid`]
     }
+
+    expect stored_rows("reports").is_empty()
   })
 }
 
@@ -354,6 +356,8 @@ test "a body that isn't just a list of reports is refused whole" {
       expect monitor().post("/reports", body.replace("DOWN", switch_down)).status() == 400
     }
 
+    extra = monitor().post("/reports", `{"x":1,"reports":[]}`)
+    expect refuses(extra, "x") and extra.text_at("error") == "unknown_name"
     expect overview() == "payments healthy"
   })
 }

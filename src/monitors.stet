@@ -1,4 +1,6 @@
 // The route that monitors post their reports to.
+import error
+import format
 import json { Json }
 import server/http { Request, Response }
 import server/verbs { Verbs }
@@ -17,17 +19,57 @@ const max_clock_skew = 60s
 
 type Seconds = Int where 1 <= it <= 604_800
 
-// `machine` is any text, so that one bad name doesn't cost the others their reports.
-data NewReport { machine: Text, state: Observation, ttl_seconds: Seconds, observed_at: Moment? }
+// `machine` is any text, since a bad name is just one that no machine has.
+data NewReport is Json {
+  machine: Text,
+  state: Observation,
+  ttl_seconds: Seconds,
+  observed_at: Moment?,
+}
 
-type NewReports = List<NewReport> where it.size <= 10_000, "can have at most 10,000 reports"
-data Batch is Json { reports: NewReports }
+const report_fields = format.names_of<NewReport, json.Format>()
 
-type Reason = no_such_machine | superseded | from_the_future
-data Ignored { machine: Text, reason: Reason }
+type Reason = invalid | no_such_machine | superseded | from_the_future
+
+// `machine` is null if the entry gave none as a string. Only an invalid one has a `message`.
+data Ignored { machine: Text?, reason: Reason, message: Text?? = none }
+Ignored is Json { writes_null = true }
+
 data Receipt is Json { accepted: Int, ignored: List<Ignored> }
 
-fn post_reports(monitor: Monitor, request: Request, batch: Batch) -> Response {
+type Entry = valid(NewReport) | invalid(Ignored)
+
+// The library would refuse a whole body for one entry's fault, even if it's only a repeated name.
+fn read_batch(body: [u8]) -> List<Entry> {
+  options = json.Options { allow_duplicates: true, keep_deeper_raw: true, from_request: true }
+  batch = json.parse_with(body, options)
+  fields = batch.root().entries().list()
+  if fields.first_where(it => it.name != "reports") is some(other) {
+    fail error.with_field(
+      error.bad_request("isn't a known field", code: "unknown_name"),
+      other.name,
+    )
+  }
+
+  if fields.size > 1 { fail batch.at("reports").error("appears twice") }
+  batch.at("reports").list(max_items: 10_000, entry => read_entry(entry))
+}
+
+fn read_entry(entry: json.Node) -> Entry {
+  {
+    // Only with this option is 300.0 a whole number, as it is in any other request.
+    new = entry.decode_strict<NewReport>(ignores_unknown_names: true)
+    entry.deny_unknown_names(report_fields)
+    Entry.valid(new)
+  } catch fault {
+    machine = copy entry.at("machine").as_text()
+    message = http.json_failure(fault).public_message()
+    :invalid(Ignored { machine, reason: :invalid, message: some(message) })
+  }
+}
+
+fn post_reports(monitor: Monitor, request: Request, body: http.Body) -> Response {
+  entries = read_batch(body.bytes)
   database.write(request, monitor.caller, (state, tx) => {
     // A report is timed by the clock as it is during this change, whatever that read earlier.
     claim before record(_, _, arrival) {
@@ -39,13 +81,16 @@ fn post_reports(monitor: Monitor, request: Request, batch: Batch) -> Response {
     // In whole milliseconds, or a `down` that's dated in the same one would look late.
     now = Time { wall: time_of(tx).round_down(1ms), steady: Clock.monotonic() }
     var ignored = List<Ignored>()
-    for new in batch.reports {
-      if record(edit state, new, now) is some(reason) {
-        ignored.push(Ignored { machine: new.machine, reason })
+    for entry in entries {
+      match entry {
+        :invalid(it) => ignored.push(it)
+        :valid(new) => if record(edit state, new, now) is some(reason) {
+          ignored.push(Ignored { machine: new.machine, reason })
+        }
       }
     }
 
-    http.json_of(200, Receipt { accepted: batch.reports.size - ignored.size, ignored })
+    http.json_of(200, Receipt { accepted: entries.size - ignored.size, ignored })
   })
 }
 

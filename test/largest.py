@@ -277,6 +277,16 @@ def check_heaviest_model():
         stop(server)
 
 
+def check_invalid_entries(machines):
+    """A batch of nearly the largest size, in which only the last entry is valid."""
+    invalid = [{"machine": name, "state": "up", "ttl_seconds": 600, "x" * 220: 0} for name in machines[:9999]]
+    valid = {"machine": machines[0], "state": "down", "ttl_seconds": 600}
+    receipt = call("monitor", "POST", "/reports", {"reports": invalid + [valid]})
+    assert receipt["accepted"] == 1
+    assert [(it["machine"], it["reason"]) for it in receipt["ignored"]] == [(it, "invalid") for it in machines[:9999]]
+    assert get(f"/machines/{machines[0]}")["state"] == "down"
+
+
 def healths():
     return {service["health"] for service in get("/services")["services"]}
 
@@ -315,6 +325,7 @@ def main():
         assert healths() == {"down"}
         assert len(get("/components/service-500")["causes"]) == 100
         assert get(f"/machines/{switches[0]}")["matters"]
+        check_invalid_entries(servers)
 
         server.terminate()
         assert server.wait(30) == 0
