@@ -1056,12 +1056,22 @@ test "a caller's token and role are checked before the query" {
   })
 }
 
-test "the routes that don't show health ignore their query" {
-  with_bank(() => {
-    expect anonymous().get("/healthz?probe=1").status() == 200
-    expect operator().get("/model?probe=1").status() == 200
-    expect architect().patch("/model?probe=1", "\{}").status() == 204
-    expect monitor().post("/reports?probe=1", `{"reports":[]}`).status() == 200
+test "a trial edit or report is refused, and only /healthz ignores its query" {
+  with_example(ttl_seconds: 300, () => {
+    removal = `{"components": {"payments": null}}`
+    batch = `{"reports":[` + switch_down + "]}"
+    expect refuses(architect().patch("/model?dry_run=true", each(removal, "\{")), "dry_run")
+    expect refuses(monitor().post("/reports?dry_run=true", each(batch, "\{")), "dry_run")
+    expect refuses(operator().get("/model?type=host"), "type")
+    expect anonymous().get("/healthz?x=1").status() == 200
+
+    for (caller, status) in [(operator(), 403), (anonymous(), 401)] {
+      expect caller.patch("/model?dry_run=true", removal).status() == status
+      expect caller.post("/reports?dry_run=true", batch).status() == status
+    }
+
+    expect [monitor(), anonymous()].map(it => it.get("/model?type=host").status()) == [403, 401]
+    expect overview() == "payments healthy"
   })
 }
 
