@@ -106,6 +106,8 @@ pub data Booking is Json {
 
 // The booking is checked in the change that saves it, so it's checked against every other one.
 fn book_window(operator: Operator, request: Request, booking: Booking) -> Response {
+  claim if succeeds { operators.asks_only(request, []) }
+
   check_query(request, [])
   database.write(request, operator.caller, (state, tx) => {
     time = Time { wall: time_of(tx), steady: Clock.monotonic() }
@@ -148,6 +150,8 @@ fn each_once(sent: [Name]) -> List<Name> { Set.of(sent).keys().sorted() }
 data NewEnd is Json { ends_at: BookedTime }
 
 fn change_window(operator: Operator, request: Request, name: Name, new: NewEnd) -> Response {
+  claim if succeeds { operators.asks_only(request, []) }
+
   check_query(request, [])
   database.write(request, operator.caller, (state, tx) => {
     time = Time { wall: time_of(tx), steady: Clock.monotonic() }
@@ -215,6 +219,8 @@ fn refuse(refusal: Refusal) -> Response {
 }
 
 fn cancel_window(operator: Operator, request: Request, name: Name) -> Response {
+  claim if succeeds { operators.asks_only(request, []) }
+
   check_query(request, [])
   database.write(request, operator.caller, (state, tx) => {
     if not state.cancel(name, time_of(tx)) { fail error.not_found() }

@@ -14,7 +14,7 @@ import ./monitors
 import ./operators
 import ./reports { Time }
 import ./situation
-import ./state { database }
+import ./state { database, State }
 
 // No route, including any that's added later, works out health from other reports or another time.
 claim never uses situation.observe except [operators.situation_at]
@@ -24,6 +24,18 @@ claim never uses bookings.change_end except [bookings.change_window]
 
 // Nor does any other route time a report's arrival.
 claim never uses reports.receive except [monitors.post_reports]
+
+// No route ignores part of its query, whether it answers or saves. The one that takes parameters
+// has its own claim, and /healthz doesn't go through `run_route`.
+claim before http.route_answers(_, request, answer) inside http.run_route {
+  if answer is :passed(_) {
+    operators.asks_only(request, []) or operators.list_single_points returned _
+  }
+}
+
+claim before saved_state.Database<State>.write(_, request, _, _) {
+  operators.asks_only(request, [])
+}
 
 fn add_routes(edit router: http.Router<Text>) {
   architects.add_routes(edit router)
