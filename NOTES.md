@@ -24,7 +24,7 @@
 9. A `down` that's dated at or after the saved report's arrival is never ignored as superseded.
 10. Unless the server's clock is set back, taking such a `down` never makes room for an `up` that would
     have been superseded without it.
-11. A health or window route never ignores part of its query: it answers what was asked, or refuses.
+11. No route but `/healthz` ignores part of its query, and a request that's refused saves nothing.
 12. With every other machine up, no booking adds an outage that no open window accepts, at any moment
     from now on, even when bookings arrive together. Giving a window a later end counts as a booking here.
 13. A window's `conflicts` and `at_risk` name exactly the services that README.md describes.
@@ -58,7 +58,7 @@
 - A component whose formula can't be met even with every machine up is accepted, and is down. It
   has no causes, however many machines have failed, and its conditions show the shortfall.
 - A query that's refused gets its 400 even if the component doesn't exist. But a path whose NAME isn't a
-  valid name gets 404 first.
+  valid name gets 404 first. On `PATCH /model` and `POST /reports`, it's refused before the body is looked at.
 - A component that's already down has no single points of failure.
 - Maintenance is safe only if every service that depends on the component would be healthy without
   it and the open windows' components, so it isn't while one of them is already down or unknown. Taking

@@ -63,7 +63,7 @@ db-2 are possible ones, since losing either would leave it depending on db-3.
 | `DELETE /windows/NAME` | operator | Cancels anyone's window, even if it's open |
 | `GET /healthz` | anyone | Whether the server is ready |
 
-The five health routes and the four for windows answer 400 to a query parameter that they don't take or
+Every route but `/healthz` answers 400, saving nothing, to a query parameter that it doesn't take or
 that's sent twice, to an empty `without`, and to an `after` that's neither empty nor a valid name. The
 error's `field` names it. Only `/single-points` takes any, and an empty `after` asks for its first page.
 A caller with no token or the wrong role gets 401 or 403 first.
@@ -77,8 +77,8 @@ then get 429.
 **A fault in an entry costs only that entry.** It changes nothing, and is listed in `ignored`, in the order
 sent. Its `reason` is `invalid`, which comes before the other reasons, a `message` says what's wrong, and its
 `machine` is null if it gives none as a string. The reply is still 200, so monitors should read `ignored`.
-The whole batch gets 400 only if the body isn't well-formed JSON, has no list of `reports`, has another field
-beside it, or has over 10,000 entries.
+The whole body gets 400 if it isn't well-formed JSON, has no list of `reports`, has another field beside it,
+or has over 10,000 entries.
 
 A report is ignored as `superseded` if its `observed_at` is before the saved one's. Dates can't always
 settle which is newer, so the server errs toward down: a `down` is only superseded if it's also dated
@@ -194,13 +194,15 @@ switches are down, they come first, but 20 dead hosts behind them are listed too
 Health, single points and the effect of maintenance are proved. **Which failures are blamed is only tested:**
 that's `causes`, `other_failures`, `is_cause` and `matters`.
 
+**Proved** of every route but `/healthz`: a query with a parameter that the route doesn't take is never
+answered, and nothing is saved for it.
+
 **Proved** of the five health routes, for any model and reports, by the model's own links and formulas
 (src/meaning.stet, and `could_be` in src/estate.stet):
 - Health comes from the saved model and reports, at the time of the request.
 - A machine has the state of its saved report, and is unknown if it has none or that has expired. A report
   expires as soon as either of two clocks says so: the server's clock, or a steady one that can't be set
   back. The machine is also unknown while the server's clock is over a minute before the report's arrival.
-- A query with a parameter that the route doesn't take is never answered.
 - A component is called healthy exactly when it would work however the unknowns turned out, and down
   exactly when it would fail however they turned out.
 - A machine counts once toward a count or a capacity, however many routes reach it, and only
@@ -275,8 +277,9 @@ replace it as described under Reports, and `observed_at` may go back.
 - By examples: a new end's 400s and 404s and the order of its refusals, and that it leaves ended windows
   alone and survives a restart.
 - By examples: a booking's other refusals and their order, that it saves what was sent, cancelling, that an
-  edit can't take away what a window names, and that a bad `after`, or a query on a booking or a
-  cancellation, is refused.
+  edit can't take away what a window names, and that a bad `after` is refused.
+- By examples: that a query on a route for the model, reports or windows gets a 400 which names the
+  parameter, after any 401 or 403.
 - On random queries: that a repeated parameter or an empty `without` is refused, that a refusal is a 400
   which names the parameter, and that a valid query is answered.
 - That a report expires on time, and that a `down` dated now is shown, through random steps of the server's

@@ -5,6 +5,7 @@ import json { Json }
 import server/http { Request, Response }
 import server/verbs { Verbs }
 import ./access { Monitor }
+import ./operators { check_query }
 import ./reports { Observation, Report, Time }
 import ./state { database, time_of, State }
 
@@ -69,6 +70,9 @@ fn read_entry(entry: json.Node) -> Entry {
 }
 
 fn post_reports(monitor: Monitor, request: Request, body: http.Body) -> Response {
+  claim if succeeds { operators.asks_only(request, []) }
+
+  check_query(request, [])
   entries = read_batch(body.bytes)
   database.write(request, monitor.caller, (state, tx) => {
     // A report is timed by the clock as it is during this change, whatever that read earlier.
