@@ -976,6 +976,38 @@ test "the single points during maintenance can be seen beforehand" {
   })
 }
 
+// A page's machines, and then the services that it says are down already.
+fn single_points(query: Str) -> Text {
+  page = operator().get("/single-points{query}")
+  "{machines_at(page, "single_points").join(" ")} {page.json_at("already_down")}"
+}
+
+test "single points say which services maintenance would already take down, whatever is booked" {
+  with_example(ttl_seconds: 300, () => {
+    if each(false, true) {
+      expect book("net", ["switch"], "-10:00", ["payments"]).status() == 201
+    }
+
+    expect single_points("") == "switch []"
+    expect single_points("?without=db-1") == "db-2 db-3 switch []"
+    expect single_points("?without=switch") == ` ["payments"]`
+    expect single_points("?without=payments") == ` ["payments"]`
+  })
+}
+
+test "every page of single points names the services that are down, and none that's only unknown" {
+  with_example(ttl_seconds: 300, () => {
+    _ = report(["db-1"], "down", ttl_seconds: 300)
+    expect single_points("") == "db-2 db-3 switch []"
+    expect single_points("?without=db-2") == ` ["payments"]`
+    _ = report(["db-1"], "up", ttl_seconds: 1)
+    wait(2s)
+    expect single_points("?without=db-2") == "db-1 db-3 switch []"
+    _ = report(["switch"], "down", ttl_seconds: 300)
+    expect single_points(each("", "?limit=1&after=switch")) == ` ["payments"]`
+  })
+}
+
 test "an empty `after` asks for the first page" {
   with_bank(() => {
     _ = report(every_machine, "up")
