@@ -1209,6 +1209,14 @@ fn expect_every_route(world: World, schedule: Schedule, asked: Name) {
   expect operator().get("/single-points").body == json.encode(views.single_points(now, "", 100))
   expect operator().get("/single-points?without={asked}").body
     == json.encode(views.single_points(now.without(asked), "", 100))
+  for (query, shown) in [("", world), ("&without={asked}", world.without(asked))] {
+    down = plain.services.filter(name => shown.health(name) is :down)
+    for after in ["", hosts[2][..], "z"] {
+      page = operator().get("/single-points?limit=1&after={after}{query}")
+      expect page.json_at("already_down") == json.encode(down)
+    }
+  }
+
   expect maintenance(asked).body == json.encode(views.maintenance(now, open, asked))
   for name in plain.services + [asked] {
     shown = operator().get("/components/{name}")
