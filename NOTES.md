@@ -36,6 +36,7 @@
 18. A report's arrival is timed by the server's clock as it is then, whatever it read earlier. Setting that
     clock back never lengthens a report's life while the server runs.
 19. An invalid entry changes nothing, and makes no difference to what happens to the others in its batch.
+20. Every page of single points names exactly the services that are down, or would be with `without`.
 
 ## Other rules that a user would notice
 - **Causes.** A failure is responsible if it can tip the balance: the component would survive some set
@@ -59,7 +60,7 @@
   has no causes, however many machines have failed, and its conditions show the shortfall.
 - A query that's refused gets its 400 even if the component doesn't exist. But a path whose NAME isn't a
   valid name gets 404 first. On `PATCH /model` and `POST /reports`, it's refused before the body is looked at.
-- A component that's already down has no single points of failure.
+- A component that's already down has no single points of failure. `already_down` is in order of name.
 - Maintenance is safe only if every service that depends on the component would be healthy without
   it and the open windows' components, so it isn't while one of them is already down or unknown. Taking
   a group down leaves its members up, in a window too. A window that hasn't started makes no difference.

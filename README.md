@@ -55,7 +55,7 @@ db-2 are possible ones, since losing either would leave it depending on db-3.
 | `GET /services` | architect, operator | Every service as `down`, `unknown` or `healthy`, in that order, with its first 20 `causes` |
 | `GET /components/NAME` | architect, operator | Any component's health, what each of its conditions needs and has, its `causes`, its `other_failures` and its single points of failure |
 | `GET /machines/NAME` | architect, operator | A machine's last report, whether it's `in_maintenance`, whether its failure `matters`, and the services that depend on it |
-| `GET /single-points` | architect, operator | Each machine that would take a service down, or may. It's paged by `limit` and `after`, which takes the last page's `next`. `without=NAME` answers for when that component is in maintenance |
+| `GET /single-points` | architect, operator | Each machine that would take a service down, or may. It's paged by `limit` and `after`, which takes the last page's `next`. `without=NAME` answers for when that component is in maintenance. A service that's down has no single points, so every page also names those in `already_down`, in order of name. One that's only unknown isn't named |
 | `GET /components/NAME/maintenance` | architect, operator | The health of each service that depends on it, now and without both it and the components of the open `windows`, and whether that `is_safe` |
 | `POST /windows` | operator | Books a maintenance window, unless it would have conflicts |
 | `GET /windows` | architect, operator | Every window, by start and then name, with who it was `booked_by`, its `conflicts` and what's `at_risk` |
@@ -211,6 +211,8 @@ answered, and nothing is saved for it.
   and would be down with that one more failure, however the unknowns turned out. Possible single points
   are exact too. A page of `/single-points` leaves none out, with `without` or not, and the next page
   starts further on.
+- Every page's `already_down` names exactly the services that are down, in order of name. With `without`, it's
+  those that would be down with that component out. Windows make no difference.
 - Maintenance lists every service whose health would change without that one component. It shows the health
   that each would have with the open windows' components out too, which is never better than with no windows.
 - Maintenance is called safe exactly when every listed service would be healthy. Then every service that

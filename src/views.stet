@@ -159,15 +159,20 @@ spec fn is_single_point(now: Situation, machine: Name) -> Bool {
   }
 }
 
-// `next` is what to pass as `after` for the next page, if there may be one.
-pub data SinglePoints { single_points: List<SinglePoint>, next: Name? }
+// `next` is what to pass as `after` for the next page, if there may be one. A service that's down
+// has no single points, so without `already_down` its outage would look like an all-clear.
+pub data SinglePoints { single_points: List<SinglePoint>, next: Name?, already_down: List<Name> }
 pub SinglePoints is Json { writes_null = true }
 
 // Whether each row is right, and no single point is left out between `after` and the next page,
-// which starts further on.
+// which starts further on. Every page names exactly the services that are down, in order.
 pub spec fn SinglePoints.is_true_of(self, now: Situation, after: Str) -> Bool {
   (every row in @single_points { row.is_true_of(now) and is_single_point(now, row.machine) })
     and (if @next is some(cursor) { cursor > after })
+    and @already_down.is_sorted()
+    and (every name: Name {
+      @already_down.has(name) == (now.is_service(name) and now.has_health(name, :down))
+    })
     and every machine: Name {
       is_on_later_page = @next is some(last) and last < machine
       if is_single_point(now, machine) and machine > after and not is_on_later_page {
@@ -180,6 +185,7 @@ pub spec fn SinglePoints.is_true_of(self, now: Situation, after: Str) -> Bool {
 pub fn single_points(now: Situation, after: Str, limit: Int) -> SinglePoints {
   claim result.is_true_of(now, after)
 
+  already_down = now.names_of(:service).filter(name => now.health_of(name) is :down)
   chances = now.risks()
   machines = now.names_of(:machine)
   var found = List<SinglePoint>()
@@ -193,10 +199,12 @@ pub fn single_points(now: Situation, after: Str, limit: Int) -> SinglePoints {
 
     if machine <= after { continue }
     found.push(single_point(now, chances, machine) else continue)
-    if found.size == limit { return SinglePoints { single_points: found, next: machine } }
+    if found.size == limit {
+      return SinglePoints { single_points: found, next: machine, already_down }
+    }
   }
 
-  SinglePoints { single_points: found, next: none }
+  SinglePoints { single_points: found, next: none, already_down }
 }
 
 fn single_point(now: Situation, chances: Risks, machine: Name) -> SinglePoint? {

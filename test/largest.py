@@ -323,6 +323,7 @@ def main():
 
         report(switches[99:100], "down")
         assert healths() == {"down"}
+        assert get("/single-points?limit=1")["already_down"] == sorted(f"service-{i}" for i in range(2000))
         assert len(get("/components/service-500")["causes"]) == 100
         assert get(f"/machines/{switches[0]}")["matters"]
         check_invalid_entries(servers)
