@@ -1,12 +1,10 @@
 # Notes
 
 ## Open questions about the spec
-1. **May a later end add an outage that no open window accepts?** The ticket for `PATCH /windows/NAME`
-   lists no such refusal. But a later end books more time, and a short booking that's then extended would
-   get around rule 12. So just those changes get 409 `conflict`. The price is that work which overruns
-   into another team's window can't be recorded until that window is cancelled or the outage is accepted.
-2. **Should an earlier end be refused if another window relies on an outage that this one accepts?** It's
-   taken, as a cancellation is, since it books no time. The other window then shows the conflict.
+1. **Just after a fast server clock is put right, should a correctly dated `up` replace an undated `down`
+   that arrived while it was fast?** The ticket only asks that a `down` be taken. Such an `up` looks just
+   like a late one, so rule 1 stands, and it's `superseded` until the clock catches up. The price is that a
+   repaired machine can be shown as down for up to a minute longer.
 
 ## Rules that must always hold
 1. A report that has expired counts as unknown, and one that's dated earlier never hides a newer one,
@@ -26,7 +24,8 @@
     have been superseded without it.
 11. No route but `/healthz` ignores part of its query, and a request that's refused saves nothing.
 12. With every other machine up, no booking adds an outage that no open window accepts, at any moment
-    from now on, even when bookings arrive together. Giving a window a later end counts as a booking here.
+    from now on, even when bookings arrive together. Giving a window a later end counts as a booking here,
+    so one that would add such an outage gets 409.
 13. A window's `conflicts` and `at_risk` name exactly the services that README.md describes.
 14. A window never hides a failure, or makes a service look healthier.
 15. Only operators book, change and cancel windows. One that hasn't ended names only components of the
@@ -73,6 +72,10 @@
   Accepting one service's outage doesn't excuse another that needs it.
 - A booking is refused for a conflict even if the other windows would cause that outage without it. A
   later end isn't.
+- Work that overruns into an outage can't be recorded until the other window is cancelled or the outage is
+  accepted.
+- An earlier end is taken as a cancellation is, even if another window relies on an outage that this one
+  accepts. The other window then shows the conflict.
 - Windows go by the server's clock alone, so an ended one may come back if that clock is set back to
   before its end. A booking or an edit of the model removes those that have ended for good, but a
   cancellation or a change of an end doesn't.

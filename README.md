@@ -171,6 +171,9 @@ each of its components then gives whole numbers for them, as in `"measures": {"t
 Join conditions with `and`, `or` and parentheses. Groups can be counted or added up, as in
 `2 of sites`, only if they share no machine.
 
+**`all of databases.host` goes by the hosts, so it overlooks a database that has none.** That database may be
+down while the condition is met. To need every database, write `all of databases`.
+
 ## Causes
 
 An outage is blamed on machines that are down, and doubt on those that are down or unknown. Some of
