@@ -198,7 +198,7 @@ Health, single points and the effect of maintenance are proved. **Which failures
 that's `causes`, `other_failures`, `is_cause` and `matters`.
 
 **Proved** of every route but `/healthz`: a query with a parameter that the route doesn't take is never
-answered, and nothing is saved for it.
+answered, and never gets as far as the write by which a route saves.
 
 **Proved** of the five health routes, for any model and reports, by the model's own links and formulas
 (src/meaning.stet, and `could_be` in src/estate.stet):
@@ -240,7 +240,7 @@ answered, and nothing is saved for it.
   members whose health depends on one machine. The members of `all of`, `any of` and `1 of` may share one.
 - A report's arrival is timed by the server's clock during the change that saves it, to the millisecond, and
   never later than that clock then reads.
-- A report is taken exactly when it's about a machine, isn't dated over a minute ahead, and isn't
+- A valid report is taken exactly when it's about a machine, isn't dated over a minute ahead, and isn't
   superseded by the rule under Reports.
 - It's saved with the state that was sent. Its time to live runs from its own date or its arrival, whichever
   is earlier, and setting the server's clock back doesn't lengthen it. After a restart, only the server's
@@ -258,7 +258,8 @@ replace it as described under Reports, and `observed_at` may go back.
 **Where the proofs stop.**
 - They don't cover reading a request or a formula, or writing the reply as JSON.
 - For a write, they don't cover the route that calls the proved code. It's only tested that the route passes
-  on what was sent and, for a window or an edit, the right time, deals with every report of a batch, and puts the details in a 409.
+  on what was sent and, for a window or an edit, the right time, deals with every report of a batch, and
+  puts the details in a 409.
 - They don't say that a valid query, edit, booking or new end is taken and not refused.
 - Where a reply lists the services that depend on a component, it's only tested that it has no others, and
   that `/machines/NAME` has them all.
@@ -290,7 +291,8 @@ replace it as described under Reports, and `observed_at` may go back.
 - That a report expires on time, and that a `down` dated now is shown, through random steps of the server's
   clock. Expiry after a restart is tested by examples.
 - That an invalid entry is listed, changes nothing and makes no difference to the others, on random batches
-  that are also sent without those entries. Its `message`, and the refusal of a whole body, by examples.
+  that are also sent without those entries. Its `message`, the limit of 10,000 and the refusal of a whole
+  body are tested by examples.
 - By examples: the refusal of invalid models and formulas, and that an edit saves what was sent and a refused
   one saves nothing.
 - By simulations: crashes, races and roles.
