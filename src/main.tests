@@ -426,7 +426,8 @@ test "invalid entries make no difference to the others in their batch" (seed: u6
   with_bank(() => {
     var rng = random.new(seed)
     for now in ["09:01:00", "09:01:10", "09:01:20"] {
-      wait_until(now)
+      // The two batches arrive a few milliseconds apart, and no date may fall between them.
+      wait_until("{now}.500")
       entries = List.filled_by(rng.below(12), _ => draw_entry(edit rng, at(now)))
       whole = entries.map(it => it.sent.replace("HOST", "web"))
       valid = entries.filter(it => it.machine is none).map(it => it.sent.replace("HOST", "db"))
