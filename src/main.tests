@@ -13,6 +13,14 @@ import ./model { Model }
 import ./names { Name }
 import ./plain { draw_world, hosts, pools, World }
 import ./plain_windows { draw_window, minute }
+import ./scenes/helpers {
+  architect, at, bank, book, booking, cancel, change_end, client, conflict, edit_component,
+  every_machine, example, example_machines, health_paths, in_maintenance, is_invalid,
+  is_turned_down, last_switch_report, let_payments_need, listed, machines_at, maintenance, monitor,
+  new_end, operator, overview, post_entries, refuses, report, report_as_of, report_dated,
+  report_switch, switch_down, wait_until, with_bank, with_example, with_one_patch, with_server,
+  with_two_patches,
+}
 import ./reports { Observation, Report }
 import ./sketches { hosts_up_to, switched_nodes }
 import ./situation
@@ -21,88 +29,6 @@ import ./views
 import ./windows { Schedule }
 
 with scenarios
-
-fn with_server(scene: fn()) {
-  variables = [
-    "MONITOR_TOKENS=probe:token-of-probe-for-tests",
-    "OPERATOR_TOKENS=olga:token-of-olga-for-tests,omar:token-of-omar-for-tests",
-    "ARCHITECT_TOKENS=ada:token-of-ada-for-tests",
-  ]
-  scenarios.run(main, settings: variables, scene)
-}
-
-fn client(name: Str) -> TestClient {
-  as_user(name).with_header("authorization", "Bearer token-of-{name}-for-tests")
-}
-
-fn monitor() -> TestClient { client("probe") }
-fn operator() -> TestClient { client("olga") }
-fn architect() -> TestClient { client("ada") }
-
-// Payments needs two of three databases and 1,000 tps. The databases share one switch. Statements
-// needs either of two databases, which are both on db-1.
-const bank: Str = """
-  \{"types": \{
-    "host": \{"kind": "machine"},
-    "server": \{"kind": "machine", "measures": ["tps"]},
-    "database": \{"kind": "group", "relations": \{"host": "host", "switch": "host"},
-      "health": "all of host and any of switch"},
-    "app": \{"kind": "service", "relations": \{"databases": "database", "servers": "server"},
-      "health": "2 of databases.host and 1000 tps of servers"},
-    "batch": \{"kind": "service", "relations": \{"databases": "database"},
-      "health": "any of databases"}},
-   "components": \{
-    "db-1": \{"type": "host"}, "db-2": \{"type": "host"}, "db-3": \{"type": "host"},
-    "switch": \{"type": "host"},
-    "web-1": \{"type": "server", "measures": \{"tps": 700}},
-    "web-2": \{"type": "server", "measures": \{"tps": 500}},
-    "web-3": \{"type": "server", "measures": \{"tps": 500}},
-    "ledger-a": \{"type": "database", "links": \{"host": ["db-1"], "switch": ["switch"]}},
-    "ledger-b": \{"type": "database", "links": \{"host": ["db-2"], "switch": ["switch"]}},
-    "ledger-c": \{"type": "database", "links": \{"host": ["db-3"], "switch": ["switch"]}},
-    "archive": \{"type": "database", "links": \{"host": ["db-1"], "switch": ["switch"]}},
-    "payments": \{"type": "app", "links": \{"databases": ["ledger-a", "ledger-b", "ledger-c"],
-      "servers": ["web-1", "web-2", "web-3"]}},
-    "statements": \{"type": "batch", "links": \{"databases": ["ledger-a", "archive"]}}}}
-  """
-
-fn with_bank(scene: fn()) {
-  with_server(() => {
-    expect architect().patch("/model", bank).status() == 204
-    scene()
-  })
-}
-
-fn edit_component(name: Str, definition: Str) -> Reply {
-  architect().patch("/model", "\{\"components\": \{\"{name}\": {definition}}}")
-}
-
-fn report(machines: [Str], state: Str, ttl_seconds: Int = 3600) -> Reply {
-  reports = machines.map(machine => {
-    json.object()
-      .put("machine", machine)
-      .put("state", state)
-      .put("ttl_seconds", ttl_seconds)
-      .finish()
-  })
-
-  monitor().post("/reports", `{"reports":[` + reports.join(",") + "]}")
-}
-
-// Scenes begin just after 09:00 on this day.
-fn at(time_of_day: Str) -> Moment {
-  time.parse("2027-03-01T{time_of_day}Z") else panic("it isn't a time of day")
-}
-
-fn report_dated(date: Moment, machine: Str, state: Str, ttl_seconds: Int) -> Reply {
-  fields = json.object().put("machine", machine).put("state", state).put("ttl_seconds", ttl_seconds)
-  stamped = fields.put("observed_at", "{date}").finish()
-  monitor().post("/reports", `{"reports":[` + stamped + "]}")
-}
-
-fn report_as_of(time_of_day: Str, machine: Str, state: Str) -> Reply {
-  report_dated(at(time_of_day), machine, state, ttl_seconds: 3600)
-}
 
 test "a late report doesn't replace a newer one, even after a crash" {
   with_bank(() => {
@@ -147,21 +73,6 @@ test "a late report doesn't hide a newer one that arrived while the server's clo
     expect report_as_of("08:58:00", "switch", "up").int_at("accepted") == 0
     expect report_as_of("08:59:30", "switch", "up").int_at("accepted") == 1
   })
-}
-
-// `wait` drops any fraction of a millisecond, so the exact difference would fall short.
-fn wait_until(time_of_day: Str) {
-  wait(Duration.from_ms(at(time_of_day).ms() - Clock.now().ms()))
-}
-
-// Returns "accepted", or why the report was ignored.
-fn report_switch(state: Str, date: Moment, ttl_seconds: Int = 300) -> Text {
-  receipt = report_dated(date, "switch", state, ttl_seconds)
-  if receipt.int_at("accepted") == 1 { "accepted" } else { receipt.text_at("ignored.0.reason") }
-}
-
-fn last_switch_report() -> Report {
-  json.decode<Report>(operator().get("/machines/switch").json_at("last_report"))
 }
 
 // It's 09:00:20, and every machine is up. The switch's report came at 09:00:00, dated 09:00:50.
@@ -272,18 +183,12 @@ test "a report on something that isn't a machine is ignored, and the others are 
   })
 }
 
-fn post_entries(entries: [Str]) -> Reply {
-  monitor().post("/reports", `{"reports":[` + entries.join(",") + "]}")
-}
-
 // Each entry that was ignored, as its machine in JSON and the reason.
 fn ignored_in(receipt: Reply) -> List<Text> {
   json.parse(receipt.body)
     .at("ignored")
     .list(it => { "{it.at("machine").json()} {it.at("reason").text()}" })
 }
-
-const switch_down: Str = `{"machine":"switch","state":"down","ttl_seconds":300}`
 
 test "an invalid entry costs only itself, and is listed in the order sent" {
   with_example(ttl_seconds: 300, () => {
@@ -500,18 +405,6 @@ test "an edit to a database is refused if a service would then count a machine t
     refusal = edit_component("archive", `{"type": "database", "links": {"host": ["db-1"]}}`)
     expect refusal.status() == 422 and refusal.contains("would count db-1 twice")
   })
-}
-
-const every_machine: List<Str> = ["db-1", "db-2", "db-3", "switch", "web-1", "web-2", "web-3"]
-
-// Each service and its health, in the order that they're listed.
-fn overview() -> Text {
-  reply = operator().get("/services")
-  List
-    .filled_by(reply.int_at("services.size"), i => {
-      "{reply.text_at("services.{i}.name")} {reply.text_at("services.{i}.health")}"
-    })
-    .join(", ")
 }
 
 test "services' health follows the reports, with the worst first" {
@@ -846,10 +739,6 @@ fn report_hosts(count: Size, state: Str) {
   expect report(names.map(host => host[..]), state).int_at("accepted") == count
 }
 
-fn machines_at(reply: Reply, path: Str) -> List<Name> {
-  List.filled_by(reply.int_at("{path}.size"), i => Name(reply.text_at("{path}.{i}.machine")))
-}
-
 test "a dead switch is blamed for its outage, and the dead hosts behind it don't matter" {
   with_switched_nodes(() => {
     _ = report(["sw"], "down")
@@ -936,8 +825,6 @@ test "single points are listed in pages" {
   })
 }
 
-fn maintenance(name: Str) -> Reply { operator().get("/components/{name}/maintenance") }
-
 test "maintenance shows its effect on each service that depends on it, and changes nothing" {
   with_bank(() => {
     _ = report(every_machine, "up")
@@ -1017,10 +904,6 @@ test "an empty `after` asks for the first page" {
   })
 }
 
-fn refuses(reply: Reply, parameter: Str) -> Bool {
-  reply.status() == 400 and reply.text_at("field") == parameter
-}
-
 test "a question about maintenance that a route can't answer is refused" {
   with_bank(() => {
     _ = report(every_machine, "up")
@@ -1061,11 +944,6 @@ test "an operator can see whether a failed machine matters" {
     expect operator().get("/machines/payments").status() == 404
   })
 }
-
-const health_paths: List<Str> = [
-  "/services", "/single-points", "/machines/db-1", "/components/db-1",
-  "/components/db-1/maintenance",
-]
 
 test "only operators and architects see health" {
   with_bank(() => {
@@ -1348,66 +1226,6 @@ test "every route follows the reports, through edits, restarts and the passing o
   })
 }
 
-// The model in README.md. Payments needs two of three databases, which share one switch.
-const example: Str = """
-  \{"types": \{
-    "host": \{"kind": "machine"},
-    "database": \{"kind": "group", "relations": \{"host": "host", "switch": "host"},
-      "health": "all of host and any of switch"},
-    "app": \{"kind": "service", "relations": \{"databases": "database"},
-      "health": "2 of databases.host"}},
-   "components": \{
-    "db-1": \{"type": "host"}, "db-2": \{"type": "host"}, "db-3": \{"type": "host"},
-    "switch": \{"type": "host"},
-    "ledger-a": \{"type": "database", "links": \{"host": ["db-1"], "switch": ["switch"]}},
-    "ledger-b": \{"type": "database", "links": \{"host": ["db-2"], "switch": ["switch"]}},
-    "ledger-c": \{"type": "database", "links": \{"host": ["db-3"], "switch": ["switch"]}},
-    "payments": \{"type": "app", "links": \{"databases": ["ledger-a", "ledger-b", "ledger-c"]}}}}
-  """
-
-const example_machines: List<Str> = ["db-1", "db-2", "db-3", "switch"]
-
-fn with_example(ttl_seconds: Int = 86_400, scene: fn()) {
-  with_server(() => {
-    expect architect().patch("/model", example).status() == 204
-    _ = report(example_machines, "up", ttl_seconds)
-    scene()
-  })
-}
-
-// `hours` is like "10:00-11:00", or "-11:00" to leave the start out.
-fn booking(name: Str, components: [Str], hours: Str, accepts: [Str] = []) -> Text {
-  (starts, ends) = hours.cut('-')
-  var fields = json.object().put("name", name).put("components", components.map(it => Text(it)))
-  if starts != "" { fields = fields.put("starts_at", at("{starts}:00")) }
-  if ends is some(it) { fields = fields.put("ends_at", at("{it}:00")) }
-  if not accepts.is_empty() {
-    fields = fields.put("accepts_outage", accepts.map(it => Text(it)))
-  }
-
-  fields.finish()
-}
-
-fn book(name: Str, components: [Str], hours: Str, accepts: [Str] = []) -> Reply {
-  operator().post("/windows", booking(name, components, hours, accepts))
-}
-
-fn cancel(name: Str) -> Int { operator().delete("/windows/{name}").status() }
-
-// One field of each window, as JSON, in the order that they're listed.
-fn listed(field: Str) -> Text {
-  reply = operator().get("/windows")
-  List.filled_by(reply.int_at("windows.size"), i => reply.json_at("windows.{i}.{field}")).join(" ")
-}
-
-fn with_two_patches(scene: fn()) {
-  with_example(() => {
-    expect book("patch-1", ["db-1"], "10:00-11:00").status() == 201
-    expect book("patch-2", ["db-2"], "11:00-12:00").status() == 201
-    scene()
-  })
-}
-
 test "a booking is answered with its window, whose lists are sorted and have no repeats" {
   with_bank(() => {
     accepted = ["statements", "payments", "statements"]
@@ -1502,14 +1320,6 @@ test "a malformed booking gets 400, whatever else is wrong with it" {
       expect operator().post("/windows", body).status() == 400
     }
   })
-}
-
-fn is_invalid(reply: Reply, field: Str) -> Bool {
-  reply.status() == 422 and reply.text_at("field") == field
-}
-
-fn is_turned_down(reply: Reply, code: Str) -> Bool {
-  reply.status() == 409 and reply.text_at("error") == code
 }
 
 test "a booking that doesn't fit the model or the time gets 422, before its name is looked at" {
@@ -1635,10 +1445,6 @@ test "a machine that's down or unknown puts windows at risk, which is only a war
   })
 }
 
-fn let_payments_need(count: Str) {
-  expect architect().patch("/model", example.replace("2 of", "{count} of")).status() == 204
-}
-
 test "an edit that creates conflicts is taken, and a service that could never work has none" {
   with_two_patches(() => {
     let_payments_need("3")
@@ -1649,13 +1455,6 @@ test "an edit that creates conflicts is taken, and a service that could never wo
     let_payments_need("4")
     expect listed("conflicts") == "[] [] []" and listed("at_risk") == "[] [] []"
   })
-}
-
-// When a refused booking would stop payments, and with which other windows.
-fn conflict(reply: Reply) -> Text {
-  expect is_turned_down(reply, "conflict") and reply.json_at("services") == `["payments"]`
-  moment = reply.text_at("at").trim_prefix("2027-03-01T").trim_suffix(":00.000Z")
-  "{moment} {reply.json_at("windows")}"
 }
 
 test "two windows can't stop payments between them, but one may start as the other ends" {
@@ -1764,10 +1563,6 @@ test "a window with no start is open at once, even just after the clock is set b
   })
 }
 
-fn in_maintenance(machine: Str) -> Bool {
-  json.decode<Bool>(operator().get("/machines/{machine}").json_at("in_maintenance"))
-}
-
 test "an open window marks its machines, and health still goes by the reports alone" {
   with_example(() => {
     expect book("urgent", ["db-1"], "-09:30").status() == 201
@@ -1795,17 +1590,6 @@ test "a window doesn't mark the members of a group, or anything before it opens"
   with_two_patches(() => {
     expect book("ledger", ["ledger-a"], "-09:30").status() == 201
     expect not in_maintenance("db-1") and not in_maintenance("switch")
-  })
-}
-
-fn new_end(hour: Str) -> Text { json.object().put("ends_at", at("{hour}:00")).finish() }
-
-fn change_end(name: Str, hour: Str) -> Reply { operator().patch("/windows/{name}", new_end(hour)) }
-
-fn with_one_patch(scene: fn()) {
-  with_example(() => {
-    expect book("patch-1", ["db-1"], "10:00-11:00").status() == 201
-    scene()
   })
 }
 
