@@ -17,7 +17,7 @@ import ./scenes/helpers {
   architect, at, bank, book, booking, cancel, change_end, client, conflict, edit_component,
   every_machine, example, example_machines, health_paths, in_maintenance, is_invalid,
   is_turned_down, last_switch_report, let_payments_need, listed, machines_at, maintenance, monitor,
-  new_end, operator, overview, post_entries, refuses, report, report_as_of, report_dated,
+  new_end, operator, overview, post_entries, refuses, report, report_as_of, batch_of, restart,
   report_switch, switch_down, wait_until, with_bank, with_example, with_one_patch, with_server,
   with_two_patches,
 }
@@ -33,8 +33,7 @@ with scenarios
 test "a late report doesn't replace a newer one, even after a crash" {
   with_bank(() => {
     expect report_as_of("08:59:00", "db-1", "down").int_at("accepted") == 1
-    kill()
-    start([])
+    restart()
     expect report_as_of("08:58:00", "db-1", "up").text_at("ignored.0.reason") == "superseded"
     expect report_as_of("08:59:30", "db-1", "up").int_at("accepted") == 1
   })
@@ -88,10 +87,7 @@ fn after_up_from_fast_clock(scene: fn()) {
 test "a monitor whose clock is ahead doesn't shut out a newer down" {
   after_up_from_fast_clock(() => {
     expect report_switch("down", at("09:00:20")) == "accepted"
-    if each(false, true) {
-      kill()
-      start([])
-    }
+    if each(false, true) { restart() }
 
     payments = operator().get("/components/payments")
     expect payments.text_at("health") == "down" and machines_at(payments, "causes") == ["switch"]
@@ -157,8 +153,8 @@ test "when monitors report at the same time after a fast clock, the down stands"
 test "a report has to expire" {
   with_bank(() => {
     for ttl in ["", `,"ttl_seconds":0`, `,"ttl_seconds":604801`] {
-      body = `{"reports":[{"machine":"db-1","state":"up"` + ttl + "}]}"
-      expect ignored_in(monitor().post("/reports", body)) == [`"db-1" invalid`]
+      receipt = post_entries([`{"machine":"db-1","state":"up"` + ttl + "}"])
+      expect ignored_in(receipt) == [`"db-1" invalid`]
     }
 
     expect stored_rows("reports").is_empty()
@@ -217,10 +213,7 @@ test "an invalid entry costs only itself, and is listed in the order sent" {
     }
 
     expect receipt.json_at("ignored.3") == `{"machine":"db-9","reason":"no_such_machine"}`
-    if each(false, true) {
-      kill()
-      start([])
-    }
+    if each(false, true) { restart() }
 
     expect overview() == "payments down"
     expect ["db-1", "db-2"].map(it => operator().get("/machines/{it}").json_at("last_report"))
@@ -231,10 +224,10 @@ test "an invalid entry costs only itself, and is listed in the order sent" {
 test "a batch may have 10,000 entries, valid or not, and no more" {
   set_time_limit(120s)
   with_example(ttl_seconds: 300, () => {
-    expect refuses(post_entries(List.filled(10_001, switch_down)), "reports")
+    expect refuses(post_entries(List<Text>.filled(10_001, switch_down)), "reports")
     expect overview() == "payments healthy"
 
-    noted: Str = `{"machine":"db-1","state":"down","ttl_seconds":300,"note":"hot"}`
+    noted: Text = `{"machine":"db-1","state":"down","ttl_seconds":300,"note":"hot"}`
     receipt = post_entries(List.filled(9999, noted) + [switch_down])
     expect receipt.status() == 200 and receipt.int_at("accepted") == 1
     expect ignored_in(receipt) == List.filled(9999, Text(`"db-1" invalid`))
@@ -336,8 +329,8 @@ test "invalid entries make no difference to the others in their batch" (seed: u6
       entries = List.filled_by(rng.below(12), _ => draw_entry(edit rng, at(now)))
       whole = entries.map(it => it.sent.replace("HOST", "web"))
       valid = entries.filter(it => it.machine is none).map(it => it.sent.replace("HOST", "db"))
-      receipt = post_entries(whole.map(it => it[..]))
-      alone = post_entries(valid.map(it => it[..]))
+      receipt = post_entries(whole)
+      alone = post_entries(valid)
       expect receipt.status() == 200 and receipt.int_at("accepted") == alone.int_at("accepted")
 
       ignored = ignored_in(receipt)
@@ -501,7 +494,7 @@ fn after_clock_is_put_right(is_dated: Bool, scene: fn()) {
     expect architect().patch("/model", example).status() == 204
     move_clock(50s)
     if is_dated {
-      for machine in example_machines { _ = report_dated(at("09:00:00"), machine, "up", 300) }
+      for machine in example_machines { _ = report([machine], "up", 300, at("09:00:00")) }
     } else {
       _ = report(example_machines, "up", ttl_seconds: 300)
     }
@@ -571,10 +564,7 @@ test "a report that arrived while the clock was fast doesn't come back hours lat
     move_clock(2h)
     _ = report(every_machine, "up", ttl_seconds: 300)
     move_clock(-2h)
-    if each(false, true) {
-      kill()
-      start([])
-    }
+    if each(false, true) { restart() }
 
     wait(2h + 1m)
     expect overview() == "payments unknown, statements unknown"
@@ -970,7 +960,7 @@ test "a caller's token and role are checked before the query" {
 test "a trial edit or report is refused, and only /healthz ignores its query" {
   with_example(ttl_seconds: 300, () => {
     removal = `{"components": {"payments": null}}`
-    batch = `{"reports":[` + switch_down + "]}"
+    batch = batch_of([switch_down])
     expect refuses(architect().patch("/model?dry_run=true", each(removal, "\{")), "dry_run")
     expect refuses(monitor().post("/reports?dry_run=true", each(batch, "\{")), "dry_run")
     expect refuses(operator().get("/model?type=host"), "type")
@@ -1058,20 +1048,15 @@ fn send_random_report(
   host = hosts[rng.below(hosts.size)]
   state: Observation = if rng.chance(0.7) { :up } else { :down }
   ttl_seconds = 30 + 60 * rng.below(5)
-  var fields =
-    json.object().put("machine", host).put("state", state.name).put("ttl_seconds", ttl_seconds)
   is_stamped = rng.chance(0.5)
   arrived = now + 1
   date = if is_stamped { now + [-120, -60, 0, 40, 50][rng.below(5)] } else { arrived }
-  if is_stamped {
-    fields = fields.put("observed_at", "{began + Duration.from_seconds(date)}")
-  }
-
+  observed_at = if is_stamped { began + Duration.from_seconds(date) } else { none }
   is_late = is_stamped
     and kept.get(host) is some(saved)
     and date < saved.observed
     and (state is :up or date < saved.arrived)
-  receipt = monitor().post("/reports", `{"reports":[` + fields.finish() + "]}")
+  receipt = report([host], state.name, ttl_seconds, observed_at)
   expect receipt.int_at("accepted") == if is_late { 0 } else { 1 }
   if not is_late {
     observed = max(date, kept.get(host)?.observed else date)
@@ -1201,10 +1186,7 @@ test "every route follows the reports, through edits, restarts and the passing o
 
       match rng.below(5) {
         0 => world = save_random_model(edit rng)
-        1 => {
-          kill()
-          start([])
-        }
+        1 => { restart() }
         else => {
           minutes = rng.between(1, 2)
           wait(1m * minutes)
@@ -1279,8 +1261,7 @@ test "a window keeps any times that RFC 3339 allows, in UTC, through a restart" 
       operator().post("/windows", fields.put("starts_at", starts).put("ends_at", ends).finish())
     expect time.parse(reply.text_at("starts_at")) == time.parse(starts)
     expect time.parse(reply.text_at("ends_at")) == time.parse(ends)
-    kill()
-    start([])
+    restart()
     expect operator().get("/windows").json_at("windows.0") == reply.body
   })
 }
@@ -1697,8 +1678,7 @@ test "a change of an end is refused for the first of its faults, and saves nothi
     }
 
     expect operator().get("/windows").body == before
-    kill()
-    start([])
+    restart()
     expect operator().get("/windows").body == before
   })
 }
@@ -1728,8 +1708,7 @@ test "a later end can't stop payments, but may reach the start of the next windo
     expect book("patch-2", ["db-2"], "11:30-12:30").status() == 201
     before = operator().get("/windows").body
     expect conflict(change_end("patch-1", each("11:31", "23:00"))) == `11:30 ["patch-2"]`
-    kill()
-    start([])
+    restart()
     expect operator().get("/windows").body == before
     expect change_end("patch-1", "11:30").status() == 200
   })

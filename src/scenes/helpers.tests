@@ -2,7 +2,7 @@
 // and clock.
 import json
 import time
-import server/scenarios { Reply, TestClient, as_user, wait }
+import server/scenarios { Reply, TestClient, as_user, kill, start, wait }
 import ../main
 import ../names { Name }
 import ../reports { Report }
@@ -16,6 +16,11 @@ pub fn with_server(scene: fn()) {
     "ARCHITECT_TOKENS=ada:token-of-ada-for-tests",
   ]
   scenarios.run(main.main, settings: variables, scene)
+}
+
+pub fn restart() {
+  kill()
+  start([])
 }
 
 pub fn client(name: Str) -> TestClient {
@@ -56,39 +61,32 @@ pub fn is_turned_down(reply: Reply, code: Str) -> Bool {
 
 // Reports
 
-pub fn report(machines: [Str], state: Str, ttl_seconds: Int = 3600) -> Reply {
-  reports = machines.map(machine => {
-    json.object()
-      .put("machine", machine)
-      .put("state", state)
-      .put("ttl_seconds", ttl_seconds)
-      .finish()
-  })
-
-  monitor().post("/reports", `{"reports":[` + reports.join(",") + "]}")
+pub fn entry(machine: Str, state: Str, ttl_seconds: Int, date: Moment? = none) -> Text {
+  var fields =
+    json.object().put("machine", machine).put("state", state).put("ttl_seconds", ttl_seconds)
+  if date is some(it) { fields = fields.put("observed_at", "{it}") }
+  fields.finish()
 }
 
-pub fn report_dated(date: Moment, machine: Str, state: Str, ttl_seconds: Int) -> Reply {
-  fields = json.object().put("machine", machine).put("state", state).put("ttl_seconds", ttl_seconds)
-  stamped = fields.put("observed_at", "{date}").finish()
-  monitor().post("/reports", `{"reports":[` + stamped + "]}")
+pub const switch_down: Str = `{"machine":"switch","state":"down","ttl_seconds":300}`
+
+pub fn batch_of(entries: [Text]) -> Text { `{"reports":[` + entries.join(",") + "]}" }
+
+pub fn post_entries(entries: [Text]) -> Reply { monitor().post("/reports", batch_of(entries)) }
+
+pub fn report(machines: [Str], state: Str, ttl_seconds: Int = 3600, date: Moment? = none) -> Reply {
+  post_entries(machines.map(machine => entry(machine, state, ttl_seconds, date)))
 }
 
 pub fn report_as_of(time_of_day: Str, machine: Str, state: Str) -> Reply {
-  report_dated(at(time_of_day), machine, state, ttl_seconds: 3600)
+  report([machine], state, date: at(time_of_day))
 }
 
 // Returns "accepted", or why the report was ignored.
 pub fn report_switch(state: Str, date: Moment, ttl_seconds: Int = 300) -> Text {
-  receipt = report_dated(date, "switch", state, ttl_seconds)
+  receipt = report(["switch"], state, ttl_seconds, date)
   if receipt.int_at("accepted") == 1 { "accepted" } else { receipt.text_at("ignored.0.reason") }
 }
-
-pub fn post_entries(entries: [Str]) -> Reply {
-  monitor().post("/reports", `{"reports":[` + entries.join(",") + "]}")
-}
-
-pub const switch_down: Str = `{"machine":"switch","state":"down","ttl_seconds":300}`
 
 pub fn last_switch_report() -> Report {
   json.decode<Report>(operator().get("/machines/switch").json_at("last_report"))
@@ -242,8 +240,7 @@ pub fn with_one_patch(scene: fn()) {
 }
 
 pub fn with_two_patches(scene: fn()) {
-  with_example(() => {
-    expect book("patch-1", ["db-1"], "10:00-11:00").status() == 201
+  with_one_patch(() => {
     expect book("patch-2", ["db-2"], "11:00-12:00").status() == 201
     scene()
   })
