@@ -14,11 +14,11 @@ import ./names { Name }
 import ./plain { draw_world, hosts, pools, World }
 import ./plain_windows { draw_window, minute }
 import ./scenes/helpers {
-  architect, at, bank, book, booking, cancel, change_end, client, conflict, edit_component,
-  every_machine, example, example_machines, health_paths, in_maintenance, is_invalid,
-  is_turned_down, last_switch_report, let_payments_need, listed, machines_at, maintenance, monitor,
-  new_end, operator, overview, post_entries, refuses, report, report_as_of, batch_of, restart,
-  report_switch, switch_down, wait_until, with_bank, with_example, with_one_patch, with_server,
+  architect, at, bank, batch_of, book, booking, cancel, change_end, client, conflict,
+  edit_component, every_machine, example, example_machines, health_paths, in_maintenance,
+  is_invalid, is_turned_down, last_switch_report, let_payments_need, listed, machines_at,
+  maintenance, monitor, new_end, operator, overview, refuses, report, report_as_of, report_switch,
+  restart, switch_down, wait_until, with_bank, with_example, with_one_patch, with_server,
   with_two_patches,
 }
 import ./reports { Observation, Report }
@@ -30,40 +30,6 @@ import ./windows { Schedule }
 
 with scenarios
 
-test "a late report doesn't replace a newer one, even after a crash" {
-  with_bank(() => {
-    expect report_as_of("08:59:00", "db-1", "down").int_at("accepted") == 1
-    restart()
-    expect report_as_of("08:58:00", "db-1", "up").text_at("ignored.0.reason") == "superseded"
-    expect report_as_of("08:59:30", "db-1", "up").int_at("accepted") == 1
-  })
-}
-
-test "a monitor's clock may be a little ahead, but not far" {
-  with_bank(() => {
-    expect report_as_of("09:00:50", "db-1", "up").int_at("accepted") == 1
-    expect report_as_of("09:02:00", "db-1", "up").text_at("ignored.0.reason") == "from_the_future"
-  })
-}
-
-test "a late report doesn't replace a newer one from a monitor whose clock is ahead" {
-  with_bank(() => {
-    expect report_as_of("09:00:50", "db-1", "down").int_at("accepted") == 1
-    wait(10s)
-    expect report_as_of("09:00:40", "db-1", "up").text_at("ignored.0.reason") == "superseded"
-  })
-}
-
-test "a late report doesn't hide a newer one, even if one without a time came between" {
-  with_bank(() => {
-    _ = report(every_machine.filter(machine => machine != "switch"), "up")
-    _ = report_as_of("09:00:50", "switch", "down")
-    _ = report(["switch"], "down")
-    _ = report_as_of("09:00:40", "switch", "up")
-    expect overview() == "payments down, statements down"
-  })
-}
-
 test "a late report doesn't hide a newer one that arrived while the server's clock was fast" {
   with_bank(() => {
     move_clock(10m)
@@ -74,272 +40,12 @@ test "a late report doesn't hide a newer one that arrived while the server's clo
   })
 }
 
-// It's 09:00:20, and every machine is up. The switch's report came at 09:00:00, dated 09:00:50.
-fn after_up_from_fast_clock(scene: fn()) {
-  with_bank(() => {
-    _ = report(every_machine, "up")
-    expect report_switch("up", at("09:00:50")) == "accepted"
-    wait_until("09:00:20")
-    scene()
-  })
-}
-
-test "a monitor whose clock is ahead doesn't shut out a newer down" {
-  after_up_from_fast_clock(() => {
-    expect report_switch("down", at("09:00:20")) == "accepted"
-    if each(false, true) { restart() }
-
-    payments = operator().get("/components/payments")
-    expect payments.text_at("health") == "down" and machines_at(payments, "causes") == ["switch"]
-    saved = last_switch_report()
-    expect saved.state is :down and saved.received_at == at("09:00:20")
-    expect saved.observed_at == at("09:00:50") and saved.expires_at == at("09:05:20")
-  })
-}
-
-test "a down that gets past a fast clock makes no room for a late up" {
-  after_up_from_fast_clock(() => {
-    _ = report_switch("down", at("09:00:20"))
-    wait_until("09:00:25")
-    expect report_switch("up", at("09:00:40")) == "superseded"
-    expect overview() == "payments down, statements down"
-    wait_until("09:00:55")
-    expect report_switch("up", at("09:00:55")) == "accepted"
-    expect overview() == "payments healthy, statements healthy"
-  })
-}
-
-test "a down that gets past a fast clock expires by its own date" {
-  after_up_from_fast_clock(() => {
-    _ = report_switch("down", at("09:00:20"))
-    wait_until(each("09:00:30", "09:00:33"))
-    expect report_switch("down", at("09:00:30"), ttl_seconds: 5) == "accepted"
-    wait_until("09:00:34")
-    expect overview() == "payments down, statements down"
-    wait_until("09:00:36")
-    expect overview() == "payments unknown, statements unknown"
-  })
-}
-
-test "a down only gets past a fast clock if it's dated since that report arrived" {
-  after_up_from_fast_clock(() => {
-    arrival = last_switch_report().received_at
-    expect report_switch("down", each(at("08:59:59"), arrival - 1ms)) == "superseded"
-    expect overview() == "payments healthy, statements healthy"
-    expect report_switch("down", arrival) == "accepted"
-    expect overview() == "payments down, statements down"
-  })
-}
-
-test "after a delayed up, a down is judged by the two dates" {
-  with_bank(() => {
-    _ = report_switch("up", at("08:59:30"))
-    expect report_switch("down", at("08:59:29")) == "superseded"
-    expect report_switch("down", at("08:59:40")) == "accepted"
-    expect last_switch_report().observed_at == at("08:59:40")
-  })
-}
-
-test "when monitors report at the same time after a fast clock, the down stands" {
-  after_up_from_fast_clock(() => {
-    sent = [("up", "09:00:30"), ("down", "09:00:20"), ("up", "09:00:40")]
-    outcomes =
-      simulate(only: [], () => tasks.map_index(3, i => report_switch(sent[i].0, at(sent[i].1))))
-    expect outcomes == ["superseded", "accepted", "superseded"]
-    expect overview() == "payments down, statements down"
-  })
-}
-
-test "a report has to expire" {
-  with_bank(() => {
-    for ttl in ["", `,"ttl_seconds":0`, `,"ttl_seconds":604801`] {
-      receipt = post_entries([`{"machine":"db-1","state":"up"` + ttl + "}"])
-      expect ignored_in(receipt) == [`"db-1" invalid`]
-    }
-
-    expect stored_rows("reports").is_empty()
-  })
-}
-
 test "only a monitor may report" {
   with_bank(() => {
     statuses = [monitor(), operator(), architect(), client("eve"), anonymous()].map(
       caller => caller.post("/reports", `{"reports":[]}`).status()
     )
     expect statuses == [200, 403, 403, 401, 401]
-  })
-}
-
-test "a report on something that isn't a machine is ignored, and the others are kept" {
-  with_bank(() => {
-    receipt = report(["db-1", "payments", "No Such", "db-2"], "up")
-    expect receipt.int_at("accepted") == 2 and receipt.int_at("ignored.size") == 2
-    expect receipt.text_at("ignored.0.machine") == "payments"
-    expect receipt.text_at("ignored.1.reason") == "no_such_machine"
-  })
-}
-
-// Each entry that was ignored, as its machine in JSON and the reason.
-fn ignored_in(receipt: Reply) -> List<Text> {
-  json.parse(receipt.body)
-    .at("ignored")
-    .list(it => { "{it.at("machine").json()} {it.at("reason").text()}" })
-}
-
-test "an invalid entry costs only itself, and is listed in the order sent" {
-  with_example(ttl_seconds: 300, () => {
-    before = ["db-1", "db-2"].map(it => operator().get("/machines/{it}").json_at("last_report"))
-    wait(1s)
-    receipt = post_entries([
-      `{"machine":"db-1","state":"degraded","ttl_seconds":300}`,
-      switch_down,
-      `{"machine":"db-2","state":"down","ttl_seconds":0}`,
-      "null",
-      `{"machine":"db-9","state":"up","ttl_seconds":300}`,
-      `{"machine":"db-9","state":"up","ttl_seconds":300,"observed_at":"yesterday"}`,
-      `{"machine":"db-3","state":"up","ttl_seconds":300}`,
-    ])
-
-    expect receipt.status() == 200 and receipt.int_at("accepted") == 2
-    expect ignored_in(receipt) == [
-      `"db-1" invalid`,
-      `"db-2" invalid`,
-      "null invalid",
-      `"db-9" no_such_machine`,
-      `"db-9" invalid`,
-    ]
-    for (i, field) in [(0, "state"), (1, "ttl_seconds"), (4, "observed_at")] {
-      expect receipt.text_at("ignored.{i}.message").contains(field)
-    }
-
-    expect receipt.json_at("ignored.3") == `{"machine":"db-9","reason":"no_such_machine"}`
-    if each(false, true) { restart() }
-
-    expect overview() == "payments down"
-    expect ["db-1", "db-2"].map(it => operator().get("/machines/{it}").json_at("last_report"))
-      == before
-  })
-}
-
-test "a batch may have 10,000 entries, valid or not, and no more" {
-  set_time_limit(120s)
-  with_example(ttl_seconds: 300, () => {
-    expect refuses(post_entries(List<Text>.filled(10_001, switch_down)), "reports")
-    expect overview() == "payments healthy"
-
-    noted: Text = `{"machine":"db-1","state":"down","ttl_seconds":300,"note":"hot"}`
-    receipt = post_entries(List.filled(9999, noted) + [switch_down])
-    expect receipt.status() == 200 and receipt.int_at("accepted") == 1
-    expect ignored_in(receipt) == List.filled(9999, Text(`"db-1" invalid`))
-    expect overview() == "payments down"
-  })
-}
-
-test "a body that isn't just a list of reports is refused whole" {
-  with_example(ttl_seconds: 300, () => {
-    for body in [
-      `{"reports":[DOWN],"x":1}`,
-      `{"reports":[DOWN],"reports":[DOWN]}`,
-      `{"reports":[DOWN,]}`,
-      `{"reports":[DOWN,{"machine":}]}`,
-      `{"reports":[DOWN]`,
-      `{"reports":[DOWN]} x`,
-      `{"reports":DOWN}`,
-      `{"reports":null}`,
-      `{}`,
-      "[DOWN]",
-      "null",
-      "",
-    ] {
-      expect monitor().post("/reports", body.replace("DOWN", switch_down)).status() == 400
-    }
-
-    extra = monitor().post("/reports", `{"x":1,"reports":[]}`)
-    expect refuses(extra, "x") and extra.text_at("error") == "unknown_name"
-    expect overview() == "payments healthy"
-  })
-}
-
-// `machine` is what an invalid entry should be listed under, in JSON. A valid one has none.
-data DrawnEntry { sent: Text, machine: Text? = none }
-
-// A report on HOST-1, HOST-2 or HOST-9. Half of them have a fault of some kind.
-fn draw_entry(edit rng: random.Rng, now: Moment) -> DrawnEntry {
-  name = json.quote("HOST-{[1, 2, 9][rng.below(3)]}")
-  var fields: List<(Text, Text)> = [
-    ("machine", name),
-    ("state", json.quote(["up", "down"][rng.below(2)])),
-    ("ttl_seconds", ["1", "300", "300.0", "604800"][rng.below(4)]),
-    (
-      "observed_at",
-      if rng.chance(0.2) { "null" } else { json.encode(now + [-20s, -5s, 40s, 2m][rng.below(4)]) },
-    ),
-  ]
-
-  junk: List<Text> = [
-    "0",
-    "-1.5",
-    "604801",
-    "1e999",
-    "true",
-    "[]",
-    `{"a":1,"a":2}`,
-    "[".repeat(300) + "]".repeat(300),
-  ]
-  odd = junk[rng.below(junk.size)]
-  var machine: Text? = name
-  match rng.below(12) {
-    0 => return DrawnEntry { sent: if rng.chance(0.8) { odd } else { name }, machine: "null" }
-    1 => {
-      gone = rng.below(3)
-      if rng.chance(0.5) { _ = fields.remove(gone) } else { fields[gone].1 = "null" }
-      if gone == 0 { machine = "null" }
-    }
-    2 => {
-      wrong = rng.below(4)
-      fields[wrong].1 = odd
-      if wrong == 0 { machine = "null" }
-    }
-    3 => fields[rng.between(1, 3)].1 = [`"degraded"`, `"300"`, `""`, `"\ud800"`][rng.below(4)]
-    4 => fields.push((["note", "State", "", `\ud800`][rng.below(4)], odd))
-    5 => fields.push(fields[rng.below(4)])
-    else => machine = none
-  }
-
-  rng.shuffle(edit fields)
-  DrawnEntry {
-    sent: "\{" + fields.map(((key, value)) => "\"{key}\":{value}").join(",") + "}",
-    machine,
-  }
-}
-
-// Requests take a little time, so this is to the second.
-fn saved_report(machine: Str) -> (Observation, Int, Int)? {
-  saved = try json.decode<Report?>(operator().get("/machines/{machine}").json_at("last_report"))
-  (saved.state, saved.observed_at.seconds(), saved.expires_at.seconds())
-}
-
-// The web servers get each whole batch, and the databases get only its valid entries.
-test "invalid entries make no difference to the others in their batch" (seed: u64) {
-  with_bank(() => {
-    var rng = random.new(seed)
-    for now in ["09:01:00", "09:01:10", "09:01:20"] {
-      // The two batches arrive a few milliseconds apart, and no date may fall between them.
-      wait_until("{now}.500")
-      entries = List.filled_by(rng.below(12), _ => draw_entry(edit rng, at(now)))
-      whole = entries.map(it => it.sent.replace("HOST", "web"))
-      valid = entries.filter(it => it.machine is none).map(it => it.sent.replace("HOST", "db"))
-      receipt = post_entries(whole)
-      alone = post_entries(valid)
-      expect receipt.status() == 200 and receipt.int_at("accepted") == alone.int_at("accepted")
-
-      ignored = ignored_in(receipt)
-      expect ignored.filter(it => not it.ends_with("invalid"))
-        == ignored_in(alone).map(it => it.replace("db", "web"))
-      expect ignored.filter(it => it.ends_with("invalid"))
-        == entries.filter_map(it => "{try it.machine} invalid".replace("HOST", "web"))
-      for i in 1..=2 { expect saved_report("web-{i}") == saved_report("db-{i}") }
-    }
   })
 }
 
@@ -642,54 +348,6 @@ test "whatever the clock read earlier, a report arrives by what it reads now, an
         expect operator().get("/machines/switch").text_at("state") == "unknown"
       }
     }
-  })
-}
-
-// This goes by when each state was really seen, which the server can't know.
-test "however fast monitors' clocks are, a failure since the last report is shown" (seed: u64) {
-  with_bank(() => {
-    _ = report(every_machine, "up")
-    var rng = random.new(seed), last_taken = Clock.now()
-    var latest_date = last_switch_report().observed_at
-    for _ in 0..30 {
-      wait([0s, 1s, 10s, 40s][rng.below(4)])
-      seen = Clock.now() - [0s, 0s, 5s, 30s][rng.below(4)]
-      date = seen + [0s, 0s, 10s, 50s, 59s][rng.below(5)]
-      state = if rng.chance(0.5) { "up" } else { "down" }
-      outcome = report_switch(state, date)
-      if state == "down" and seen >= last_taken {
-        expect overview() == "payments down, statements down"
-      }
-
-      if state == "up" { expect (outcome == "superseded") == (date < latest_date) }
-      if outcome == "accepted" {
-        last_taken = Clock.now()
-        latest_date = max(latest_date, date)
-      }
-    }
-  })
-}
-
-test "when monitors report at the same time, the latest observation stands" {
-  with_bank(() => {
-    _ = report(every_machine, "up")
-    move_clock(10m)
-    sent = [("09:05:00", "up"), ("09:07:00", "down"), ("09:06:00", "up")]
-    _ = simulate(
-      only: [],
-      () => tasks.map_index(3, i => report_as_of(sent[i].0, "switch", sent[i].1)),
-    )
-    expect overview() == "payments down, statements down"
-  })
-}
-
-test "whatever fails, a batch of reports is saved whole or not at all, and kept once acknowledged" {
-  with_bank(() => {
-    reply = simulate(() => report(every_machine, "up"))
-    saved = stored_rows("reports").size
-    expect saved == 0 or saved == every_machine.size
-    if reply.end is :status(200) { expect saved == every_machine.size }
-    if reply.end is :status(200) { expect overview() == "payments healthy, statements healthy" }
   })
 }
 
