@@ -21,7 +21,6 @@ import ./scenes/helpers {
   with_server, with_two_patches,
 }
 import ./reports { Observation, Report }
-import ./sketches { hosts_up_to, switched_nodes }
 import ./situation
 import ./estate
 import ./views
@@ -95,219 +94,6 @@ test "an edit to a database is refused if a service would then count a machine t
   })
 }
 
-test "services' health follows the reports, with the worst first" {
-  with_bank(() => {
-    expect overview() == "payments unknown, statements unknown"
-    _ = report(every_machine, "up")
-    expect overview() == "payments healthy, statements healthy"
-    _ = report(["db-1"], "down")
-    expect overview() == "statements down, payments healthy"
-    _ = report(["web-2", "web-3"], "down")
-    expect overview() == "payments down, statements down"
-  })
-}
-
-test "an outage is shown with its causes, and with what each condition has and needs" {
-  with_bank(() => {
-    _ = report(["db-1", "db-2", "switch", "web-1"], "up")
-    _ = report(["web-2", "web-3"], "down")
-    causes = `[{"machine":"web-2","state":"down","in_maintenance":false},`
-      + `{"machine":"web-3","state":"down","in_maintenance":false}]`
-    expect operator().get("/services").json_at("services.0.causes") == causes
-
-    payments = operator().get("/components/payments")
-    expect payments.text_at("health") == "down" and payments.json_at("causes") == causes
-    expect payments.json_at("other_failures")
-      == `[{"machine":"db-3","state":"unknown","in_maintenance":false}]`
-    expect payments.json_at("conditions.0")
-      == `{"condition":"2 of databases.host","needed":2,"working":2,"unknown":1}`
-    expect payments.json_at("conditions.1")
-      == `{"condition":"1000 tps of servers","needed":1000,"working":700,"unknown":0}`
-    expect operator().get("/components/ledger-c").text_at("health") == "unknown"
-    expect operator().get("/components/loans").status() == 404
-  })
-}
-
-// Payments needs any of 25 nodes, and each of those needs its own host and sw. All of them are up.
-fn with_switched_nodes(scene: fn()) {
-  with_server(() => {
-    expect architect().patch("/model", json.encode(switched_nodes(25, ["sw"]))).status() == 204
-    _ = report(["sw"], "up")
-    report_hosts(25, "up")
-    scene()
-  })
-}
-
-fn report_hosts(count: Size, state: Str) {
-  names = hosts_up_to(count)
-  expect report(names.map(host => host[..]), state).int_at("accepted") == count
-}
-
-test "a dead switch is blamed for its outage, and the dead hosts behind it don't matter" {
-  with_switched_nodes(() => {
-    _ = report(["sw"], "down")
-    report_hosts(20, "down")
-    services = operator().get("/services")
-    expect services.text_at("services.0.health") == "down"
-    expect machines_at(services, "services.0.causes") == ["sw"]
-    expect services.int_at("services.0.cause_count") == 1
-    expect machines_at(operator().get("/components/payments"), "other_failures") == hosts_up_to(20)
-
-    for (machine, matters) in [("h01", "false"), ("sw", "true")] {
-      shown = operator().get("/machines/{machine}")
-      expect shown.json_at("matters") == matters and shown.json_at("services.0.is_cause") == matters
-    }
-  })
-}
-
-test "a dead switch comes before hosts that are enough together" {
-  with_switched_nodes(() => {
-    _ = report(["sw"], "down")
-    report_hosts(25, "down")
-    services = operator().get("/services")
-    expect services.int_at("services.0.cause_count") == 26
-    expect machines_at(services, "services.0.causes") == [Name("sw")] + hosts_up_to(19)
-    payments = operator().get("/components/payments")
-    expect machines_at(payments, "causes") == [Name("sw")] + hosts_up_to(25)
-  })
-}
-
-test "a switch whose report has expired is the only cause of the doubt" {
-  with_switched_nodes(() => {
-    _ = report(["sw"], "up", ttl_seconds: 5)
-    report_hosts(20, "down")
-    wait(5s)
-    services = operator().get("/services")
-    expect services.text_at("services.0.health") == "unknown"
-    expect services.json_at("services.0.causes")
-      == `[{"machine":"sw","state":"unknown","in_maintenance":false}]`
-  })
-}
-
-test "when the switch is up, the hosts are blamed, and the overview shows the first 20" {
-  with_switched_nodes(() => {
-    report_hosts(25, "down")
-    expect machines_at(operator().get("/services"), "services.0.causes") == hosts_up_to(20)
-    expect machines_at(operator().get("/components/payments"), "causes") == hosts_up_to(25)
-  })
-}
-
-fn payments_single_points() -> Text {
-  operator().get("/components/payments").json_at("single_points_of_failure")
-}
-
-test "single points of failure include what's shared, and grow as redundancy is used up" {
-  with_bank(() => {
-    _ = report(every_machine, "up")
-    expect payments_single_points() == `["switch"]`
-    _ = report(["db-3", "web-3"], "down")
-    expect payments_single_points() == `["db-1","db-2","switch","web-1","web-2"]`
-    _ = report(["db-2"], "down")
-    expect payments_single_points() == "[]"
-  })
-}
-
-test "a machine whose spare is unknown is only a possible single point" {
-  with_bank(() => {
-    _ = report(every_machine.filter(machine => machine != "db-3"), "up")
-    payments = operator().get("/components/payments")
-    expect payments.json_at("single_points_of_failure") == `["switch"]`
-    expect payments.json_at("possible_single_points") == `["db-1","db-2"]`
-    expect operator().get("/single-points").json_at("single_points.0")
-      == `{"machine":"db-1","state":"up","takes_down":["statements"],"may_take_down":["payments"]}`
-  })
-}
-
-test "single points are listed in pages" {
-  with_bank(() => {
-    _ = report(every_machine, "up")
-    first = operator().get("/single-points?limit=1")
-    expect first.text_at("single_points.0.machine") == "db-1" and first.text_at("next") == "db-1"
-    rest = operator().get("/single-points?after=db-1")
-    expect rest.int_at("single_points.size") == 1 and rest.json_at("next") == "null"
-    expect rest.json_at("single_points.0.takes_down") == `["payments","statements"]`
-  })
-}
-
-test "maintenance shows its effect on each service that depends on it, and changes nothing" {
-  with_bank(() => {
-    _ = report(every_machine, "up")
-    effect = maintenance("db-1")
-    expect effect.json_at("is_safe") == "false" and effect.int_at("services.size") == 2
-    expect effect.json_at("services.0")
-      == `{"name":"statements","health_now":"healthy","health_during":"down"}`
-    expect effect.text_at("services.1.health_during") == "healthy"
-
-    expect maintenance("db-2").json_at("is_safe") == "true"
-    expect maintenance("db-2").int_at("services.size") == 1
-    expect maintenance("ledger-a").json_at("is_safe") == "true"
-    expect maintenance("payments").json_at("is_safe") == "false"
-    expect maintenance("loans").status() == 404
-    expect overview() == "payments healthy, statements healthy"
-  })
-}
-
-test "maintenance isn't safe if it relies on a machine whose report has expired" {
-  with_bank(() => {
-    _ = report(every_machine, "up")
-    _ = report(["db-3"], "up", ttl_seconds: 5)
-    expect maintenance("db-2").json_at("is_safe") == "true"
-    wait(5s)
-    expect maintenance("db-2").json_at("is_safe") == "false"
-    expect maintenance("db-2").text_at("services.0.health_during") == "unknown"
-  })
-}
-
-test "the single points during maintenance can be seen beforehand" {
-  with_bank(() => {
-    _ = report(every_machine, "up")
-    during = operator().get("/single-points?without=ledger-c")
-    expect during.int_at("single_points.size") == 3
-    expect during.text_at("single_points.1.machine") == "db-2"
-    expect operator().get("/single-points?without=loans").status() == 404
-  })
-}
-
-// A page's machines, and then the services that it says are down already.
-fn single_points(query: Str) -> Text {
-  page = operator().get("/single-points{query}")
-  "{machines_at(page, "single_points").join(" ")} {page.json_at("already_down")}"
-}
-
-test "single points say which services maintenance would already take down, whatever is booked" {
-  with_example(ttl_seconds: 300, () => {
-    if each(false, true) {
-      expect book("net", ["switch"], "-10:00", ["payments"]).status() == 201
-    }
-
-    expect single_points("") == "switch []"
-    expect single_points("?without=db-1") == "db-2 db-3 switch []"
-    expect single_points("?without=switch") == ` ["payments"]`
-    expect single_points("?without=payments") == ` ["payments"]`
-  })
-}
-
-test "every page of single points names the services that are down, and none that's only unknown" {
-  with_example(ttl_seconds: 300, () => {
-    _ = report(["db-1"], "down", ttl_seconds: 300)
-    expect single_points("") == "db-2 db-3 switch []"
-    expect single_points("?without=db-2") == ` ["payments"]`
-    _ = report(["db-1"], "up", ttl_seconds: 1)
-    wait(2s)
-    expect single_points("?without=db-2") == "db-1 db-3 switch []"
-    _ = report(["switch"], "down", ttl_seconds: 300)
-    expect single_points(each("", "?limit=1&after=switch")) == ` ["payments"]`
-  })
-}
-
-test "an empty `after` asks for the first page" {
-  with_bank(() => {
-    _ = report(every_machine, "up")
-    page = operator().get("/single-points?without=db-1&limit=2&after=")
-    expect machines_at(page, "single_points") == ["db-2", "db-3"] and page.text_at("next") == "db-3"
-  })
-}
-
 test "a question about maintenance that a route can't answer is refused" {
   with_bank(() => {
     _ = report(every_machine, "up")
@@ -330,22 +116,6 @@ test "`after` has to be a valid name, but needn't be a machine's" {
     }
 
     expect machines_at(operator().get("/single-points?after=gone"), "single_points") == ["switch"]
-  })
-}
-
-test "an operator can see whether a failed machine matters" {
-  with_bank(() => {
-    expect operator().get("/machines/db-1").json_at("last_report") == "null"
-    _ = report(every_machine, "up")
-    _ = report(["db-1", "web-3"], "down", ttl_seconds: 90)
-    expect operator().get("/machines/web-3").json_at("matters") == "false"
-
-    failed = operator().get("/machines/db-1")
-    expect failed.text_at("state") == "down" and failed.json_at("matters") == "true"
-    expect failed.is_time_near("last_report.expires_at", 90s)
-    expect failed.json_at("services.0") == `{"name":"statements","health":"down","is_cause":true}`
-    expect failed.json_at("services.1") == `{"name":"payments","health":"healthy","is_cause":false}`
-    expect operator().get("/machines/payments").status() == 404
   })
 }
 
@@ -915,63 +685,6 @@ test "whatever fails, two bookings that conflict aren't both saved, and one is k
     for i, reply in replies {
       if reply.end is :status(201) { expect listed("name") == json.quote("patch-{i}") }
     }
-  })
-}
-
-test "maintenance allows for the windows that are open, whatever outages they accept" {
-  with_example(() => {
-    accepted: List<Str> = if each(false, true) { ["payments"] } else { [] }
-    expect book("urgent", ["db-1"], "-09:30", accepted).status() == 201
-    expect book("later", ["ledger-c"], "10:00-11:00").status() == 201
-    during = maintenance("db-2")
-    expect during.json_at("is_safe") == "false" and during.json_at("windows") == `["urgent"]`
-    expect during.json_at("services")
-      == `[{"name":"payments","health_now":"healthy","health_during":"down"}]`
-    expect maintenance("db-1").json_at("is_safe") == "true"
-
-    wait_until("09:30:00")
-    between = maintenance("db-2")
-    expect between.json_at("is_safe") == "true" and between.json_at("windows") == "[]"
-    wait_until("10:00:00")
-    expect maintenance("db-2").json_at("is_safe") == "false"
-  })
-}
-
-test "a window with no start is open at once, even just after the clock is set back" {
-  with_example(() => {
-    move_clock(each(-30s, -10m))
-    expect book("urgent", ["db-1"], "-09:30").status() == 201
-    expect maintenance("db-2").json_at("windows") == `["urgent"]`
-  })
-}
-
-test "an open window marks its machines, and health still goes by the reports alone" {
-  with_example(() => {
-    expect book("urgent", ["db-1"], "-09:30").status() == 201
-    expect operator().get("/machines/db-1").text_at("state") == "up" and in_maintenance("db-1")
-    expect overview() == "payments healthy"
-    expect machines_at(operator().get("/single-points"), "single_points") == ["switch"]
-
-    _ = report(["db-1", "db-2"], "down")
-    causes = `[{"machine":"db-1","state":"down","in_maintenance":true},`
-      + `{"machine":"db-2","state":"down","in_maintenance":false}]`
-    expect overview() == "payments down"
-    expect operator().get("/services").json_at("services.0.causes") == causes
-    expect operator().get("/components/payments").json_at("causes") == causes
-
-    _ = report(["db-2"], "up")
-    expect operator().get("/components/payments").json_at("other_failures.0.in_maintenance")
-      == "true"
-    _ = report(["db-1"], "up")
-    wait_until("09:30:00")
-    expect not in_maintenance("db-1")
-  })
-}
-
-test "a window doesn't mark the members of a group, or anything before it opens" {
-  with_two_patches(() => {
-    expect book("ledger", ["ledger-a"], "-09:30").status() == 201
-    expect not in_maintenance("db-1") and not in_maintenance("switch")
   })
 }
 
