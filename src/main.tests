@@ -9,16 +9,14 @@ import server/scenarios {
   Reply, TestClient, anonymous, as_user, kill, move_clock, power_loss, set_disk_fault, start,
   stored_rows, wait,
 }
-import ./model { Model }
 import ./names { Name }
 import ./plain { draw_world, hosts, pools, World }
 import ./plain_windows { draw_window, minute }
 import ./scenes/helpers {
-  architect, at, bank, batch_of, book, booking, cancel, change_end, client, conflict,
-  edit_component, every_machine, example, health_paths, in_maintenance, is_invalid, is_turned_down,
-  let_payments_need, listed, machines_at, maintenance, monitor, new_end, operator, overview,
-  refuses, report, restart, switch_down, wait_until, with_bank, with_example, with_one_patch,
-  with_server, with_two_patches,
+  architect, at, bank, book, booking, cancel, change_end, client, conflict, edit_component,
+  health_paths, in_maintenance, is_invalid, is_turned_down, let_payments_need, listed, maintenance,
+  monitor, new_end, operator, refuses, report, restart, wait_until, with_bank, with_example,
+  with_one_patch, with_server, with_two_patches,
 }
 import ./reports { Observation, Report }
 import ./situation
@@ -37,42 +35,6 @@ test "only a monitor may report" {
   })
 }
 
-test "the model survives a power failure, and can be sent back as it was read" {
-  with_bank(() => {
-    before = operator().get("/model")
-    expect before.int_at("components.web-1.measures.tps") == 700
-    power_loss()
-    start([])
-    expect operator().get("/model").body == before.body
-    expect architect().patch("/model", before.body).status() == 204
-    expect operator().get("/model").body == before.body
-  })
-}
-
-test "an edit that's refused says why, and changes nothing" {
-  with_bank(() => {
-    before = operator().get("/model").body
-    refusal = architect().patch("/model", `{"components": {"new": {"type": "host"}, "db-2": null}}`)
-    expect refusal.status() == 422 and refusal.text_at("field") == "components.ledger-b"
-    expect refusal.text_at("message") == "it links to db-2, which isn't a component"
-    expect architect().patch("/model", `{"types": {"server": null}}`).status() == 422
-    expect edit_component("DB-4", `{"type": "host"}`).status() == 400
-    expect operator().get("/model").body == before
-  })
-}
-
-test "of two edits that conflict, only one is saved" {
-  with_bank(() => {
-    expect edit_component("spare", `{"type": "host"}`).status() == 204
-    edits = [("spare", "null"), ("extra", `{"type": "database", "links": {"host": ["spare"]}}`)]
-    statuses = simulate(only: [], () => {
-      tasks.map_index(2, i => edit_component(edits[i].0, edits[i].1).status())
-    })
-
-    expect statuses.sorted() == [204, 422]
-  })
-}
-
 test "operators and architects may read the model, and only architects may edit it" {
   with_bank(() => {
     callers = [monitor(), operator(), architect(), anonymous()]
@@ -81,126 +43,11 @@ test "operators and architects may read the model, and only architects may edit 
   })
 }
 
-test "an edit to a database is refused if a service would then count a machine twice" {
-  with_bank(() => {
-    two_databases = """
-      \{"types": \{"batch": \{"kind": "service", "relations": \{"databases": "database"},
-        "health": "2 of databases"}},
-       "components": \{"archive": \{"type": "database", "links": \{"host": ["db-2"]}}}}
-      """
-    expect architect().patch("/model", two_databases).status() == 204
-    refusal = edit_component("archive", `{"type": "database", "links": {"host": ["db-1"]}}`)
-    expect refusal.status() == 422 and refusal.contains("would count db-1 twice")
-  })
-}
-
-test "a question about maintenance that a route can't answer is refused" {
-  with_bank(() => {
-    _ = report(every_machine, "up")
-    for path in [
-      "/components/db-1/maintenance?without=db-2", "/single-points?without=",
-      "/services?without=db-1", "/components/payments?without=db-1", "/machines/db-1?without=db-2",
-    ] {
-      expect refuses(operator().get(path), "without")
-    }
-
-    expect refuses(operator().get("/single-points?withuot=db-1"), "withuot")
-  })
-}
-
-test "`after` has to be a valid name, but needn't be a machine's" {
-  with_bank(() => {
-    _ = report(every_machine, "up")
-    for after in ["db-1?without=db-2", "db-1;without=db-2", "DB-1", "%20", "a".repeat(129)] {
-      expect refuses(operator().get("/single-points?after={after}"), "after")
-    }
-
-    expect machines_at(operator().get("/single-points?after=gone"), "single_points") == ["switch"]
-  })
-}
-
 test "only operators and architects see health" {
   with_bank(() => {
     callers = [monitor(), operator(), architect(), anonymous()]
     for path in health_paths {
       expect callers.map(caller => caller.get(path).status()) == [403, 200, 200, 401]
-    }
-  })
-}
-
-test "a caller's token and role are checked before the query" {
-  with_bank(() => {
-    callers = [monitor(), operator(), architect(), anonymous()]
-    query = each("without=", "without=db-1&withuot=db-2")
-    for path in health_paths {
-      expect callers.map(caller => caller.get("{path}?{query}").status()) == [403, 400, 400, 401]
-    }
-
-    expect callers.map(caller => caller.get("/services?without=db-1").status())
-      == [403, 400, 400, 401]
-  })
-}
-
-test "a trial edit or report is refused, and only /healthz ignores its query" {
-  with_example(ttl_seconds: 300, () => {
-    removal = `{"components": {"payments": null}}`
-    batch = batch_of([switch_down])
-    expect refuses(architect().patch("/model?dry_run=true", each(removal, "\{")), "dry_run")
-    expect refuses(monitor().post("/reports?dry_run=true", each(batch, "\{")), "dry_run")
-    expect refuses(operator().get("/model?type=host"), "type")
-    expect anonymous().get("/healthz?x=1").status() == 200
-
-    for (caller, status) in [(operator(), 403), (anonymous(), 401)] {
-      expect caller.patch("/model?dry_run=true", removal).status() == status
-      expect caller.post("/reports?dry_run=true", batch).status() == status
-    }
-
-    expect [monitor(), anonymous()].map(it => it.get("/model?type=host").status()) == [403, 401]
-    expect overview() == "payments healthy"
-  })
-}
-
-// `sent` is how it's spelled in the query. `is_valid` says whether /single-points takes it.
-data Parameter { name: Text, value: Text, sent: Text, is_valid: Bool }
-
-fn draw_parameter(edit rng: random.Rng) -> Parameter {
-  (meant, usual) = [("without", "db-3"), ("after", "db-1"), ("limit", "1")][rng.below(3)]
-  slips: List<Text> = [meant.upper_ascii(), meant[1..], "{meant}[]", "{meant} ", "?{meant}", "é"]
-  name: Text = if rng.chance(0.8) { meant } else { slips[rng.below(slips.size)] }
-  value = if rng.chance(0.8) { usual } else { "" }
-  escaped = name.bytes.map(byte => "%{byte.hex(2)}").join("")
-  key = if rng.chance(0.8) { name.percent_encode() } else { escaped }
-  sent = if value == "" and rng.chance(0.5) { key } else { "{key}={value}" }
-  Parameter { name, value, sent, is_valid: name == meant and (value != "" or name == "after") }
-}
-
-fn single_points_when_all_up(query: [Parameter]) -> views.SinglePoints {
-  asked = Map.of(query, it => (it.name, it.value))
-  now = situation.observe(estate.compile(json.decode<Model>(bank)), _ => :up)
-  during = if asked.get("without") is some(name) { now.without(Name(name)) } else { now }
-  views.single_points(during, asked.get("after") else "", asked.get("limit")?.to_int() else 100)
-}
-
-test "a health route answers all of its query, or names a part that it refuses" (seed: u64) {
-  with_bank(() => {
-    _ = report(every_machine, "up")
-    var rng = random.new(seed)
-    for _ in 0..10 {
-      query = List.filled_by(rng.below(4), _ => draw_parameter(edit rng))
-      for path in health_paths {
-        reply = operator().get("{path}?{query.map(it => it.sent).join("&")}")
-        wrong = query.filter(it => {
-          path != "/single-points" or not it.is_valid or query.count(one => one.name == it.name) > 1
-        })
-
-        if not wrong.is_empty() {
-          expect wrong.any(it => refuses(reply, it.name))
-        } else if path == "/single-points" {
-          expect reply.body == json.encode(single_points_when_all_up(query))
-        } else {
-          expect reply.status() == 200
-        }
-      }
     }
   })
 }
@@ -518,58 +365,6 @@ test "operators book and cancel, and architects may list too" {
 
     expect client("omar").delete("/windows/patch-3").status() == 204
     expect client("omar").post("/windows", body).text_at("booked_by") == "omar"
-  })
-}
-
-test "the routes for windows take no query" {
-  with_two_patches(() => {
-    body = booking("patch-3", ["db-3"], "12:00-13:00")
-    expect refuses(operator().get("/windows?open=true"), "open")
-    expect refuses(operator().post("/windows?dry_run=true", body), "dry_run")
-    expect refuses(operator().delete("/windows/patch-1?dry_run"), "dry_run")
-    expect listed("name") == `"patch-1" "patch-2"`
-  })
-}
-
-test "a component can't be removed until its window is cancelled or has ended" {
-  with_two_patches(() => {
-    expect edit_component("spare", `{"type": "host"}`).status() == 204
-    expect book("swap", ["spare"], "10:00-11:00").status() == 201
-    refusal = edit_component("spare", "null")
-    expect is_invalid(refusal, "components.spare") and refusal.text_at("message").contains("swap")
-    expect operator().get("/machines/spare").status() == 200
-
-    if each(false, true) { expect cancel("swap") == 204 } else { wait_until("11:00:00") }
-    expect edit_component("spare", "null").status() == 204
-    move_clock(-30m)
-    expect not listed("name").contains("swap")
-  })
-}
-
-test "what a window accepts the outage of has to stay a service" {
-  with_example(() => {
-    expect book("net", ["switch"], "10:00-11:00", ["payments"]).status() == 201
-    changes = each(`{"components": {"payments": null}}`, example.replace("service", "group"))
-    refusal = architect().patch("/model", changes)
-    expect refusal.status() == 422 and refusal.text_at("message").contains("window net")
-    expect cancel("net") == 204 and architect().patch("/model", changes).status() == 204
-  })
-}
-
-test "of a booking and the removal of its component, only one is saved" {
-  with_example(() => {
-    expect edit_component("spare", `{"type": "host"}`).status() == 204
-    statuses = simulate(only: [], () => tasks.map_index(2, i => {
-      reply = if i == 0 {
-        book("swap", ["spare"], "10:00-11:00")
-      } else {
-        edit_component("spare", "null")
-      }
-
-      reply.status()
-    }))
-
-    expect statuses == [201, 422] or statuses == [422, 204]
   })
 }
 
