@@ -1,10 +1,11 @@
 // The conflicts that refuse a booking, and the risks that it's warned of.
 import json
 import tasks
+import time
 import server/scenarios { stored_rows, wait }
 import ./helpers {
-  book, cancel, conflict, edit_component, let_payments_need, listed, report, wait_until,
-  with_example, with_two_patches,
+  architect, at, book, cancel, conflict, edit_component, is_turned_down, let_payments_need, listed,
+  report, wait_until, with_example, with_two_patches,
 }
 
 with scenarios
@@ -121,5 +122,23 @@ test "whatever fails, two bookings that conflict aren't both saved, and one is k
     for i, reply in replies {
       if reply.end is :status(201) { expect listed("name") == json.quote("patch-{i}") }
     }
+  })
+}
+
+test "accepting one service's outage doesn't excuse another that needs it" {
+  with_example(ttl_seconds: 300, () => {
+    portal = """
+      \{"types": \{"front": \{"kind": "service", "relations": \{"app": "app"}, "health": "all of app"}},
+       "components": \{"portal": \{"type": "front", "links": \{"app": ["payments"]}}}}
+      """
+    expect architect().patch("/model", portal).status() == 204
+
+    refusal = book("net", ["switch"], "10:00-11:00", ["payments"])
+    expect is_turned_down(refusal, "conflict")
+      and time.parse(refusal.text_at("at")) == at("10:00:00")
+    expect refusal.json_at("services") == `["portal"]` and refusal.json_at("windows") == "[]"
+
+    booked = book("net", ["switch"], "10:00-11:00", ["payments", "portal"])
+    expect booked.status() == 201 and booked.json_at("conflicts") == "[]"
   })
 }

@@ -4,7 +4,8 @@ import server/scenarios { wait }
 import ../names { Name }
 import ../sketches { hosts_up_to, switched_nodes }
 import ./helpers {
-  architect, every_machine, machines_at, operator, overview, report, with_bank, with_server,
+  architect, every_machine, example, machines_at, operator, overview, report, with_bank,
+  with_example, with_server,
 }
 
 with scenarios
@@ -119,5 +120,34 @@ test "when the switch is up, the hosts are blamed, and the overview shows the fi
     report_hosts(25, "down")
     expect machines_at(operator().get("/services"), "services.0.causes") == hosts_up_to(20)
     expect machines_at(operator().get("/components/payments"), "causes") == hosts_up_to(25)
+  })
+}
+
+test "a machine is its own cause when it's down, and its own single point when it's up" {
+  with_example(ttl_seconds: 300, () => {
+    _ = report(["db-1"], "down", ttl_seconds: 300)
+    failed = operator().get("/components/db-1")
+    expect failed.text_at("kind") == "machine" and failed.text_at("health") == "down"
+    expect failed.json_at("conditions") == "[]" and machines_at(failed, "causes") == ["db-1"]
+    expect failed.json_at("single_points_of_failure") == "[]"
+
+    working = operator().get("/components/db-2")
+    expect working.text_at("health") == "healthy" and working.json_at("causes") == "[]"
+    expect working.json_at("single_points_of_failure") == `["db-2"]`
+  })
+}
+
+test "`all of` along a route overlooks a group that has no members" {
+  with_example(ttl_seconds: 300, () => {
+    hostless = example.replace(`"host": ["db-3"], `, "")
+    by_host = hostless.replace("2 of databases.host", "all of databases.host")
+    expect architect().patch("/model", by_host).status() == 204
+    expect operator().get("/components/ledger-c").text_at("health") == "down"
+    expect overview() == "payments healthy"
+
+    by_database = hostless.replace("2 of databases.host", "all of databases")
+    expect architect().patch("/model", by_database).status() == 204
+    expect overview() == "payments down"
+    expect operator().get("/components/payments").json_at("causes") == "[]"
   })
 }

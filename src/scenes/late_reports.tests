@@ -4,8 +4,8 @@ import random
 import tasks
 import server/scenarios { move_clock, wait }
 import ./helpers {
-  at, every_machine, last_switch_report, machines_at, operator, overview, report, report_as_of,
-  report_switch, restart, wait_until, with_bank,
+  at, entry, every_machine, last_switch_report, machines_at, operator, overview, post_entries,
+  report, report_as_of, report_switch, restart, wait_until, with_bank, with_example,
 }
 
 with scenarios
@@ -155,5 +155,22 @@ test "however fast monitors' clocks are, a failure since the last report is show
         latest_date = max(latest_date, date)
       }
     }
+  })
+}
+
+test "within a batch, the last undated report stands, but a late up is still superseded" {
+  with_example(ttl_seconds: 300, () => {
+    undated = post_entries([entry("db-1", "down", 300), entry("db-1", "up", 300)])
+    expect undated.int_at("accepted") == 2
+    expect operator().get("/machines/db-1").text_at("state") == "up"
+
+    dated = post_entries([
+      entry("db-2", "down", 300, at("09:00:20")),
+      entry("db-2", "up", 300, at("09:00:10")),
+    ])
+
+    expect dated.int_at("accepted") == 1
+    expect dated.json_at("ignored") == `[{"machine":"db-2","reason":"superseded"}]`
+    expect operator().get("/machines/db-2").text_at("state") == "down"
   })
 }

@@ -2,8 +2,8 @@
 import tasks
 import server/scenarios { move_clock, power_loss, start }
 import ./helpers {
-  architect, book, cancel, edit_component, example, is_invalid, listed, operator, wait_until,
-  with_bank, with_example, with_two_patches,
+  architect, book, cancel, edit_component, example, is_invalid, listed, operator, overview,
+  wait_until, with_bank, with_example, with_two_patches,
 }
 
 with scenarios
@@ -96,5 +96,36 @@ test "of a booking and the removal of its component, only one is saved" {
     }))
 
     expect statuses == [201, 422] or statuses == [422, 204]
+  })
+}
+
+test "a machine that's removed and added again has no report, and the others keep theirs" {
+  with_example(ttl_seconds: 300, () => {
+    removal = """
+      \{"components": \{"db-3": null, "ledger-c": null,
+        "payments": \{"type": "app", "links": \{"databases": ["ledger-a", "ledger-b"]}}}}
+      """
+    expect architect().patch("/model", removal).status() == 204
+    expect architect().patch("/model", example).status() == 204
+
+    added = operator().get("/machines/db-3")
+    expect added.text_at("state") == "unknown" and added.json_at("last_report") == "null"
+    for kept in ["db-1", "db-2", "switch"] {
+      expect operator().get("/machines/{kept}").text_at("state") == "up"
+    }
+
+    expect overview() == "payments healthy"
+  })
+}
+
+test "an edit that breaks both windows and the model is told of the first window by name" {
+  with_example(ttl_seconds: 300, () => {
+    expect book("b", ["db-1"], "10:00-11:00").status() == 201
+    expect book("a", ["db-2"], "11:00-12:00").status() == 201
+    before = operator().get("/model").body
+    refusal = architect().patch("/model", `{"components": {"db-1": null, "db-2": null}}`)
+    expect is_invalid(refusal, "components.db-2")
+    expect refusal.text_at("message") == "the window a names it, so it can't be removed"
+    expect operator().get("/model").body == before
   })
 }

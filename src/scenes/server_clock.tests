@@ -197,3 +197,20 @@ test "whatever the clock read earlier, a report arrives by what it reads now, an
     }
   })
 }
+
+test "an undated down from a fast clock stands against an up until the clock catches up" {
+  with_example(ttl_seconds: 300, () => {
+    move_clock(50s)
+    _ = report(["switch"], "down", ttl_seconds: 300)
+    move_clock(-50s)
+    for time_of_day in ["09:00:01", "09:00:49"] {
+      wait_until(time_of_day)
+      expect report_switch("up", at(time_of_day)) == "superseded"
+      expect overview() == "payments down"
+    }
+
+    wait_until("09:00:51")
+    expect report_switch("up", at("09:00:51")) == "accepted"
+    expect overview() == "payments healthy"
+  })
+}

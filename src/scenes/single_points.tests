@@ -1,6 +1,8 @@
 // The machines that are one failure from an outage.
 import server/scenarios { wait }
-import ./helpers { book, every_machine, machines_at, operator, report, with_bank, with_example }
+import ./helpers {
+  book, every_machine, machines_at, operator, refuses, report, with_bank, with_example,
+}
 
 with scenarios
 
@@ -88,5 +90,18 @@ test "every page of single points names the services that are down, and none tha
     expect single_points("?without=db-2") == "db-1 db-3 switch []"
     _ = report(["switch"], "down", ttl_seconds: 300)
     expect single_points(each("", "?limit=1&after=switch")) == ` ["payments"]`
+  })
+}
+
+test "a page holds 1 to 200 machines, and a full one has a `next` even if it's the last" {
+  with_example(ttl_seconds: 300, () => {
+    for limit in [0, 201] {
+      expect refuses(operator().get("/single-points?limit={limit}"), "limit")
+    }
+
+    first = operator().get("/single-points?limit=1")
+    expect machines_at(first, "single_points") == ["switch"] and first.text_at("next") == "switch"
+    rest = operator().get("/single-points?limit=1&after=switch")
+    expect rest.json_at("single_points") == "[]" and rest.json_at("next") == "null"
   })
 }
