@@ -3,9 +3,10 @@ import json { Json }
 import server/http { Request, Response }
 import server/verbs { Verbs }
 import ./access { Architect, Viewer }
+import ./clocks { Time }
 import ./model { Model, Problem }
 import ./operators { check_query }
-import ./state { database, time_of, ModelEdit }
+import ./state { database, ModelEdit }
 
 pub fn add_routes(edit router: http.Router<Text>) {
   // The heaviest model takes more than the default 256 MiB, to check or to show.
@@ -35,7 +36,7 @@ fn edit_model(architect: Architect, request: Request, body: http.Later<ModelEdit
   // allow(mass-assignment): every field of a definition is the architect's to set.
   changes = body.read()
   database.write(request, architect.caller, (state, tx) => {
-    state.edit_model(changes, time_of(tx)) catch Problem(problem) {
+    state.edit_model(changes, Time.of_change(tx).wall) catch Problem(problem) {
       refusal = Refusal { error: "invalid_model", message: problem.message, field: problem.field }
       return http.json(422, json.encode(refusal))
     }

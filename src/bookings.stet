@@ -4,12 +4,12 @@ import json { Json }
 import server/http { Request, Response }
 import server/verbs { Verbs }
 import ./access { Operator, Viewer }
+import ./clocks { Time }
 import ./forecast { Forecast, Outlook }
 import ./names { Name }
 import ./operators { check_query, look, situation_at }
-import ./reports { Time }
 import ./situation { Situation }
-import ./state { database, time_of, Refusal, State }
+import ./state { database, Refusal, State }
 import ./windows { Schedule, Window }
 
 pub fn add_routes(edit router: http.Router<Text>) {
@@ -110,7 +110,7 @@ fn book_window(operator: Operator, request: Request, booking: Booking) -> Respon
 
   check_query(request, [])
   database.write(request, operator.caller, (state, tx) => {
-    time = Time { wall: time_of(tx), steady: Clock.monotonic() }
+    time = Time.of_change(tx)
     booked = book(edit state, booking, tx.user_id, time) catch Refusal(it) { return refuse(it) }
     http.json_of(201, booked)
   })
@@ -154,7 +154,7 @@ fn change_window(operator: Operator, request: Request, name: Name, new: NewEnd) 
 
   check_query(request, [])
   database.write(request, operator.caller, (state, tx) => {
-    time = Time { wall: time_of(tx), steady: Clock.monotonic() }
+    time = Time.of_change(tx)
     changed = change_end(edit state, name, new.ends_at, time) catch Refusal(it) {
       return refuse(it)
     }
@@ -223,7 +223,7 @@ fn cancel_window(operator: Operator, request: Request, name: Name) -> Response {
 
   check_query(request, [])
   database.write(request, operator.caller, (state, tx) => {
-    if not state.cancel(name, time_of(tx)) { fail error.not_found() }
+    if not state.cancel(name, Time.of_change(tx).wall) { fail error.not_found() }
     http.empty(204)
   })
 }

@@ -10,9 +10,10 @@ import server/saved_state
 import ./access
 import ./architects
 import ./bookings
+import ./clocks { Time }
 import ./monitors
 import ./operators
-import ./reports { Time }
+import ./reports
 import ./situation
 import ./state { database, State }
 
@@ -57,7 +58,7 @@ fn main() {
   with saved_state.Store = database.open() {
     database.change(rules.no_caller(), (state, tx) => {
       tx.allow_when_full()
-      state.resume_reports(Time.now())
+      state.resume_reports(Time.current())
     })
 
     cores.each(config.core_count(port), _ => {

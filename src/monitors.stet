@@ -5,9 +5,10 @@ import json { Json }
 import server/http { Request, Response }
 import server/verbs { Verbs }
 import ./access { Monitor }
+import ./clocks { Time }
 import ./operators { check_query }
-import ./reports { Observation, Report, Time }
-import ./state { database, time_of, State }
+import ./reports { Observation, Report }
+import ./state { database, State }
 
 pub fn add_routes(edit router: http.Router<Text>) {
   router.with(http.Options { max_body: 4 << 20, cpu: 1s }, group => {
@@ -82,8 +83,8 @@ fn post_reports(monitor: Monitor, request: Request, body: http.Body) -> Response
         and min((old tx).now, reading) - arrival.wall < 1ms
     }
 
-    // In whole milliseconds, or a `down` that's dated in the same one would look late.
-    now = Time { wall: time_of(tx).round_down(1ms), steady: Clock.monotonic() }
+    // Without rounding, a `down` that's dated in the same millisecond would look late.
+    now = Time.of_change(tx).in_whole_milliseconds()
     var ignored = List<Ignored>()
     for entry in entries {
       match entry {

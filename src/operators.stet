@@ -7,10 +7,11 @@ import server/http { Request }
 import server/saved_state
 import server/verbs { Verbs }
 import ./access { Viewer }
+import ./clocks { Time }
 import ./estate
 import ./model { Model }
 import ./names { Name }
-import ./reports { Status, Time }
+import ./reports { Status }
 import ./situation { Situation }
 import ./state { database, State }
 import ./views
@@ -147,14 +148,14 @@ pub fn look<R: Copy + Owned>(
 ) -> R {
   // Every report is judged by the clocks' readings during this request.
   claim before situation_at(state, _, time) {
-    last Time.now returned time
+    last Time.current returned time
       and last saved_state.Database<State>.state returned saved
       and identical(saved.value, state)
   }
 
   check_query(request, parameters)
   saved = database.state()
-  time = Time.now()
+  time = Time.current()
   request.compute(() => view(situation_at(saved.value, scope, time), saved.value, time.wall))
 }
 

@@ -1,5 +1,6 @@
 // What a monitor has said about a machine, and for how long it's believed.
 import json { Json }
+import ./clocks { Time }
 
 pub type Observation = up | down
 pub Observation is Json
@@ -27,16 +28,6 @@ pub fn receive(
 
   observed_at = if saved is some(it) and looks_older(date, it, now) { it.observed_at } else { date }
   Report { state, observed_at, received_at: now, expires_at: min(date, now) + time_to_live }
-}
-
-// The time by both of the server's clocks. The wall clock can be set back, and the steady one stops
-// while the machine sleeps, so a report expires as soon as either says so.
-pub data Time { wall: Moment, steady: MonotonicTime }
-
-pub fn Time.now() -> Time {
-  claim last Clock.now returned result.wall, last Clock.monotonic returned result.steady
-
-  Time { wall: Clock.now(), steady: Clock.monotonic() }
 }
 
 // When a report expires by the steady clock.

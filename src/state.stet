@@ -4,13 +4,14 @@ import json { Json }
 import server/saved_state { Tx }
 import server/store
 import ./access { Role }
+import ./clocks { Time }
 import ./conflicts { adds_no_outage, has_new_end, is_added, is_extended }
 import ./estate
 import ./forecast { Conflict, Forecast, Outlook }
 import ./model { Component, ComponentType, Kind, Model }
 import ./names { Name }
 import ./redundancy
-import ./reports { Report, Time }
+import ./reports { Report }
 import ./situation { Situation }
 import ./windows { OpenWindows, Schedule, Window }
 
@@ -133,10 +134,6 @@ pub fn State.resume_reports(edit self, now: Time) {
     if report.received_at <= now.wall { @deadlines.put(name, reports.deadline(report, now)) }
   }
 }
-
-// The time of a change. The store's own stands still if the clock is set back a little, so it can
-// be ahead of the time that monitors date their reports by, and that the routes that read go by.
-pub fn time_of(tx: Tx) -> Moment { min(tx.now, Clock.now()) }
 
 // Whether `schedule` has just the windows that haven't ended.
 pub spec fn State.has_schedule(self, now: Moment, schedule: Schedule) -> Bool {
