@@ -13,8 +13,8 @@ pub Status is Json
 pub data Report { state: Observation, observed_at: Moment, received_at: Moment, expires_at: Moment }
 pub Report is Json
 
-// The report to keep in place of `saved`. It takes over the saved time of observation if its own
-// date looks older, since going back would make room for a late `up`.
+// The report to keep in place of `saved`. Unless the clock has been set back, its time of
+// observation is never before the saved one's, since that would make room for a late `up`.
 pub fn receive(
   saved: Report?,
   state: Observation,
@@ -26,7 +26,11 @@ pub fn receive(
   claim result.expires_at <= now + time_to_live
   claim result.expires_at <= date + time_to_live <= result.observed_at + time_to_live
 
-  observed_at = if saved is some(it) and looks_older(date, it, now) { it.observed_at } else { date }
+  observed_at = match saved {
+    some(it) if step_back(it, now) == 0s => max(it.observed_at, date)
+    else => date
+  }
+
   Report { state, observed_at, received_at: now, expires_at: min(date, now) + time_to_live }
 }
 
@@ -50,19 +54,23 @@ pub fn status_at(report: Report?, steady_expiry: MonotonicTime?, now: Time) -> S
   }
 }
 
-// A report that was delayed on its way mustn't hide a newer one. But the saved one can't have been
-// observed after it arrived, whatever its date, so a `down` from since then may be the newer.
+// Whether a new report with this state and date may take the saved one's place.
 pub fn may_replace(saved: Report, state: Observation, date: Moment, now: Moment) -> Bool {
-  if state is :down {
-    return not looks_older(date, saved, now) or date >= saved.received_at
-  }
+  if date >= saved.observed_at { return true }
 
-  // A small step back of the clock mustn't let a late `up` hide a `down` that's still believed.
-  not looks_older(date, saved, if saved.state is :down { now + max_step_back } else { now })
+  // The saved one can't have been observed after it arrived, whatever its date, so a `down` from
+  // since then may be the newer.
+  if state is :down and date >= saved.received_at { return true }
+
+  // This one looks late. It's only taken if the clock has been set back, or the saved one would
+  // block the others until the clock caught up. But a small step back mustn't let a late `up` hide
+  // a `down` that's still believed.
+  would_hide_down = state is :up and saved.state is :down
+  step_back(saved, now) > if would_hide_down { max_step_back } else { 0s }
 }
 
-// Nothing looks older than a report that was both observed and received in the future, or that
-// would block the others until the clock caught up.
-fn looks_older(date: Moment, saved: Report, now: Moment) -> Bool {
-  date < saved.observed_at and min(saved.observed_at, saved.received_at) <= now
+// How far the clock has been set back to before both a report's date and its arrival. It's zero if
+// the clock has reached either.
+fn step_back(saved: Report, now: Moment) -> Duration {
+  max(min(saved.observed_at, saved.received_at) - now, 0s)
 }
