@@ -9,6 +9,19 @@ pub Observation is Json
 pub type Status = up | down | unknown
 pub Status is Json
 
+pub type Seconds = Int where 1 <= it <= 604_800
+
+// What a monitor sends. `machine` is any text, since a bad name is just one that no machine has.
+pub data NewReport is Json {
+  machine: Text,
+  state: Observation,
+  ttl_seconds: Seconds,
+  observed_at: Moment?,
+}
+
+// Why an entry of a batch is ignored.
+pub type Reason = invalid | no_such_machine | superseded | from_the_future
+
 // `observed_at` is by a monitor's clock, if one gave a time. The others are by ours.
 pub data Report { state: Observation, observed_at: Moment, received_at: Moment, expires_at: Moment }
 pub Report is Json

@@ -11,9 +11,11 @@ import ./forecast { Conflict, Forecast, Outlook }
 import ./model { Component, ComponentType, Kind, Model }
 import ./names { Name }
 import ./redundancy
-import ./reports { Report }
+import ./reports { NewReport, Reason, Report }
 import ./situation { Situation }
 import ./windows { OpenWindows, Schedule, Window }
+
+part state/reporting
 
 // The model's tables are private, so that `edit_model` is the only way to change them. `reports`
 // has each machine's latest report, which stays after it has expired. `deadlines` has when each
@@ -118,21 +120,6 @@ fn State.unknown_component(self, window: Window) -> Name? {
 
 fn State.unknown_service(self, window: Window) -> Name? {
   copy window.accepts_outage.first_where(name => @kind_of(name) != :service)
-}
-
-// At the start, only the wall clock can say how long each saved report has left. If it's been set
-// back to before one arrived, nothing can, so that gets no deadline and is never believed.
-pub fn State.resume_reports(edit self, now: Time) {
-  claim every name: Text {
-    @deadlines.row(name) == (old @deadlines).row(name)
-      or (@reports.row(name) is some(report)
-        and report.received_at <= now.wall
-        and @deadlines.row(name) == now.steady + (report.expires_at - now.wall))
-  }
-
-  for (name, report) in @reports.all().to_list() {
-    if report.received_at <= now.wall { @deadlines.put(name, reports.deadline(report, now)) }
-  }
 }
 
 // Whether `schedule` has just the windows that haven't ended.
