@@ -55,11 +55,11 @@ spec fn WindowView.outlook(self) -> Outlook { Outlook { conflicts: @conflicts, a
 data Listing is Json { windows: List<WindowView> }
 
 // Whether it has every window and nothing else, each with exactly its conflicts and risks.
-spec fn Listing.is_true_of(self, now: Situation, schedule: Schedule, time: Moment) -> Bool {
+spec fn Listing.is_true_of(self, situation: Situation, schedule: Schedule, time: Moment) -> Bool {
   opaque
   (every shown in @windows {
     schedule.get(shown.name)?.value == shown.window()
-      and shown.outlook().is_true_of(now, schedule, time, shown.name)
+      and shown.outlook().is_true_of(situation, schedule, time, shown.name)
   })
     and every name, _ in schedule {
       any shown in @windows { shown.name == name }
@@ -69,21 +69,26 @@ spec fn Listing.is_true_of(self, now: Situation, schedule: Schedule, time: Momen
 fn list_windows(_: Viewer, request: Request) -> Listing {
   claim if succeeds { operators.asks_only(request, []) }
   claim if succeeds {
-    any situation_at(saved, scope, time) returned now {
+    any situation_at(saved, scope, time) returned situation {
       scope is :everything
         and any State.schedule returned schedule {
-          saved.has_schedule(time.wall, schedule) and result.is_true_of(now, schedule, time.wall)
+          saved.has_schedule(time.wall, schedule)
+            and result.is_true_of(situation, schedule, time.wall)
         }
     }
   }
 
-  look(request, :everything, (now, saved, time) => listing(now, saved.schedule(time), time))
+  look(
+    request,
+    :everything,
+    (situation, saved, time) => listing(situation, saved.schedule(time), time),
+  )
 }
 
-fn listing(now: Situation, schedule: Schedule, time: Moment) -> Listing {
-  claim result.is_true_of(now, schedule, time)
+fn listing(situation: Situation, schedule: Schedule, time: Moment) -> Listing {
+  claim result.is_true_of(situation, schedule, time)
 
-  ahead = Forecast(now, schedule, time)
+  ahead = Forecast(situation, schedule, time)
   var shown = schedule.map((name, window) => show(name, window.value, ahead.outlook(name)))
   shown.sort_by(it => (it.starts_at, it.name[..]))
   Listing { windows: shown }
@@ -118,7 +123,7 @@ fn book_window(operator: Operator, request: Request, booking: Booking) -> Respon
 
 pub fn book(edit state: State, booking: Booking, operator: Str, time: Time) -> WindowView {
   claim if succeeds {
-    any situation_at(saved, scope, at) returned now {
+    any situation_at(saved, scope, at) returned situation {
       identical(saved, old state)
         and scope is :everything
         and at == time
@@ -126,7 +131,7 @@ pub fn book(edit state: State, booking: Booking, operator: Str, time: Time) -> W
           old state,
           result.name,
           result.window(),
-          now,
+          situation,
           time.wall,
           result.outlook(),
         )
@@ -141,8 +146,8 @@ pub fn book(edit state: State, booking: Booking, operator: Str, time: Time) -> W
     booked_by: operator,
   }
 
-  now = situation_at(state, :everything, time)
-  show(booking.name, window, state.book(booking.name, window, now, time.wall))
+  situation = situation_at(state, :everything, time)
+  show(booking.name, window, state.book(booking.name, window, situation, time.wall))
 }
 
 fn each_once(sent: [Name]) -> List<Name> { Set.of(sent).keys().sorted() }
@@ -168,7 +173,7 @@ pub fn change_end(edit state: State, name: Name, ends_at: Moment, time: Time) ->
   claim if succeeds and result is some(shown) {
     shown.name == name
       and shown.ends_at == ends_at
-      and any situation_at(saved, scope, at) returned now {
+      and any situation_at(saved, scope, at) returned situation {
         identical(saved, old state)
           and scope is :everything
           and at == time
@@ -176,15 +181,15 @@ pub fn change_end(edit state: State, name: Name, ends_at: Moment, time: Time) ->
             old state,
             name,
             shown.window(),
-            now,
+            situation,
             time.wall,
             shown.outlook(),
           )
       }
   }
 
-  now = situation_at(state, :everything, time)
-  (window, outlook) = try state.change_end(name, ends_at, now, time.wall)
+  situation = situation_at(state, :everything, time)
+  (window, outlook) = try state.change_end(name, ends_at, situation, time.wall)
   show(name, window, outlook)
 }
 

@@ -8,8 +8,8 @@ import ./situation
 import ./estate
 
 fn blamed(definitions: Model, down: Str, unknown: Str = "") -> Text {
-  now = situation.observe(estate.compile(definitions), name => status_of(name, down, unknown))
-  now.causes("app").join("")
+  situation = situation.observe(estate.compile(definitions), name => status_of(name, down, unknown))
+  situation.causes("app").join("")
 }
 
 test "a failure that redundancy has absorbed isn't blamed" {
@@ -82,8 +82,8 @@ test "a large incident still leaves out failures that were absorbed" {
 
 test "a group that's down for maintenance isn't blamed on its machines" {
   whole = estate.compile(sketch("any of pools", "", ["ab", "c"]))
-  now = situation.observe(whole, name => status_of(name, "c"))
-  expect now.without("p0").causes("app") == ["c"]
+  situation = situation.observe(whole, name => status_of(name, "c"))
+  expect situation.without("p0").causes("app") == ["c"]
 }
 
 test "a small incident's causes are exact, however many groups have failed in the same way" {
@@ -95,8 +95,8 @@ test "a small incident's causes are exact, however many groups have failed in th
 test "components that are asked about together each get their own causes" (seed: u64) {
   var rng = random.new(seed)
   world = draw_world(edit rng, plain.hosts, [:up, :down, :down, :unknown, :unknown])
-  now = situation.observe(estate.compile(world.as_model()), name => world.statuses[name])
-  for name, causes in now.summarize_causes(
+  situation = situation.observe(estate.compile(world.as_model()), name => world.statuses[name])
+  for name, causes in situation.summarize_causes(
     plain.hosts + plain.pools + plain.services,
     it => it.sorted(),
   ) {

@@ -21,7 +21,7 @@ part proofs/forecast
 // item for each of those. Its losses are the moments at which it wouldn't be healthy and isn't
 // excused, in order.
 pub type Forecast {
-  pub readonly now: ProofOnly<Situation>,
+  pub readonly situation: ProofOnly<Situation>,
   pub readonly from: ProofOnly<Moment>,
   pub readonly schedule: Schedule,
   services: List<Name>,
@@ -30,60 +30,65 @@ pub type Forecast {
   losses_as_reported: List<List<Moment>>,
 }
   claim @services.is_sorted(),
-    every name: Name { @services.has(name) == is_viable(@now.estate, name) }
+    every name: Name { @services.has(name) == is_viable(@situation.estate, name) }
   claim every name, found in @is_dependent {
-    are_dependents(@now.estate, @schedule, name, @services, found)
+    are_dependents(@situation.estate, @schedule, name, @services, found)
   }
   claim are_each_ones_losses(
-    @now.estate,
-    all_up(@now.estate),
+    @situation.estate,
+    all_up(@situation.estate),
     @schedule,
     @from,
     @services,
     @losses_if_all_up,
   )
   claim are_each_ones_losses(
-    @now.estate, @now.statuses, @schedule, @from, @services, @losses_as_reported,
+    @situation.estate, @situation.statuses, @schedule, @from, @services, @losses_as_reported,
   )
 
 // It covers the moments from `from` on.
-pub fn Forecast.new(now: Situation, take schedule: Schedule, from: Moment) -> Forecast {
-  claim identical(result.now, now), identical(result.schedule, old schedule), result.from == from
+pub fn Forecast.new(situation: Situation, take schedule: Schedule, from: Moment) -> Forecast {
+  claim identical(result.situation, situation),
+    identical(result.schedule, old schedule),
+    result.from == from
 
-  plans = plans_of(now.estate, schedule)
-  services = viable_services(now)
-  nothing_wrong = now.estate.circuit.gates.map(_ => Status.up)
+  plans = plans_of(situation.estate, schedule)
+  services = viable_services(situation)
+  nothing_wrong = situation.estate.circuit.gates.map(_ => Status.up)
   Forecast {
-    now: proof_only(now),
+    situation: proof_only(situation),
     from: proof_only(from),
-    is_dependent: dependents(now.estate, schedule, services),
-    losses_if_all_up: losses(now.estate, nothing_wrong, schedule, plans, from, services),
-    losses_as_reported: losses(now.estate, now.statuses, schedule, plans, from, services),
+    is_dependent: dependents(situation.estate, schedule, services),
+    losses_if_all_up: losses(situation.estate, nothing_wrong, schedule, plans, from, services),
+    losses_as_reported: losses(
+      situation.estate, situation.statuses, schedule, plans, from, services,
+    ),
     schedule,
     services,
   }
 }
 
 // The services that would work with everything up, in order of name.
-fn viable_services(now: Situation) -> List<Name> {
-  claim result.is_sorted(), every name: Name { result.has(name) == is_viable(now.estate, name) }
+fn viable_services(situation: Situation) -> List<Name> {
+  claim result.is_sorted(),
+    every name: Name { result.has(name) == is_viable(situation.estate, name) }
 
-  nothing_off = List.filled(now.statuses.size, false)
-  working = now.estate.circuit.evaluate(nothing_off)
-  prove every name, part in now.estate.parts {
-    working[part.gate] == now.estate.surely_works(all_up(now.estate), name)
+  nothing_off = List.filled(situation.statuses.size, false)
+  working = situation.estate.circuit.evaluate(nothing_off)
+  prove every name, part in situation.estate.parts {
+    working[part.gate] == situation.estate.surely_works(all_up(situation.estate), name)
   } by {
-    estate.circuit_decides(now.estate, all_up(now.estate), name)
+    estate.circuit_decides(situation.estate, all_up(situation.estate), name)
     health.extremes_decide(
-      now.estate.circuit.gates,
-      all_up(now.estate),
+      situation.estate.circuit.gates,
+      all_up(situation.estate),
       nothing_off,
       nothing_off,
       part.gate,
     )
   }
 
-  now.names_of(:service).filter(name => working[now.estate.part(name).gate])
+  situation.names_of(:service).filter(name => working[situation.estate.part(name).gate])
 }
 
 // `from`, and each later moment at which a window starts or ends, in order.
@@ -326,7 +331,9 @@ fn Forecast.first_losses(
   statuses: ProofOnly<List<Status>>,
   name: Name,
 ) -> List<Moment?> {
-  proved require are_each_ones_losses(@now.estate, statuses, @schedule, @from, @services, found)
+  proved require are_each_ones_losses(
+    @situation.estate, statuses, @schedule, @from, @services, found,
+  )
   claim result.size == @services.size
   claim every i, service in @services { @is_first_loss(statuses, name, service, result[i]) }
 
@@ -343,7 +350,7 @@ pub data Outlook { conflicts: List<Name>, at_risk: List<Name> }
 
 pub spec fn Outlook.is_true_of(
   self,
-  now: Situation,
+  situation: Situation,
   schedule: Schedule,
   from: Moment,
   name: Name,
@@ -351,22 +358,22 @@ pub spec fn Outlook.is_true_of(
   opaque
   every service: Name {
     @conflicts.has(service) == (any moment: Moment {
-      is_conflict(now.estate, schedule, from, name, moment, service)
+      is_conflict(situation.estate, schedule, from, name, moment, service)
     })
       and @at_risk.has(service) == any moment: Moment {
-        is_considered(now.estate, schedule, from, name, moment, service)
-          and is_lost(now.estate, now.statuses, schedule, moment, service)
+        is_considered(situation.estate, schedule, from, name, moment, service)
+          and is_lost(situation.estate, situation.statuses, schedule, moment, service)
       }
   }
 }
 
 pub fn Forecast.outlook(self, name: Name) -> Outlook {
-  claim result.is_true_of(@now, @schedule, @from, name)
+  claim result.is_true_of(@situation, @schedule, @from, name)
 
   proof losses_are_conflicts(self, name)
   Outlook {
-    conflicts: @ever_lost(@losses_if_all_up, proof_only(all_up(@now.estate)), name),
-    at_risk: @ever_lost(@losses_as_reported, proof_only(@now.statuses), name),
+    conflicts: @ever_lost(@losses_if_all_up, proof_only(all_up(@situation.estate)), name),
+    at_risk: @ever_lost(@losses_as_reported, proof_only(@situation.statuses), name),
   }
 }
 
@@ -376,7 +383,9 @@ fn Forecast.ever_lost(
   statuses: ProofOnly<List<Status>>,
   name: Name,
 ) -> List<Name> {
-  proved require are_each_ones_losses(@now.estate, statuses, @schedule, @from, @services, found)
+  proved require are_each_ones_losses(
+    @situation.estate, statuses, @schedule, @from, @services, found,
+  )
   claim every service: Name {
     result.has(service) == any moment: Moment { @has_loss(statuses, name, moment, service) }
   }
@@ -390,7 +399,7 @@ pub data Conflict { at: Moment, services: List<Name>, windows: List<Name> }
 
 pub fn Forecast.first_conflict(self, name: Name) -> Conflict? {
   claim every moment: Moment, service: Name {
-    if is_conflict(@now.estate, @schedule, @from, name, moment, service) {
+    if is_conflict(@situation.estate, @schedule, @from, name, moment, service) {
       result is some(first) and first.at <= moment
     }
   }
@@ -398,7 +407,7 @@ pub fn Forecast.first_conflict(self, name: Name) -> Conflict? {
   claim if result is some(first) {
     not first.services.is_empty() and every service: Name {
       first.services.has(service)
-        == is_conflict(@now.estate, @schedule, @from, name, first.at, service)
+        == is_conflict(@situation.estate, @schedule, @from, name, first.at, service)
     }
   }
 
@@ -408,13 +417,13 @@ pub fn Forecast.first_conflict(self, name: Name) -> Conflict? {
         == (other != name
           and is_open_at(@schedule, first.at, other)
           and any service in first.services {
-            depends_on_window(@now.estate, @schedule, other, service)
+            depends_on_window(@situation.estate, @schedule, other, service)
           })
     }
   }
 
   proof losses_are_conflicts(self, name)
-  firsts = @first_losses(@losses_if_all_up, proof_only(all_up(@now.estate)), name)
+  firsts = @first_losses(@losses_if_all_up, proof_only(all_up(@situation.estate)), name)
   at = try firsts.filter_map(it => it).min()
   is_first = firsts.map(it => it == at)
   services = pick(@services, is_first)
@@ -451,7 +460,7 @@ pub spec fn Conflict.is_first_added(
 // The first outage that the window of that name adds by ending later than it does in `before`. The
 // result leaves out any conflict that would be there anyway.
 pub fn Forecast.first_added_outage(self, whole: Estate, before: Schedule, name: Name) -> Conflict? {
-  proved require identical(whole, @now.estate), is_extended(before, @schedule, name)
+  proved require identical(whole, @situation.estate), is_extended(before, @schedule, name)
   claim if result is some(first) { first.is_first_added(whole, before, @schedule, name) }
   claim if result is none {
     every moment: Moment, service: Name {

@@ -5,9 +5,9 @@ import ./plain_windows { at_risk, conflicts_at, draw_schedule, first_conflict, m
 fn compare(seed: u64, count: Int? = none, span: Int = 6) -> List<Outlook> {
   var rng = random.new(seed)
   world = draw_world(edit rng, hosts, [:up, :up, :up, :down, :unknown])
-  now = situation.observe(estate.compile(world.as_model()), name => world.statuses[name])
+  situation = situation.observe(estate.compile(world.as_model()), name => world.statuses[name])
   schedule = draw_schedule(edit rng, count, span)
-  ahead = Forecast(now, schedule, minute(0))
+  ahead = Forecast(situation, schedule, minute(0))
   schedule.map((name, window) => {
     shown = ahead.outlook(name)
     expect shown.conflicts == conflicts_at(world, schedule, window.value, minutes_of(window.value))

@@ -30,10 +30,16 @@ pub fn add_routes(edit router: http.Router<Text>) {
 fn list_services(_: Viewer, request: Request) -> views.Overview {
   claim if succeeds { asks_only(request, []) }
   claim if succeeds {
-    any situation_at(_, scope, _) returned now { scope is :everything and result.is_true_of(now) }
+    any situation_at(_, scope, _) returned situation {
+      scope is :everything and result.is_true_of(situation)
+    }
   }
 
-  look(request, :everything, (now, saved, time) => views.overview(now, saved.open_windows(time)))
+  look(
+    request,
+    :everything,
+    (situation, saved, time) => views.overview(situation, saved.open_windows(time)),
+  )
 }
 
 // This tries the failure of each of the component's machines. On the whole model, it would follow
@@ -41,47 +47,47 @@ fn list_services(_: Viewer, request: Request) -> views.Overview {
 fn show_component(_: Viewer, request: Request, name: Name) -> views.ComponentView {
   claim if succeeds { asks_only(request, []) }
   claim if succeeds {
-    any situation_at(_, scope, _) returned now {
-      scope == :beneath(name) and result.name == name and result.is_true_of(now)
+    any situation_at(_, scope, _) returned situation {
+      scope == :beneath(name) and result.name == name and result.is_true_of(situation)
     }
   }
 
-  look(request, :beneath(name), (now, saved, time) => {
-    views.component(now, saved.open_windows(time), name)
+  look(request, :beneath(name), (situation, saved, time) => {
+    views.component(situation, saved.open_windows(time), name)
   })
 }
 
 fn show_maintenance(_: Viewer, request: Request, name: Name) -> views.Maintenance {
   claim if succeeds { asks_only(request, []) }
   claim if succeeds {
-    any situation_at(saved, scope, time) returned now {
+    any situation_at(saved, scope, time) returned situation {
       scope is :everything
         and result.component == name
         and any State.open_windows returned open {
-          saved.has_open(time.wall, open) and result.is_true_of(now, open)
+          saved.has_open(time.wall, open) and result.is_true_of(situation, open)
         }
     }
   }
 
-  look(request, :everything, (now, saved, time) => {
-    views.maintenance(now, saved.open_windows(time), name)
+  look(request, :everything, (situation, saved, time) => {
+    views.maintenance(situation, saved.open_windows(time), name)
   })
 }
 
 fn show_machine(_: Viewer, request: Request, name: Name) -> views.MachineView {
   claim if succeeds { asks_only(request, []) }
   claim if succeeds {
-    any situation_at(saved, scope, time) returned now {
+    any situation_at(saved, scope, time) returned situation {
       scope is :everything
         and result.name == name
         and any State.open_windows returned open {
-          saved.has_open(time.wall, open) and result.is_true_of(now, open)
+          saved.has_open(time.wall, open) and result.is_true_of(situation, open)
         }
     }
   }
 
-  look(request, :everything, (now, saved, time) => {
-    views.machine(now, saved.open_windows(time), name, saved.reports.get(name))
+  look(request, :everything, (situation, saved, time) => {
+    views.machine(situation, saved.open_windows(time), name, saved.reports.get(name))
   })
 }
 
@@ -99,21 +105,21 @@ const wanted_parameters = format.names_of<Wanted, http.InQuery>()
 fn list_single_points(_: Viewer, request: Request, wanted: Wanted) -> views.SinglePoints {
   claim if succeeds { asks_only(request, ["after", "limit", "without"]) }
   claim if succeeds {
-    any situation_at(_, scope, _) returned now {
+    any situation_at(_, scope, _) returned situation {
       scope is :everything and match wanted.without {
-        none => result.is_true_of(now, wanted.after)
+        none => result.is_true_of(situation, wanted.after)
         some(name) => any views.without(_, _) returned during {
-          identical(during.estate, now.estate)
-            and during.statuses == now.statuses_without(name)
+          identical(during.estate, situation.estate)
+            and during.statuses == situation.statuses_without(name)
             and result.is_true_of(during, wanted.after)
         }
       }
     }
   }
 
-  look(request, :everything, parameters: wanted_parameters, (now, _, _) => {
-    name = wanted.without else return views.single_points(now, wanted.after, wanted.limit)
-    views.single_points(views.without(now, name), wanted.after, wanted.limit)
+  look(request, :everything, parameters: wanted_parameters, (situation, _, _) => {
+    name = wanted.without else return views.single_points(situation, wanted.after, wanted.limit)
+    views.single_points(views.without(situation, name), wanted.after, wanted.limit)
   })
 }
 
@@ -173,17 +179,24 @@ pub fn situation_at(saved: State, scope: Scope, time: Time) -> Situation {
   })
 }
 
-// Whether `now` has the saved model, nothing in maintenance, and the reports that are good at
+// Whether `situation` has the saved model, nothing in maintenance, and the reports that are good at
 // `time`.
-spec fn is_as_of(now: Situation, saved: State, scope: Scope, time: Time) -> Bool {
+spec fn is_as_of(situation: Situation, saved: State, scope: Scope, time: Time) -> Bool {
   opaque
-  has_saved_model(now, saved, scope) and every name, part in now.estate.parts {
-    now.has_status(name, if part.kind is :machine { believed(saved, name, time) } else { :up })
+  has_saved_model(situation, saved, scope) and every name, part in situation.estate.parts {
+    situation.has_status(
+      name,
+      if part.kind is :machine { believed(saved, name, time) } else { :up },
+    )
   }
 }
 
-spec fn has_saved_model(now: Situation, saved: State, scope: Scope) -> Bool {
-  used = Model { types: now.estate.model.types, components: now.estate.model.components }
+spec fn has_saved_model(situation: Situation, saved: State, scope: Scope) -> Bool {
+  used = Model {
+    types: situation.estate.model.types,
+    components: situation.estate.model.components,
+  }
+
   :beneath(_) = scope else return saved.has_model(used)
   any whole: Model { saved.has_model(whole) and used.is_part_of(whole) }
 }

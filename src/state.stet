@@ -171,7 +171,7 @@ pub spec fn State.has_booked(
   earlier: State,
   name: Name,
   window: Window,
-  now: Situation,
+  situation: Situation,
   time: Moment,
   outlook: Outlook,
 ) -> Bool {
@@ -181,19 +181,24 @@ pub spec fn State.has_booked(
       and @has_schedule(time, after)
       and is_added(before, after, name)
       and after.get(name)?.value == window
-      and outlook.is_true_of(now, after, time, name)
-      and adds_no_outage(now.estate, before, after, time)
+      and outlook.is_true_of(situation, after, time, name)
+      and adds_no_outage(situation.estate, before, after, time)
   }
 }
 
-pub fn State.book(edit self, name: Name, window: Window, now: Situation, time: Moment) -> Outlook
-    fails Refusal {
+pub fn State.book(
+  edit self,
+  name: Name,
+  window: Window,
+  situation: Situation,
+  time: Moment,
+) -> Outlook fails Refusal {
   proved require @has_model(Model {
-    types: now.estate.model.types,
-    components: now.estate.model.components,
+    types: situation.estate.model.types,
+    components: situation.estate.model.components,
   })
 
-  claim if succeeds { @has_booked(old self, name, window, now, time, result) }
+  claim if succeeds { @has_booked(old self, name, window, situation, time, result) }
   claim if fails { identical(self, old self) }
 
   @check_window(window, time)
@@ -204,9 +209,9 @@ pub fn State.book(edit self, name: Name, window: Window, now: Situation, time: M
 
   row = Frozen.of(window)
   schedule[name] = row
-  ahead = Forecast(now, schedule, time)
+  ahead = Forecast(situation, schedule, time)
   if ahead.first_conflict(name) is some(conflict) { fail Refusal.conflict(conflict) }
-  proof conflicts.no_conflict_no_new_outage(now.estate, others, ahead.schedule, time, name)
+  proof conflicts.no_conflict_no_new_outage(situation.estate, others, ahead.schedule, time, name)
 
   @remove_ended_windows(time)
   @windows.insert(name, row)
@@ -220,7 +225,7 @@ pub spec fn State.has_changed_end(
   earlier: State,
   name: Name,
   window: Window,
-  now: Situation,
+  situation: Situation,
   time: Moment,
   outlook: Outlook,
 ) -> Bool {
@@ -230,9 +235,9 @@ pub spec fn State.has_changed_end(
       and @has_schedule(time, after)
       and has_new_end(before, after, name, window.ends_at)
       and after.get(name)?.value == window
-      and outlook.is_true_of(now, after, time, name)
+      and outlook.is_true_of(situation, after, time, name)
       and (window.ends_at <= before[name].ends_at
-        or adds_no_outage(now.estate, before, after, time))
+        or adds_no_outage(situation.estate, before, after, time))
   }
 }
 
@@ -241,16 +246,16 @@ pub fn State.change_end(
   edit self,
   name: Name,
   ends_at: Moment,
-  now: Situation,
+  situation: Situation,
   time: Moment,
 ) -> (Window, Outlook)? fails Refusal {
   proved require @has_model(Model {
-    types: now.estate.model.types,
-    components: now.estate.model.components,
+    types: situation.estate.model.types,
+    components: situation.estate.model.components,
   })
 
   claim if succeeds and result is some((window, outlook)) {
-    window.ends_at == ends_at and @has_changed_end(old self, name, window, now, time, outlook)
+    window.ends_at == ends_at and @has_changed_end(old self, name, window, situation, time, outlook)
   }
 
   claim if fails or result is none { identical(self, old self) }
@@ -260,7 +265,7 @@ pub fn State.change_end(
       @has_schedule(time, before)
         and has_new_end(before, after, name, ends_at)
         and is_extended(before, after, name)
-        and first.is_first_added(now.estate, before, after, name)
+        and first.is_first_added(situation.estate, before, after, name)
     }
   }
 
@@ -272,17 +277,18 @@ pub fn State.change_end(
   row = Frozen.of(window)
   var schedule = copy before
   schedule[name] = row
-  ahead = Forecast(now, schedule, time)
+  ahead = Forecast(situation, schedule, time)
 
   // A later end books more time, so it mustn't add an outage. An earlier one is like a
   // cancellation.
-  if ends_at > booked.ends_at and ahead.first_added_outage(now.estate, before, name) is some(it) {
+  if ends_at > booked.ends_at
+      and ahead.first_added_outage(situation.estate, before, name) is some(it) {
     fail Refusal.conflict(it)
   }
 
   if ends_at != booked.ends_at { @windows.put(name, row) }
   prove has_new_end(before, ahead.schedule, name, ends_at)
-  prove ends_at <= booked.ends_at or adds_no_outage(now.estate, before, ahead.schedule, time)
+  prove ends_at <= booked.ends_at or adds_no_outage(situation.estate, before, ahead.schedule, time)
   (window, ahead.outlook(name))
 }
 

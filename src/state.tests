@@ -142,7 +142,7 @@ test "a booking is refused just as the plain version says, and never adds an out
   set_time_limit(120s)
   var rng = random.new(seed), state = State {}
   world = draw_world(edit rng, hosts, [:up, :up, :up, :down, :unknown])
-  now = save_world(edit state, world)
+  situation = save_world(edit state, world)
   for i in 0..12 {
     if rng.chance(0.3) { _ = state.cancel("w{rng.below(i + 1)}", minute(0)) }
     (name, window) = (Name("w{i}"), draw_window(edit rng))
@@ -150,7 +150,7 @@ test "a booking is refused just as the plain version says, and never adds an out
     var wanted = copy before
     wanted[name] = Frozen.of(window)
     conflict = first_conflict(world, wanted, name)
-    outlook = state.book(name, window, now, minute(0)) catch refusal {
+    outlook = state.book(name, window, situation, minute(0)) catch refusal {
       expect refusal is :conflict(it) and conflict == it
       expect state.schedule(minute(0)) == before
       continue
@@ -169,7 +169,7 @@ type Outcome = invalid | refused | not_later | later | later_with_conflicts
 fn change_random_ends(seed: u64, count: Int? = none, span: Int = 6) -> List<Outcome> {
   var rng = random.new(seed), state = State {}
   world = draw_world(edit rng, hosts, [:up, :up, :up, :down, :unknown])
-  now = save_world(edit state, world)
+  situation = save_world(edit state, world)
   drawn = draw_schedule(edit rng, count, span)
   for name, window in drawn { state.windows.put(name, window) }
 
@@ -179,7 +179,7 @@ fn change_random_ends(seed: u64, count: Int? = none, span: Int = 6) -> List<Outc
     wanted = with_end(before, name, ends_at)
     is_valid = ends_at > minute(0) and ends_at > before[name].starts_at
     conflict = refusal_of_end(world, before, name, ends_at)
-    changed = state.change_end(name, ends_at, now, minute(0)) catch refusal {
+    changed = state.change_end(name, ends_at, situation, minute(0)) catch refusal {
       expect if is_valid {
         refusal is :conflict(it) and conflict == it
       } else {

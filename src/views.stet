@@ -13,18 +13,18 @@ import ./windows { OpenWindows }
 // `in_maintenance` says that an open window names the machine itself.
 pub data Failure { machine: Name, state: Status, in_maintenance: Bool }
 
-fn failures(now: Situation, open: OpenWindows, machines: [Name]) -> List<Failure> {
+fn failures(situation: Situation, open: OpenWindows, machines: [Name]) -> List<Failure> {
   // A window only marks a failure, and never hides one or changes its state.
   claim result.size == machines.size
   claim every i, shown in result {
     shown.machine == machines[i]
-      and now.has_status(shown.machine, shown.state)
+      and situation.has_status(shown.machine, shown.state)
       and shown.in_maintenance == open.components.has(shown.machine)
   }
 
   machines.map(machine => Failure {
     machine,
-    state: now.status_of(machine),
+    state: situation.status_of(machine),
     in_maintenance: open.components.has(machine),
   })
 }
@@ -36,29 +36,29 @@ pub data ServiceSummary { name: Name, health: Health, causes: List<Failure>, cau
 pub data Overview is Json { services: List<ServiceSummary> }
 
 // Whether it lists every service and nothing else, each with its health.
-pub spec fn Overview.is_true_of(self, now: Situation) -> Bool {
+pub spec fn Overview.is_true_of(self, situation: Situation) -> Bool {
   (every shown in @services {
-    now.is_service(shown.name) and now.has_health(shown.name, shown.health)
+    situation.is_service(shown.name) and situation.has_health(shown.name, shown.health)
   })
-    and every name, _ in now.estate.parts {
-      if now.is_service(name) {
+    and every name, _ in situation.estate.parts {
+      if situation.is_service(name) {
         any shown in @services { shown.name == name }
       }
     }
 }
 
 // Every service, with those that are down first, and then those in doubt.
-pub fn overview(now: Situation, open: OpenWindows) -> Overview {
-  claim result.is_true_of(now)
+pub fn overview(situation: Situation, open: OpenWindows) -> Overview {
+  claim result.is_true_of(situation)
 
-  names = now.names_of(:service)
-  summaries = now.summarize_causes(names, causes => {
-    (failures(now, open, causes.first_items(max_causes_in_overview)), causes.size)
+  names = situation.names_of(:service)
+  summaries = situation.summarize_causes(names, causes => {
+    (failures(situation, open, causes.first_items(max_causes_in_overview)), causes.size)
   })
 
   services = names.map(name => {
     (causes, cause_count) = summaries[name]
-    ServiceSummary { name, health: now.health_of(name), causes, cause_count }
+    ServiceSummary { name, health: situation.health_of(name), causes, cause_count }
   })
 
   Overview { services: services.sorted_by(service => Int(service.health)) }
@@ -80,33 +80,33 @@ pub data ComponentView is Json {
 }
 
 // Whether it has the component's health and exactly its single points.
-pub spec fn ComponentView.is_true_of(self, now: Situation) -> Bool {
-  now.has_health(@name, @health) and every machine: Name {
+pub spec fn ComponentView.is_true_of(self, situation: Situation) -> Bool {
+  situation.has_health(@name, @health) and every machine: Name {
     @single_points_of_failure.has(machine)
-        == (now.is_machine(machine) and now.takes_down(machine, @name))
+        == (situation.is_machine(machine) and situation.takes_down(machine, @name))
       and @possible_single_points.has(machine)
-        == (now.is_machine(machine) and now.may_take_down(machine, @name))
+        == (situation.is_machine(machine) and situation.may_take_down(machine, @name))
   }
 }
 
-pub fn component(now: Situation, open: OpenWindows, name: Name) -> ComponentView {
-  claim if succeeds { result.name == name and result.is_true_of(now) }
+pub fn component(situation: Situation, open: OpenWindows, name: Name) -> ComponentView {
+  claim if succeeds { result.name == name and result.is_true_of(situation) }
 
-  part = find(now, name)
-  causes = now.causes(name)
+  part = find(situation, name)
+  causes = situation.causes(name)
   blamed = Set.of(causes)
-  machines = now.machines_beneath(name)
-  others = machines.filter(it => now.status_of(it) is not :up and not blamed.has(it))
+  machines = situation.machines_beneath(name)
+  others = machines.filter(it => situation.status_of(it) is not :up and not blamed.has(it))
 
-  chances = now.risks()
+  chances = situation.risks()
   var certain = List<Name>(), possible = List<Name>()
   for done, machine in machines {
     invariant every it: Name {
-      certain.has(it) == (machines[..done].has(it) and now.takes_down(it, name))
-        and possible.has(it) == (machines[..done].has(it) and now.may_take_down(it, name))
+      certain.has(it) == (machines[..done].has(it) and situation.takes_down(it, name))
+        and possible.has(it) == (machines[..done].has(it) and situation.may_take_down(it, name))
     }
 
-    impact = now.impact(chances, machine)
+    impact = situation.impact(chances, machine)
     if impact.outages.has(part.gate) { certain.push(machine) }
     if impact.doubts.has(part.gate) { possible.push(machine) }
   }
@@ -114,24 +114,24 @@ pub fn component(now: Situation, open: OpenWindows, name: Name) -> ComponentView
   ComponentView {
     name,
     kind: part.kind,
-    health: now.health_of(name),
-    conditions: part.conditions.map(wired => condition(now, wired)),
-    causes: failures(now, open, causes),
-    other_failures: failures(now, open, others),
+    health: situation.health_of(name),
+    conditions: part.conditions.map(wired => condition(situation, wired)),
+    causes: failures(situation, open, causes),
+    other_failures: failures(situation, open, others),
     single_points_of_failure: certain,
     possible_single_points: possible,
   }
 }
 
-fn find(now: Situation, name: Name) -> read Part {
-  now.estate.parts.get(name) else fail error.not_found()
+fn find(situation: Situation, name: Name) -> read Part {
+  situation.estate.parts.get(name) else fail error.not_found()
 }
 
-fn condition(now: Situation, wired: WiredCondition) -> ConditionView {
-  (surely, possibly) = now.support(wired.gate)
+fn condition(situation: Situation, wired: WiredCondition) -> ConditionView {
+  (surely, possibly) = situation.support(wired.gate)
   ConditionView {
     condition: wired.condition.text,
-    needed: now.estate.circuit.gates[wired.gate].needed,
+    needed: situation.estate.circuit.gates[wired.gate].needed,
     working: surely,
     unknown: possibly - surely,
   }
@@ -144,18 +144,20 @@ pub data SinglePoint {
   may_take_down: List<Name>,
 }
 
-spec fn SinglePoint.is_true_of(self, now: Situation) -> Bool {
+spec fn SinglePoint.is_true_of(self, situation: Situation) -> Bool {
   opaque
-  now.is_machine(@machine) and now.has_status(@machine, @state) and every name: Name {
-    @takes_down.has(name) == (now.is_service(name) and now.takes_down(@machine, name))
-      and @may_take_down.has(name) == (now.is_service(name) and now.may_take_down(@machine, name))
+  situation.is_machine(@machine) and situation.has_status(@machine, @state) and every name: Name {
+    @takes_down.has(name) == (situation.is_service(name) and situation.takes_down(@machine, name))
+      and @may_take_down.has(name)
+        == (situation.is_service(name) and situation.may_take_down(@machine, name))
   }
 }
 
-spec fn is_single_point(now: Situation, machine: Name) -> Bool {
+spec fn is_single_point(situation: Situation, machine: Name) -> Bool {
   opaque
-  now.is_machine(machine) and any name: Name {
-    now.is_service(name) and (now.takes_down(machine, name) or now.may_take_down(machine, name))
+  situation.is_machine(machine) and any name: Name {
+    situation.is_service(name)
+      and (situation.takes_down(machine, name) or situation.may_take_down(machine, name))
   }
 }
 
@@ -166,39 +168,44 @@ pub SinglePoints is Json { writes_null = true }
 
 // Whether each row is right, and no single point is left out between `after` and the next page,
 // which starts further on. Every page names exactly the services that are down, in order.
-pub spec fn SinglePoints.is_true_of(self, now: Situation, after: Str) -> Bool {
-  (every row in @single_points { row.is_true_of(now) and is_single_point(now, row.machine) })
+pub spec fn SinglePoints.is_true_of(self, situation: Situation, after: Str) -> Bool {
+  (every row in @single_points {
+    row.is_true_of(situation) and is_single_point(situation, row.machine)
+  })
     and (if @next is some(cursor) { cursor > after })
     and @already_down.is_sorted()
     and (every name: Name {
-      @already_down.has(name) == (now.is_service(name) and now.has_health(name, :down))
+      @already_down.has(name) == (situation.is_service(name) and situation.has_health(name, :down))
     })
     and every machine: Name {
       is_on_later_page = @next is some(last) and last < machine
-      if is_single_point(now, machine) and machine > after and not is_on_later_page {
+      if is_single_point(situation, machine) and machine > after and not is_on_later_page {
         any row in @single_points { row.machine == machine }
       }
     }
 }
 
 // The machines whose failure would take a service down, or may, in order of name.
-pub fn single_points(now: Situation, after: Str, limit: Int) -> SinglePoints {
-  claim result.is_true_of(now, after)
+pub fn single_points(situation: Situation, after: Str, limit: Int) -> SinglePoints {
+  claim result.is_true_of(situation, after)
 
-  already_down = now.names_of(:service).filter(name => now.health_of(name) is :down)
-  chances = now.risks()
-  machines = now.names_of(:machine)
+  already_down = situation.names_of(:service).filter(name => situation.health_of(name) is :down)
+  chances = situation.risks()
+  machines = situation.names_of(:machine)
   var found = List<SinglePoint>()
   for done, machine in machines {
-    invariant every row in found { row.is_true_of(now) and is_single_point(now, row.machine) }
+    invariant every row in found {
+      row.is_true_of(situation) and is_single_point(situation, row.machine)
+    }
+
     invariant every earlier in machines[..done] {
-      if is_single_point(now, earlier) and earlier > after {
+      if is_single_point(situation, earlier) and earlier > after {
         any row in found { row.machine == earlier }
       }
     }
 
     if machine <= after { continue }
-    found.push(single_point(now, chances, machine) else continue)
+    found.push(single_point(situation, chances, machine) else continue)
     if found.size == limit {
       return SinglePoints { single_points: found, next: machine, already_down }
     }
@@ -207,24 +214,25 @@ pub fn single_points(now: Situation, after: Str, limit: Int) -> SinglePoints {
   SinglePoints { single_points: found, next: none, already_down }
 }
 
-fn single_point(now: Situation, chances: Risks, machine: Name) -> SinglePoint? {
-  proved require now.has_risks(chances), now.is_machine(machine)
-  claim (result is not none) == is_single_point(now, machine)
-  claim if result is some(row) { row.machine == machine and row.is_true_of(now) }
+fn single_point(situation: Situation, chances: Risks, machine: Name) -> SinglePoint? {
+  proved require situation.has_risks(chances), situation.is_machine(machine)
+  claim (result is not none) == is_single_point(situation, machine)
+  claim if result is some(row) { row.machine == machine and row.is_true_of(situation) }
 
-  impact = now.impact(chances, machine)
-  takes_down = services_among(now, impact.outages)
-  may_take_down = services_among(now, impact.doubts)
+  impact = situation.impact(chances, machine)
+  takes_down = services_among(situation, impact.outages)
+  may_take_down = services_among(situation, impact.doubts)
   if takes_down.is_empty() and may_take_down.is_empty() { return none }
-  SinglePoint { machine, state: now.status_of(machine), takes_down, may_take_down }
+  SinglePoint { machine, state: situation.status_of(machine), takes_down, may_take_down }
 }
 
-fn services_among(now: Situation, gates: Set<Size>) -> List<Name> {
+fn services_among(situation: Situation, gates: Set<Size>) -> List<Name> {
   claim every name: Name {
-    result.has(name) == (now.is_service(name) and gates.has(now.estate.parts[name].gate))
+    result.has(name)
+      == (situation.is_service(name) and gates.has(situation.estate.parts[name].gate))
   }
 
-  gates.keys().filter_map(gate => copy now.estate.services.get(gate)).sorted()
+  gates.keys().filter_map(gate => copy situation.estate.services.get(gate)).sorted()
 }
 
 pub data Effect { name: Name, health_now: Health, health_during: Health }
@@ -238,41 +246,43 @@ pub data Maintenance is Json {
   windows: List<Name>,
 }
 
-pub spec fn Maintenance.is_true_of(self, now: Situation, open: OpenWindows) -> Bool {
-  during = now.estate.with_out(now.statuses, open.components.keys() + [@component])
+pub spec fn Maintenance.is_true_of(self, situation: Situation, open: OpenWindows) -> Bool {
+  during = situation.estate.with_out(situation.statuses, open.components.keys() + [@component])
   (every shown in @services {
-    now.has_health(shown.name, shown.health_now)
-      and now.estate.has_health(during, shown.name, shown.health_during)
+    situation.has_health(shown.name, shown.health_now)
+      and situation.estate.has_health(during, shown.name, shown.health_during)
   })
     and @windows == open.names
     and @is_safe == (every shown in @services { shown.health_during is :healthy })
-    and every name, part in now.estate.parts {
+    and every name, part in situation.estate.parts {
       if part.kind is :service {
-        now.estate.is_unaffected(now.statuses, name, @component)
+        situation.estate.is_unaffected(situation.statuses, name, @component)
           or any shown in @services { shown.name == name }
       }
     }
 }
 
-pub fn maintenance(now: Situation, open: OpenWindows, name: Name) -> Maintenance {
-  claim if succeeds { result.component == name and result.is_true_of(now, open) }
+pub fn maintenance(situation: Situation, open: OpenWindows, name: Name) -> Maintenance {
+  claim if succeeds {
+    result.component == name and result.is_true_of(situation, open)
+  }
 
   // What's called safe never costs a service its health, even one that isn't listed.
   claim if succeeds and result.is_safe {
-    every service, part in now.estate.parts {
-      if part.kind is :service and now.estate.surely_works(now.statuses, service) {
-        now.estate.surely_works(now.statuses_without(name), service)
+    every service, part in situation.estate.parts {
+      if part.kind is :service and situation.estate.surely_works(situation.statuses, service) {
+        situation.estate.surely_works(situation.statuses_without(name), service)
       }
     }
   }
 
   // Nor does it cost one the health that the open windows would leave it.
-  spec planned = now.estate.with_out(now.statuses, open.components.keys())
-  spec both = now.estate.with_out(now.statuses, open.components.keys() + [name])
+  spec planned = situation.estate.with_out(situation.statuses, open.components.keys())
+  spec both = situation.estate.with_out(situation.statuses, open.components.keys() + [name])
   claim if succeeds and result.is_safe {
-    every service, part in now.estate.parts {
-      if part.kind is :service and now.estate.surely_works(planned, service) {
-        now.estate.surely_works(both, service)
+    every service, part in situation.estate.parts {
+      if part.kind is :service and situation.estate.surely_works(planned, service) {
+        situation.estate.surely_works(both, service)
       }
     }
   }
@@ -280,19 +290,19 @@ pub fn maintenance(now: Situation, open: OpenWindows, name: Name) -> Maintenance
   // No service looks healthier than it would with no windows.
   claim if succeeds {
     every shown in result.services {
-      alone = now.statuses_without(name)
-      (if shown.health_during is :healthy { now.estate.surely_works(alone, shown.name) })
-        and (if now.estate.surely_fails(alone, shown.name) { shown.health_during is :down })
+      alone = situation.statuses_without(name)
+      (if shown.health_during is :healthy { situation.estate.surely_works(alone, shown.name) })
+        and (if situation.estate.surely_fails(alone, shown.name) { shown.health_during is :down })
     }
   }
 
-  _ = find(now, name)
-  during = now.without_all(open.components.keys() + [name])
-  proof one_more_out(now, open.components.keys(), name)
-  services = now.services_above(name).map(service => {
+  _ = find(situation, name)
+  during = situation.without_all(open.components.keys() + [name])
+  proof one_more_out(situation, open.components.keys(), name)
+  services = situation.services_above(name).map(service => {
     Effect {
       name: service,
-      health_now: now.health_of(service),
+      health_now: situation.health_of(service),
       health_during: during.health_of(service),
     }
   })
@@ -305,13 +315,13 @@ pub fn maintenance(now: Situation, open: OpenWindows, name: Name) -> Maintenance
   }
 }
 
-proof fn one_more_out(now: Situation, out: [Name], name: Name) {
-  require now.estate.parts.has(name)
+proof fn one_more_out(situation: Situation, out: [Name], name: Name) {
+  require situation.estate.parts.has(name)
 
-  spec whole = now.estate
-  spec alone = now.statuses_without(name)
-  spec planned = whole.with_out(now.statuses, out)
-  spec both = whole.with_out(now.statuses, out + [name])
+  spec whole = situation.estate
+  spec alone = situation.statuses_without(name)
+  spec planned = whole.with_out(situation.statuses, out)
+  spec both = whole.with_out(situation.statuses, out + [name])
   claim every other, _ in whole.parts {
     if whole.is_independent(other, name) {
       whole.surely_works(both, other) == whole.surely_works(planned, other)
@@ -330,9 +340,9 @@ proof fn one_more_out(now: Situation, out: [Name], name: Name) {
 }
 
 // Fails with 404 if there's no such component.
-pub fn without(now: Situation, name: Name) -> Situation {
-  _ = find(now, name)
-  now.without(name)
+pub fn without(situation: Situation, name: Name) -> Situation {
+  _ = find(situation, name)
+  situation.without(name)
 }
 
 pub data Dependent { name: Name, health: Health, is_cause: Bool }
@@ -349,27 +359,32 @@ pub data MachineView {
 
 pub MachineView is Json { writes_null = true }
 
-pub spec fn MachineView.is_true_of(self, now: Situation, open: OpenWindows) -> Bool {
-  now.has_status(@name, @state)
+pub spec fn MachineView.is_true_of(self, situation: Situation, open: OpenWindows) -> Bool {
+  situation.has_status(@name, @state)
     and @in_maintenance == open.components.has(@name)
-    and every shown in @services { now.has_health(shown.name, shown.health) }
+    and every shown in @services { situation.has_health(shown.name, shown.health) }
 }
 
-pub fn machine(now: Situation, open: OpenWindows, name: Name, last_report: Report?) -> MachineView {
-  claim if succeeds { result.name == name and result.is_true_of(now, open) }
+pub fn machine(
+  situation: Situation,
+  open: OpenWindows,
+  name: Name,
+  last_report: Report?,
+) -> MachineView {
+  claim if succeeds { result.name == name and result.is_true_of(situation, open) }
 
-  if find(now, name).kind is not :machine { fail error.not_found() }
-  state = now.status_of(name)
-  above = now.services_above(name)
+  if find(situation, name).kind is not :machine { fail error.not_found() }
+  state = situation.status_of(name)
+  above = situation.services_above(name)
   is_blamed = if state is :up {
     Map<Name, Bool>()
   } else {
-    now.summarize_causes(above, causes => causes.has(name))
+    situation.summarize_causes(above, causes => causes.has(name))
   }
 
   services = above.map(service => {
     is_cause = state is not :up and is_blamed[service]
-    Dependent { name: service, health: now.health_of(service), is_cause }
+    Dependent { name: service, health: situation.health_of(service), is_cause }
   })
 
   MachineView {

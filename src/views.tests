@@ -38,9 +38,9 @@ fn World.dependents(self, name: Name, health: fn(Name) -> Health) -> List<Name> 
   [Health.down, :unknown, :healthy].flat_map(wanted => above.filter(it => health(it) == wanted))
 }
 
-fn expect_components(world: World, now: Situation, open: OpenWindows) {
+fn expect_components(world: World, situation: Situation, open: OpenWindows) {
   for name in hosts + pools + services {
-    shown = component(now, open, name)
+    shown = component(situation, open, name)
     expect shown == component(world.observe(world.as_model().beneath(name)), open, name)
     expect shown.health == world.health(name)
     expect shown.conditions == world.conditions(name)
@@ -61,8 +61,8 @@ fn expect_components(world: World, now: Situation, open: OpenWindows) {
   }
 }
 
-fn expect_services(world: World, now: Situation, open: OpenWindows) {
-  listed = overview(now, open).services
+fn expect_services(world: World, situation: Situation, open: OpenWindows) {
+  listed = overview(situation, open).services
   expect listed.map(it => it.name) == services.sorted_by(name => Int(world.health(name)))
   for shown in listed {
     expect shown.health == world.health(shown.name)
@@ -70,11 +70,11 @@ fn expect_services(world: World, now: Situation, open: OpenWindows) {
   }
 }
 
-fn expect_machines(world: World, now: Situation, open: OpenWindows) {
+fn expect_machines(world: World, situation: Situation, open: OpenWindows) {
   healths = Map.of(services, name => (name, world.health(name)))
   causes = Map.of(services, name => (name, world.causes(name)))
   for host in hosts {
-    shown = machine(now, open, host, none)
+    shown = machine(situation, open, host, none)
     expect shown.state == world.statuses[host]
     expect shown.matters == services.any(name => causes[name].has(host))
     expect shown.services == world.dependents(host, name => healths[name]).map(name => {
@@ -84,10 +84,10 @@ fn expect_machines(world: World, now: Situation, open: OpenWindows) {
 }
 
 // The pages have to add up to the whole list.
-fn expect_single_points(world: World, now: Situation, limit: Int) {
+fn expect_single_points(world: World, situation: Situation, limit: Int) {
   var listed = List<SinglePoint>(), after: Text? = ""
   while after is some(last) {
-    page = single_points(now, last, limit)
+    page = single_points(situation, last, limit)
     expect page.single_points.size <= limit
     listed += page.single_points
     after = copy page.next
@@ -103,10 +103,10 @@ fn expect_single_points(world: World, now: Situation, limit: Int) {
   expect listed == points.filter(it => it.takes_down.size + it.may_take_down.size > 0)
 }
 
-fn expect_maintenance(world: World, now: Situation) {
+fn expect_maintenance(world: World, situation: Situation) {
   healths = Map.of(services, name => (name, world.health(name)))
   for name in hosts + pools + services {
-    shown = maintenance(now, OpenWindows {}, name)
+    shown = maintenance(situation, OpenWindows {}, name)
     during = Map.of(services, service => (service, world.health(service, [name])))
     effects = world.dependents(name, service => during[service]).map(service => {
       Effect { name: service, health_now: healths[service], health_during: during[service] }
@@ -123,9 +123,9 @@ fn expect_maintenance(world: World, now: Situation) {
   }
 }
 
-fn expect_maintenance_with_windows(world: World, now: Situation, open: OpenWindows) {
+fn expect_maintenance_with_windows(world: World, situation: Situation, open: OpenWindows) {
   for name in hosts + pools + services {
-    shown = maintenance(now, open, name)
+    shown = maintenance(situation, open, name)
     during = Map.of(services, it => (it, world.health(it, open.components.keys() + [name])))
     effects = world.dependents(name, service => during[service]).map(service => {
       Effect { name: service, health_now: world.health(service), health_during: during[service] }
@@ -133,17 +133,17 @@ fn expect_maintenance_with_windows(world: World, now: Situation, open: OpenWindo
 
     expect shown.services == effects and shown.windows == open.names
     expect shown.is_safe == effects.all(effect => effect.health_during is :healthy)
-    if shown.is_safe { expect maintenance(now, OpenWindows {}, name).is_safe }
+    if shown.is_safe { expect maintenance(situation, OpenWindows {}, name).is_safe }
   }
 }
 
 // Every view has to give the same causes, in the right order, whatever order the model is in.
-fn expect_causes(world: World, now: Situation, open: OpenWindows, edit rng: Rng) {
+fn expect_causes(world: World, situation: Situation, open: OpenWindows, edit rng: Rng) {
   var definitions = world.as_model(), entries = definitions.components.entry_list()
   rng.shuffle(edit entries)
   definitions.components = Map.of(entries, entry => (entry.key, entry.value))
 
-  for summary in overview(now, open).services {
+  for summary in overview(situation, open).services {
     name = summary.name
     shown = component(world.observe(definitions.beneath(name)), open, name)
     blamed = shown.causes.map(cause => cause.machine)
@@ -157,7 +157,7 @@ fn expect_causes(world: World, now: Situation, open: OpenWindows, edit rng: Rng)
     expect summary.causes == shown.causes.first_items(20) and summary.cause_count == blamed.size
     expect shown.other_failures.all(other => not blamed.has(other.machine))
     for host in world.machines {
-      dependent = machine(now, open, host, none).services.first_where(it => it.name == name)
+      dependent = machine(situation, open, host, none).services.first_where(it => it.name == name)
       expect (dependent?.is_cause else false) == blamed.has(host)
     }
   }
@@ -167,16 +167,16 @@ fn expect_causes(world: World, now: Situation, open: OpenWindows, edit rng: Rng)
 fn compare(seed: u64) -> Health {
   var rng = random.new(seed)
   world = draw_world(edit rng, hosts, [:up, :up, :down, :unknown])
-  now = world.observe(world.as_model())
+  situation = world.observe(world.as_model())
   open = open_windows(draw_schedule(edit rng), minute(0))
-  expect_components(world, now, open)
-  expect_services(world, now, open)
-  expect_machines(world, now, open)
-  expect_single_points(world, now, limit: rng.between(1, 6))
-  expect_maintenance(world, now)
-  expect_causes(world, now, open, edit rng)
-  expect_maintenance_with_windows(world, now, open)
-  now.health_of("x")
+  expect_components(world, situation, open)
+  expect_services(world, situation, open)
+  expect_machines(world, situation, open)
+  expect_single_points(world, situation, limit: rng.between(1, 6))
+  expect_maintenance(world, situation)
+  expect_causes(world, situation, open, edit rng)
+  expect_maintenance_with_windows(world, situation, open)
+  situation.health_of("x")
 }
 
 test "every view agrees with the plain version" (seed: u64) {
@@ -188,9 +188,9 @@ test "the single points during maintenance agree with the plain version" (seed: 
   set_time_limit(120s)
   var rng = random.new(seed)
   world = draw_world(edit rng, hosts, [:up, :up, :up, :up, :down, :unknown])
-  now = world.observe(world.as_model())
+  situation = world.observe(world.as_model())
   for name in hosts + pools + services {
-    expect_single_points(world.without(name), without(now, name), limit: 100)
+    expect_single_points(world.without(name), without(situation, name), limit: 100)
   }
 }
 

@@ -250,8 +250,8 @@ spec fn Forecast.has_loss(
   moment: Moment,
   service: Name,
 ) -> Bool {
-  is_considered(@now.estate, @schedule, @from, name, moment, service)
-    and is_lost(@now.estate, statuses, @schedule, moment, service)
+  is_considered(@situation.estate, @schedule, @from, name, moment, service)
+    and is_lost(@situation.estate, statuses, @schedule, moment, service)
 }
 
 spec fn are_each_ones_losses(
@@ -280,7 +280,7 @@ spec fn are_dependents(
 }
 
 proof fn losses_are_conflicts(ahead: Forecast, name: Name) {
-  spec whole = ahead.now.estate
+  spec whole = ahead.situation.estate
   claim every moment: Moment, service: Name {
     ahead.has_loss(all_up(whole), name, moment, service)
       == is_conflict(whole, ahead.schedule, ahead.from, name, moment, service)
@@ -292,7 +292,7 @@ proof fn losses_are_conflicts(ahead: Forecast, name: Name) {
 spec fn Forecast.has_dependent(self, name: Name, is_among: [Bool]) -> Bool {
   opaque
   any i, service in @services {
-    is_among.get(i) == true and depends_on_window(@now.estate, @schedule, name, service)
+    is_among.get(i) == true and depends_on_window(@situation.estate, @schedule, name, service)
   }
 }
 
@@ -304,7 +304,7 @@ proof fn picked_dependents(ahead: Forecast, is_among: [Bool], picked: [Name]) {
 
   claim every name: Name {
     ahead.has_dependent(name, is_among) == any service in picked {
-      depends_on_window(ahead.now.estate, ahead.schedule, name, service)
+      depends_on_window(ahead.situation.estate, ahead.schedule, name, service)
     }
   }
 }

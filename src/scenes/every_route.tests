@@ -52,11 +52,12 @@ fn send_random_report(
 // the whole model, and the right states and windows.
 fn expect_every_route(world: World, schedule: Schedule, asked: Name) {
   open = plain_windows.open_windows(schedule, minute(0))
-  now = situation.observe(estate.compile(world.as_model()), name => world.statuses[name])
-  expect operator().get("/services").body == json.encode(views.overview(now, open))
-  expect operator().get("/single-points").body == json.encode(views.single_points(now, "", 100))
+  situation = situation.observe(estate.compile(world.as_model()), name => world.statuses[name])
+  expect operator().get("/services").body == json.encode(views.overview(situation, open))
+  expect operator().get("/single-points").body
+    == json.encode(views.single_points(situation, "", 100))
   expect operator().get("/single-points?without={asked}").body
-    == json.encode(views.single_points(now.without(asked), "", 100))
+    == json.encode(views.single_points(situation.without(asked), "", 100))
   for (query, shown) in [("", world), ("&without={asked}", world.without(asked))] {
     down = plain.services.filter(name => shown.health(name) is :down)
     for after in ["", hosts[2][..], "z"] {
@@ -65,17 +66,17 @@ fn expect_every_route(world: World, schedule: Schedule, asked: Name) {
     }
   }
 
-  expect maintenance(asked).body == json.encode(views.maintenance(now, open, asked))
+  expect maintenance(asked).body == json.encode(views.maintenance(situation, open, asked))
   for name in plain.services + [asked] {
     shown = operator().get("/components/{name}")
     expect shown.text_at("health") == world.health(name).name
-    expect shown.body == json.encode(views.component(now, open, name))
+    expect shown.body == json.encode(views.component(situation, open, name))
   }
 
   for host in hosts {
     shown = json.decode<views.MachineView>(operator().get("/machines/{host}").body)
     expect shown.state == world.statuses[host]
-    expect shown == views.machine(now, open, host, shown.last_report)
+    expect shown == views.machine(situation, open, host, shown.last_report)
   }
 }
 

@@ -97,8 +97,13 @@ fn draw_parameter(edit rng: random.Rng) -> Parameter {
 
 fn single_points_when_all_up(query: [Parameter]) -> views.SinglePoints {
   asked = Map.of(query, it => (it.name, it.value))
-  now = situation.observe(estate.compile(json.decode<Model>(bank)), _ => :up)
-  during = if asked.get("without") is some(name) { now.without(Name(name)) } else { now }
+  situation = situation.observe(estate.compile(json.decode<Model>(bank)), _ => :up)
+  during = if asked.get("without") is some(name) {
+    situation.without(Name(name))
+  } else {
+    situation
+  }
+
   views.single_points(during, asked.get("after") else "", asked.get("limit")?.to_int() else 100)
 }
 
