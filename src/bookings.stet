@@ -55,11 +55,11 @@ spec fn WindowView.outlook(self) -> Outlook { Outlook { conflicts: @conflicts, a
 data Listing is Json { windows: List<WindowView> }
 
 // Whether it has every window and nothing else, each with exactly its conflicts and risks.
-spec fn Listing.is_true_of(self, situation: Situation, schedule: Schedule, time: Moment) -> Bool {
+spec fn Listing.is_true_of(self, situation: Situation, schedule: Schedule, now: Moment) -> Bool {
   opaque
   (every shown in @windows {
     schedule.get(shown.name)?.value == shown.window()
-      and shown.outlook().is_true_of(situation, schedule, time, shown.name)
+      and shown.outlook().is_true_of(situation, schedule, now, shown.name)
   })
     and every name, _ in schedule {
       any shown in @windows { shown.name == name }
@@ -81,14 +81,14 @@ fn list_windows(_: Viewer, request: Request) -> Listing {
   look(
     request,
     :everything,
-    (situation, saved, time) => listing(situation, saved.schedule(time), time),
+    (situation, saved, now) => listing(situation, saved.schedule(now), now),
   )
 }
 
-fn listing(situation: Situation, schedule: Schedule, time: Moment) -> Listing {
-  claim result.is_true_of(situation, schedule, time)
+fn listing(situation: Situation, schedule: Schedule, now: Moment) -> Listing {
+  claim result.is_true_of(situation, schedule, now)
 
-  ahead = Forecast(situation, schedule, time)
+  ahead = Forecast(situation, schedule, now)
   var shown = schedule.map((name, window) => show(name, window.value, ahead.outlook(name)))
   shown.sort_by(it => (it.starts_at, it.name[..]))
   Listing { windows: shown }

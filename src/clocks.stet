@@ -1,4 +1,5 @@
-// The server's two clocks.
+// The server's two clocks. Throughout the program, `time` is a Time, with both their readings, and
+// `now` is a Moment, with just the wall clock's.
 import server/saved_state { Tx }
 
 // The wall clock can be set back, and the steady one stops while the machine sleeps, so a report

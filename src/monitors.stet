@@ -35,13 +35,13 @@ fn post_reports(monitor: Monitor, request: Request, body: http.Body) -> Response
     }
 
     // Without rounding, a `down` that's dated in the same millisecond would look late.
-    now = Time.of_change(tx).in_whole_milliseconds()
+    time = Time.of_change(tx).in_whole_milliseconds()
     var ignored = List<Ignored>()
     for entry in entries {
       match entry {
         :invalid(machine, message) =>
           ignored.push(Ignored { machine, reason: :invalid, message: some(message) })
-        :valid(new) => if state.record(new, now) is some(reason) {
+        :valid(new) => if state.record(new, time) is some(reason) {
           ignored.push(Ignored { machine: new.machine, reason })
         }
       }

@@ -38,7 +38,7 @@ fn list_services(_: Viewer, request: Request) -> views.Overview {
   look(
     request,
     :everything,
-    (situation, saved, time) => views.overview(situation, saved.open_windows(time)),
+    (situation, saved, now) => views.overview(situation, saved.open_windows(now)),
   )
 }
 
@@ -52,8 +52,8 @@ fn show_component(_: Viewer, request: Request, name: Name) -> views.ComponentVie
     }
   }
 
-  look(request, :beneath(name), (situation, saved, time) => {
-    views.component(situation, saved.open_windows(time), name)
+  look(request, :beneath(name), (situation, saved, now) => {
+    views.component(situation, saved.open_windows(now), name)
   })
 }
 
@@ -69,8 +69,8 @@ fn show_maintenance(_: Viewer, request: Request, name: Name) -> views.Maintenanc
     }
   }
 
-  look(request, :everything, (situation, saved, time) => {
-    views.maintenance(situation, saved.open_windows(time), name)
+  look(request, :everything, (situation, saved, now) => {
+    views.maintenance(situation, saved.open_windows(now), name)
   })
 }
 
@@ -86,8 +86,8 @@ fn show_machine(_: Viewer, request: Request, name: Name) -> views.MachineView {
     }
   }
 
-  look(request, :everything, (situation, saved, time) => {
-    views.machine(situation, saved.open_windows(time), name, saved.reports.get(name))
+  look(request, :everything, (situation, saved, now) => {
+    views.machine(situation, saved.open_windows(now), name, saved.reports.get(name))
   })
 }
 

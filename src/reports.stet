@@ -48,8 +48,8 @@ pub fn receive(
 }
 
 // When a report expires by the steady clock.
-pub fn deadline(report: Report, now: Time) -> MonotonicTime {
-  now.steady + (report.expires_at - now.wall)
+pub fn deadline(report: Report, time: Time) -> MonotonicTime {
+  time.steady + (report.expires_at - time.wall)
 }
 
 // A report is still believed if the wall clock is set back to this long before it arrived.
@@ -57,10 +57,10 @@ const max_step_back = 60s
 
 // If the wall clock is further behind than that, newer reports may be being ignored as from the
 // future, so this one isn't believed.
-pub fn status_at(report: Report?, steady_expiry: MonotonicTime?, now: Time) -> Status {
+pub fn status_at(report: Report?, steady_expiry: MonotonicTime?, time: Time) -> Status {
   (some(latest), some(expiry)) = (report, steady_expiry) else return :unknown
-  if now.steady >= expiry or now.wall >= latest.expires_at { return :unknown }
-  if latest.received_at > now.wall + max_step_back { return :unknown }
+  if time.steady >= expiry or time.wall >= latest.expires_at { return :unknown }
+  if latest.received_at > time.wall + max_step_back { return :unknown }
   match latest.state {
     :up => :up
     :down => :down

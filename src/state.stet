@@ -172,17 +172,17 @@ pub spec fn State.has_booked(
   name: Name,
   window: Window,
   situation: Situation,
-  time: Moment,
+  now: Moment,
   outlook: Outlook,
 ) -> Bool {
   opaque
   any before: Schedule, after: Schedule {
-    earlier.has_schedule(time, before)
-      and @has_schedule(time, after)
+    earlier.has_schedule(now, before)
+      and @has_schedule(now, after)
       and is_added(before, after, name)
       and after.get(name)?.value == window
-      and outlook.is_true_of(situation, after, time, name)
-      and adds_no_outage(situation.estate, before, after, time)
+      and outlook.is_true_of(situation, after, now, name)
+      and adds_no_outage(situation.estate, before, after, now)
   }
 }
 
@@ -191,29 +191,29 @@ pub fn State.book(
   name: Name,
   window: Window,
   situation: Situation,
-  time: Moment,
+  now: Moment,
 ) -> Outlook fails Refusal {
   proved require @has_model(Model {
     types: situation.estate.model.types,
     components: situation.estate.model.components,
   })
 
-  claim if succeeds { @has_booked(old self, name, window, situation, time, result) }
+  claim if succeeds { @has_booked(old self, name, window, situation, now, result) }
   claim if fails { identical(self, old self) }
 
-  @check_window(window, time)
-  var schedule = @schedule(time)
+  @check_window(window, now)
+  var schedule = @schedule(now)
   spec others = schedule
   if schedule.has(name) { fail Refusal.name_taken }
   if schedule.size >= max_windows { fail Refusal.too_many_windows }
 
   row = Frozen.of(window)
   schedule[name] = row
-  ahead = Forecast(situation, schedule, time)
+  ahead = Forecast(situation, schedule, now)
   if ahead.first_conflict(name) is some(conflict) { fail Refusal.conflict(conflict) }
-  proof conflicts.no_conflict_no_new_outage(situation.estate, others, ahead.schedule, time, name)
+  proof conflicts.no_conflict_no_new_outage(situation.estate, others, ahead.schedule, now, name)
 
-  @remove_ended_windows(time)
+  @remove_ended_windows(now)
   @windows.insert(name, row)
   ahead.outlook(name)
 }
@@ -226,18 +226,18 @@ pub spec fn State.has_changed_end(
   name: Name,
   window: Window,
   situation: Situation,
-  time: Moment,
+  now: Moment,
   outlook: Outlook,
 ) -> Bool {
   opaque
   any before: Schedule, after: Schedule {
-    earlier.has_schedule(time, before)
-      and @has_schedule(time, after)
+    earlier.has_schedule(now, before)
+      and @has_schedule(now, after)
       and has_new_end(before, after, name, window.ends_at)
       and after.get(name)?.value == window
-      and outlook.is_true_of(situation, after, time, name)
+      and outlook.is_true_of(situation, after, now, name)
       and (window.ends_at <= before[name].ends_at
-        or adds_no_outage(situation.estate, before, after, time))
+        or adds_no_outage(situation.estate, before, after, now))
   }
 }
 
@@ -247,7 +247,7 @@ pub fn State.change_end(
   name: Name,
   ends_at: Moment,
   situation: Situation,
-  time: Moment,
+  now: Moment,
 ) -> (Window, Outlook)? fails Refusal {
   proved require @has_model(Model {
     types: situation.estate.model.types,
@@ -255,29 +255,29 @@ pub fn State.change_end(
   })
 
   claim if succeeds and result is some((window, outlook)) {
-    window.ends_at == ends_at and @has_changed_end(old self, name, window, situation, time, outlook)
+    window.ends_at == ends_at and @has_changed_end(old self, name, window, situation, now, outlook)
   }
 
   claim if fails or result is none { identical(self, old self) }
   claim if (old @windows).row(name)?.ends_at == ends_at { identical(self, old self) }
   claim if fails Refusal.conflict(first) {
     any before: Schedule, after: Schedule {
-      @has_schedule(time, before)
+      @has_schedule(now, before)
         and has_new_end(before, after, name, ends_at)
         and is_extended(before, after, name)
         and first.is_first_added(situation.estate, before, after, name)
     }
   }
 
-  before = @schedule(time)
+  before = @schedule(now)
   booked = try before.get(name)
   window = Window { ..booked.value, ends_at }
-  check_end(window, time)
+  check_end(window, now)
 
   row = Frozen.of(window)
   var schedule = copy before
   schedule[name] = row
-  ahead = Forecast(situation, schedule, time)
+  ahead = Forecast(situation, schedule, now)
 
   // A later end books more time, so it mustn't add an outage. An earlier one is like a
   // cancellation.
@@ -288,7 +288,7 @@ pub fn State.change_end(
 
   if ends_at != booked.ends_at { @windows.put(name, row) }
   prove has_new_end(before, ahead.schedule, name, ends_at)
-  prove ends_at <= booked.ends_at or adds_no_outage(situation.estate, before, ahead.schedule, time)
+  prove ends_at <= booked.ends_at or adds_no_outage(situation.estate, before, ahead.schedule, now)
   (window, ahead.outlook(name))
 }
 

@@ -184,10 +184,10 @@ fn saved_report(machine: Str) -> (Observation, Int, Int)? {
 test "invalid entries make no difference to the others in their batch" (seed: u64) {
   with_bank(() => {
     var rng = random.new(seed)
-    for now in ["09:01:00", "09:01:10", "09:01:20"] {
+    for time_of_day in ["09:01:00", "09:01:10", "09:01:20"] {
       // The two batches arrive a few milliseconds apart, and no date may fall between them.
-      wait_until("{now}.500")
-      entries = List.filled_by(rng.below(12), _ => draw_entry(edit rng, at(now)))
+      wait_until("{time_of_day}.500")
+      entries = List.filled_by(rng.below(12), _ => draw_entry(edit rng, at(time_of_day)))
       whole = entries.map(it => it.sent.replace("HOST", "web"))
       valid = entries.filter(it => it.machine is none).map(it => it.sent.replace("HOST", "db"))
       receipt = post_entries(whole)

@@ -27,14 +27,14 @@ fn send_random_report(
   edit rng: random.Rng,
   edit kept: Map<Name, PlainReport>,
   began: Moment,
-  now: Int,
+  elapsed: Int,
 ) {
   host = hosts[rng.below(hosts.size)]
   state: Observation = if rng.chance(0.7) { :up } else { :down }
   ttl_seconds = 30 + 60 * rng.below(5)
   is_stamped = rng.chance(0.5)
-  arrived = now + 1
-  date = if is_stamped { now + [-120, -60, 0, 40, 50][rng.below(5)] } else { arrived }
+  arrived = elapsed + 1
+  date = if is_stamped { elapsed + [-120, -60, 0, 40, 50][rng.below(5)] } else { arrived }
   observed_at = if is_stamped { began + Duration.from_seconds(date) } else { none }
   is_late = is_stamped
     and kept.get(host) is some(saved)
@@ -155,18 +155,18 @@ test "every route follows the reports, through edits, restarts and the passing o
 ) {
   set_time_limit(120s)
   with_server(() => {
-    var rng = random.new(seed), kept = Map<Name, PlainReport>(), schedule = Schedule(), now = 0
+    var rng = random.new(seed), kept = Map<Name, PlainReport>(), schedule = Schedule(), elapsed = 0
     began = Clock.now()
     wait(1s)
     var world = save_random_model(edit rng)
     for _ in 0..6 {
-      for _ in 0..rng.below(8) { send_random_report(edit rng, edit kept, began, now) }
+      for _ in 0..rng.below(8) { send_random_report(edit rng, edit kept, began, elapsed) }
       for _ in 0..rng.below(4) {
-        book_or_cancel(edit rng, world, edit schedule, began + Duration.from_seconds(now))
+        book_or_cancel(edit rng, world, edit schedule, began + Duration.from_seconds(elapsed))
       }
 
       for _ in 0..rng.below(3) {
-        change_random_end(edit rng, world, edit schedule, began + Duration.from_seconds(now))
+        change_random_end(edit rng, world, edit schedule, began + Duration.from_seconds(elapsed))
       }
 
       match rng.below(5) {
@@ -175,14 +175,14 @@ test "every route follows the reports, through edits, restarts and the passing o
         else => {
           minutes = rng.between(1, 2)
           wait(1m * minutes)
-          now += 60 * minutes
+          elapsed += 60 * minutes
           schedule = plain_windows.after(schedule, 1m * minutes)
         }
       }
 
       for host in hosts {
         world.statuses[host] = match kept.get(host) {
-          some(it) if now < it.expires => if it.state is :up { :up } else { :down }
+          some(it) if elapsed < it.expires => if it.state is :up { :up } else { :down }
           else => :unknown
         }
       }

@@ -84,8 +84,12 @@ test "after the clock is put right, a down replaces an undated report from when 
 test "after the clock is put right, a dated report lasts for its time to live" {
   after_clock_is_put_right(is_dated: true, () => {
     expect report_switch("down", at("09:00:01"), ttl_seconds: 30) == "accepted"
-    for (moment, state) in [("09:00:02", "down"), ("09:00:30", "down"), ("09:00:32", "unknown")] {
-      wait_until(moment)
+    for (time_of_day, state) in [
+      ("09:00:02", "down"),
+      ("09:00:30", "down"),
+      ("09:00:32", "unknown"),
+    ] {
+      wait_until(time_of_day)
       expect operator().get("/machines/switch").text_at("state") == state
       expect overview() == "payments {state}"
     }
@@ -127,7 +131,7 @@ test "a report that arrived while the clock was fast doesn't come back hours lat
 // Times are seconds that have really passed. A report expires between two steps.
 test "whatever the clock does, a report is believed only for its time to live" (seed: u64) {
   with_bank(() => {
-    var rng = random.new(seed), now = 0, expires = 0, sent = "unknown"
+    var rng = random.new(seed), elapsed = 0, expires = 0, sent = "unknown"
 
     // How far the clock has been moved since the last report, in either direction.
     var moved = 0
@@ -137,7 +141,7 @@ test "whatever the clock does, a report is believed only for its time to live" (
           ttl_seconds = 5 + 10 * rng.below(30)
           sent = if rng.chance(0.5) { "up" } else { "down" }
           expect report(["switch"], sent, ttl_seconds).int_at("accepted") == 1
-          expires = now + ttl_seconds
+          expires = elapsed + ttl_seconds
           moved = 0
         }
         1 => {
@@ -148,12 +152,12 @@ test "whatever the clock does, a report is believed only for its time to live" (
         else => {
           seconds = [10, 30, 120, 600][rng.below(4)]
           wait(Duration.from_seconds(seconds))
-          now += seconds
+          elapsed += seconds
         }
       }
 
       shown = operator().get("/machines/switch").text_at("state")
-      if now > expires {
+      if elapsed > expires {
         expect shown == "unknown"
       } else {
         expect shown == sent or (moved > 0 and shown == "unknown")

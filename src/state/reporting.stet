@@ -9,14 +9,14 @@ const max_clock_skew = 60s
 // is only late if it's also dated before the saved one arrived. For an `up` to replace a later
 // `down`, the clock has to be over a minute before that.
 spec fn State.is_acceptable(self, new: NewReport, now: Moment) -> Bool {
-  time = new.observed_at else return @is_machine(new.machine)
+  date = new.observed_at else return @is_machine(new.machine)
   saved = @reports.row(new.machine)
   limit = if new.state is :up and saved?.state == :down { now + 60s } else { now }
   is_late = saved is some(it)
-    and time < it.observed_at
+    and date < it.observed_at
     and (it.observed_at <= limit or it.received_at <= limit)
-    and (new.state is :up or time < it.received_at)
-  @is_machine(new.machine) and time <= now + 60s and not is_late
+    and (new.state is :up or date < it.received_at)
+  @is_machine(new.machine) and date <= now + 60s and not is_late
 }
 
 // It lasts for its time to live, from its own date or its arrival, whichever is earlier. The
@@ -36,21 +36,21 @@ spec fn is_saved_as(new: NewReport, now: Moment, before: Report?, saved: Report)
 }
 
 // Saves the report, or returns why it didn't.
-pub fn State.record(edit self, new: NewReport, now: Time) -> Reason? {
+pub fn State.record(edit self, new: NewReport, time: Time) -> Reason? {
   claim @reports.differs_only_at(old @reports, new.machine)
   claim @deadlines.differs_only_at(old @deadlines, new.machine)
-  claim (result is none) == (old self).is_acceptable(new, now.wall)
+  claim (result is none) == (old self).is_acceptable(new, time.wall)
   claim if result is not none { identical(self, old self) }
   claim if result is none {
     @reports.row(new.machine) is some(saved)
-      and is_saved_as(new, now.wall, (old @reports).row(new.machine), saved)
-      and @deadlines.row(new.machine) == now.steady + (saved.expires_at - now.wall)
+      and is_saved_as(new, time.wall, (old @reports).row(new.machine), saved)
+      and @deadlines.row(new.machine) == time.steady + (saved.expires_at - time.wall)
   }
 
   // Whatever the wall clock says, then or later, it doesn't outlast its time to live.
   claim if result is none {
     @deadlines.row(new.machine) is some(deadline)
-      and deadline <= now.steady + Duration.from_seconds(new.ttl_seconds)
+      and deadline <= time.steady + Duration.from_seconds(new.ttl_seconds)
   }
 
   // Whatever date the saved report has, it can't hide a failure that was seen after it arrived.
@@ -61,13 +61,13 @@ pub fn State.record(edit self, new: NewReport, now: Time) -> Reason? {
 
   // Wherever the clock has been set, a failure that's shown isn't hidden by an older `up`.
   claim if new.state is :up and new.observed_at is some(date) and before is some(saved) {
-    shown = reports.status_at(before, (old @deadlines).row(new.machine), now)
+    shown = reports.status_at(before, (old @deadlines).row(new.machine), time)
     if shown is :down and date < saved.observed_at { result is not none }
   }
 
   // Unless the clock is set back, no report makes room for an `up` that would have been ignored.
   claim every up: NewReport, later: Moment {
-    if up.state is :up and before is some(saved) and saved.received_at <= now.wall <= later {
+    if up.state is :up and before is some(saved) and saved.received_at <= time.wall <= later {
       if @is_acceptable(up, later) { (old self).is_acceptable(up, later) }
     }
   }
@@ -75,30 +75,31 @@ pub fn State.record(edit self, new: NewReport, now: Time) -> Reason? {
   if not @is_machine(new.machine) { return :no_such_machine }
   saved = @reports.get(new.machine)
   if new.observed_at is some(date) {
-    if date > now.wall + max_clock_skew { return :from_the_future }
-    if saved is some(it) and not reports.may_replace(it, new.state, date, now.wall) {
+    if date > time.wall + max_clock_skew { return :from_the_future }
+    if saved is some(it) and not reports.may_replace(it, new.state, date, time.wall) {
       return :superseded
     }
   }
 
   time_to_live = Duration.from_seconds(new.ttl_seconds)
-  report = reports.receive(saved, new.state, new.observed_at else now.wall, time_to_live, now.wall)
+  report =
+    reports.receive(saved, new.state, new.observed_at else time.wall, time_to_live, time.wall)
   @reports.put(new.machine, report)
-  @deadlines.put(new.machine, reports.deadline(report, now))
+  @deadlines.put(new.machine, reports.deadline(report, time))
   none
 }
 
 // At the start, only the wall clock can say how long each saved report has left. If it's been set
 // back to before one arrived, nothing can, so that gets no deadline and is never believed.
-pub fn State.resume_reports(edit self, now: Time) {
+pub fn State.resume_reports(edit self, time: Time) {
   claim every name: Text {
     @deadlines.row(name) == (old @deadlines).row(name)
       or (@reports.row(name) is some(report)
-        and report.received_at <= now.wall
-        and @deadlines.row(name) == now.steady + (report.expires_at - now.wall))
+        and report.received_at <= time.wall
+        and @deadlines.row(name) == time.steady + (report.expires_at - time.wall))
   }
 
   for (name, report) in @reports.all().to_list() {
-    if report.received_at <= now.wall { @deadlines.put(name, reports.deadline(report, now)) }
+    if report.received_at <= time.wall { @deadlines.put(name, reports.deadline(report, time)) }
   }
 }
