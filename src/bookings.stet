@@ -116,12 +116,21 @@ fn book_window(operator: Operator, request: Request, booking: Booking) -> Respon
   check_query(request, [])
   database.write(request, operator.caller, (state, tx) => {
     time = Time.of_change(tx)
-    booked = book(edit state, booking, tx.user_id, time) catch Refusal(it) { return refuse(it) }
+    booked = answer_booking(edit state, booking, tx.user_id, time) catch Refusal(it) {
+      return refuse(it)
+    }
+
     http.json_of(201, booked)
   })
 }
 
-pub fn book(edit state: State, booking: Booking, operator: Str, time: Time) -> WindowView {
+// Saves the booking, and returns the reply's window.
+pub fn answer_booking(
+  edit state: State,
+  booking: Booking,
+  operator: Str,
+  time: Time,
+) -> WindowView {
   claim if succeeds {
     any situation_at(saved, scope, at) returned situation {
       identical(saved, old state)
@@ -160,7 +169,7 @@ fn change_window(operator: Operator, request: Request, name: Name, new: NewEnd) 
   check_query(request, [])
   database.write(request, operator.caller, (state, tx) => {
     time = Time.of_change(tx)
-    changed = change_end(edit state, name, new.ends_at, time) catch Refusal(it) {
+    changed = answer_new_end(edit state, name, new.ends_at, time) catch Refusal(it) {
       return refuse(it)
     }
 
@@ -168,8 +177,8 @@ fn change_window(operator: Operator, request: Request, name: Name, new: NewEnd) 
   })
 }
 
-// Returns none if there's no such window.
-pub fn change_end(edit state: State, name: Name, ends_at: Moment, time: Time) -> WindowView? {
+// Saves the new end, and returns the reply's window, or none if there's no such window.
+pub fn answer_new_end(edit state: State, name: Name, ends_at: Moment, time: Time) -> WindowView? {
   claim if succeeds and result is some(shown) {
     shown.name == name
       and shown.ends_at == ends_at

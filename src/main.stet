@@ -19,9 +19,15 @@ import ./state { database, State }
 
 // No route, including any that's added later, works out health from other reports or another time.
 claim never uses situation.observe except [operators.situation_at]
-claim never uses operators.situation_at except [operators.look, bookings.book, bookings.change_end]
-claim never uses bookings.book except [bookings.book_window]
-claim never uses bookings.change_end except [bookings.change_window]
+
+claim never uses operators.situation_at except [
+  operators.look,
+  bookings.answer_booking,
+  bookings.answer_new_end,
+]
+
+claim never uses bookings.answer_booking except [bookings.book_window]
+claim never uses bookings.answer_new_end except [bookings.change_window]
 
 // Nor does any other route time a report's arrival.
 claim never uses reports.receive except [monitors.post_reports]
