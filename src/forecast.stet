@@ -21,7 +21,7 @@ part proofs/forecast
 // item for each of those. Its losses are the moments at which it wouldn't be healthy and isn't
 // excused, in order.
 pub type Forecast {
-  pub readonly situation: ProofOnly<Situation>,
+  pub readonly situation: read Situation,
   pub readonly from: ProofOnly<Moment>,
   pub readonly schedule: Schedule,
   services: List<Name>,
@@ -56,7 +56,7 @@ pub fn Forecast.new(situation: Situation, take schedule: Schedule, from: Moment)
   services = viable_services(situation)
   nothing_wrong = situation.estate.circuit.gates.map(_ => Status.up)
   Forecast {
-    situation: proof_only(situation),
+    situation,
     from: proof_only(from),
     is_dependent: dependents(situation.estate, schedule, services),
     losses_if_all_up: losses(situation.estate, nothing_wrong, schedule, plans, from, services),
@@ -393,9 +393,19 @@ fn Forecast.ever_lost(
   pick(@services, @first_losses(found, statuses, name).map(first => first is not none))
 }
 
-// `services` is a window's conflicts at that moment, and `windows` is the others then open that
-// name a component on which one of those depends. Both are in order of name.
+// `services` is a window's conflicts at that moment. Both lists are in order of name.
 pub data Conflict { at: Moment, services: List<Name>, windows: List<Name> }
+
+// Whether `windows` is exactly the others then open that name a component on which one of
+// `services` depends.
+pub spec fn Conflict.has_windows(self, whole: Estate, schedule: Schedule, name: Name) -> Bool {
+  every other: Name {
+    @windows.has(other)
+      == (other != name
+        and is_open_at(schedule, @at, other)
+        and any service in @services { depends_on_window(whole, schedule, other, service) })
+  }
+}
 
 pub fn Forecast.first_conflict(self, name: Name) -> Conflict? {
   claim every moment: Moment, service: Name {
@@ -411,25 +421,15 @@ pub fn Forecast.first_conflict(self, name: Name) -> Conflict? {
     }
   }
 
-  claim if result is some(first) {
-    every other: Name {
-      first.windows.has(other)
-        == (other != name
-          and is_open_at(@schedule, first.at, other)
-          and any service in first.services {
-            depends_on_window(@situation.estate, @schedule, other, service)
-          })
-    }
-  }
+  claim if result is some(first) { first.has_windows(@situation.estate, @schedule, name) }
 
   proof losses_are_conflicts(self, name)
   firsts = @first_losses(@losses_if_all_up, proof_only(all_up(@situation.estate)), name)
   at = try firsts.filter_map(it => it).min()
   is_first = firsts.map(it => it == at)
-  services = pick(@services, is_first)
-  prove any i, service in @services { is_first[i] and services.has(service) }
-  proof picked_dependents(self, is_first, services)
-  Conflict { at, services, windows: @windows_beneath(is_first, at).filter(other => other != name) }
+  conflict = @conflict_at(at, name, is_first)
+  prove any i, service in @services { is_first[i] and conflict.services.has(service) }
+  conflict
 }
 
 // Whether it has the earliest moment at which a change to a window adds an outage, exactly the
@@ -449,25 +449,28 @@ pub spec fn Conflict.is_first_added(
     and (every service: Name {
       @services.has(service) == is_added_outage(whole, before, after, @at, service)
     })
-    and every other: Name {
-      @windows.has(other)
-        == (other != name
-          and is_open_at(after, @at, other)
-          and any service in @services { depends_on_window(whole, after, other, service) })
-    }
+    and @has_windows(whole, after, name)
 }
 
 // The first outage that the window of that name adds by ending later than it does in `before`. The
 // result leaves out any conflict that would be there anyway.
-pub fn Forecast.first_added_outage(self, whole: Estate, before: Schedule, name: Name) -> Conflict? {
-  proved require identical(whole, @situation.estate), is_extended(before, @schedule, name)
-  claim if result is some(first) { first.is_first_added(whole, before, @schedule, name) }
+//
+// The forecast's losses can't say which those are. They're only for the new schedule, and only at
+// its turning points, which needn't include the old end. So this evaluates both schedules at the
+// same moments, over just the time that's added.
+pub fn Forecast.first_added_outage(self, before: Schedule, name: Name) -> Conflict? {
+  proved require is_extended(before, @schedule, name)
+  claim if result is some(first) {
+    first.is_first_added(@situation.estate, before, @schedule, name)
+  }
+
   claim if result is none {
     every moment: Moment, service: Name {
-      not is_added_outage(whole, before, @schedule, moment, service)
+      not is_added_outage(@situation.estate, before, @schedule, moment, service)
     }
   }
 
+  whole = @situation.estate
   (old_end, new_end) = (before[name].ends_at, @schedule[name].ends_at)
   moments = turning_points(before, old_end).filter(moment => moment < new_end)
   prove moments.is_sorted()
@@ -494,21 +497,19 @@ pub fn Forecast.first_added_outage(self, whole: Estate, before: Schedule, name: 
     }
 
     is_added = List.filled_by(@services.size, i => is_down[row][i] and not was_down[row][i])
-    services = pick(@services, is_added)
+    if not is_added.has(true) { continue }
+    conflict = @conflict_at(at, name, is_added)
     prove every service: Name {
-      services.has(service) == is_added_outage(whole, before, @schedule, at, service)
+      conflict.services.has(service) == is_added_outage(whole, before, @schedule, at, service)
     }
 
-    if services.is_empty() { continue }
     prove every earlier in moments {
       every service in @services {
         at <= earlier or not is_added_outage(whole, before, @schedule, earlier, service)
       }
     }
 
-    proof picked_dependents(self, is_added, services)
-    others = @windows_beneath(is_added, at).filter(other => other != name)
-    return Conflict { at, services, windows: others }
+    return conflict
   }
 
   none
@@ -541,6 +542,22 @@ fn outages_at(
   }
 
   lost_by_moment(whole, nothing_wrong, plans, moments, whole.gates_of(services))
+}
+
+// Describes the loss of some services at a moment, to whoever is booking the window of that name.
+fn Forecast.conflict_at(self, at: Moment, name: Name, is_among: [Bool]) -> Conflict {
+  require is_among.size == @services.size
+  claim result.at == at, result.has_windows(@situation.estate, @schedule, name)
+  claim result.services.is_empty() == not is_among.has(true)
+  claim every service: Name {
+    result.services.has(service)
+      == any i in 0..is_among.size { is_among[i] and @services[i] == service }
+  }
+
+  services = pick(@services, is_among)
+  proof picked_dependents(self, is_among, services)
+  others = @windows_beneath(is_among, at).filter(other => other != name)
+  Conflict { at, services, windows: others }
 }
 
 // The windows that are open at a moment and that any of some services depends on, in order of name.

@@ -160,8 +160,7 @@ pub fn State.change_end(
 
   // A later end books more time, so it mustn't add an outage. An earlier one is like a
   // cancellation.
-  if ends_at > booked.ends_at
-      and ahead.first_added_outage(situation.estate, before, name) is some(it) {
+  if ends_at > booked.ends_at and ahead.first_added_outage(before, name) is some(it) {
     fail Refusal.conflict(it)
   }
 
