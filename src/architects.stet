@@ -5,7 +5,7 @@ import server/verbs { Verbs }
 import ./access { Architect, Viewer }
 import ./clocks { Time }
 import ./model { Model, Problem }
-import ./operators { check_query }
+import ./queries { asks_only, check_query }
 import ./state { database, ModelEdit }
 
 pub fn add_routes(edit router: http.Router<Text>) {
@@ -17,7 +17,7 @@ pub fn add_routes(edit router: http.Router<Text>) {
 }
 
 fn show_model(_: Viewer, request: Request) -> Model {
-  claim if succeeds { operators.asks_only(request, []) }
+  claim if succeeds { asks_only(request, []) }
 
   check_query(request, [])
   database.read(request, state => state.model())
@@ -29,7 +29,7 @@ data Refusal is Json { error: Text, message: Text, field: Text }
 // The edit is checked in the change that saves it, so two that are each valid can't add up to one
 // that isn't. A response of 422 saves nothing.
 fn edit_model(architect: Architect, request: Request, body: http.Later<ModelEdit>) -> Response {
-  claim if succeeds { operators.asks_only(request, []) }
+  claim if succeeds { asks_only(request, []) }
 
   check_query(request, [])
 

@@ -7,8 +7,9 @@ import ./access { Operator, Viewer }
 import ./clocks { Time }
 import ./forecast { Forecast, Outlook }
 import ./names { Name }
-import ./operators { check_query, look, situation_at }
+import ./queries { asks_only, check_query }
 import ./situation { Situation }
+import ./snapshot { look, situation_at }
 import ./state { database, Refusal, State }
 import ./windows { Schedule, Window }
 
@@ -67,7 +68,7 @@ spec fn Listing.is_true_of(self, situation: Situation, schedule: Schedule, now: 
 }
 
 fn list_windows(_: Viewer, request: Request) -> Listing {
-  claim if succeeds { operators.asks_only(request, []) }
+  claim if succeeds { asks_only(request, []) }
   claim if succeeds {
     any situation_at(saved, scope, time) returned situation {
       scope is :everything
@@ -111,7 +112,7 @@ pub data Booking is Json {
 
 // The booking is checked in the change that saves it, so it's checked against every other one.
 fn book_window(operator: Operator, request: Request, booking: Booking) -> Response {
-  claim if succeeds { operators.asks_only(request, []) }
+  claim if succeeds { asks_only(request, []) }
 
   check_query(request, [])
   database.write(request, operator.caller, (state, tx) => {
@@ -164,7 +165,7 @@ fn each_once(sent: [Name]) -> List<Name> { Set.of(sent).keys().sorted() }
 data NewEnd is Json { ends_at: BookedTime }
 
 fn change_window(operator: Operator, request: Request, name: Name, new: NewEnd) -> Response {
-  claim if succeeds { operators.asks_only(request, []) }
+  claim if succeeds { asks_only(request, []) }
 
   check_query(request, [])
   database.write(request, operator.caller, (state, tx) => {
@@ -233,7 +234,7 @@ fn refuse(refusal: Refusal) -> Response {
 }
 
 fn cancel_window(operator: Operator, request: Request, name: Name) -> Response {
-  claim if succeeds { operators.asks_only(request, []) }
+  claim if succeeds { asks_only(request, []) }
 
   check_query(request, [])
   database.write(request, operator.caller, (state, tx) => {

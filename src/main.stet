@@ -13,15 +13,17 @@ import ./bookings
 import ./clocks { Time }
 import ./monitors
 import ./operators
+import ./queries
 import ./reports
 import ./situation
+import ./snapshot
 import ./state { database, State }
 
 // No route, including any that's added later, works out health from other reports or another time.
-claim never uses situation.observe except [operators.situation_at]
+claim never uses situation.observe except [snapshot.situation_at]
 
-claim never uses operators.situation_at except [
-  operators.look,
+claim never uses snapshot.situation_at except [
+  snapshot.look,
   bookings.answer_booking,
   bookings.answer_new_end,
 ]
@@ -36,13 +38,11 @@ claim never uses reports.receive except [monitors.post_reports]
 // has its own claim, and /healthz doesn't go through `run_route`.
 claim before http.route_answers(_, request, answer) inside http.run_route {
   if answer is :passed(_) {
-    operators.asks_only(request, []) or operators.list_single_points returned _
+    queries.asks_only(request, []) or operators.list_single_points returned _
   }
 }
 
-claim before saved_state.Database<State>.write(_, request, _, _) {
-  operators.asks_only(request, [])
-}
+claim before saved_state.Database<State>.write(_, request, _, _) { queries.asks_only(request, []) }
 
 fn add_routes(edit router: http.Router<Text>) {
   architects.add_routes(edit router)

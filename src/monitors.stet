@@ -5,7 +5,7 @@ import server/verbs { Verbs }
 import ./access { Monitor }
 import ./clocks { Time }
 import ./entries { read_batch }
-import ./operators { check_query }
+import ./queries { asks_only, check_query }
 import ./reports { Reason }
 import ./state { database, State }
 
@@ -22,7 +22,7 @@ Ignored is Json { writes_null = true }
 data Receipt is Json { accepted: Int, ignored: List<Ignored> }
 
 fn post_reports(monitor: Monitor, request: Request, body: http.Body) -> Response {
-  claim if succeeds { operators.asks_only(request, []) }
+  claim if succeeds { asks_only(request, []) }
 
   check_query(request, [])
   entries = read_batch(body.bytes)
