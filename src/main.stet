@@ -8,47 +8,47 @@ import server/http
 import server/rules
 import server/saved_state
 import ./access
-import ./architects
-import ./bookings
 import ./clocks { Time }
-import ./monitors
-import ./operators
+import ./health_routes
+import ./model_routes
 import ./queries
+import ./report_routes
 import ./reports
 import ./situation
 import ./snapshot
 import ./state { database, State }
+import ./window_routes
 
 // No route, including any that's added later, works out health from other reports or another time.
 claim never uses situation.observe except [snapshot.situation_at]
 
 claim never uses snapshot.situation_at except [
   snapshot.look,
-  bookings.answer_booking,
-  bookings.answer_new_end,
+  window_routes.answer_booking,
+  window_routes.answer_new_end,
 ]
 
-claim never uses bookings.answer_booking except [bookings.book_window]
-claim never uses bookings.answer_new_end except [bookings.change_window]
+claim never uses window_routes.answer_booking except [window_routes.book_window]
+claim never uses window_routes.answer_new_end except [window_routes.change_window]
 
 // Nor does any other route time a report's arrival.
-claim never uses reports.receive except [monitors.post_reports]
+claim never uses reports.receive except [report_routes.post_reports]
 
 // No route ignores part of its query, whether it answers or saves. The one that takes parameters
 // has its own claim, and /healthz doesn't go through `run_route`.
 claim before http.route_answers(_, request, answer) inside http.run_route {
   if answer is :passed(_) {
-    queries.asks_only(request, []) or operators.list_single_points returned _
+    queries.asks_only(request, []) or health_routes.list_single_points returned _
   }
 }
 
 claim before saved_state.Database<State>.write(_, request, _, _) { queries.asks_only(request, []) }
 
 fn add_routes(edit router: http.Router<Text>) {
-  architects.add_routes(edit router)
-  bookings.add_routes(edit router)
-  monitors.add_routes(edit router)
-  operators.add_routes(edit router)
+  model_routes.add_routes(edit router)
+  window_routes.add_routes(edit router)
+  report_routes.add_routes(edit router)
+  health_routes.add_routes(edit router)
   router.health("/healthz", () => true)
 }
 

@@ -79,11 +79,9 @@ fn list_windows(_: Viewer, request: Request) -> Listing {
     }
   }
 
-  look(
-    request,
-    :everything,
-    (situation, saved, now) => listing(situation, saved.schedule(now), now),
-  )
+  look(request, :everything, (situation, saved, now) => {
+    listing(situation, saved.schedule(now), now)
+  })
 }
 
 fn listing(situation: Situation, schedule: Schedule, now: Moment) -> Listing {

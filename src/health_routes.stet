@@ -29,11 +29,9 @@ fn list_services(_: Viewer, request: Request) -> views.Overview {
     }
   }
 
-  look(
-    request,
-    :everything,
-    (situation, saved, now) => views.overview(situation, saved.open_windows(now)),
-  )
+  look(request, :everything, (situation, saved, now) => {
+    views.overview(situation, saved.open_windows(now))
+  })
 }
 
 // This tries the failure of each of the component's machines. On the whole model, it would follow
