@@ -1,11 +1,11 @@
 // The routes that read and edit the model.
-import json { Json }
 import server/http { Request, Response }
 import server/verbs { Verbs }
 import ./access { Architect, Viewer }
 import ./clocks { Time }
 import ./model { Model, Problem }
 import ./queries { asks_only, check_query }
+import ./refusals { refuse_edit }
 import ./state { database, ModelEdit }
 
 pub fn add_routes(edit router: http.Router<Text>) {
@@ -23,9 +23,6 @@ fn show_model(_: Viewer, request: Request) -> Model {
   database.read(request, state => state.model())
 }
 
-// This has the form of the library's own errors.
-data Refusal is Json { error: Text, message: Text, field: Text }
-
 // The edit is checked in the change that saves it, so two that are each valid can't add up to one
 // that isn't. A response of 422 saves nothing.
 fn edit_model(architect: Architect, request: Request, body: http.Later<ModelEdit>) -> Response {
@@ -37,8 +34,7 @@ fn edit_model(architect: Architect, request: Request, body: http.Later<ModelEdit
   changes = body.read()
   database.write(request, architect.caller, (state, tx) => {
     state.edit_model(changes, Time.of_change(tx).wall) catch Problem(problem) {
-      refusal = Refusal { error: "invalid_model", message: problem.message, field: problem.field }
-      return http.json(422, json.encode(refusal))
+      return refuse_edit(problem)
     }
 
     http.empty(204)

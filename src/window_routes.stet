@@ -8,6 +8,7 @@ import ./clocks { Time }
 import ./forecast { Forecast, Outlook }
 import ./names { Name }
 import ./queries { asks_only, check_query }
+import ./refusals { refuse_window }
 import ./situation { Situation }
 import ./snapshot { look, situation_at }
 import ./state { database, Refusal, State }
@@ -116,7 +117,7 @@ fn book_window(operator: Operator, request: Request, booking: Booking) -> Respon
   database.write(request, operator.caller, (state, tx) => {
     time = Time.of_change(tx)
     booked = answer_booking(edit state, booking, tx.user_id, time) catch Refusal(it) {
-      return refuse(it)
+      return refuse_window(it)
     }
 
     http.json_of(201, booked)
@@ -169,7 +170,7 @@ fn change_window(operator: Operator, request: Request, name: Name, new: NewEnd) 
   database.write(request, operator.caller, (state, tx) => {
     time = Time.of_change(tx)
     changed = answer_new_end(edit state, name, new.ends_at, time) catch Refusal(it) {
-      return refuse(it)
+      return refuse_window(it)
     }
 
     http.json_of(200, error.found(changed))
@@ -199,36 +200,6 @@ pub fn answer_new_end(edit state: State, name: Name, ends_at: Moment, time: Time
   situation = situation_at(state, :everything, time)
   (window, outlook) = try state.change_end(name, ends_at, situation, time.wall)
   show(name, window, outlook)
-}
-
-// This has the form of the library's own errors, with more fields for a conflict.
-data RefusalView is Json {
-  error: Text,
-  message: Text,
-  field: Text? = none,
-  at: Moment? = none,
-  services: List<Name>? = none,
-  windows: List<Name>? = none,
-}
-
-fn refuse(refusal: Refusal) -> Response {
-  shown = match refusal {
-    :invalid(field, message) => RefusalView { error: "invalid_window", message, field }
-    :name_taken => RefusalView { error: "name_taken", message: "another window has that name" }
-    :too_many_windows => RefusalView {
-      error: "too_many_windows",
-      message: "there can be at most {state.max_windows} windows",
-    }
-    :conflict(it) => RefusalView {
-      error: "conflict",
-      message: "a service would be down, and no open window accepts that",
-      at: it.at,
-      services: it.services,
-      windows: it.windows,
-    }
-  }
-
-  http.json(if refusal is :invalid(_, _) { 422 } else { 409 }, json.encode(shown))
 }
 
 fn cancel_window(operator: Operator, request: Request, name: Name) -> Response {
