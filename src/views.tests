@@ -103,37 +103,26 @@ fn expect_single_points(world: World, situation: Situation, limit: Int) {
   expect listed == points.filter(it => it.takes_down.size + it.may_take_down.size > 0)
 }
 
-fn expect_maintenance(world: World, situation: Situation) {
-  healths = Map.of(services, name => (name, world.health(name)))
-  for name in hosts + pools + services {
-    shown = maintenance(situation, OpenWindows {}, name)
-    during = Map.of(services, service => (service, world.health(service, [name])))
-    effects = world.dependents(name, service => during[service]).map(service => {
-      Effect { name: service, health_now: healths[service], health_during: during[service] }
-    })
-
-    expect shown.services == effects
-    expect shown.is_safe == effects.all(effect => effect.health_during is :healthy)
-    for service in services {
-      // A service that isn't listed mustn't be affected.
-      effect = shown.services.first_where(it => it.name == service)
-      expect (effect?.health_during else healths[service]) == during[service]
-      if shown.is_safe and healths[service] is :healthy { expect during[service] is :healthy }
-    }
-  }
-}
-
-fn expect_maintenance_with_windows(world: World, situation: Situation, open: OpenWindows) {
+fn expect_maintenance(world: World, situation: Situation, open: OpenWindows) {
+  out = open.components.keys()
+  healths = Map.of(services, service => (service, world.health(service)))
+  planned = Map.of(services, service => (service, world.health(service, out)))
   for name in hosts + pools + services {
     shown = maintenance(situation, open, name)
-    during = Map.of(services, it => (it, world.health(it, open.components.keys() + [name])))
+    during = Map.of(services, service => (service, world.health(service, out + [name])))
     effects = world.dependents(name, service => during[service]).map(service => {
-      Effect { name: service, health_now: world.health(service), health_during: during[service] }
+      Effect { name: service, health_now: healths[service], health_during: during[service] }
     })
 
     expect shown.services == effects and shown.windows == open.names
     expect shown.is_safe == effects.all(effect => effect.health_during is :healthy)
     if shown.is_safe { expect maintenance(situation, OpenWindows {}, name).is_safe }
+    for service in services {
+      // A service that isn't listed mustn't be affected.
+      effect = shown.services.first_where(it => it.name == service)
+      expect (effect?.health_during else planned[service]) == during[service]
+      if shown.is_safe and planned[service] is :healthy { expect during[service] is :healthy }
+    }
   }
 }
 
@@ -173,9 +162,9 @@ fn compare(seed: u64) -> Health {
   expect_services(world, situation, open)
   expect_machines(world, situation, open)
   expect_single_points(world, situation, limit: rng.between(1, 6))
-  expect_maintenance(world, situation)
+  expect_maintenance(world, situation, OpenWindows {})
+  expect_maintenance(world, situation, open)
   expect_causes(world, situation, open, edit rng)
-  expect_maintenance_with_windows(world, situation, open)
   situation.health_of("x")
 }
 
