@@ -83,7 +83,7 @@ test "a large incident still leaves out failures that were absorbed" {
 test "a group that's down for maintenance isn't blamed on its machines" {
   whole = estate.compile(sketch("any of pools", "", ["ab", "c"]))
   situation = situation.observe(whole, name => status_of(name, "c"))
-  expect situation.without("p0").causes("app") == ["c"]
+  expect situation.without(["p0"]).causes("app") == ["c"]
 }
 
 test "a small incident's causes are exact, however many groups have failed in the same way" {

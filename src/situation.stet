@@ -91,17 +91,9 @@ pub spec fn Situation.statuses_without(self, name: Name) -> [Status] {
   @statuses.with_item_at(part.gate, :down)
 }
 
-// How things would be with a component down for maintenance. A group's members stay as they are,
-// and still count by any route that doesn't go through it.
-pub fn Situation.without(self, name: Name) -> Situation {
-  claim identical(result.estate, @estate), result.statuses == @statuses_without(name)
-
-  var statuses = copy @statuses
-  statuses[@estate.part(name).gate] = :down
-  Situation(@estate, statuses)
-}
-
-pub fn Situation.without_all(self, names: [Name]) -> Situation {
+// How things would be with some components down for maintenance. A group's members stay as they
+// are, and still count by any route that doesn't go through it.
+pub fn Situation.without(self, names: [Name]) -> Situation {
   claim identical(result.estate, @estate), result.statuses == @estate.with_out(@statuses, names)
 
   var statuses = copy @statuses

@@ -297,7 +297,7 @@ pub fn maintenance(situation: Situation, open: OpenWindows, name: Name) -> Maint
   }
 
   _ = find(situation, name)
-  during = situation.without_all(open.components.keys() + [name])
+  during = situation.without(open.components.keys() + [name])
   proof one_more_out(situation, open.components.keys(), name)
   services = situation.services_above(name).map(service => {
     Effect {
@@ -341,8 +341,13 @@ proof fn one_more_out(situation: Situation, out: [Name], name: Name) {
 
 // Fails with 404 if there's no such component.
 pub fn without(situation: Situation, name: Name) -> Situation {
+  claim if succeeds {
+    identical(result.estate, situation.estate)
+      and result.statuses == situation.statuses_without(name)
+  }
+
   _ = find(situation, name)
-  situation.without(name)
+  situation.without([name])
 }
 
 pub data Dependent { name: Name, health: Health, is_cause: Bool }

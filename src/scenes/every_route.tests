@@ -57,7 +57,7 @@ fn expect_every_route(world: World, schedule: Schedule, asked: Name) {
   expect operator().get("/single-points").body
     == json.encode(views.single_points(situation, "", 100))
   expect operator().get("/single-points?without={asked}").body
-    == json.encode(views.single_points(situation.without(asked), "", 100))
+    == json.encode(views.single_points(situation.without([asked]), "", 100))
   for (query, shown) in [("", world), ("&without={asked}", world.without(asked))] {
     down = plain.services.filter(name => shown.health(name) is :down)
     for after in ["", hosts[2][..], "z"] {

@@ -99,7 +99,7 @@ fn single_points_when_all_up(query: [Parameter]) -> views.SinglePoints {
   asked = Map.of(query, it => (it.name, it.value))
   situation = situation.observe(estate.compile(json.decode<Model>(bank)), _ => :up)
   during = if asked.get("without") is some(name) {
-    situation.without(Name(name))
+    situation.without([Name(name)])
   } else {
     situation
   }
