@@ -2,7 +2,7 @@
 //
 // Things only change when a window starts or ends, so the circuit is evaluated for just those
 // moments, and once for all the windows.
-import ./batch { every_case, max_cases, no_case, Cases }
+import ./case_sets { every_case, max_cases, no_case, Cases }
 import ./circuit
 import ./conflicts {
   all_up, depends_on_window, during, is_conflict, is_considered, is_excused, is_lost, is_outage,
@@ -120,7 +120,7 @@ fn dependents(whole: Estate, schedule: Schedule, services: [Name]) -> Map<Name, 
   found
 }
 
-// The same, for one batch of windows.
+// The same, for up to 64 windows in one pass.
 fn dependents_of(
   whole: Estate,
   schedule: Schedule,
@@ -133,18 +133,18 @@ fn dependents_of(
     are_dependents(whole, schedule, name, services, result[case])
   }
 
-  above = batch.above(whole.circuit, named_by(whole, schedule, names))
+  above = case_sets.above(whole.circuit, named_by(whole, schedule, names))
   gates = whole.gates_of(services)
-  List.filled_by(names.size, case => gates.map(gate => batch.has(above[gate], case)))
+  List.filled_by(names.size, case => gates.map(gate => case_sets.has(above[gate], case)))
 }
 
-// For each gate, which of a batch of windows name its component.
+// For each gate, which of up to 64 windows name its component.
 fn named_by(whole: Estate, schedule: Schedule, names: [Name]) -> List<Cases> {
   require names.size <= max_cases
   claim result.size == whole.circuit.gates.size
   claim every gate, cases in result {
     every case, name in names {
-      batch.has(cases, case)
+      case_sets.has(cases, case)
         == (schedule.get(name) is some(it) and whole.has_gate(it.components, gate))
     }
   }
@@ -153,20 +153,20 @@ fn named_by(whole: Estate, schedule: Schedule, names: [Name]) -> List<Cases> {
   for done, name in names {
     invariant every gate, cases in marks {
       every case, other in names {
-        batch.has(cases, case)
+        case_sets.has(cases, case)
           == (case < done
             and schedule.get(other) is some(it)
             and whole.has_gate(it.components, gate))
       }
     }
 
-    batch.mark(edit marks, whole.gates_of(schedule[name].components), batch.only(done))
+    case_sets.mark(edit marks, whole.gates_of(schedule[name].components), case_sets.only(done))
   }
 
   marks
 }
 
-// A window with the gates of its names, so that they aren't looked up again for each batch.
+// A window with the gates of its names, so that they aren't looked up again for each pass.
 data Plan { window: Frozen<Window>, out: List<Size>, excused: List<Size> }
 
 fn Plan.new(whole: Estate, window: Frozen<Window>) -> Plan {
@@ -263,7 +263,7 @@ fn pick<T: Copy + Ordered>(items: [T], is_wanted: [Bool]) -> List<T> {
   found
 }
 
-// For each of a batch of moments, whether each of `gates` wouldn't be healthy and isn't excused.
+// For each of up to 64 moments, whether each of `gates` wouldn't be healthy and isn't excused.
 fn lost_at(
   whole: Estate,
   statuses: [Status],
@@ -280,34 +280,36 @@ fn lost_at(
   for done, plan in plans {
     invariant every gate in 0..statuses.size {
       every case, moment in moments {
-        batch.has(off[gate], case)
+        case_sets.has(off[gate], case)
             == (statuses[gate] is not :up or takes_out(plans[..done], moment, gate))
-          and batch.has(excused[gate], case) == excuses(plans[..done], moment, gate)
+          and case_sets.has(excused[gate], case) == excuses(plans[..done], moment, gate)
       }
     }
 
     open = when_open(plan.window.value, moments)
-    batch.mark(edit off, plan.out, open)
-    batch.mark(edit excused, plan.excused, open)
+    case_sets.mark(edit off, plan.out, open)
+    case_sets.mark(edit excused, plan.excused, open)
   }
 
   prove every case, moment in moments {
-    batch.in_case(off, case) == off_at(statuses, plans, moment)
+    case_sets.in_case(off, case) == off_at(statuses, plans, moment)
   }
 
-  working = batch.evaluate(whole.circuit, off)
+  working = case_sets.evaluate(whole.circuit, off)
   List.filled_by(moments.size, case => {
-    gates.map(gate => not batch.has(working[gate], case) and not batch.has(excused[gate], case))
+    gates.map(
+      gate => not case_sets.has(working[gate], case) and not case_sets.has(excused[gate], case)
+    )
   })
 }
 
 fn when_open(window: Window, moments: [Moment]) -> Cases {
   require moments.size <= max_cases
-  claim every case, moment in moments { batch.has(result, case) == window.is_open(moment) }
+  claim every case, moment in moments { case_sets.has(result, case) == window.is_open(moment) }
 
   var open = no_case
   for case, moment in moments {
-    if window.is_open(moment) { open |= batch.only(case) }
+    if window.is_open(moment) { open |= case_sets.only(case) }
   }
 
   open

@@ -30,7 +30,7 @@ test "the random windows have conflicts, risks alone, and neither" {
   expect seen.count(it => it.at_risk.is_empty()) >= 30
 }
 
-test "they also agree when the windows and their moments take several batches" {
+test "they also agree when the windows and their moments take several passes" {
   set_time_limit(120s)
   count = each(max_cases, max_cases + 1, 150)
   for seed in 0..10 { expect compare(u64(seed), count, span: 200).size == count }

@@ -91,7 +91,7 @@ test "the random ends have every outcome" {
   for outcome in Outcome.all { expect seen.count(it => it == outcome) >= 10 }
 }
 
-test "a new end is also judged rightly when the added time takes several batches" {
+test "a new end is also judged rightly when the added time takes several passes" {
   set_time_limit(120s)
   for seed in 0..5 { _ = change_random_ends(u64(seed), count: 100, span: 200) }
 }
