@@ -15,7 +15,8 @@ pub spec fn is_ordered(gates: [Gate]) -> Bool {
   }
 }
 
-// What it means for a gate to work. The claims about health are all in these terms.
+// What it means for a gate to work. The claims about health go by the model's own formulas, and
+// `estate.circuit_decides` shows that the gates agree with those.
 pub spec fn works(gates: [Gate], off: [Bool], at: Int) -> Bool {
   outcome(gates, off, gates.size).get(at) == true
 }

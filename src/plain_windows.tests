@@ -1,6 +1,6 @@
-// Random windows, and a plain version of what they would do. It follows the ticket's words, and
-// tries every minute. Times are whole minutes, and few enough that windows often start or end
-// together.
+// Random windows, and a plain version of what they would do. It follows README.md's section on
+// maintenance windows, and tries every minute. Times are whole minutes, and few enough that windows
+// often start or end together.
 import random { Rng }
 import ./forecast { Conflict }
 import ./names { Name }
