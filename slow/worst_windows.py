@@ -6,8 +6,9 @@ import random
 import sys
 
 sys.path.insert(0, str(pathlib.Path(__file__).resolve().parent.parent / "test"))
-from largest import get, longest, report, start, stop
-from windows import SERVICES, book, book_499, check_heaviest, check_longest_extension
+from support.bookings import SERVICES, book, book_499, check_heaviest, check_longest_extension
+from support.models import longest
+from support.server import get, report, start, stop
 
 
 def check_largest_circuit():

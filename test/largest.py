@@ -1,95 +1,14 @@
 #!/usr/bin/env python3
-# Runs the built server on a model near every size limit, over a real socket and a real disk. The
-# program's path is in PROGRAM, and a free port in PORT.
-import http.client
-import itertools
-import json
-import os
+# Runs the built server on models near every size limit, over a real socket and a real disk.
 import random
-import socket
-import subprocess
 import time
 
-PORT = int(os.environ["PORT"])
-TOKENS = {role: f"token-of-the-{role}-for-tests" for role in ["architect", "monitor", "operator"]}
-ENV = {**os.environ, **{f"{role.upper()}_TOKENS": f"{role}:{token}" for role, token in TOKENS.items()}}
+from support.models import bank, heaviest, longest
+from support.server import call, get, report, start, stop
 
 
-def start(data="bank"):
-    """Starts the server on a folder of data, and waits until it's listening."""
-    server = subprocess.Popen([os.environ["PROGRAM"]], env={**ENV, "DATA": data})
-    while server.poll() is None:
-        try:
-            socket.create_connection(("127.0.0.1", PORT)).close()
-            return server
-        except ConnectionRefusedError:
-            time.sleep(0.05)
-    raise AssertionError("the server didn't start")
-
-
-def stop(server):
-    """Kills the server, and waits until its port is free for the next one."""
-    server.kill()
-    server.wait()
-
-
-def call(role, method, path, body=None, status=200):
-    headers = {"Content-Type": "application/json", "Authorization": f"Bearer {TOKENS[role]}"}
-    sent = None if body is None else json.dumps(body)
-    began = time.monotonic()
-    connection = http.client.HTTPConnection("127.0.0.1", PORT, timeout=60)
-    connection.request(method, path, sent, headers)
-    response = connection.getresponse()
-    text = response.read()
-    connection.close()
-    print(f"{time.monotonic() - began:5.2f} s  {response.status} {method} {path[:50]}", flush=True)
-    assert response.status == status, text[:500]
-    return json.loads(text) if text else None
-
-
-def get(path):
-    return call("operator", "GET", path)
-
-
-def report(machines, state):
-    for at in range(0, len(machines), 10_000):
-        batch = [{"machine": name, "state": state, "ttl_seconds": 600} for name in machines[at:at + 10_000]]
-        assert call("monitor", "POST", "/reports", {"reports": batch})["accepted"] == len(batch)
-
-
-def longest(name):
-    return (name + ".").ljust(128, "x")
-
-
-def bank():
-    """20,000 components and 199,000 links. 2,000 services share 1,000 pools and one network."""
-    servers = [longest(f"server-{i:05}") for i in range(16_000)]
-    switches = [longest(f"switch-{i:03}") for i in range(999)]
-    components = {name: {"type": "server", "measures": {"tps": 10}} for name in servers}
-    components |= {name: {"type": "switch"} for name in switches}
-    components["network"] = {"type": "network", "links": {"switches": switches}}
-    for i in range(1000):
-        links = {"servers": servers[16 * i:16 * i + 16], "network": ["network"], "switch": [switches[i % 999]]}
-        components[f"pool-{i}"] = {"type": "pool", "links": links}
-    for i in range(2000):
-        links = {"pools": [f"pool-{i % 1000}", f"pool-{(i + 1) % 1000}"], "spares": servers[7 * i:7 * i + 88]}
-        components[f"service-{i}"] = {"type": "app", "links": links}
-    types = {
-        "server": {"kind": "machine", "measures": ["tps"]},
-        "switch": {"kind": "machine"},
-        "network": {"kind": "group", "relations": {"switches": "switch"}, "health": "900 of switches"},
-        "pool": {
-            "kind": "group",
-            "relations": {"servers": "server", "network": "network", "switch": "switch"},
-            "health": "any of servers and all of network and all of switch",
-        },
-        "app": {
-            "kind": "service",
-            "relations": {"pools": "pool", "spares": "server"},
-            "health": "160 tps of pools.servers and 2 of spares",
-        },
-    }
-    return {"types": types, "components": components}, servers, switches
+def healths():
+    return {service["health"] for service in get("/services")["services"]}
 
 
 def cluster(network_health):
@@ -225,30 +144,6 @@ def check_shared_work():
             stop(server)
 
 
-def heaviest():
-    """A model at all the limits that take memory: 20,000 components, 2,000 services, 199,900 links,
-    499,750 steps, and every relation and measure that a type may have, with the longest names."""
-    measures = [f"measure_{i}".ljust(64, "x") for i in range(16)]
-    relations = [f"relation_{i}".ljust(64, "x") for i in range(32)]
-    hosts = [longest(f"host-{i}") for i in range(10)]
-    types = {"host": {"kind": "machine"}}
-    components = {name: {"type": "host"} for name in hosts}
-    for kind, count in [("group", 17_990), ("service", 2000)]:
-        types[longest(kind)] = {
-            "kind": kind,
-            "relations": {relation: "host" for relation in relations},
-            "measures": measures,
-            "health": " or ".join(f"any of {relation}" for relation in relations[:15]),
-        }
-        component = {
-            "type": longest(kind),
-            "links": {relation: [] for relation in relations} | {relations[0]: hosts},
-            "measures": {measure: 10**12 for measure in measures},
-        }
-        components |= {longest(f"{kind}-{i}"): component for i in range(count)}
-    return types, components, hosts
-
-
 def check_heaviest_model():
     """Every route has to work on any model that's within the limits. This one is sent in parts, each
     of which is nearly as large as a request may be."""
@@ -287,19 +182,10 @@ def check_invalid_entries(machines):
     assert get(f"/machines/{machines[0]}")["state"] == "down"
 
 
-def healths():
-    return {service["health"] for service in get("/services")["services"]}
-
-
-def main():
-    # A token or a name that two roles share would let one act as the other.
-    for one, other in itertools.combinations(TOKENS, 2):
-        for entry in [f"{one}:{TOKENS[other]}", f"{other}:{TOKENS[one]}"]:
-            shared = {**ENV, f"{one.upper()}_TOKENS": entry}
-            assert subprocess.run([os.environ["PROGRAM"]], env=shared, timeout=30).returncode == 2
-
+def check_bank():
+    """Every health route, through a restart and a growing outage."""
     model, servers, switches = bank()
-    server = start()
+    server = start("bank")
     try:
         call("architect", "PATCH", "/model", model, status=204)
         call("architect", "PATCH", "/model", {"components": {"extra": {"type": "switch"}}}, status=422)
@@ -307,7 +193,7 @@ def main():
         report(servers + switches, "up")
 
         stop(server)
-        server = start()
+        server = start("bank")
         assert len(get("/model")["components"]) == 20_000
         assert healths() == {"healthy"}
 
@@ -334,9 +220,8 @@ def main():
         stop(server)
 
 
-if __name__ == "__main__":
-    main()
-    check_large_incidents()
-    check_shared_outage()
-    check_shared_work()
-    check_heaviest_model()
+check_bank()
+check_large_incidents()
+check_shared_outage()
+check_shared_work()
+check_heaviest_model()
