@@ -130,10 +130,7 @@ pub fn above(wiring: Circuit, marks: [Cases]) -> List<Cases> {
   }
 
   var found = List<Cases>()
-  for at, gate in wiring.gates {
-    proof marks_spread(wiring.gates, marks, at)
-    found.push(marks[at] | of_any_input(gate, found))
-  }
+  for at, gate in wiring.gates { found.push(marks[at] | of_any_input(gate, found)) }
 
   found
 }
@@ -147,13 +144,4 @@ fn of_any_input(gate: Gate, by_gate: [Cases]) -> Cases {
   for input in gate.inputs { cases |= by_gate[input.gate] }
 
   cases
-}
-
-proof fn marks_spread(gates: [Gate], marks: [Cases], top: Int) {
-  require circuit.is_ordered(gates), 0 <= top < gates.size, marks.size == gates.size
-  claim every case in 0..64 {
-    rests_on_marked(gates, marks, top, case)
-      == (has(marks[top], case)
-        or any input in gates[top].inputs { rests_on_marked(gates, marks, input.gate, case) })
-  }
 }

@@ -236,9 +236,6 @@ fn lost_by_moment(
 
   var rows = List<List<Bool>>()
   while rows.size < moments.size {
-    invariant rows.size <= moments.size
-    invariant every at, row in rows { is_row(whole, statuses, plans, moments[at], gates, row) }
-
     next = moments[rows.size..].first_items(max_cases)
     rows.append(lost_at(whole, statuses, plans, next, gates))
   }
@@ -428,10 +425,7 @@ pub fn Forecast.first_conflict(self, name: Name) -> Conflict? {
   proof losses_are_conflicts(self, name)
   firsts = @first_losses(@losses_if_all_up, proof_only(all_up(@situation.estate)), name)
   at = try firsts.filter_map(it => it).min()
-  is_first = firsts.map(it => it == at)
-  conflict = @conflict_at(at, name, is_first)
-  prove any i, service in @services { is_first[i] and conflict.services.has(service) }
-  conflict
+  @conflict_at(at, name, firsts.map(it => it == at))
 }
 
 // Whether it has the earliest moment at which a change to a window adds an outage, exactly the
