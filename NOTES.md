@@ -8,8 +8,8 @@ There are none.
    and setting that clock back never lengthens its life while the server runs.
 2. A report that's dated earlier never hides a newer one, except that a `down` is never superseded if it's
    dated at or after the saved report's arrival. Taking such a `down` never makes room for an `up` that
-   would have been superseded without it. While the server's clock is set back to before that arrival,
-   the only earlier report that's sure to be superseded is an `up` against a `down` that's still shown.
+   would have been superseded without it. Both of those limits on late reports lapse while the server's
+   clock is set back to before that arrival, but an earlier `up` never replaces a `down` that's still shown.
 3. An invalid entry changes nothing, and makes no difference to what happens to the others in its batch.
 4. A service is called healthy only if it would be so however the unknowns turned out, and down only
    if it would be down however they turned out.

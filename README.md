@@ -1,22 +1,32 @@
 # Service health models
 
-An HTTP service that tells overnight staff whether a failed machine matters. Architects define types
-of component and formulas for their health, and monitors report on machines. Operators see each
-business service's health, the failures responsible, what's one failure from an outage, and what
-maintenance would do. They book maintenance windows, which are checked against each other.
+This HTTP service tells a bank's overnight staff whether a failed machine matters.
 
-## Running it
+Architects describe what each business service needs, such as two of its three databases. Monitors report
+whether each machine is up or down. Operators then see which services are healthy, which failures are to
+blame, and what's one failure away from an outage. They can also ask what maintenance would do, and book
+maintenance windows that are checked against each other.
 
-Build it with `stet build`. Each role has a list of `name:token` pairs, separated by commas.
+A report expires unless it's renewed, and its machine is then unknown. A service is only called healthy if
+it would work however the unknown machines turned out.
+
+## A first run
+
+Build the server, give each role a token, and start it:
 
 ```sh
+stet build
 export ARCHITECT_TOKENS=ada:[REDACTED]
 export MONITOR_TOKENS=probe:[REDACTED]
 export OPERATOR_TOKENS=olga:[REDACTED]
 tmp/main
 ```
 
-It listens on `HOST` and `PORT` (127.0.0.1:8080), and keeps its data in the folder `DATA` (data).
+Each of those variables is a list of `name:token` pairs, separated by commas. The server listens on `HOST`
+and `PORT` (127.0.0.1 and 8080), and keeps its data in the folder that `DATA` names (data).
+
+In another terminal, save a model as the architect. Here, payments needs two of three databases, and each
+database needs its own host and the switch that they all share.
 
 ```sh
 curl -X PATCH 127.0.0.1:8080/model -H 'Authorization: Bearer [REDACTED]' --json '{
@@ -33,29 +43,83 @@ curl -X PATCH 127.0.0.1:8080/model -H 'Authorization: Bearer [REDACTED]
     "ledger-b": {"type": "database", "links": {"host": ["db-2"], "switch": ["switch"]}},
     "ledger-c": {"type": "database", "links": {"host": ["db-3"], "switch": ["switch"]}},
     "payments": {"type": "app", "links": {"databases": ["ledger-a", "ledger-b", "ledger-c"]}}}}'
+```
 
+As the monitor, report that three of the four machines are up for the next five minutes:
+
+```sh
 curl 127.0.0.1:8080/reports -H 'Authorization: Bearer [REDACTED]' --json '{"reports": [
   {"machine": "switch", "state": "up", "ttl_seconds": 300},
   {"machine": "db-1", "state": "up", "ttl_seconds": 300},
   {"machine": "db-2", "state": "up", "ttl_seconds": 300}]}'
+```
 
+The reply is `{"accepted":3,"ignored":[]}`. Now ask about payments, as the operator:
+
+```sh
 curl 127.0.0.1:8080/components/payments -H 'Authorization: Bearer [REDACTED]'
 ```
 
-Payments is `healthy`, though db-3 is unknown. The switch is its single point of failure. db-1 and
-db-2 are possible ones, since losing either would leave it depending on db-3.
+With line breaks added, the answer is:
+
+```json
+{"name":"payments","kind":"service","health":"healthy",
+ "conditions":[{"condition":"2 of databases.host","needed":2,"working":2,"unknown":1}],
+ "causes":[],
+ "other_failures":[{"machine":"db-3","state":"unknown","in_maintenance":false}],
+ "single_points_of_failure":["switch"],
+ "possible_single_points":["db-1","db-2"]}
+```
+
+Nobody has reported on db-3, but payments is healthy without it. Losing the switch would take payments down.
+Losing db-1 or db-2 might, since payments would then depend on db-3.
+
+## What's proved, and what's only tested
+
+`stet prove --thorough` checks the proofs, and `stet test --thorough --scripts` runs the tests.
+
+These things are **proved,** for any model, reports and windows:
+- **Health is exact.** It comes from the saved model and reports at the time of the request, and an expired
+  report counts as unknown. A component is called healthy exactly when it would work however the unknowns
+  turned out, and down exactly when it would fail however they turned out.
+- **No machine counts twice** toward a count or a capacity, however many routes reach it. A model that
+  would count it through two groups is never saved, and nor is one that can't be evaluated.
+- **Single points are exact.** Each listed machine would cause an outage if it alone failed now, and none is
+  left out. The possible single points and `already_down` are exact too.
+- **Maintenance that's called safe is safe.** It lists every service that the component's loss would change,
+  with its health once the open windows' components are out too. It's safe exactly when all of those would
+  be healthy, and windows never make a service look healthier.
+- **Windows add no outage that nobody accepts.** That holds for a booking or a later end, with every other
+  machine up and the model as it is then. Neither changes another window that hasn't ended, and each
+  window's `conflicts` and `at_risk` are exact.
+- **A valid report is taken exactly when the rules under Reports allow it.** It's timed by the server's clock
+  as it is then, and lasts a week at most. Setting that clock back doesn't lengthen its life while the server
+  runs.
+- **No unknown query parameter is ignored,** on any route but `/healthz`.
+
+These things are **only tested:**
+- **Which failures are blamed is only tested.** That's `causes`, `other_failures`, `is_cause` and `matters`.
+- Requests and formulas are read rightly, `conditions` and the order of each list are right, and each reply
+  is written as it should be.
+- A route that writes gives the proved code all that was sent, and the right time for a window or an edit.
+- A valid query, edit, booking or new end is taken, and not refused.
+- An invalid entry costs only itself, cancelling removes a window, and an edit can't remove what one names.
+- What was saved is kept through crashes, races and restarts, and reports still expire after a restart.
+
+Who may change the model, a report or a window isn't proved, but it's **checked on every write.** The last
+section says where else the proofs stop.
 
 ## Routes
 
 | Route | Who | What it does |
 |-|-|-|
-| `PATCH /model` | architect | Adds or replaces the `types` and `components` that it names, and removes those that are `null`. If the result isn't valid, nothing is saved, and a 422 says why |
+| `PATCH /model` | architect | Adds or replaces the `types` and `components` that it names, and removes those that are `null`. If the result isn't valid, a 422 says why |
 | `GET /model` | architect, operator | Every definition, in the same form |
 | `POST /reports` | monitor | Takes `up` or `down` for each machine, with `ttl_seconds` and optionally `observed_at` (RFC 3339). The reply lists any that were `ignored`, and why |
 | `GET /services` | architect, operator | Every service as `down`, `unknown` or `healthy`, in that order, with its first 20 `causes` |
 | `GET /components/NAME` | architect, operator | Any component's health, what each of its conditions needs and has, its `causes`, its `other_failures` and its single points of failure |
 | `GET /machines/NAME` | architect, operator | A machine's last report, whether it's `in_maintenance`, whether its failure `matters`, and the services that depend on it |
-| `GET /single-points` | architect, operator | Each machine that would take a service down, or may. It's paged by `limit` and `after`, which takes the last page's `next`. `without=NAME` answers for when that component is in maintenance. A service that's down has no single points, so every page also names those in `already_down`, in order of name. One that's only unknown isn't named |
+| `GET /single-points` | architect, operator | Each machine that would take a service down, or may |
 | `GET /components/NAME/maintenance` | architect, operator | The health of each service that depends on it, now and without both it and the components of the open `windows`, and whether that `is_safe` |
 | `POST /windows` | operator | Books a maintenance window, unless it would have conflicts |
 | `GET /windows` | architect, operator | Every window, by start and then name, with who it was `booked_by`, its `conflicts` and what's `at_risk` |
@@ -63,10 +127,29 @@ db-2 are possible ones, since losing either would leave it depending on db-3.
 | `DELETE /windows/NAME` | operator | Cancels anyone's window, even if it's open |
 | `GET /healthz` | anyone | Whether the server is ready |
 
-Every route but `/healthz` answers 400, saving nothing, to a query parameter that it doesn't take or
-that's sent twice, to an empty `without`, and to an `after` that's neither empty nor a valid name. The
-error's `field` names it. Only `/single-points` takes any, and an empty `after` asks for its first page.
-A caller with no token or the wrong role gets 401 or 403 first.
+Only `/single-points` takes query parameters. Every route but `/healthz` answers 400 to one that it doesn't
+take or that's sent twice, and the error's `field` names it. A caller with no token or the wrong role gets
+401 or 403 first.
+
+## Formulas
+
+A type's `kind` is `machine`, whose health is reported, or `group` or `service`, which have
+`relations` to other types and a `health` formula. A type may list `measures`, such as `["tps"]`, and
+each of its components then gives whole numbers for them, as in `"measures": {"tps": 500}`.
+
+| Condition | It's met if |
+|-|-|
+| `all of disks` | there's at least one, and all work |
+| `any of gateways` | at least one works |
+| `2 of databases.host` | two different hosts work, each reached through a working database |
+| `1000 tps of pools.servers + spares` | the different working servers on either route add up to 1,000 tps |
+
+Join conditions with `and`, `or` and parentheses. A model that counts groups or adds them up, as in
+`2 of sites`, is refused if they share a machine. Say which machines to count instead, as in
+`2 of databases.host`. The members of `all of`, `any of` and `1 of` may share one.
+
+**`all of databases.host` goes by the hosts, so it overlooks a database that has none.** That database may be
+down while the condition is met. To need every database, write `all of databases`.
 
 ## Reports
 
@@ -74,28 +157,72 @@ A caller with no token or the wrong role gets 401 or 403 first.
 counts as a new observation. One name may use only 100,000 keys in a day, and its reports with a new key
 then get 429.
 
-**A fault in an entry costs only that entry.** It changes nothing, and is listed in `ignored`, in the order
-sent. Its `reason` is `invalid`, which comes before the other reasons, a `message` says what's wrong, and its
-`machine` is null if it gives none as a string. The reply is still 200, so monitors should read `ignored`.
+**A fault in an entry costs only that entry.** The reply is still 200, so monitors should read `ignored`. It
+lists the entries that weren't taken, in the order sent, each with the first `reason` that applies:
+
+| Reason | Why |
+|-|-|
+| `invalid` | The entry has a fault, which its `message` describes. Its `machine` is null if it gave none as a string |
+| `no_such_machine` | The model has no machine of that name |
+| `from_the_future` | It's dated over a minute ahead of the server's clock |
+| `superseded` | It's dated before the saved report. A `down` has to be dated before that report arrived, too |
+
 The whole body gets 400 if it isn't well-formed JSON, has no list of `reports`, has another field beside it,
 or has over 10,000 entries.
 
-A report is ignored as `superseded` if its `observed_at` is before the saved one's. Dates can't always
-settle which is newer, so the server errs toward down: a `down` is only superseded if it's also dated
-before the saved report arrived. One that's taken for that reason alone keeps the saved `observed_at`,
-but expires by its own date or its arrival, whichever is earlier.
+Dates can't always settle which report is newer, which is why the server errs toward down. A `down` that's
+taken despite its earlier date keeps the saved `observed_at`, but expires by its own date or its arrival,
+whichever is earlier.
 
 **That doesn't make up for every wrong clock.** A `down` from a slow clock still looks late, and a
 delayed `up` from a fast clock still looks new. Either can leave a dead machine shown as up.
 
-A report's `received_at` is what the server's clock read when it arrived. While that clock is set back to
-before both the saved report's date and its arrival, a report with any date replaces it. But an `up` that's
-dated before a saved `down` is still superseded, unless the clock is over a minute before both.
-
 **Keep the server's clock right too.** If it's over a minute slow, correctly dated reports are ignored as
 `from_the_future`, even a `down`.
 
+A report's `received_at` is what the server's clock read when it arrived. It expires once its time has
+really passed, or sooner if that clock says so. If the clock is set back:
+- The machine is unknown while the clock is over a minute before its report's arrival.
+- While the clock is before both the saved report's date and its arrival, an older report replaces it. But an
+  `up` that's dated before a saved `down` is still superseded, unless the clock is over a minute before both.
+
+## Causes
+
+An outage is blamed on machines that are down, and doubt on those that are down or unknown. Some of
+those failures are *enough* if the component would be down with just them down, and every other
+machine up. In an incident of any size, `causes` lists:
+
+1. Every failure that's enough alone, in order of name. If all the remaining failures together aren't
+   enough, there are no other causes. If none is enough alone, it begins instead with failures that
+   are enough together, and none of which could be left out, in order of name. The same model and
+   states always give the same ones.
+2. Any other failures that are responsible, in order of name.
+
+**The second part is only exact in a small incident,** of up to about ten failures under one
+component, or fewer if they take many groups down in different ways. In a large one it leaves out none
+that's responsible, but may include a failure that another hides. For example, if both of a pair of
+switches are down, they come first, but 20 dead hosts behind them are listed too. `cause_count`,
+`other_failures`, `is_cause` and `matters` go by the whole list, so those hosts are then said to matter.
+
+## Single points and maintenance
+
+A machine is a *single point of failure* if the component would be down with that one more failure, however
+the unknowns turned out. It's a *possible* one if its failure would leave a healthy component in doubt.
+
+**A component that's already down has no single points,** so an empty list isn't an all-clear. Every page of
+`/single-points` therefore names the services that are down in `already_down`, in order of name. One that's
+only unknown isn't named. The route takes these parameters, and answers 400 to an invalid or empty value:
+- `limit` is the most machines on a page, from 1 to 200. It's 100 if it's left out.
+- `after` is the last page's `next`, or any other valid name. It alone may be empty, for the first page.
+- `without` names a component, and asks for the answer while that's down for maintenance.
+
+`/components/NAME/maintenance` says that it `is_safe` if every service that depends on the component would
+be healthy without it and the components of the open windows, whatever outages those accept. **It doesn't
+look at a window that hasn't started.**
+
 ## Maintenance windows
+
+This books the switch for an hour, and accepts that payments will be down:
 
 ```sh
 curl 127.0.0.1:8080/windows -H 'Authorization: Bearer [REDACTED]' --json '{
@@ -136,8 +263,8 @@ curl -X PATCH 127.0.0.1:8080/windows/net -H 'Authorization: Bearer change-me-ope
 ```
 
 The reply is 200, with the window as the list would show it. Nothing else changes, not even `booked_by`,
-and sending the end that it already has changes nothing at all. A NAME that isn't a valid name gets 404.
-Otherwise a change is refused, saving nothing, for the first of these that applies:
+and sending the end that it already has changes nothing at all. A change is refused for the first of these
+that applies:
 
 | Reply | Why |
 |-|-|
@@ -151,154 +278,8 @@ Unlike a booking, a change isn't refused for a conflict that would be there anyw
 that this one accepted, and the list then shows that window's conflict.
 
 **A booking is only a plan.** Health, causes and single points go by the reports alone, even with
-`without`. Only the maintenance route takes the open windows' components out, whatever outages they accept.
-A machine, and each entry of `causes` and `other_failures`, is `in_maintenance` if an open window names that
-machine itself.
-
-## Formulas
-
-A type's `kind` is `machine`, whose health is reported, or `group` or `service`, which have
-`relations` to other types and a `health` formula. A type may list `measures`, such as `["tps"]`, and
-each of its components then gives whole numbers for them, as in `"measures": {"tps": 500}`.
-
-| Condition | It's met if |
-|-|-|
-| `all of disks` | there's at least one, and all work |
-| `any of gateways` | at least one works |
-| `2 of databases.host` | two different hosts work, each reached through a working database |
-| `1000 tps of pools.servers + spares` | the different working servers on either route add up to 1,000 tps |
-
-Join conditions with `and`, `or` and parentheses. Groups can be counted or added up, as in
-`2 of sites`, only if they share no machine.
-
-**`all of databases.host` goes by the hosts, so it overlooks a database that has none.** That database may be
-down while the condition is met. To need every database, write `all of databases`.
-
-## Causes
-
-An outage is blamed on machines that are down, and doubt on those that are down or unknown. Some of
-those failures are *enough* if the component would be down with just them down, and every other
-machine up. In an incident of any size, `causes` lists:
-
-1. Every failure that's enough alone, in order of name. If all the remaining failures together aren't
-   enough, there are no other causes. If none is enough alone, it begins instead with failures that
-   are enough together, and none of which could be left out, in order of name. The same model and
-   states always give the same ones.
-2. Any other failures that are responsible, in order of name.
-
-**The second part is only exact in a small incident,** of up to about ten failures under one
-component, or fewer if they take many groups down in different ways. In a large one it leaves out none
-that's responsible, but may include a failure that another hides. For example, if both of a pair of
-switches are down, they come first, but 20 dead hosts behind them are listed too. `cause_count`,
-`other_failures`, `is_cause` and `matters` go by the whole list, so those hosts are then said to matter.
-
-## What's proved, and what isn't
-
-Health, single points and the effect of maintenance are proved. **Which failures are blamed is only tested:**
-that's `causes`, `other_failures`, `is_cause` and `matters`.
-
-**Proved** of every route but `/healthz`: a query with a parameter that the route doesn't take is never
-answered, and never gets as far as the write by which a route saves.
-
-**Proved** of the five health routes, for any model and reports, by the model's own links and formulas
-(src/meaning.stet, and `could_be` in src/estate.stet):
-- Health comes from the saved model and reports, at the time of the request.
-- A machine has the state of its saved report, and is unknown if it has none or that has expired. A report
-  expires as soon as either of two clocks says so: the server's clock, or a steady one that can't be set
-  back. The machine is also unknown while the server's clock is over a minute before the report's arrival.
-- A component is called healthy exactly when it would work however the unknowns turned out, and down
-  exactly when it would fail however they turned out.
-- A machine counts once toward a count or a capacity, however many routes reach it, and only
-  if everything on one of those routes works.
-- A machine is listed as a single point of failure exactly when the component isn't known to be down,
-  and would be down with that one more failure, however the unknowns turned out. Possible single points
-  are exact too. A page of `/single-points` leaves none out, with `without` or not, and the next page
-  starts further on.
-- Every page's `already_down` names exactly the services that are down, in order of name. With `without`, it's
-  those that would be down with that component out. Windows make no difference.
-- Maintenance lists every service whose health would change without that one component. It shows the health
-  that each would have with the open windows' components out too, which is never better than with no windows.
-- Maintenance is called safe exactly when every listed service would be healthy. Then every service that
-  the open windows leave healthy stays healthy.
-- Maintenance names exactly the open windows, and `/machines/NAME` is `in_maintenance` exactly when one of
-  them names it.
-
-**Proved** of windows, at every moment from now on (src/conflicts.stet):
-- With every other machine up, neither a booking nor a later end adds an outage that no open window
-  accepts. That goes by the model and the windows as they are when it's saved.
-- Among the windows that haven't ended, a booking only adds its own, and a new end only changes that
-  window's end. Nothing changes if either is refused, or if the end is the one that the window has.
-- A new end is refused as a conflict only if it's later and does add such an outage. The `at`, `services`
-  and `windows` that are found for it are right.
-- The check of a booking finds a conflict exactly when there is one, with the right `at`, `services` and
-  `windows`. That the booking is refused exactly then is only tested.
-- The list has exactly the saved windows that haven't ended. There, and in the reply to a booking or a new
-  end, `conflicts` and `at_risk` name exactly the services described above.
-
-**Proved** of edits and reports:
-- An edit of the model is taken only if the result can be evaluated, and no count or capacity has two
-  members whose health depends on one machine. The members of `all of`, `any of` and `1 of` may share one.
-- A report's arrival is timed by the server's clock during the change that saves it, to the millisecond, and
-  never later than that clock then reads.
-- A valid report is taken exactly when it's about a machine, isn't dated over a minute ahead, and isn't
-  superseded by the rule under Reports.
-- It's saved with the state that was sent. Its time to live runs from its own date or its arrival, whichever
-  is earlier, and setting the server's clock back doesn't lengthen it. After a restart, only the server's
-  clock says how long is left, and that's only tested.
-- A `down` that's dated at or after the saved report's `received_at` is never superseded.
-- While a machine is shown as down, an `up` that's dated before its `observed_at` is never taken, wherever
-  the clock is set.
-- Taking a report never lets in an `up` that would have been ignored without it, and never moves the
-  machine's `observed_at` back.
-- No route can save a report about anything but a machine, or one that lasts over a week.
-
-There's one exception. If the server's clock is set back to before a report arrived, an older report may
-replace it as described under Reports, and `observed_at` may go back.
-
-**Where the proofs stop.**
-- They don't cover reading a request or a formula, or writing the reply as JSON.
-- For a write, they don't cover the route that calls the proved code. It's only tested that the route passes
-  on what was sent and, for a window or an edit, the right time, deals with every report of a batch, and
-  puts the details in a 409.
-- They don't say that a valid query, edit, booking or new end is taken and not refused.
-- Where a reply lists the services that depend on a component, it's only tested that it has no others, and
-  that `/machines/NAME` has them all.
-- It's only tested that no saved component is left out when the model is made ready to evaluate.
-- `/components/NAME` uses only a part of the model. That's proved to have the saved definitions and all that
-  they link to, and tested to give the whole model's answer.
-- They trust Stet's libraries, and its store to save changes one at a time and to keep them.
-
-**Only tested,** and how:
-- Against a plain version that tries every outcome on small random models, which have nested formulas
-  and a service that needs another (src/plain.tests): the parser, `conditions`, `causes`,
-  `other_failures`, `matters`, which services are listed, the order of each list, and that a model isn't
-  refused for sharing a machine when it doesn't.
-- The rules for causes, also on random incidents of up to 40 machines, where only a sample of the
-  responsible failures is looked for.
-- Every health route's reply and the list of windows on the simulated server, through random reports,
-  bookings, changes of ends, cancellations, edits, restarts and expiry. That covers `in_maintenance` in
-  causes and other failures, and the order of the windows and of their lists.
-- Against a plain version that tries every minute (src/plain_windows.tests): that a valid booking with no
-  conflict is taken, and that a new end is taken unless it's too early, or is later and adds an outage.
-- By examples: a new end's 400s and 404s and the order of its refusals, and that it leaves ended windows
-  alone and survives a restart.
-- By examples: a booking's other refusals and their order, that it saves what was sent, cancelling, that an
-  edit can't take away what a window names, and that a bad `after` is refused.
-- By examples: that a query on a route for the model, reports or windows gets a 400 which names the
-  parameter, after any 401 or 403.
-- On random queries: that a repeated parameter or an empty `without` is refused, that a refusal is a 400
-  which names the parameter, and that a valid query is answered.
-- That a report expires on time, and that a `down` dated now is shown, through random steps of the server's
-  clock. Expiry after a restart is tested by examples.
-- That an invalid entry is listed, changes nothing and makes no difference to the others, on random batches
-  that are also sent without those entries. Its `message`, the limit of 10,000 and the refusal of a whole
-  body are tested by examples.
-- By examples: the refusal of invalid models and formulas, and that an edit saves what was sent and a refused
-  one saves nothing.
-- By simulations: crashes, races and roles.
-
-**Checked on every write,** and not proved: who may change the model, a window, a report or when a report
-expires.
+`without`. A machine, and each entry of `causes` and `other_failures`, is `in_maintenance` if an open window
+names that machine itself.
 
 ## Size
 
@@ -330,3 +311,21 @@ machine, the page of 200 single points above takes 3 s.
 Cancelling takes under 0.01 s. The windows add up to 0.1 s to a health route, and 0.4 s to an edit. Reports
 and other writes wait while a booking or a new end is checked, as they do for an edit. A booking can be up
 to 1 MiB.
+
+## Where the proofs stop
+
+The proofs go by what src/meaning.stet says that a formula means, and what src/conflicts.stet says that a
+conflict is. They trust Stet's libraries, and its store to save changes one at a time and to keep them.
+Beside the gaps near the top of this page, these things are only tested:
+- No saved component is left out when the model is made ready to evaluate.
+- `/components/NAME`, which evaluates only a part of the model, gives the whole model's answer.
+- A list of the services that depend on a component has no others, and `/machines/NAME` has them all.
+- A booking is refused exactly when its check finds a conflict. That check is proved exact, and so is the
+  one for a later end.
+- A repeated parameter, an empty `without` or a bad `after` is refused.
+- `in_maintenance` is right in `causes` and `other_failures`.
+
+The tests compare the program with plain versions, which try every outcome of small random models
+(src/plain.tests) and every minute of random windows (src/plain_windows.tests). Causes are also tested on
+incidents of up to 40 machines, where only a sample of the responsible failures is looked for. The tests in
+src/scenes/ run the whole server on a simulated network, disk and clock.
