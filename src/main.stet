@@ -1,5 +1,5 @@
 // A service that works out the health of a bank's business services from its machines' reports.
-// NOTES.md lists what must always hold, and README.md says how each of those rules is checked.
+// NOTES.md lists what must always hold, and README.md says what is proved and what is only tested.
 import cores
 import settings
 import system
